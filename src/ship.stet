@@ -1,0 +1,59 @@
+// The ship's table of speed against consumption, and the fuel that it gives for a run.
+import json { Json }
+import ./calendar { day, hour }
+
+// These ranges are far beyond any ship's, and keep the arithmetic exact.
+pub type Tenths = Decimal(1)
+pub type Knots = Tenths where 0 <= it <= 99.9
+pub type Miles = Tenths where 0 <= it <= 99_999.9
+pub type TonnesPerDay = Tenths where 0 <= it <= 9_999.9
+
+// A speed that gets the ship somewhere.
+pub type Headway = Tenths where 0.1 <= it <= 99.9
+
+pub type Tonnes = Decimal(1)
+
+pub data Rate { knots: Knots, tonnes_per_day: TonnesPerDay }
+
+pub data Ship is Json { name: Text = "", rates: List<Rate> = [] }
+  where every i in 1..rates.size { rates[i - 1].knots < rates[i].knots },
+    "must list each speed once, slowest first"
+
+// The top speed is the fastest in the table.
+pub fn Ship.top_speed(self) -> Headway? { Headway.of((try @rates.last()).knots) }
+
+// Adds a row in its place, and returns its position. Returns none if its speed is already listed.
+pub fn Ship.add_rate(edit self, rate: Rate) -> Size? {
+  if @rates.any(listed => listed.knots == rate.knots) { return none }
+  position = @rates.count(listed => listed.knots < rate.knots)
+
+  // allow(slow-guard): a table has a few dozen rows at most.
+  @rates.insert(position, rate)
+  position
+}
+
+pub fn Ship.remove_rate(edit self, position: Size) { _ = @rates.remove(position) }
+
+// Returns the fuel for a run at a steady speed, to the nearest tenth of a tonne. Consumption
+// follows a straight line between two rows, and below the slowest row it stays at that row's.
+// Returns none if the run is faster than the table goes.
+pub fn Ship.fuel(self, miles: Miles, minutes: Size) -> Tonnes? {
+  // Speeds are compared as the distances that they cover, so that none is ever rounded.
+  distance = miles.units * hour
+  above = try @rates.find_where(rate => rate.knots.units * minutes >= distance)
+  faster = @rates[above]
+  if above == 0 { return rounded(faster.tonnes_per_day.units * minutes, day) }
+
+  slower = @rates[above - 1]
+  slower_share = faster.knots.units * minutes - distance
+  faster_share = distance - slower.knots.units * minutes
+  rounded(
+    slower.tonnes_per_day.units * slower_share + faster.tonnes_per_day.units * faster_share,
+    (faster.knots - slower.knots).units * day,
+  )
+}
+
+// Rounds a fraction that counts tenths of a tonne.
+fn rounded(numerator: Int, denominator: Int) -> Tonnes {
+  Tonnes.units((numerator + denominator / 2) / denominator)
+}
