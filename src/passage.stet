@@ -1,0 +1,93 @@
+// What a leg asks of the ship: its speed on the open sea and its fuel, or why it can't be sailed.
+import ./calendar { hour }
+import ./ship { Headway, Miles, Ship, Tenths, Tonnes }
+import ./voyage { Leg, Stretch, Voyage }
+
+pub type Passage =
+  | possible(knots: Tenths, fuel: Tonnes)
+  // There's no speed to give if no time is left for the open sea.
+  | impossible(knots: Tenths?, minutes_short: Int)
+  | unknown(Gap)
+
+// What the planner has to enter before a leg can be worked out.
+pub table Gap   | message: Str {
+  no_distance   | "needs a distance"
+  too_much_slow | "slow miles exceed the distance"
+  no_table      | "needs the ship's fuel table"
+}
+
+// The facts about a leg that don't depend on its times.
+pub data Course { top_speed: Headway, open_miles: Miles, slow_minutes: Int }
+
+pub fn course(ship: Ship, leg: Leg) -> Course {
+  miles = leg.miles else fail Gap.no_distance
+  open_miles = Miles.of(miles - total_miles(leg.slow_out) - total_miles(leg.slow_in))
+    else fail Gap.too_much_slow
+  top_speed = ship.top_speed() else fail Gap.no_table
+  slow_minutes = total_minutes(leg.slow_out, top_speed) + total_minutes(leg.slow_in, top_speed)
+  Course { top_speed, open_miles, slow_minutes }
+}
+
+// The shortest sailing time in which the leg is possible.
+pub fn Course.least_minutes(self) -> Int { @slow_minutes + minutes_at(@open_miles, @top_speed) }
+
+// A slow stretch is sailed at its limit, or at the ship's top speed if that's lower.
+pub fn stretch_minutes(stretch: Stretch, top_speed: Headway) -> Size {
+  minutes_at(stretch.miles, min(stretch.knots, top_speed))
+}
+
+// This rounds up, so that keeping to the time never means going faster.
+fn minutes_at(miles: Miles, knots: Headway) -> Size { (miles.units * hour).ceil_div(knots.units) }
+
+fn total_miles(stretches: [Stretch]) -> Tenths { stretches.sum(stretch => stretch.miles) }
+
+pub fn total_minutes(stretches: [Stretch], top_speed: Headway) -> Int {
+  stretches.sum(stretch => stretch_minutes(stretch, top_speed))
+}
+
+// Works out a leg that has this much sailing time.
+pub fn assess(ship: Ship, leg: Leg, minutes: Int) -> Passage {
+  route = course(ship, leg) catch gap { return :unknown(gap) }
+  open_minutes = minutes - route.slow_minutes
+  if minutes < route.least_minutes() {
+    return :impossible(
+      knots: if open_minutes > 0 { speed(route.open_miles, open_minutes) } else { none },
+      minutes_short: route.least_minutes() - minutes,
+    )
+  }
+
+  :possible(
+    knots: if open_minutes > 0 { speed(route.open_miles, open_minutes) } else { 0 },
+    fuel: burn(ship, route.open_miles, open_minutes)
+      + slow_fuel(ship, leg.slow_out, route.top_speed)
+      + slow_fuel(ship, leg.slow_in, route.top_speed),
+  )
+}
+
+pub fn of_leg(plan: Voyage, leg: Size) -> Passage {
+  assess(plan.ship, plan.legs[leg], plan.sailing_minutes(leg))
+}
+
+pub fn Passage.fuel(self) -> Tonnes? {
+  if self is :possible(_, fuel) { fuel } else { none }
+}
+
+// There's no total unless every leg has a figure, since a part would look like a saving.
+pub fn total_fuel(plan: Voyage) -> Tonnes? {
+  var total: Tonnes = 0
+  for leg in 0..plan.legs.size { total += try of_leg(plan, leg).fuel() }
+  total
+}
+
+// This rounds up, so a speed that's just over the top speed doesn't look equal to it.
+fn speed(miles: Miles, minutes: Int) -> Tenths {
+  Tenths.units((miles.units * hour).ceil_div(minutes))
+}
+
+fn slow_fuel(ship: Ship, stretches: [Stretch], top_speed: Headway) -> Tonnes {
+  stretches.sum(stretch => burn(ship, stretch.miles, stretch_minutes(stretch, top_speed)))
+}
+
+fn burn(ship: Ship, miles: Miles, minutes: Size) -> Tonnes {
+  ship.fuel(miles, minutes) else panic("no part of a possible leg is above the top speed")
+}

@@ -1,0 +1,73 @@
+import ./samples { coastal, leg_of, local, sample_ship }
+
+fn leg_of_miles(miles: Miles) -> Leg { leg_of("2027-03-01 17:00", "2027-03-02 08:00", miles) }
+
+// 240 miles of open sea, and two hours of slow water that burn 4 tonnes.
+fn leg_with_stretches() -> Leg {
+  Leg {
+    ..leg_of_miles(255),
+    slow_out: [Stretch { miles: 5, knots: 5 }],
+    slow_in: [Stretch { miles: 10, knots: 10 }],
+  }
+}
+
+test "an hour less at sea costs speed and fuel" {
+  expect assess(sample_ship(), leg_of_miles(240), 15 * hour) == :possible(16, 60)
+  expect assess(sample_ship(), leg_of_miles(240), 14 * hour) == :possible(17.2, 68)
+}
+
+test "the top speed itself is possible, and a minute less isn't" {
+  expect assess(sample_ship(), leg_of_miles(240), 720) == :possible(20, 84)
+  expect assess(sample_ship(), leg_of_miles(240), 719) == :impossible(20.1, 1)
+}
+
+test "slow stretches take their time and fuel first" {
+  expect assess(sample_ship(), leg_with_stretches(), 17 * hour) == :possible(16, 64)
+  expect assess(sample_ship(), leg_with_stretches(), 13 * hour) == :impossible(21.9, 60)
+}
+
+test "a leg with no time for the open sea has no speed" {
+  minutes = each(120, 0, -600)
+  expect assess(sample_ship(), leg_with_stretches(), minutes) == :impossible(none, 840 - minutes)
+}
+
+test "a leg can be slow all the way" {
+  canal = Leg { ..leg_with_stretches(), miles: 15 }
+  expect assess(sample_ship(), canal, 120) == :possible(0, 4)
+  expect assess(sample_ship(), canal, 180) == :possible(0, 6)
+  expect assess(sample_ship(), canal, 119) == :impossible(none, 1)
+}
+
+test "a speed limit above the top speed doesn't make the ship faster" {
+  leg = Leg { ..leg_of_miles(40), slow_in: [Stretch { miles: 40, knots: 40 }] }
+  expect assess(sample_ship(), leg, 119) == :impossible(none, 1)
+}
+
+test "a leg says what it lacks" {
+  leg = leg_with_stretches()
+  expect assess(sample_ship(), Leg { ..leg, miles: none }, 900) == :unknown(:no_distance)
+  expect assess(sample_ship(), Leg { ..leg, miles: 14.9 }, 900) == :unknown(:too_much_slow)
+  expect assess(Ship {}, leg, 900) == :unknown(:no_table)
+}
+
+test "one impossible leg leaves the voyage with no total" {
+  var plan = coastal()
+  expect total_fuel(plan) == 180.0
+  plan.legs[1].arrival.local = local("2027-03-03 04:59")
+  expect total_fuel(plan) is none
+}
+
+test "the speed that's shown is above the top speed just when the leg is impossible" (
+  leg: Leg,
+  minutes: i32,
+) {
+  match assess(sample_ship(), leg, minutes) {
+    :possible(knots, fuel) => expect knots <= 20 and fuel >= 0
+    :impossible(knots, minutes_short) => {
+      expect (knots else 99) > 20
+      expect assess(sample_ship(), leg, minutes + minutes_short) is :possible(_, _)
+      expect assess(sample_ship(), leg, minutes + minutes_short - 1) is :impossible(_, 1)
+    }
+    :unknown(_) => {}
+  }
+}

@@ -1,0 +1,53 @@
+// Voyages for the tests of several modules.
+import ./calendar { LocalTime, Offset }
+import ./ship { Miles, Rate, Ship }
+import ./voyage { Leg, Port, PortTime, Voyage, Window }
+
+pub fn local(text: Str) -> LocalTime { LocalTime.read(text) else panic("that's a time") }
+
+pub fn window(text: Str) -> Window { Window.read(text) else panic("that's a window") }
+
+pub fn port_at(name: Str, offset: Str) -> Port {
+  Port { name, offset: Offset.read(offset) else panic("that's an offset") }
+}
+
+pub fn leg_of(departure: Str, arrival: Str, miles: Miles) -> Leg {
+  Leg {
+    departure: PortTime { local: local(departure) },
+    arrival: PortTime { local: local(arrival) },
+    miles,
+  }
+}
+
+// It burns 2, 4 and 7 tonnes an hour at 10, 16 and 20 knots.
+pub fn sample_ship() -> Ship {
+  Ship {
+    name: "Petrel",
+    rates: [
+      Rate { knots: 10, tonnes_per_day: 48 },
+      Rate { knots: 16, tonnes_per_day: 96 },
+      Rate { knots: 20, tonnes_per_day: 168 },
+    ],
+  }
+}
+
+pub fn crossing(from: Str, departure: Str, to: Str, arrival: Str, miles: Miles = 100) -> Voyage {
+  Voyage {
+    ship: sample_ship(),
+    ports: [port_at("Here", from), port_at("There", to)],
+    legs: [leg_of(departure, arrival, miles)],
+  }
+}
+
+// Three nights of 15 hours at 16 knots, with 9 hours in each port between.
+pub fn coastal() -> Voyage {
+  Voyage {
+    ship: sample_ship(),
+    ports: ["Aby", "Bow", "Cay", "Dee"].map(name => port_at(name, "0")),
+    legs: [
+      leg_of("2027-03-01 17:00", "2027-03-02 08:00", 240),
+      leg_of("2027-03-02 17:00", "2027-03-03 08:00", 240),
+      leg_of("2027-03-03 17:00", "2027-03-04 08:00", 240),
+    ],
+  }
+}

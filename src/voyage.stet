@@ -1,0 +1,89 @@
+// What the planner enters: the ship, the ports, and the legs between them.
+import json { Json }
+import ./calendar { LocalTime, MinuteOfDay, Offset }
+import ./ship { Headway, Miles, Ship }
+
+// Leg i runs from port i to port i + 1.
+pub data Voyage is Json { ship: Ship = Ship {}, ports: List<Port> = [], legs: List<Leg> = [] }
+  where legs.size == max(ports.size - 1, 0), "must have one leg between each two ports"
+
+pub data Port { name: Text, offset: Offset, windows: List<Window> = [] }
+
+// The times of day at which a port takes arrivals, including both ends. It may span midnight.
+pub data Window { opens: MinuteOfDay, closes: MinuteOfDay }
+
+// `miles` is from berth to berth, so it includes the slow stretches at both ends.
+pub data Leg {
+  departure: PortTime,
+  arrival: PortTime,
+  miles: Miles? = none,
+  slow_out: List<Stretch> = [],
+  slow_in: List<Stretch> = [],
+}
+
+pub data PortTime { local: LocalTime, is_pinned: Bool = false }
+
+// A part of a leg that has a speed limit.
+pub data Stretch { miles: Miles, knots: Headway }
+
+pub Window is Shown {
+  fn text(self) -> Text {
+    "{calendar.clock_text(@opens)}-{calendar.clock_text(@closes)}"
+  }
+}
+
+pub Window is FromText {
+  misfit = "must be two times of day, such as 06:00-09:00"
+
+  fn read(text: Str) -> Window? {
+    (opens, closes) = text.cut('-')
+    Window {
+      opens: try calendar.read_time_of_day(opens.trim()),
+      closes: try calendar.read_time_of_day((try closes).trim()),
+    }
+  }
+}
+
+pub fn Window.has(self, minute: MinuteOfDay) -> Bool {
+  if @opens <= @closes {
+    @opens <= minute <= @closes
+  } else {
+    minute >= @opens or minute <= @closes
+  }
+}
+
+// Whether an arrival at this reading of the port's clock is allowed. With no windows, any is.
+pub fn permits(windows: [Window], reading: Int) -> Bool {
+  windows.is_empty() or windows.any(window => window.has(calendar.minute_of_day(reading)))
+}
+
+pub fn Voyage.departure_utc(self, leg: Size) -> Int {
+  @legs[leg].departure.local.to_utc(@ports[leg].offset)
+}
+
+pub fn Voyage.arrival_utc(self, leg: Size) -> Int {
+  @legs[leg].arrival.local.to_utc(@ports[leg + 1].offset)
+}
+
+// This is negative if the leg ends before it begins.
+pub fn Voyage.sailing_minutes(self, leg: Size) -> Int {
+  // It's the difference between the two ports' readings, less the amount that the clocks gain.
+  claim result
+    == @legs[leg].arrival.local.minutes
+      - @legs[leg].departure.local.minutes
+      - (@ports[leg + 1].offset.minutes - @ports[leg].offset.minutes)
+
+  @arrival_utc(leg) - @departure_utc(leg)
+}
+
+// The first port and the last have no stay.
+pub fn Voyage.stay_minutes(self, port: Size) -> Int? {
+  if port == 0 or port >= @legs.size { return none }
+  @departure_utc(port) - @arrival_utc(port - 1)
+}
+
+pub fn Voyage.misses_window(self, port: Size) -> Bool {
+  port > 0 and not permits(@ports[port].windows, @legs[port - 1].arrival.local.minutes)
+}
+
+pub fn Voyage.leg_name(self, leg: Size) -> Text { "{@ports[leg].name} to {@ports[leg + 1].name}" }
