@@ -1,0 +1,97 @@
+// When the ship's clocks change, on the way from one port's time to the next.
+import ./calendar { OffsetMinutes, day, hour }
+import ./voyage { Voyage }
+
+// Clocks are changed when they show 02:00.
+const change_time = 2 * hour
+
+const half_day = 12 * hour
+
+// At `utc`, the ship's offset goes from `from` to `to`.
+pub data Change { utc: Int, from: Int, to: Int }
+
+// A leg's two ends, in UTC, and the offsets there.
+data Crossing { departure: Int, arrival: Int, from: OffsetMinutes, to: OffsetMinutes }
+
+// How far the hands move. A change of more than 12 hours is a shorter one the other way, along with
+// a day that's skipped or repeated at the date line.
+pub fn hand_minutes(from: Int, to: Int) -> Int {
+  difference = to - from
+  if difference > half_day { return difference - day }
+  if difference < -half_day { difference + day } else { difference }
+}
+
+// 1 if the calendar skips a day, and -1 if it repeats one.
+pub fn days_skipped(from: Int, to: Int) -> Int { (to - from - hand_minutes(from, to)) / day }
+
+// Whether the ship keeps this leg's change for its arrival, for want of a night at sea.
+pub fn changes_on_arrival(plan: Voyage, leg: Size) -> Bool {
+  on_leg(plan, leg).any(change => change.utc == plan.arrival_utc(leg))
+}
+
+pub fn on_leg(plan: Voyage, leg: Size) -> List<Change> {
+  place(Crossing {
+    departure: plan.departure_utc(leg),
+    arrival: plan.arrival_utc(leg),
+    from: plan.ports[leg].offset.minutes,
+    to: plan.ports[leg + 1].offset.minutes,
+  })
+}
+
+// Moves the clocks an hour a night, or as little more as the leg's nights allow.
+fn place(crossing: Crossing) -> List<Change> {
+  if crossing.from == crossing.to { return [] }
+
+  for nights in reverse 1..=max(crossing.hours(), 1) {
+    changes = crossing.spread_over(nights)
+    if changes.all(change => change.utc < crossing.arrival) { return changes }
+  }
+
+  [Change { utc: crossing.arrival, from: crossing.from, to: crossing.to }]
+}
+
+// The hours that the hands move, counting a part of one as a whole.
+fn Crossing.hours(self) -> Int { hand_minutes(@from, @to).abs().ceil_div(hour) }
+
+// Shares the change among this many nights. On a long leg they're spaced out, to follow the sun.
+// The last ones may fall after the arrival.
+fn Crossing.spread_over(self, nights: Int) -> List<Change> {
+  spacing = max((@arrival - @departure) / day / nights, 1)
+  first_night = calendar.next_time_of_day(@departure + @from, change_time) + (spacing - 1) / 2 * day
+  List.filled_by(nights, done => {
+    // The nights are counted on the first port's calendar, so only the hands bring one nearer.
+    utc = first_night + done * spacing * day - @from - @hands_after(done, nights)
+    Change { utc, from: @offset_after(done, nights), to: @offset_after(done + 1, nights) }
+  })
+}
+
+// How far the hands have moved once some of the nights are done. An odd part of an hour comes last.
+fn Crossing.hands_after(self, done: Int, nights: Int) -> Int {
+  total = hand_minutes(@from, @to)
+  moved = min((@hours() * done).ceil_div(nights) * hour, total.abs())
+  if total < 0 { -moved } else { moved }
+}
+
+// The date changes on the night that takes the clocks past 12 hours from UTC, or else on the last.
+fn Crossing.offset_after(self, done: Int, nights: Int) -> Int {
+  if done == 0 { return @from }
+  if done == nights { return @to }
+
+  offset = @from + @hands_after(done, nights)
+  days = days_skipped(@from, @to)
+  if days > 0 and offset < -half_day { return offset + day }
+  if days < 0 and offset > half_day { offset - day } else { offset }
+}
+
+// As in "-2h", "+1h, repeat a day" or "skip a day". It's empty if nothing changes.
+pub fn summary(from: Int, to: Int) -> Text {
+  var parts = List<Text>()
+  hands = hand_minutes(from, to)
+  if hands != 0 {
+    parts.push("{if hands > 0 { "+" } else { "" }}{calendar.duration_text(hands)}")
+  }
+
+  if days_skipped(from, to) > 0 { parts.push("skip a day") }
+  if days_skipped(from, to) < 0 { parts.push("repeat a day") }
+  parts.join(", ")
+}
