@@ -1,6 +1,6 @@
 // What a leg asks of the ship: its speed on the open sea and its fuel, or why it can't be sailed.
 import ./calendar { hour }
-import ./ship { Headway, Miles, Ship, Tenths, Tonnes }
+import ./ship { FineTonnes, Headway, Miles, Ship, Tenths, Tonnes }
 import ./voyage { Leg, Stretch, Voyage }
 
 pub type Passage =
@@ -56,11 +56,12 @@ pub fn assess(ship: Ship, leg: Leg, minutes: Int) -> Passage {
     )
   }
 
+  fuel = burn(ship, route.open_miles, open_minutes)
+    + slow_fuel(ship, leg.slow_out, route.top_speed)
+    + slow_fuel(ship, leg.slow_in, route.top_speed)
   :possible(
     knots: if open_minutes > 0 { speed(route.open_miles, open_minutes) } else { 0 },
-    fuel: burn(ship, route.open_miles, open_minutes)
-      + slow_fuel(ship, leg.slow_out, route.top_speed)
-      + slow_fuel(ship, leg.slow_in, route.top_speed),
+    fuel: Tonnes.from_decimal(fuel, :half_up) else panic("it has fewer places"),
   )
 }
 
@@ -84,10 +85,10 @@ fn speed(miles: Miles, minutes: Int) -> Tenths {
   Tenths.units((miles.units * hour).ceil_div(minutes))
 }
 
-fn slow_fuel(ship: Ship, stretches: [Stretch], top_speed: Headway) -> Tonnes {
+fn slow_fuel(ship: Ship, stretches: [Stretch], top_speed: Headway) -> FineTonnes {
   stretches.sum(stretch => burn(ship, stretch.miles, stretch_minutes(stretch, top_speed)))
 }
 
-fn burn(ship: Ship, miles: Miles, minutes: Size) -> Tonnes {
+fn burn(ship: Ship, miles: Miles, minutes: Size) -> FineTonnes {
   ship.fuel(miles, minutes) else panic("no part of a possible leg is above the top speed")
 }

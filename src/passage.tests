@@ -71,3 +71,10 @@ test "the speed that's shown is above the top speed just when the leg is impossi
     :unknown(_) => {}
   }
 }
+
+test "a leg's fuel is rounded once, and not part by part" {
+  // Each stretch burns 0.233 tonnes.
+  short = Stretch { miles: 0.7, knots: 6 }
+  leg = Leg { ..leg_of_miles(2.1), slow_in: [short, short, short] }
+  expect assess(sample_ship(), leg, 21) == :possible(0, 0.7)
+}

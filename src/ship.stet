@@ -13,6 +13,9 @@ pub type Headway = Tenths where 0.1 <= it <= 99.9
 
 pub type Tonnes = Decimal(1)
 
+// Tonnes to the kilogram, for the parts of a leg, so that only their sum is rounded to a tenth.
+pub type FineTonnes = Decimal(3)
+
 pub data Rate { knots: Knots, tonnes_per_day: TonnesPerDay }
 
 pub data Ship is Json { name: Text = "", rates: List<Rate> = [] }
@@ -34,10 +37,10 @@ pub fn Ship.add_rate(edit self, rate: Rate) -> Size? {
 
 pub fn Ship.remove_rate(edit self, position: Size) { _ = @rates.remove(position) }
 
-// Returns the fuel for a run at a steady speed, to the nearest tenth of a tonne. Consumption
-// follows a straight line between two rows, and below the slowest row it stays at that row's.
-// Returns none if the run is faster than the table goes.
-pub fn Ship.fuel(self, miles: Miles, minutes: Size) -> Tonnes? {
+// Returns the fuel for a run at a steady speed. Consumption follows a straight line between two
+// rows, and below the slowest row it stays at that row's. Returns none if the run is faster than
+// the table goes.
+pub fn Ship.fuel(self, miles: Miles, minutes: Size) -> FineTonnes? {
   // Speeds are compared as the distances that they cover, so that none is ever rounded.
   distance = miles.units * hour
   above = try @rates.find_where(rate => rate.knots.units * minutes >= distance)
@@ -54,6 +57,6 @@ pub fn Ship.fuel(self, miles: Miles, minutes: Size) -> Tonnes? {
 }
 
 // Rounds a fraction that counts tenths of a tonne.
-fn rounded(numerator: Int, denominator: Int) -> Tonnes {
-  Tonnes.units((numerator + denominator / 2) / denominator)
+fn rounded(numerator: Int, denominator: Int) -> FineTonnes {
+  FineTonnes.from_ratio(numerator, denominator * 10, :half_up) else panic("a run's fuel fits")
 }

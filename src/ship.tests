@@ -68,5 +68,5 @@ test "fuel agrees with a plain calculation" (rates: List<Rate>, miles: Miles, ex
   top = ship.top_speed() else panic("it has rows")
   minutes = (miles.units * hour).ceil_div(top.units) + Int(extra) + 1
   fuel = ship.fuel(miles, minutes) else panic("that's below the top speed")
-  expect (F64(fuel) - plain_fuel(ship, F64(miles), F64(minutes) / 60.0)).abs() < 0.0501
+  expect (F64(fuel) - plain_fuel(ship, F64(miles), F64(minutes) / 60.0)).abs() < 0.000501
 }
