@@ -1,4 +1,5 @@
 // Voyages for the tests of several modules.
+import json
 import ./calendar { LocalTime, Offset }
 import ./ship { Miles, Rate, Ship }
 import ./voyage { Leg, Port, PortTime, Voyage, Window }
@@ -50,4 +51,11 @@ pub fn coastal() -> Voyage {
       leg_of("2027-03-03 17:00", "2027-03-04 08:00", 240),
     ],
   }
+}
+
+pub const example_file: [u8] = embed "../example/voyage.json"
+
+// Honolulu to Sydney, as in the README.
+pub fn example() -> Voyage {
+  json.decode<Voyage>(example_file) catch _ { panic("that's a voyage") }
 }
