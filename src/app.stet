@@ -1,5 +1,7 @@
 // The state of the worksheet, and what the planner can do to it. Nothing here draws or saves.
 import ./cells { Cell }
+import ./passage
+import ./ship
 import ./voyage { Voyage }
 
 pub data App {
@@ -9,7 +11,17 @@ pub data App {
   // Ports and legs have different columns, and the cursor keeps its place in each.
   port_column: Size = 0,
   leg_column: Size = 0,
+  entry: Entry? = none,
+  // What the last key did, or why it did nothing.
+  notice: Notice? = none,
+  past: List<Frozen<Voyage>> = [],
+  undone: List<Frozen<Voyage>> = [],
 }
+
+// A value that's being typed.
+pub data Entry { cell: Cell, text: Text, is_refused: Bool = false }
+
+pub data Notice { text: Text, is_refusal: Bool = false }
 
 pub fn App.row_count(self) -> Size { @plan.ports.size + @plan.legs.size }
 
@@ -37,3 +49,54 @@ pub fn App.move_right(edit self, columns: Int) {
 
 // The cursor stops at the edges.
 fn step(position: Size, by: Int, count: Size) -> Size { max(min(position + by, count - 1), 0) }
+
+// Starts to edit the cell under the cursor. A first character replaces what's there.
+pub fn App.begin_entry(edit self, first: Char? = none) {
+  cell = @cell() else return
+  @entry = Entry { cell, text: if first is some(char) { "{char}" } else { cell.text(@plan) } }
+}
+
+// Text that's refused stays, to be corrected.
+pub fn App.finish_entry(edit self) {
+  entry = @entry.take() else return
+  match entry.cell.entered(@plan, entry.text) {
+    some(changed) => @change(changed, "{entry.cell.title()} set")
+    none => @entry = Entry { ..entry, is_refused: true }
+  }
+}
+
+pub fn App.undo(edit self) {
+  earlier = @past.pop() else return @refuse("There's nothing to undo")
+  @undone.push(Frozen.of(@plan))
+  @show(earlier.into_owned(), "Undone")
+}
+
+pub fn App.redo(edit self) {
+  later = @undone.pop() else return @refuse("There's nothing to redo")
+  @past.push(Frozen.of(@plan))
+  @show(later.into_owned(), "Redone")
+}
+
+// Every edit goes through here, so that it can be undone.
+fn App.change(edit self, take changed: Voyage, action: Str) {
+  if changed == @plan { return }
+  @past.push(Frozen.of(@plan))
+  @undone.clear()
+  @show(changed, action)
+}
+
+// Puts a voyage on the sheet, and says what that did to the fuel.
+fn App.show(edit self, take changed: Voyage, action: Str) {
+  var text = "{action}."
+  if passage.total_fuel(@plan) is some(before)
+      and passage.total_fuel(changed) is some(after)
+      and after != before {
+    text = "{action}: {ship.difference_text(after - before)} of fuel."
+  }
+
+  @plan = changed
+  @notice = Notice { text }
+  @move_down(0)
+}
+
+fn App.refuse(edit self, reason: Str) { @notice = Notice { text: "{reason}.", is_refusal: true } }

@@ -1,6 +1,8 @@
-// The values that the planner can enter, and how each is written.
-import ./ship { Tenths }
-import ./voyage { Stretch, Voyage }
+// The values that the planner can enter, and how each is written and read.
+import unicode
+import ./calendar { Offset }
+import ./ship { Headway, Miles, Name, Tenths }
+import ./voyage { Stretch, Voyage, Window }
 
 // Each holds the position of its port or its leg.
 pub type Cell =
@@ -34,6 +36,72 @@ pub fn Cell.text(self, plan: Voyage) -> Text {
     :slow_out(leg) => stretches_text(plan.legs[leg].slow_out)
     :slow_in(leg) => stretches_text(plan.legs[leg].slow_in)
   }
+}
+
+pub table Cell.title(self) -> Str {
+  :port_name(_) => "Port"
+  :offset(_)    => "Offset from UTC"
+  :windows(_)   => "Arrival windows"
+  :departure(_) => "Departure"
+  :arrival(_)   => "Arrival"
+  :miles(_)     => "Distance"
+  :slow_out(_)  => "Slow on leaving"
+  :slow_in(_)   => "Slow on approach"
+}
+
+// What may be typed.
+pub table Cell.hint(self) -> Str {
+  :port_name(_)                => "The port's name"
+  :offset(_)                   => "The port's clock on that day, from -12:00 to +14:00, as in -10 or +5:30"
+  :windows(_)                  => "Local times, as in 06:00-09:00, 22:00-01:00. Leave it empty for any time"
+  :departure(_) or :arrival(_) => "Local time, as in 17:30, 2027-03-01 or 2027-03-01 17:30"
+  :miles(_)                    => "Nautical miles from berth to berth, to a tenth, up to 99999.9"
+  :slow_out(_) or :slow_in(_)  => "Miles@knots, as in 20@12, 2.5@6. Leave it empty for none"
+}
+
+// Returns the voyage with this text typed into the cell, or none if the text doesn't suit it.
+pub fn Cell.entered(self, take plan: Voyage, typed: Str) -> Voyage? {
+  var changed = plan
+  text = unicode.trim(typed)
+  match self {
+    :port_name(port) => changed.ports[port].name = try read_name(text)
+    :offset(port) => changed.ports[port].offset = try Offset.read(text)
+    :windows(port) => changed.ports[port].windows = try read_list(text, item => Window.read(item))
+    :departure(leg) =>
+      changed.legs[leg].departure.local = try changed.legs[leg].departure.local.amended(text)
+    :arrival(leg) =>
+      changed.legs[leg].arrival.local = try changed.legs[leg].arrival.local.amended(text)
+    :miles(leg) => changed.legs[leg].miles = if text.is_empty() {
+      none
+    } else {
+      try read_miles(text)
+    }
+    :slow_out(leg) => changed.legs[leg].slow_out = try read_list(text, read_stretch)
+    :slow_in(leg) => changed.legs[leg].slow_in = try read_list(text, read_stretch)
+  }
+
+  changed
+}
+
+pub fn read_name(text: Str) -> Name? {
+  if text.is_empty() { none } else { Name.of(text) }
+}
+
+fn read_miles(text: Str) -> Miles? { Miles.of(try Tenths.read(text)) }
+
+fn read_stretch(text: Str) -> Stretch? {
+  (miles, knots) = text.cut('@')
+  Stretch {
+    miles: try read_miles(miles.trim()),
+    knots: try Headway.of(try Tenths.read((try knots).trim())),
+  }
+}
+
+fn read_list<T: Owned>(text: Str, read_item: fn(Str) -> T?) -> List<T>? {
+  var items = List<T>()
+  if text.is_empty() { return items }
+  for item in text.split(',') { items.push(try read_item(item.trim())) }
+  items
 }
 
 pub fn number_text(number: Tenths) -> Text { number.text().without_trailing_zeros() }

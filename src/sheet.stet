@@ -6,7 +6,7 @@ import ./cells { Cell }
 import ./clocks
 import ./grid { Box, alarm, caution, muted }
 import ./passage
-import ./ship { Tonnes }
+import ./ship { fuel_text }
 import ./voyage { PortTime, Voyage }
 
 const leg_style = Style { color: :cyan }
@@ -105,5 +105,3 @@ fn leg_row(plan: Voyage, leg: Size) -> List<Box> {
 fn entry_box(text: Str) -> Box {
   if text.is_empty() { box("·", muted) } else { box(text, leg_style) }
 }
-
-pub fn fuel_text(fuel: Tonnes) -> Text { fuel.text().with_commas() }

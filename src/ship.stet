@@ -16,9 +16,14 @@ pub type Tonnes = Decimal(1)
 // Tonnes to the kilogram, for the parts of a leg, so that only their sum is rounded to a tenth.
 pub type FineTonnes = Decimal(3)
 
+// A name goes into the schedules as it is, so it can't hold a line break or an escape.
+pub type Name = Text
+  where it.char_list().all(char => char >= ' ' and not char.is_unsafe_to_print()),
+    "can't have a control character"
+
 pub data Rate { knots: Knots, tonnes_per_day: TonnesPerDay }
 
-pub data Ship is Json { name: Text = "", rates: List<Rate> = [] }
+pub data Ship is Json { name: Name = "", rates: List<Rate> = [] }
   where every i in 1..rates.size { rates[i - 1].knots < rates[i].knots },
     "must list each speed once, slowest first"
 
@@ -59,4 +64,12 @@ pub fn Ship.fuel(self, miles: Miles, minutes: Size) -> FineTonnes? {
 // Rounds a fraction that counts tenths of a tonne.
 fn rounded(numerator: Int, denominator: Int) -> FineTonnes {
   FineTonnes.from_ratio(numerator, denominator * 10, :half_up) else panic("a run's fuel fits")
+}
+
+// As in "1,263.2".
+pub fn fuel_text(fuel: Tonnes) -> Text { fuel.text().with_commas() }
+
+// As in "+8.0 t".
+pub fn difference_text(fuel: Tonnes) -> Text {
+  "{if fuel >= 0 { "+" } else { "" }}{fuel_text(fuel)} t"
 }

@@ -2,19 +2,31 @@
 import extra/term_ui as ui
 import extra/tui { Key, Style }
 import ./app { App }
-import ./grid { alarm }
+import ./grid { alarm, muted }
 import ./passage
 import ./problems
 import ./sheet
+import ./ship
 import ./voyage { Voyage }
 
 const page_rows = 10
 
 pub fn show(edit state: App) {
+  // A notice lasts until the next key.
+  ui.intercept_keys(_ => {
+    state.notice = none
+    false
+  })
+
   title_bar(state.plan)
   ui.separator()
   sheet.show(state)
+  ui.separator()
+  if state.entry is not none { return entry_lines(edit state) }
+
+  notice_line(state)
   cursor_keys(edit state)
+  editing_keys(edit state)
   if ui.is_pressed(:char('q'), help: "quit") { ui.quit() }
   ui.key_help()
 }
@@ -27,9 +39,32 @@ fn title_bar(plan: Voyage) {
       ui.label(count.with_noun("problem", "problems"), style: alarm)
     }
 
-    total = passage.total_fuel(plan).map(fuel => "Fuel {sheet.fuel_text(fuel)} t")
+    total = passage.total_fuel(plan).map(fuel => "Fuel {ship.fuel_text(fuel)} t")
     ui.label(total else "No fuel total", style: Style { bold: true })
   })
+}
+
+fn notice_line(state: App) {
+  notice = state.notice else return ui.label("")
+  ui.label(notice.text, style: if notice.is_refusal { alarm } else { Style { color: :green } })
+}
+
+fn entry_lines(edit state: App) {
+  edit entry = state.entry else return
+  var is_submitted = false
+  ui.row(gap: 1, () => {
+    ui.label("{entry.cell.title()}:", style: Style { bold: true })
+    is_submitted = ui.text_input("entry", edit entry.text)
+  })
+
+  if entry.is_refused {
+    ui.label("Try again. {entry.cell.hint()}", style: alarm)
+  } else {
+    ui.label(entry.cell.hint(), style: muted)
+  }
+
+  if is_submitted { state.finish_entry() }
+  if ui.is_pressed(:escape) { state.entry = none }
 }
 
 fn is_either_pressed(key: Key, letter: Char) -> Bool {
@@ -45,4 +80,18 @@ fn cursor_keys(edit state: App) {
   if ui.is_pressed(:page_down) { state.move_down(page_rows) }
   if ui.is_pressed(:home) { state.move_down(-state.row_count()) }
   if ui.is_pressed(:end) { state.move_down(state.row_count()) }
+}
+
+fn editing_keys(edit state: App) {
+  if ui.is_pressed(:enter, help: "edit") { state.begin_entry() }
+  for first in (if state.cell() is some(:offset(_)) {
+    "+-0123456789"
+  } else {
+    "0123456789"
+  }).chars {
+    if ui.is_pressed(:char(first)) { state.begin_entry(first) }
+  }
+
+  if ui.is_pressed(:char('u'), help: "undo") { state.undo() }
+  if ui.is_pressed(:char('U')) { state.redo() }
 }

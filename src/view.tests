@@ -61,3 +61,35 @@ test "the sheet scrolls to the cursor" {
   expect not worksheet.press("").contains("Sydney +11")
   expect worksheet.press("\x1b[6~").contains("Sydney +11")
 }
+
+test "a typed time updates its leg, and says what it cost" {
+  shown = screen(coastal(), "jjlll18:00\r")
+  expect shown.contains("│ 240 · · 14h 17.2 68.0\n") and shown.contains("Fuel 188.0 t")
+  expect shown.contains("Departure set: +8.0 t of fuel.")
+}
+
+test "a new offset keeps the local times, and changes the legs on both sides" {
+  shown = screen(coastal(), "jjl-1\r")
+  expect shown.contains("16h 15.0 58.7 -1h\nBow -01:00 Tue 02 Mar 08:00 Tue 02 Mar 17:00 9h\n")
+  expect shown.contains("14h 17.2 68.0 +1h\nCay")
+}
+
+test "Enter edits what's there, and letters don't act as commands" {
+  expect screen(coastal(), "\r quay\r").contains("Aby quay +00:00")
+}
+
+test "refused text stays to be corrected, and Escape drops it" {
+  var worksheet = desk(coastal())
+  expect worksheet.press("j24x\r").contains("Distance: 24x\nTry again.")
+  expect not worksheet.press("\x1b").contains("24x") and worksheet.state.plan == coastal()
+}
+
+test "edits are undone and redone in order, and a new one ends the redoing" {
+  var worksheet = desk(coastal())
+  _ = worksheet.press("j100\r200\ruu")
+  expect worksheet.state.plan == coastal()
+  expect worksheet.press("u").contains("nothing to undo")
+  expect worksheet.press("U").contains("│ 100 ")
+  expect worksheet.press("150\rU").contains("nothing to redo")
+  expect not worksheet.press("j").contains("nothing to redo")
+}

@@ -1,13 +1,13 @@
 // What the planner enters: the ship, the ports, and the legs between them.
 import json { Json }
 import ./calendar { LocalTime, MinuteOfDay, Offset }
-import ./ship { Headway, Miles, Ship }
+import ./ship { Headway, Miles, Name, Ship }
 
 // Leg i runs from port i to port i + 1.
 pub data Voyage is Json { ship: Ship = Ship {}, ports: List<Port> = [], legs: List<Leg> = [] }
   where legs.size == max(ports.size - 1, 0), "must have one leg between each two ports"
 
-pub data Port { name: Text, offset: Offset, windows: List<Window> = [] }
+pub data Port { name: Name, offset: Offset, windows: List<Window> = [] }
 
 // The times of day at which a port takes arrivals, including both ends. It may span midnight.
 pub data Window { opens: MinuteOfDay, closes: MinuteOfDay }

@@ -1,0 +1,32 @@
+import ./samples { coastal, example }
+
+fn after_typing(cell: Cell, typed: Str) -> Text? { cell.text(try cell.entered(coastal(), typed)) }
+
+test "each kind of cell reads what's typed" {
+  expect after_typing(:port_name(1), " Île des Pins ") == "Île des Pins"
+  expect after_typing(:offset(1), "5:45") == "+05:45"
+  expect after_typing(:windows(1), "6-9,2230 - 1") == "06:00-09:00, 22:30-01:00"
+  expect after_typing(:departure(1), "1830") == "2027-03-02 18:30"
+  expect after_typing(:arrival(1), "2027-03-09") == "2027-03-09 08:00"
+  expect after_typing(:miles(1), "1200.5") == "1200.5" and after_typing(:miles(1), "1200") == "1200"
+  expect after_typing(each(Cell.slow_in(1), Cell.slow_out(1)), "20@12,2.5 @ 6") == "20@12, 2.5@6"
+}
+
+test "lists and distances can be emptied, but names, offsets and times can't" {
+  expect after_typing(each(Cell.windows(1), Cell.miles(1), Cell.slow_in(1)), " ") == ""
+  expect after_typing(each(Cell.port_name(1), Cell.offset(1), Cell.arrival(1)), " ") is none
+}
+
+test "what doesn't suit a cell is refused" {
+  expect after_typing(:port_name(1), each("a\nb", "a\x1b[2J", "a\u{202e}b")) is none
+  expect after_typing(:windows(1), each("6", "6-", "6-9,", "6-25")) is none
+  expect after_typing(:miles(1), each("-1", "100000", "1.25", "1,200", "far")) is none
+  expect after_typing(:slow_in(1), each("5", "5@0", "5@100", "-5@6", "2,5@6")) is none
+}
+
+test "typing a cell's own text changes nothing" {
+  plan = example()
+  for cell in of_port(plan, each(0..6)) + of_leg(each(0..5)) {
+    if cell is some(present) { expect present.entered(plan, present.text(plan)) == plan }
+  }
+}
