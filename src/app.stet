@@ -1,11 +1,15 @@
 // The state of the worksheet, and what the planner can do to it. Nothing here draws or saves.
+import unicode
 import ./cells { Cell }
 import ./passage
+import ./route
 import ./ship
 import ./voyage { Voyage }
 
 pub data App {
   plan: Voyage,
+  // When the sheet was opened, as a reading in UTC. A new voyage starts from there.
+  opened: Int = 0,
   // Ports and legs take turns down the sheet, so port i is on row 2i.
   row: Size = 0,
   // Ports and legs have different columns, and the cursor keeps its place in each.
@@ -19,7 +23,18 @@ pub data App {
 }
 
 // A value that's being typed.
-pub data Entry { cell: Cell, text: Text, is_refused: Bool = false }
+pub data Entry { target: Target, text: Text = "", is_refused: Bool = false }
+
+// A new port holds the position that it will have.
+pub type Target = cell(Cell) | new_port(Size)
+
+// The title and the hint for what's being typed.
+pub fn Target.prompt(self) -> (Str, Str) {
+  match self {
+    :cell(cell) => (cell.title(), cell.hint())
+    :new_port(_) => ("New port", "The port's name")
+  }
+}
 
 pub data Notice { text: Text, is_refusal: Bool = false }
 
@@ -53,16 +68,56 @@ fn step(position: Size, by: Int, count: Size) -> Size { max(min(position + by, c
 // Starts to edit the cell under the cursor. A first character replaces what's there.
 pub fn App.begin_entry(edit self, first: Char? = none) {
   cell = @cell() else return
-  @entry = Entry { cell, text: if first is some(char) { "{char}" } else { cell.text(@plan) } }
+  @entry = Entry {
+    target: :cell(cell),
+    text: if first is some(char) { "{char}" } else { cell.text(@plan) },
+  }
+}
+
+// Asks for the name of a port to go after the cursor, or before it.
+pub fn App.begin_new_port(edit self, is_before: Bool) {
+  position = if @plan.ports.is_empty() or (is_before and @is_on_port()) {
+    @row / 2
+  } else {
+    @row / 2 + 1
+  }
+
+  @entry = Entry { target: :new_port(position) }
 }
 
 // Text that's refused stays, to be corrected.
 pub fn App.finish_entry(edit self) {
   entry = @entry.take() else return
-  match entry.cell.entered(@plan, entry.text) {
-    some(changed) => @change(changed, "{entry.cell.title()} set")
-    none => @entry = Entry { ..entry, is_refused: true }
+  is_accepted = match entry.target {
+    :cell(cell) => @set_cell(cell, entry.text)
+    :new_port(position) => @add_port(position, entry.text)
   }
+
+  if not is_accepted { @entry = Entry { ..entry, is_refused: true } }
+}
+
+fn App.set_cell(edit self, cell: Cell, typed: Str) -> Bool {
+  changed = cell.entered(@plan, typed) else return false
+  @change(changed, "{cell.title()} set")
+  true
+}
+
+fn App.add_port(edit self, position: Size, typed: Str) -> Bool {
+  name = cells.read_name(unicode.trim(typed)) else return false
+  match route.with_port(@plan, position, name, @opened) {
+    some(changed) => {
+      @change(changed, "{name} added")
+      (@row, @port_column) = (2 * position, 0)
+    }
+    none => @refuse("That would run off the calendar")
+  }
+
+  true
+}
+
+pub fn App.remove_port(edit self) {
+  if @plan.ports.is_empty() or not @is_on_port() { return @refuse("Move to a port to delete it") }
+  @change(route.without_port(@plan, @row / 2), "{@plan.ports[@row / 2].name} deleted")
 }
 
 pub fn App.undo(edit self) {

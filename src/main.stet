@@ -41,7 +41,7 @@ fn main() -> u8 {
     return io.report(1, "cruise: can't open voyage.json: {e}")
   }
 
-  var app = App { plan }
+  var app = App { plan, opened: Clock.now().seconds() / 60 }
   ending = run_on_screen(edit app) catch e {
     return io.report(1, "cruise: can't use the terminal: {e}")
   }

@@ -51,16 +51,17 @@ fn notice_line(state: App) {
 
 fn entry_lines(edit state: App) {
   edit entry = state.entry else return
+  (title, hint) = entry.target.prompt()
   var is_submitted = false
   ui.row(gap: 1, () => {
-    ui.label("{entry.cell.title()}:", style: Style { bold: true })
+    ui.label("{title}:", style: Style { bold: true })
     is_submitted = ui.text_input("entry", edit entry.text)
   })
 
   if entry.is_refused {
-    ui.label("Try again. {entry.cell.hint()}", style: alarm)
+    ui.label("Try again. {hint}", style: alarm)
   } else {
-    ui.label(entry.cell.hint(), style: muted)
+    ui.label(hint, style: muted)
   }
 
   if is_submitted { state.finish_entry() }
@@ -92,6 +93,9 @@ fn editing_keys(edit state: App) {
     if ui.is_pressed(:char(first)) { state.begin_entry(first) }
   }
 
+  if ui.is_pressed(:char('n'), help: "new") { state.begin_new_port(is_before: false) }
+  if ui.is_pressed(:char('N')) { state.begin_new_port(is_before: true) }
+  if ui.is_pressed(:char('d'), help: "delete") { state.remove_port() }
   if ui.is_pressed(:char('u'), help: "undo") { state.undo() }
   if ui.is_pressed(:char('U')) { state.redo() }
 }

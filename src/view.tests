@@ -93,3 +93,19 @@ test "edits are undone and redone in order, and a new one ends the redoing" {
   expect worksheet.press("150\rU").contains("nothing to redo")
   expect not worksheet.press("j").contains("nothing to redo")
 }
+
+fn port_names(plan: Voyage, keys: Str) -> Text {
+  var worksheet = desk(plan)
+  _ = worksheet.press(keys)
+  worksheet.state.plan.ports.map(port => "{port.name}").join(" ")
+}
+
+test "ports are added after or before the cursor, and deleted under it" {
+  expect port_names(Voyage {}, "nOslo\rnKiel\rNRiga\r") == "Oslo Riga Kiel"
+  expect port_names(coastal(), "NOslo\r") == "Oslo Aby Bow Cay Dee"
+  expect port_names(coastal(), "j{each("n", "N")}Oslo\r") == "Aby Oslo Bow Cay Dee"
+  expect port_names(coastal(), "n \r\x1b") == "Aby Bow Cay Dee"
+  expect port_names(coastal(), "jjd") == "Aby Cay Dee"
+  expect port_names(coastal(), "jd") == "Aby Bow Cay Dee"
+  expect port_names(coastal(), "\x1b[Fddddduu") == "Aby Bow"
+}
