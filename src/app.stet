@@ -18,6 +18,8 @@ pub data App {
   entry: Entry? = none,
   // What the last key did, or why it did nothing.
   notice: Notice? = none,
+  // Why the last save failed, for as long as there's unsaved work.
+  save_failure: Text? = none,
   past: List<Frozen<Voyage>> = [],
   undone: List<Frozen<Voyage>> = [],
 }

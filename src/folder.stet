@@ -3,11 +3,51 @@ import io
 import json
 import ./voyage { Voyage }
 
-// A folder that has no voyage yet starts with an empty one.
-pub fn load(folder: Path) -> Voyage {
-  bytes = io.read("{folder}/voyage.json") catch io.Error { reason: :missing, .. } {
-    return Voyage {}
-  }
+// How long to wait for another copy of the program that's saving.
+const lock_wait = 2s
 
+// The file holds `saved`, or else `attempted`, since a save that fails may still have happened.
+pub type Folder { path: Path, saved: Frozen<Voyage>, attempted: Frozen<Voyage> }
+
+pub data ChangedElsewhere {}
+
+pub ChangedElsewhere is Shown {
+  fn text(self) -> LogLine { "something else has changed voyage.json" }
+}
+
+// A folder that has no voyage yet starts with an empty one. Nothing is written until it's edited.
+pub fn open(take path: Path) -> (Folder, Voyage) {
+  plan = load(path)
+  (Folder { path, saved: Frozen.of(plan), attempted: Frozen.of(plan) }, plan)
+}
+
+fn load(path: Path) -> Voyage {
+  bytes = io.read("{path}/voyage.json") catch io.Error { reason: :missing, .. } { return Voyage {} }
   json.decode_saved<Voyage>(bytes)
 }
+
+pub fn Folder.holds(self, plan: Voyage) -> Bool {
+  @saved.value == plan and @attempted.value == plan
+}
+
+// Fails, and leaves the file alone, if it holds something that this program didn't put there.
+pub fn Folder.save(edit self, plan: Voyage) {
+  if @holds(plan) { return }
+
+  io.make_folders(@path)
+  file: Path = "{@path}/voyage.json"
+  io.update(file, wait: lock_wait, contents => {
+    if contents is some(bytes) {
+      found = json.decode_saved<Voyage>(bytes) catch _ { fail ChangedElsewhere {} }
+      if found != @saved.value and found != @attempted.value { fail ChangedElsewhere {} }
+      @saved = Frozen.of(found)
+    }
+
+    @attempted = Frozen.of(plan)
+    "{to_json(plan)}\n".into_bytes()
+  })
+
+  @saved = @attempted
+}
+
+pub fn to_json(plan: Voyage) -> Text { json.pretty(json.encode(plan)) }

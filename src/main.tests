@@ -1,6 +1,7 @@
 // These tests run the real main on a fake terminal. Time is simulated, so waiting takes no time.
 import sockets { FakeSignals }
 import system { FakeDisk, FakeEnv, FakeLog, FakeStdin, FakeStdout }
+import tasks
 import unix { FakeTerminal }
 import ./samples
 
@@ -52,4 +53,42 @@ test "a file that isn't a voyage is refused, and left alone" {
   Stdin.after(1s, "q")
   expect main() == 1 and Fs.files["trip/voyage.json"] == contents
   expect Log.lines.any(line => line.contains("can't open voyage.json"))
+}
+
+fn saved_ports() -> List<Text> { folder.open("trip").1.ports.map(port => "{port.name}") }
+
+test "an edit is saved while the sheet is still open" {
+  run_as_written()
+  Stdin.after(1s, "nOslo\r")
+  Stdin.after(3s, "q")
+  (exit_code, early) = tasks.all(
+    () => main(),
+    () => {
+      _ = tasks.sleep(2s)
+      saved_ports()
+    },
+  )
+
+  expect exit_code == 0 and early == ["Oslo"]
+}
+
+test "an edit made at the last moment is saved, however the program ends" {
+  run_as_written()
+  Stdin.after(1s, "nOslo\r")
+  match each("q", "\x03", "signal") {
+    "signal" => Signals.after(1010ms, :term)
+    key => Stdin.after(1010ms, key)
+  }
+
+  _ = main()
+  expect saved_ports() == ["Oslo"]
+}
+
+test "work that can't be saved is flagged, and printed at the end" {
+  run_as_written()
+  Fs.free_bytes = 0
+  Stdin.after(1s, "nOslo\r")
+  Stdin.after(2s, "q")
+  expect main() == 1
+  expect Stdout.out.contains("NOT SAVED") and Stdout.out.contains(`"name": "Oslo"`)
 }

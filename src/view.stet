@@ -19,6 +19,7 @@ pub fn show(edit state: App) {
   })
 
   title_bar(state.plan)
+  if state.save_failure is some(reason) { ui.label("NOT SAVED: {reason}", style: alarm) }
   ui.separator()
   sheet.show(state)
   ui.separator()

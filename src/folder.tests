@@ -1,0 +1,68 @@
+import sim
+import system { FakeDisk, FakeLog }
+import tasks
+import ./samples { coastal, example }
+
+with Fs, Disk, FileInfo, FileControl = FakeDisk.new(), Log = FakeLog.new()
+
+fn save_in_new_run(plan: Voyage) {
+  var folder = open("trip").0
+  folder.save(plan)
+}
+
+test "a voyage is read back as it was saved" (plan: Voyage) {
+  save_in_new_run(plan)
+  expect load("trip") == plan
+}
+
+test "looking at a voyage writes nothing" {
+  save_in_new_run(Voyage {})
+  expect Fs.files.is_empty() and not Fs.is_folder("trip")
+}
+
+test "a file that something else has changed isn't overwritten" {
+  var folder = open("trip").0
+  folder.save(coastal())
+  contents = each("half an edit", to_json(example()))
+  Fs.files["trip/voyage.json"] = copy contents.bytes
+  expect folder.save(Voyage {}) fails ChangedElsewhere {}
+  expect Fs.files["trip/voyage.json"] == contents
+}
+
+test "of two planners who save at once, one is told" {
+  folder = open("trip").0
+  plans = [coastal(), example()]
+  were_saved = tasks.map(plans, plan => {
+    var own = copy folder
+    own.save(plan) catch ChangedElsewhere(_) { return false }
+    true
+  })
+
+  expect were_saved.count(is_saved => is_saved) == 1
+  expect load("trip") == plans[were_saved.find(true) else panic("one was")]
+}
+
+test "after a failing disk, the file is whole and saving goes on" {
+  save_in_new_run(coastal())
+  var folder = open("trip").0
+  plans = [example(), Voyage {}]
+  simulate(() => {
+    for plan in plans {
+      folder.save(plan) catch io.Error(_) {}
+    }
+  })
+
+  expect load("trip") == coastal() or plans.has(load("trip"))
+  folder.save(coastal())
+  expect load("trip") == coastal()
+}
+
+test "a crash or a power cut leaves the old voyage or the new one" {
+  save_in_new_run(coastal())
+  simulate(() => sim.with_crashes(() => {
+    save_in_new_run(example()) catch io.Error(_) {}
+  }))
+
+  Disk.restart(Sim.below(9))
+  expect [coastal(), example()].has(load("trip"))
+}
