@@ -6,15 +6,23 @@ import ./route
 import ./ship
 import ./voyage { Voyage }
 
+pub table Page | title: Str {
+  itinerary    | "Itinerary"
+  ship         | "Ship"
+}
+
 pub data App {
   plan: Voyage,
   // When the sheet was opened, as a reading in UTC. A new voyage starts from there.
   opened: Int = 0,
+  page: Page = :itinerary,
   // Ports and legs take turns down the sheet, so port i is on row 2i.
   row: Size = 0,
   // Ports and legs have different columns, and the cursor keeps its place in each.
   port_column: Size = 0,
   leg_column: Size = 0,
+  // The ship's name is on row 0, above its table.
+  ship_row: Size = 0,
   entry: Entry? = none,
   // What the last key did, or why it did nothing.
   notice: Notice? = none,
@@ -28,13 +36,14 @@ pub data App {
 pub data Entry { target: Target, text: Text = "", is_refused: Bool = false }
 
 // A new port holds the position that it will have.
-pub type Target = cell(Cell) | new_port(Size)
+pub type Target = cell(Cell) | new_port(Size) | new_rate
 
 // The title and the hint for what's being typed.
 pub fn Target.prompt(self) -> (Str, Str) {
   match self {
     :cell(cell) => (cell.title(), cell.hint())
     :new_port(_) => ("New port", "The port's name")
+    :new_rate => ("New speed", cells.rate_hint)
   }
 }
 
@@ -54,10 +63,21 @@ fn App.cells_in_row(self) -> List<Cell?> {
 
 // The cell under the cursor, unless the cursor is on a blank.
 pub fn App.cell(self) -> Cell? {
+  if @page is :ship {
+    return if @ship_row == 0 { :ship_name } else { :rate(@ship_row - 1) }
+  }
+
   if @plan.ports.is_empty() { none } else { @cells_in_row()[@column()] }
 }
 
-pub fn App.move_down(edit self, rows: Int) { @row = step(@row, rows, @row_count()) }
+pub fn App.turn_page(edit self, pages: Int) {
+  @page = Page.all[(Int(@page) + pages).floor_mod(Page.all.size)]
+}
+
+pub fn App.move_down(edit self, rows: Int) {
+  if @page is :ship { @ship_row = step(@ship_row, rows, @plan.ship.rates.size + 1) }
+  if @page is :itinerary { @row = step(@row, rows, @row_count()) }
+}
 
 pub fn App.move_right(edit self, columns: Int) {
   column = step(@column(), columns, @cells_in_row().size)
@@ -93,6 +113,7 @@ pub fn App.finish_entry(edit self) {
   is_accepted = match entry.target {
     :cell(cell) => @set_cell(cell, entry.text)
     :new_port(position) => @add_port(position, entry.text)
+    :new_rate => @add_rate(entry.text)
   }
 
   if not is_accepted { @entry = Entry { ..entry, is_refused: true } }
@@ -101,6 +122,7 @@ pub fn App.finish_entry(edit self) {
 fn App.set_cell(edit self, cell: Cell, typed: Str) -> Bool {
   changed = cell.entered(@plan, typed) else return false
   @change(changed, "{cell.title()} set")
+  if cell is :rate(_) { @go_to_rate(typed) }
   true
 }
 
@@ -120,6 +142,29 @@ fn App.add_port(edit self, position: Size, typed: Str) -> Bool {
 pub fn App.remove_port(edit self) {
   if @plan.ports.is_empty() or not @is_on_port() { return @refuse("Move to a port to delete it") }
   @change(route.without_port(@plan, @row / 2), "{@plan.ports[@row / 2].name} deleted")
+}
+
+fn App.add_rate(edit self, typed: Str) -> Bool {
+  rate = cells.read_rate(typed) else return false
+  var changed = copy @plan
+  if changed.ship.add_rate(rate) is none { return false }
+  @change(changed, "Speed added")
+  @go_to_rate(typed)
+  true
+}
+
+// The table is kept in order, so the cursor follows a row to its place.
+fn App.go_to_rate(edit self, typed: Str) {
+  @ship_row = 1
+    + (@plan.ship.rates.find_where(rate => rate == cells.read_rate(typed))
+      else panic("it was just entered"))
+}
+
+pub fn App.remove_rate(edit self) {
+  some(:rate(row)) = @cell() else return @refuse("Move to a speed to delete it")
+  var changed = copy @plan
+  changed.ship.remove_rate(row)
+  @change(changed, "Speed deleted")
 }
 
 pub fn App.undo(edit self) {
@@ -153,7 +198,8 @@ fn App.show(edit self, take changed: Voyage, action: Str) {
 
   @plan = changed
   @notice = Notice { text }
-  @move_down(0)
+  @row = step(@row, 0, @row_count())
+  @ship_row = step(@ship_row, 0, @plan.ship.rates.size + 1)
 }
 
 fn App.refuse(edit self, reason: Str) { @notice = Notice { text: "{reason}.", is_refusal: true } }

@@ -1,10 +1,10 @@
 // The values that the planner can enter, and how each is written and read.
 import unicode
 import ./calendar { Offset }
-import ./ship { Headway, Miles, Name, Tenths }
+import ./ship { Headway, Miles, Knots, Name, Rate, Tenths, TonnesPerDay }
 import ./voyage { Stretch, Voyage, Window }
 
-// Each holds the position of its port or its leg.
+// Each holds the position of its port, its leg or its row of the ship's table.
 pub type Cell =
   | port_name(Size)
   | offset(Size)
@@ -14,6 +14,8 @@ pub type Cell =
   | miles(Size)
   | slow_out(Size)
   | slow_in(Size)
+  | ship_name
+  | rate(Size)
 
 // The first port has no arrival, and the last has no departure.
 pub fn of_port(plan: Voyage, port: Size) -> List<Cell?> {
@@ -35,6 +37,8 @@ pub fn Cell.text(self, plan: Voyage) -> Text {
     :miles(leg) => if plan.legs[leg].miles is some(miles) { number_text(miles) } else { "" }
     :slow_out(leg) => stretches_text(plan.legs[leg].slow_out)
     :slow_in(leg) => stretches_text(plan.legs[leg].slow_in)
+    :ship_name => plan.ship.name
+    :rate(row) => rate_text(plan.ship.rates[row])
   }
 }
 
@@ -47,7 +51,11 @@ pub table Cell.title(self) -> Str {
   :miles(_)     => "Distance"
   :slow_out(_)  => "Slow on leaving"
   :slow_in(_)   => "Slow on approach"
+  :ship_name    => "Ship"
+  :rate(_)      => "Consumption"
 }
+
+pub const rate_hint = "Knots and tonnes a day, as in 18 119.5. Each speed is listed once"
 
 // What may be typed.
 pub table Cell.hint(self) -> Str {
@@ -57,6 +65,8 @@ pub table Cell.hint(self) -> Str {
   :departure(_) or :arrival(_) => "Local time, as in 17:30, 2027-03-01 or 2027-03-01 17:30"
   :miles(_)                    => "Nautical miles from berth to berth, to a tenth, up to 99999.9"
   :slow_out(_) or :slow_in(_)  => "Miles@knots, as in 20@12, 2.5@6. Leave it empty for none"
+  :ship_name                   => "The ship's name"
+  :rate(_)                     => rate_hint
 }
 
 // Returns the voyage with this text typed into the cell, or none if the text doesn't suit it.
@@ -78,6 +88,11 @@ pub fn Cell.entered(self, take plan: Voyage, typed: Str) -> Voyage? {
     }
     :slow_out(leg) => changed.legs[leg].slow_out = try read_list(text, read_stretch)
     :slow_in(leg) => changed.legs[leg].slow_in = try read_list(text, read_stretch)
+    :ship_name => changed.ship.name = try Name.of(text)
+    :rate(row) => {
+      changed.ship.remove_rate(row)
+      _ = try changed.ship.add_rate(try read_rate(text))
+    }
   }
 
   changed
@@ -85,6 +100,14 @@ pub fn Cell.entered(self, take plan: Voyage, typed: Str) -> Voyage? {
 
 pub fn read_name(text: Str) -> Name? {
   if text.is_empty() { none } else { Name.of(text) }
+}
+
+pub fn read_rate(text: Str) -> Rate? {
+  [knots, tonnes] = text.words().list() else return none
+  Rate {
+    knots: try Knots.of(try Tenths.read(knots)),
+    tonnes_per_day: try TonnesPerDay.of(try Tenths.read(tonnes)),
+  }
 }
 
 fn read_miles(text: Str) -> Miles? { Miles.of(try Tenths.read(text)) }
@@ -108,4 +131,8 @@ pub fn number_text(number: Tenths) -> Text { number.text().without_trailing_zero
 
 fn stretches_text(stretches: [Stretch]) -> Text {
   stretches.map(stretch => "{number_text(stretch.miles)}@{number_text(stretch.knots)}").join(", ")
+}
+
+fn rate_text(rate: Rate) -> Text {
+  "{number_text(rate.knots)} {number_text(rate.tonnes_per_day)}"
 }

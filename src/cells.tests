@@ -21,6 +21,7 @@ test "what doesn't suit a cell is refused" {
   expect after_typing(:port_name(1), each("a\nb", "a\x1b[2J", "a\u{202e}b")) is none
   expect after_typing(:windows(1), each("6", "6-", "6-9,", "6-25")) is none
   expect after_typing(:miles(1), each("-1", "100000", "1.25", "1,200", "far")) is none
+  expect after_typing(:rate(0), each("", "9", "9 1 2", "100 5", "9 -1", "9 10000", "16 5")) is none
   expect after_typing(:slow_in(1), each("5", "5@0", "5@100", "-5@6", "2,5@6")) is none
 }
 

@@ -1,13 +1,13 @@
 // What the screen shows, and what each key does.
 import extra/term_ui as ui
 import extra/tui { Key, Style }
-import ./app { App }
+import ./app { App, Entry, Page }
 import ./grid { alarm, muted }
 import ./passage
 import ./problems
 import ./sheet
 import ./ship
-import ./voyage { Voyage }
+import ./ship_sheet
 
 const page_rows = 10
 
@@ -18,23 +18,42 @@ pub fn show(edit state: App) {
     false
   })
 
-  title_bar(state.plan)
+  title_bar(state)
   if state.save_failure is some(reason) { ui.label("NOT SAVED: {reason}", style: alarm) }
   ui.separator()
-  sheet.show(state)
+  match state.page {
+    :itinerary => sheet.show(state)
+    :ship => ship_sheet.show(state)
+  }
+
   ui.separator()
   if state.entry is not none { return entry_lines(edit state) }
 
   notice_line(state)
-  cursor_keys(edit state)
-  editing_keys(edit state)
+  match state.page {
+    :itinerary => itinerary_keys(edit state)
+    :ship => ship_keys(edit state)
+  }
+
+  if ui.is_pressed(:char('u'), help: "undo") { state.undo() }
+  if ui.is_pressed(:char('U')) { state.redo() }
+  if ui.is_pressed(:tab, help: "page") { state.turn_page(1) }
+  if ui.is_pressed(:tab, mods: :shift) { state.turn_page(-1) }
   if ui.is_pressed(:char('q'), help: "quit") { ui.quit() }
   ui.key_help()
 }
 
-fn title_bar(plan: Voyage) {
+fn title_bar(state: App) {
+  plan = state.plan
   ui.row(gap: 2, () => {
-    ui.label(plan.ship.name, width: :fill)
+    for page in Page.all {
+      ui.label(
+        page.title,
+        style: if page == state.page { Style { bold: true, underline: true } } else { muted },
+      )
+    }
+
+    ui.label(plan.ship.name, align: :right, width: :fill)
     count = problems.all(plan).size
     if count > 0 {
       ui.label(count.with_noun("problem", "problems"), style: alarm)
@@ -73,30 +92,33 @@ fn is_either_pressed(key: Key, letter: Char) -> Bool {
   ui.is_pressed(key) or ui.is_pressed(:char(letter))
 }
 
-fn cursor_keys(edit state: App) {
+// The keys that both of the editable pages have.
+fn grid_keys(edit state: App) {
   if is_either_pressed(:up, 'k') { state.move_down(-1) }
   if is_either_pressed(:down, 'j') { state.move_down(1) }
-  if is_either_pressed(:left, 'h') { state.move_right(-1) }
-  if is_either_pressed(:right, 'l') { state.move_right(1) }
   if ui.is_pressed(:page_up) { state.move_down(-page_rows) }
   if ui.is_pressed(:page_down) { state.move_down(page_rows) }
-  if ui.is_pressed(:home) { state.move_down(-state.row_count()) }
-  if ui.is_pressed(:end) { state.move_down(state.row_count()) }
-}
+  if ui.is_pressed(:home) { state.move_down(-Size.largest()) }
+  if ui.is_pressed(:end) { state.move_down(Size.largest()) }
 
-fn editing_keys(edit state: App) {
   if ui.is_pressed(:enter, help: "edit") { state.begin_entry() }
-  for first in (if state.cell() is some(:offset(_)) {
-    "+-0123456789"
-  } else {
-    "0123456789"
-  }).chars {
+  openers = if state.cell() is some(:offset(_)) { "+-0123456789" } else { "0123456789" }
+  for first in openers.chars {
     if ui.is_pressed(:char(first)) { state.begin_entry(first) }
   }
+}
 
+fn itinerary_keys(edit state: App) {
+  grid_keys(edit state)
+  if is_either_pressed(:left, 'h') { state.move_right(-1) }
+  if is_either_pressed(:right, 'l') { state.move_right(1) }
   if ui.is_pressed(:char('n'), help: "new") { state.begin_new_port(is_before: false) }
   if ui.is_pressed(:char('N')) { state.begin_new_port(is_before: true) }
-  if ui.is_pressed(:char('d'), help: "delete") { state.remove_port() }
-  if ui.is_pressed(:char('u'), help: "undo") { state.undo() }
-  if ui.is_pressed(:char('U')) { state.redo() }
+  if ui.is_pressed(:char('d')) { state.remove_port() }
+}
+
+fn ship_keys(edit state: App) {
+  grid_keys(edit state)
+  if ui.is_pressed(:char('n'), help: "new speed") { state.entry = Entry { target: :new_rate } }
+  if ui.is_pressed(:char('d'), help: "delete") { state.remove_rate() }
 }

@@ -1,6 +1,7 @@
 // A Session runs the view with no terminal.
 import extra/tui { Frame }
 import ./samples { coastal, crossing, example, local, window }
+import ./voyage { Voyage }
 
 type Desk { state: App, session: ui.Session }
 
@@ -108,4 +109,21 @@ test "ports are added after or before the cursor, and deleted under it" {
   expect port_names(coastal(), "jjd") == "Aby Cay Dee"
   expect port_names(coastal(), "jd") == "Aby Bow Cay Dee"
   expect port_names(coastal(), "\x1b[Fddddduu") == "Aby Bow"
+}
+
+test "the ship's page lists its table" {
+  expect screen(coastal(), "\t").contains("16.0 96.0 4.00 25.0\n20.0 168.0 7.00 35.0 top speed")
+  expect screen(coastal(), "\t\r II\r").contains("Ship: Petrel II")
+}
+
+test "a change to the table changes the legs" {
+  expect screen(coastal(), "\tjj16 120\r").contains("Consumption set: +45.0 t of fuel.")
+  expect screen(coastal(), "\tjjdd\x1b[Z").contains("16.0 IMPOSSIBLE")
+  expect screen(coastal(), "\tjddd\x1b[Z").contains("15h ? ?")
+}
+
+test "the cursor follows a speed to its place in the table" {
+  expect selected(coastal(), "\tn12 60\r").words().list() == ["12.0", "60.0"]
+  expect selected(coastal(), "\tj22 200\r").words().list() == ["22.0", "200.0"]
+  expect screen(coastal(), "\tn16 1\r").contains("Try again.")
 }
