@@ -1,10 +1,14 @@
 // The state of the worksheet, and what the planner can do to it. Nothing here draws or saves.
 import unicode
+import ./adjust
+import ./calendar
 import ./cells { Cell }
 import ./passage
 import ./route
 import ./ship
-import ./voyage { Voyage }
+import ./voyage { Slot, Voyage }
+
+const off_calendar = "That would run off the calendar"
 
 pub table Page | title: Str {
   itinerary    | "Itinerary"
@@ -133,7 +137,7 @@ fn App.add_port(edit self, position: Size, typed: Str) -> Bool {
       @change(changed, "{name} added")
       (@row, @port_column) = (2 * position, 0)
     }
-    none => @refuse("That would run off the calendar")
+    none => @refuse(off_calendar)
   }
 
   true
@@ -165,6 +169,41 @@ pub fn App.remove_rate(edit self) {
   var changed = copy @plan
   changed.ship.remove_rate(row)
   @change(changed, "Speed deleted")
+}
+
+// What moves along with the cursor: the time that it's on, both of its port's, or all that follow.
+pub type Reach = time | call | onward
+
+fn App.slot(self) -> Slot? {
+  match try @cell() {
+    :departure(leg) => 2 * leg
+    :arrival(leg) => 2 * leg + 1
+    else => none
+  }
+}
+
+pub fn App.toggle_pin(edit self) {
+  slot = @slot() else return @refuse("Move to a time to pin it")
+  var changed = copy @plan
+  changed.toggle_pin(slot)
+  @change(changed, if @plan.time(slot).is_pinned { "Unpinned" } else { "Pinned" })
+}
+
+pub fn App.shift(edit self, reach: Reach, minutes: Int) {
+  slot = @slot() else return @refuse("Move to an arrival or a departure first")
+  changed = match reach {
+    :time => adjust.shifted(@plan, slot, slot, minutes)
+    :call => adjust.shifted(@plan, max(@row - 1, 0), @row, minutes)
+    :onward => adjust.shifted_onward(@plan, slot, minutes)
+  } catch refusal {
+    return @refuse(match refusal {
+      :pinned(pinned) => "The {@plan.slot_name(pinned)} is pinned"
+      :off_calendar => off_calendar
+    })
+  }
+
+  direction = if minutes > 0 { "later" } else { "earlier" }
+  @change(changed, "Moved {calendar.duration_text(minutes.abs())} {direction}")
 }
 
 pub fn App.undo(edit self) {

@@ -2,6 +2,7 @@
 import extra/term_ui as ui
 import extra/tui { Key, Style }
 import ./app { App, Entry, Page }
+import ./calendar { day }
 import ./grid { alarm, muted }
 import ./passage
 import ./problems
@@ -10,6 +11,7 @@ import ./ship
 import ./ship_sheet
 
 const page_rows = 10
+const nudge_minutes = 15
 
 pub fn show(edit state: App) {
   // A notice lasts until the next key.
@@ -115,6 +117,17 @@ fn itinerary_keys(edit state: App) {
   if ui.is_pressed(:char('n'), help: "new") { state.begin_new_port(is_before: false) }
   if ui.is_pressed(:char('N')) { state.begin_new_port(is_before: true) }
   if ui.is_pressed(:char('d')) { state.remove_port() }
+
+  if ui.is_pressed(:char('+'), help: "later") or ui.is_pressed(:char('=')) {
+    state.shift(:time, nudge_minutes)
+  }
+
+  if ui.is_pressed(:char('-')) { state.shift(:time, -nudge_minutes) }
+  if ui.is_pressed(:char('>')) { state.shift(:call, nudge_minutes) }
+  if ui.is_pressed(:char('<')) { state.shift(:call, -nudge_minutes) }
+  if ui.is_pressed(:char(']')) { state.shift(:onward, day) }
+  if ui.is_pressed(:char('[')) { state.shift(:onward, -day) }
+  if ui.is_pressed(:char('p'), help: "pin") { state.toggle_pin() }
 }
 
 fn ship_keys(edit state: App) {

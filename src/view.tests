@@ -127,3 +127,24 @@ test "the cursor follows a speed to its place in the table" {
   expect selected(coastal(), "\tj22 200\r").words().list() == ["22.0", "200.0"]
   expect screen(coastal(), "\tn16 1\r").contains("Try again.")
 }
+
+test "moving a call updates the speed and the fuel on both sides" {
+  shown = screen(coastal(), "jjll>>>>")
+  expect shown.contains("16h 15.0 58.7\nBow +00:00 Tue 02 Mar 09:00 Tue 02 Mar 18:00 9h\n")
+  expect shown.contains("14h 17.2 68.0\nCay")
+  expect screen(coastal(), "lll<").contains("Aby +00:00 Mon 01 Mar 16:45")
+  expect screen(coastal(), "\x1b[Fll>").contains("Dee +00:00 Thu 04 Mar 08:15")
+}
+
+test "one time moves by a quarter of an hour, and the later ones by a day" {
+  expect screen(coastal(), "jjlll++-").contains("Tue 02 Mar 08:00 Tue 02 Mar 17:15")
+  expect screen(coastal(), "jjll]][").contains("Dee +00:00 Fri 05 Mar 08:00")
+}
+
+test "a pinned time changes only when it's typed over" {
+  shown = screen(coastal(), "jjlllp{each("+", "-", "]", "h>")}")
+  expect shown.contains("08:00 Tue 02 Mar 17:00*")
+  expect shown.contains("The departure from Bow is pinned.")
+  expect screen(coastal(), "jjlllp18\r").contains("Tue 02 Mar 18:00*")
+  expect screen(coastal(), "jjlllpp+").contains("Tue 02 Mar 17:15 ")
+}

@@ -23,6 +23,9 @@ pub data Leg {
 
 pub data PortTime { local: LocalTime, is_pinned: Bool = false }
 
+// Numbers the port times in the order of sailing. Leg i leaves at slot 2i, and arrives at 2i + 1.
+pub type Slot = Size
+
 // A part of a leg that has a speed limit.
 pub data Stretch { miles: Miles, knots: Headway }
 
@@ -87,3 +90,20 @@ pub fn Voyage.misses_window(self, port: Size) -> Bool {
 }
 
 pub fn Voyage.leg_name(self, leg: Size) -> Text { "{@ports[leg].name} to {@ports[leg + 1].name}" }
+
+pub fn Voyage.slot_count(self) -> Size { 2 * @legs.size }
+
+pub fn Voyage.time(self, slot: Slot) -> PortTime {
+  if slot % 2 == 0 { @legs[slot / 2].departure } else { @legs[slot / 2].arrival }
+}
+
+pub fn Voyage.toggle_pin(edit self, slot: Slot) {
+  edit leg = @legs[slot / 2]
+  edit time = if slot % 2 == 0 { leg.departure } else { leg.arrival }
+  time.is_pinned = not time.is_pinned
+}
+
+// As in "arrival at Suva".
+pub fn Voyage.slot_name(self, slot: Slot) -> Text {
+  "{if slot % 2 == 0 { "departure from" } else { "arrival at" }} {@ports[(slot + 1) / 2].name}"
+}
