@@ -1,8 +1,9 @@
 // The state of the worksheet, and what the planner can do to it. Nothing here draws or saves.
 import unicode
 import ./adjust
-import ./calendar
+import ./calendar { duration_text }
 import ./cells { Cell }
+import ./fit
 import ./passage
 import ./route
 import ./ship
@@ -203,7 +204,32 @@ pub fn App.shift(edit self, reach: Reach, minutes: Int) {
   }
 
   direction = if minutes > 0 { "later" } else { "earlier" }
-  @change(changed, "Moved {calendar.duration_text(minutes.abs())} {direction}")
+  @change(changed, "Moved {duration_text(minutes.abs())} {direction}")
+}
+
+pub fn App.fit_times(edit self) {
+  changed = fit.fitted(@plan) catch obstacle {
+    return @refuse(match obstacle {
+      :unknown(leg, gap) => "Nothing moved. {@plan.leg_name(leg)}: {gap.message}"
+      :too_soon(slot, minutes) =>
+        "Nothing moved. The pinned {@plan.slot_name(slot)} is {duration_text(minutes)} too soon"
+      :pinned_outside_window(slot) =>
+        "Nothing moved. The pinned {@plan.slot_name(slot)} is outside its windows"
+      :off_calendar => off_calendar
+    })
+  }
+
+  var moved = List<Slot>()
+  for slot in 0..changed.slot_count() {
+    if changed.time(slot) != @plan.time(slot) { moved.push(slot) }
+  }
+
+  match moved {
+    [] => @notice = Notice { text: "Every time fits already." }
+    [only] => @change(changed, "Moved the {changed.slot_name(only)}")
+    [first, ..] =>
+      @change(changed, "Moved {moved.size} times, starting with the {changed.slot_name(first)}")
+  }
 }
 
 pub fn App.undo(edit self) {

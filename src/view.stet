@@ -128,6 +128,7 @@ fn itinerary_keys(edit state: App) {
   if ui.is_pressed(:char(']')) { state.shift(:onward, day) }
   if ui.is_pressed(:char('[')) { state.shift(:onward, -day) }
   if ui.is_pressed(:char('p'), help: "pin") { state.toggle_pin() }
+  if ui.is_pressed(:char('f'), help: "fit") { state.fit_times() }
 }
 
 fn ship_keys(edit state: App) {

@@ -148,3 +148,10 @@ test "a pinned time changes only when it's typed over" {
   expect screen(coastal(), "jjlllp18\r").contains("Tue 02 Mar 18:00*")
   expect screen(coastal(), "jjlllpp+").contains("Tue 02 Mar 17:15 ")
 }
+
+test "f mends an impossible leg, or says which pin is in the way" {
+  expect screen(coastal(), "f").contains("Every time fits already.")
+  expect screen(coastal(), "j360\rf").contains("Moved 2 times, starting with the arrival at Bow.")
+  expect screen(coastal(), "j360\rfu").contains("IMPOSSIBLE")
+  expect screen(coastal(), "lllpj360\rjhpf").contains("The pinned arrival at Bow is 3h too soon.")
+}

@@ -1,0 +1,122 @@
+// Moves the unpinned times so that every leg is possible and every arrival is in a window.
+//
+// A pass backward finds the latest that each time can be, if the next pin is to be kept. A pass
+// forward then leaves each time where it is, or else takes the nearest minute that works.
+import ./adjust { only_moves_unpinned }
+import ./calendar { LocalTime, hour }
+import ./passage { Gap }
+import ./voyage { Leg, Port, PortTime, Slot, Voyage, Window, permits }
+
+// A stay is cut only to keep a pin, and never below this.
+const shortest_cut_stay = hour
+
+pub type Obstacle =
+  | unknown(leg: Size, gap: Gap)
+  // A pinned time that the ship can't keep, because of an earlier pin.
+  | too_soon(slot: Slot, minutes_short: Int)
+  | pinned_outside_window(Slot)
+  | off_calendar
+
+pub fn fitted(plan: Voyage) -> Voyage {
+  claim if succeeds { only_moves_unpinned(plan, result) }
+
+  latest = latest_times(plan)
+  var legs = List<Leg>()
+  for i, leg in plan.legs {
+    (from, to) = (plan.ports[i], plan.ports[i + 1])
+    arrived = legs.last()?.arrival.local.minutes
+    departure = fit_departure(plan, i, arrived, latest[2 * i])
+    soonest = departure.local.to_utc(from.offset) + least_minutes(plan, i) + to.offset.minutes
+    arrival = fit_arrival(leg.arrival, 2 * i + 1, to.windows, soonest, latest[2 * i + 1])
+    legs.push(Leg { ..leg, departure, arrival })
+  }
+
+  Voyage { ..plan, legs }
+}
+
+// Returns a reading of the port's clock for each slot, or none if no pin follows it.
+fn latest_times(plan: Voyage) -> List<Int?> {
+  var latest = List<Int?>(), limit: Int? = none
+  for i, leg in reverse plan.legs {
+    (from, to) = (plan.ports[i], plan.ports[i + 1])
+    arrival =
+      pinned_reading(leg.arrival) else limit.map(reading => at_or_before(to.windows, reading))
+    lead = least_minutes(plan, i) + to.offset.minutes - from.offset.minutes
+    departure = pinned_reading(leg.departure) else arrival.map(reading => reading - lead)
+    latest.push(arrival)
+    latest.push(departure)
+    limit = departure.map(reading => reading - least_stay(plan, i))
+  }
+
+  latest.reversed()
+}
+
+fn pinned_reading(time: PortTime) -> Int? {
+  if time.is_pinned { time.local.minutes } else { none }
+}
+
+fn least_minutes(plan: Voyage, leg: Size) -> Int {
+  course = passage.course(plan.ship, plan.legs[leg]) catch gap { fail Obstacle.unknown(leg, gap) }
+  course.least_minutes()
+}
+
+// A stay that ends before it begins has no length to keep.
+fn wanted_stay(plan: Voyage, port: Size) -> Size {
+  if plan.stay_minutes(port) is some(stay) and stay >= 0 { stay } else { shortest_cut_stay }
+}
+
+fn least_stay(plan: Voyage, port: Size) -> Size { min(wanted_stay(plan, port), shortest_cut_stay) }
+
+// A late arrival delays the departure as well, so that the stay keeps its length if there's room.
+fn fit_departure(plan: Voyage, leg: Size, arrived: Int?, latest: Int?) -> PortTime {
+  time = plan.legs[leg].departure
+  planned = time.local.minutes
+  start = arrived
+    else return if time.is_pinned { time } else { unpinned(no_later(planned, latest)) }
+  soonest = start + least_stay(plan, leg)
+  if time.is_pinned { return kept(time, 2 * leg, soonest) }
+
+  unpinned(max(no_later(max(planned, start + wanted_stay(plan, leg)), latest), soonest))
+}
+
+// If `soonest` is after `latest`, this is late, and the pin that it misses is what's reported.
+fn fit_arrival(
+  time: PortTime,
+  slot: Slot,
+  windows: [Window],
+  soonest: Int,
+  latest: Int?,
+) -> PortTime {
+  if time.is_pinned {
+    if not permits(windows, time.local.minutes) { fail Obstacle.pinned_outside_window(slot) }
+    return kept(time, slot, soonest)
+  }
+
+  target = max(no_later(time.local.minutes, latest), soonest)
+  (earlier, later) = (at_or_before(windows, target), at_or_after(windows, target))
+  unpinned(if earlier >= soonest and target - earlier <= later - target { earlier } else { later })
+}
+
+fn kept(time: PortTime, slot: Slot, soonest: Int) -> PortTime {
+  if time.local.minutes < soonest { fail Obstacle.too_soon(slot, soonest - time.local.minutes) }
+  time
+}
+
+fn unpinned(reading: Int) -> PortTime {
+  PortTime { local: LocalTime.of(reading) else fail Obstacle.off_calendar }
+}
+
+fn no_later(reading: Int, latest: Int?) -> Int { min(reading, latest else reading) }
+
+// Every window comes round once a day, so these two searches end.
+fn at_or_after(windows: [Window], reading: Int) -> Int {
+  var found = reading
+  while not permits(windows, found) { found += 1 }
+  found
+}
+
+fn at_or_before(windows: [Window], reading: Int) -> Int {
+  var found = reading
+  while not permits(windows, found) { found -= 1 }
+  found
+}

@@ -1,0 +1,113 @@
+import ./calendar { MinuteOfDay, Offset, minute_of_day }
+import ./problems
+import ./samples { coastal, crossing, example, local, sample_ship, window }
+import ./ship { Miles }
+
+// The times after a fit, without their year and month.
+fn fitted_times(plan: Voyage) -> Text {
+  result = fitted(plan)
+  List
+    .filled_by(result.slot_count(), slot => "{result.time(slot).local}".replace("2027-03-", ""))
+    .join(", ")
+}
+
+// The first leg takes at least 18 hours, where 15 are planned.
+fn three_hours_short(pins: [Slot]) -> Voyage {
+  var plan = coastal()
+  plan.legs[0].miles = 360
+  for slot in pins { plan.toggle_pin(slot) }
+  plan
+}
+
+test "a voyage that works is left alone" { expect fitted(example()) == example() }
+
+test "a late arrival keeps its stay, and the next leg makes up the time" {
+  expect fitted_times(three_hours_short([]))
+    == "01 17:00, 02 11:00, 02 20:00, 03 08:00, 03 17:00, 04 08:00"
+}
+
+test "a pinned arrival brings the departure forward" {
+  expect fitted_times(three_hours_short([1])).starts_with("01 14:00, 02 08:00, 02 17:00")
+}
+
+test "a pinned departure cuts the stay" {
+  expect fitted_times(three_hours_short([0, 2])).starts_with("01 17:00, 02 11:00, 02 17:00")
+}
+
+test "an arrival goes to the nearest window that it can reach" {
+  var plan = coastal()
+  plan.ports[1].windows = [window("5-7"), window("12-13")]
+  expect fitted_times(plan).starts_with("01 17:00, 02 07:00, 02 17:00")
+  plan.legs[0].miles = 300
+  expect fitted_times(plan).starts_with("01 17:00, 02 12:00, 02 21:00, 03 09:00, 03 18:00")
+}
+
+test "a departure that's before its arrival goes an hour after it" {
+  var plan = coastal()
+  plan.legs[1].departure.local = local("2027-03-02 06:00")
+  expect fitted_times(plan).starts_with("01 17:00, 02 08:00, 02 09:00")
+}
+
+test "what can't be fitted is named" {
+  expect fitted(three_hours_short([0, 1])) fails Obstacle.too_soon(1, 180)
+
+  var plan = three_hours_short([1])
+  plan.ports[1].windows = [window("12-13")]
+  expect fitted(plan) fails Obstacle.pinned_outside_window(1)
+  plan.legs[2].miles = none
+  expect fitted(plan) fails Obstacle.unknown(2, :no_distance)
+  expect fitted(
+    crossing("0", "9998-12-31 22:00", "0", "9998-12-31 23:00")
+  ) fails Obstacle.off_calendar
+}
+
+// A leg and the port that it reaches. A time with no `drift` is pinned.
+data Hop {
+  offset: Offset,
+  miles: u8,
+  spare_minutes: u8,
+  extra_stay: u8,
+  window_margins: (u8, u8)?,
+  departure_drift: i16?,
+  arrival_drift: i16?,
+}
+
+fn drifted(reading: Int, drift: i16?) -> PortTime {
+  local = LocalTime.of(reading + (drift else 0)) else panic("that's near 1970")
+  PortTime { local, is_pinned: drift is none }
+}
+
+// Builds a voyage that works, and then scatters its unpinned times.
+fn scattered(hops: [Hop]) -> Voyage {
+  var ports = [Port { name: "Start", offset: Offset { minutes: 0 } }].map(port => port)
+  var legs = List<Leg>(), utc = 0, offset = 0
+  for hop in hops {
+    departure = drifted(utc + offset, hop.departure_drift)
+    utc += 3 * Int(hop.miles) + hop.spare_minutes  // A mile takes 3 minutes at top speed.
+    offset = hop.offset.minutes
+    arrival = utc + offset
+    legs.push(Leg {
+      departure,
+      arrival: drifted(arrival, hop.arrival_drift),
+      miles: Miles(Int(hop.miles)),
+    })
+
+    var port = Port { name: "Next", offset: hop.offset }
+    if hop.window_margins is some((before, after)) {
+      port.windows = [
+        Window { opens: minute_of_day(arrival - before), closes: minute_of_day(arrival + after) },
+      ]
+    }
+
+    ports.push(port)
+    utc += hour + Int(hop.extra_stay)
+  }
+
+  Voyage { ship: sample_ship(), ports, legs }
+}
+
+test "if some times would work, a fit finds times that do" (hops: List<Hop>) {
+  result = fitted(scattered(hops))
+  expect problems.all(result).is_empty()
+  expect fitted(result) == result
+}
