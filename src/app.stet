@@ -29,6 +29,7 @@ pub data App {
   // The ship's name is on row 0, above its table.
   ship_row: Size = 0,
   entry: Entry? = none,
+  is_showing_help: Bool = false,
   // What the last key did, or why it did nothing.
   notice: Notice? = none,
   // Why the last save failed, for as long as there's unsaved work.

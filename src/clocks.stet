@@ -10,6 +10,9 @@ const half_day = 12 * hour
 // At `utc`, the ship's offset goes from `from` to `to`.
 pub data Change { utc: Int, from: Int, to: Int }
 
+// A night goes by the date of the evening before it. This is a reading on that date.
+pub fn Change.evening(self) -> Int { @utc + @from - half_day }
+
 // A leg's two ends, in UTC, and the offsets there.
 data Crossing { departure: Int, arrival: Int, from: OffsetMinutes, to: OffsetMinutes }
 

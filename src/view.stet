@@ -3,7 +3,9 @@ import extra/term_ui as ui
 import extra/tui { Key, Style }
 import ./app { App, Entry, Page }
 import ./calendar { day }
+import ./details
 import ./grid { alarm, muted }
+import ./help
 import ./passage
 import ./problems
 import ./sheet
@@ -11,6 +13,7 @@ import ./ship
 import ./ship_sheet
 
 const page_rows = 10
+const detail_rows = 4
 const nudge_minutes = 15
 
 pub fn show(edit state: App) {
@@ -24,11 +27,10 @@ pub fn show(edit state: App) {
   if state.save_failure is some(reason) { ui.label("NOT SAVED: {reason}", style: alarm) }
   ui.separator()
   match state.page {
-    :itinerary => sheet.show(state)
-    :ship => ship_sheet.show(state)
+    :itinerary => itinerary_page(state)
+    :ship => ship_page(state)
   }
 
-  ui.separator()
   if state.entry is not none { return entry_lines(edit state) }
 
   notice_line(state)
@@ -42,7 +44,9 @@ pub fn show(edit state: App) {
   if ui.is_pressed(:tab, help: "page") { state.turn_page(1) }
   if ui.is_pressed(:tab, mods: :shift) { state.turn_page(-1) }
   if ui.is_pressed(:char('q'), help: "quit") { ui.quit() }
+  if ui.is_pressed(:char('?'), help: "keys") { state.is_showing_help = true }
   ui.key_help()
+  if state.is_showing_help and help.show() { state.is_showing_help = false }
 }
 
 fn title_bar(state: App) {
@@ -64,6 +68,34 @@ fn title_bar(state: App) {
     total = passage.total_fuel(plan).map(fuel => "Fuel {ship.fuel_text(fuel)} t")
     ui.label(total else "No fuel total", style: Style { bold: true })
   })
+}
+
+fn itinerary_page(state: App) {
+  sheet.show(state)
+  ui.separator()
+  ui.column(height: :fixed(detail_rows), () => {
+    if state.plan.ports.is_empty() {
+      return ui.text("Press n to add the first port, and Tab for the ship's fuel table.")
+    }
+
+    lines = if state.is_on_port() {
+      details.of_port(state.plan, state.row / 2)
+    } else {
+      details.of_leg(state.plan, state.row / 2)
+    }
+
+    for line in lines {
+      ui.text(line.text, style: if line.is_problem { alarm } else { Style {} })
+    }
+  })
+}
+
+fn ship_page(state: App) {
+  ship_sheet.show(state)
+  ui.text(
+    "Press n to add a speed. The fastest is the ship's top speed. Consumption follows a straight line between two rows, and below the slowest it stays at that row's.",
+    style: muted,
+  )
 }
 
 fn notice_line(state: App) {

@@ -155,3 +155,14 @@ test "f mends an impossible leg, or says which pin is in the way" {
   expect screen(coastal(), "j360\rfu").contains("IMPOSSIBLE")
   expect screen(coastal(), "lllpj360\rjhpf").contains("The pinned arrival at Bow is 3h too soon.")
 }
+
+test "the lines below the sheet follow the cursor" {
+  expect screen(coastal(), "jj").contains("Leaving an hour later: 17.2 kn, +8.0 t.")
+  expect screen(example(), "jjj").contains("Clocks change on the night of Sun 07 Mar (skip a day).")
+  expect screen(Voyage {}).contains("Press n to add the first port")
+}
+
+test "? lists the keys, and takes them until it's closed" {
+  expect screen(coastal(), "?").contains("undo and redo")
+  expect port_names(coastal(), "?d\x1bjjd") == "Aby Cay Dee"
+}

@@ -1,0 +1,93 @@
+// Explains the port or the leg under the cursor.
+import ./calendar { duration_text, hour }
+import ./cells { Cell, number_text }
+import ./clocks
+import ./passage { Passage }
+import ./problems
+import ./ship { difference_text, fuel_text }
+import ./voyage { Voyage }
+
+pub data Line { text: Text, is_problem: Bool = false }
+
+// The legs on both sides, and what an extra hour in port would do to each.
+pub fn of_port(plan: Voyage, port: Size) -> List<Line> {
+  var lines = problems.at_port(plan, port).map(text => Line { text, is_problem: true })
+  if port > 0 {
+    lines.push(side(plan, port - 1, "In: ", "Arriving an hour earlier"))
+  }
+
+  if port < plan.legs.size {
+    lines.push(side(plan, port, "Out:", "Leaving an hour later"))
+  }
+
+  if plan.legs.is_empty() { lines.push(Line { text: "Press n to add the next port." }) }
+
+  windows = Cell.windows(port).text(plan)
+  if not windows.is_empty() {
+    lines.push(Line { text: "Arrivals are taken at {windows}." })
+  }
+
+  lines
+}
+
+fn side(plan: Voyage, leg: Size, title: Str, what_if: Str) -> Line {
+  now = passage.of_leg(plan, leg)
+  text = "{title} {passage_text(now)}."
+  fuel = now.fuel() else return Line { text, is_problem: true }
+
+  hurried = passage.assess(plan.ship, plan.legs[leg], plan.sailing_minutes(leg) - hour)
+  outcome = match hurried {
+    :possible(knots, more) => "{knots} kn, {difference_text(more - fuel)}"
+    :impossible(_, _) | :unknown(_) => "impossible"
+  }
+
+  Line { text: "{text.pad_end(26)} {what_if}: {outcome}." }
+}
+
+fn passage_text(outcome: Passage) -> Text {
+  match outcome {
+    :possible(knots, fuel) => "{knots} kn, {fuel_text(fuel)} t"
+    :impossible(_, minutes_short) => "impossible, {duration_text(minutes_short)} short at top speed"
+    :unknown(gap) => gap.message
+  }
+}
+
+pub fn of_leg(plan: Voyage, leg: Size) -> List<Line> {
+  outcome = passage.of_leg(plan, leg)
+  var lines: List<Line> = [
+    Line {
+      text: "{plan.leg_name(leg)}: {passage_text(outcome)}.",
+      is_problem: outcome.fuel() is none,
+    },
+  ]
+
+  if course_text(plan, leg) is some(text) { lines.push(Line { text }) }
+  if clocks_text(plan, leg) is some(text) { lines.push(Line { text }) }
+  lines
+}
+
+fn course_text(plan: Voyage, leg: Size) -> Text? {
+  course = passage.course(plan.ship, plan.legs[leg]) catch _ { return none }
+  slow = if course.slow_minutes > 0 {
+    " and {duration_text(course.slow_minutes)} of slow water"
+  } else {
+    ""
+  }
+
+  fastest = "{duration_text(course.least_minutes())} at {number_text(course.top_speed)} kn"
+  "{number_text(course.open_miles)} miles of open sea{slow} take {fastest}."
+}
+
+fn clocks_text(plan: Voyage, leg: Size) -> Text? {
+  changes = clocks.on_leg(plan, leg)
+  first = try changes.first()
+  if clocks.changes_on_arrival(plan, leg) {
+    return "There's no night at sea, so clocks change on arrival: {clocks.summary(first.from, first.to)}."
+  }
+
+  nights = changes.map(change => {
+    "{calendar.day_text(change.evening())} ({clocks.summary(change.from, change.to)})"
+  })
+
+  "Clocks change on the night of {nights.join(", ")}."
+}

@@ -1,0 +1,30 @@
+import ./samples { coastal, crossing, example }
+
+fn texts(lines: [Line]) -> List<Text> { lines.map(line => line.text) }
+
+test "a port shows what an extra hour costs on each side" {
+  var plan = coastal()
+  plan.legs[1].miles = 290
+  expect texts(of_port(plan, 1)) == [
+    "In:  16.0 kn, 60.0 t.      Arriving an hour earlier: 17.2 kn, +8.0 t.",
+    "Out: 19.4 kn, 97.5 t.      Leaving an hour later: impossible.",
+  ]
+}
+
+test "an impossible leg has no cost for an extra hour" {
+  plan = crossing("0", "2027-03-01 17:00", "0", "2027-03-02 08:00", 315)
+  expect of_port(plan, 0)
+    == [Line { text: "Out: impossible, 45m short at top speed.", is_problem: true }]
+}
+
+test "a leg shows its slow water and names the evening before each clock change" {
+  expect texts(of_leg(example(), 3))[1..] == [
+    "691 miles of open sea and 4h of slow water take 35h25 at 22 kn.",
+    "Clocks change on the night of Thu 11 Mar (-1h).",
+  ]
+}
+
+test "a day crossing says that it has no night" {
+  expect texts(of_leg(crossing("0", "2027-03-01 08:00", "+1", "2027-03-01 18:00"), 0))
+    .has("There's no night at sea, so clocks change on arrival: +1h.")
+}
