@@ -1,0 +1,129 @@
+import ./calendar { LocalTime, Offset }
+import ./samples { coastal, crossing, example, local, sample_ship }
+import ./voyage { Leg, Port, PortTime, Stretch }
+
+test "the bridge gets each change of speed and of clocks, in ship's time and UTC" {
+  expect bridge(example()).join("\n").contains("""
+    Suva to Nouméa: 735 miles in 41h, 210.4 t
+    Ship's time            Zone    UTC
+    Thu 11 Mar 2027 17:00  +12:00  Thu 11 Mar 05:00  Depart Suva
+    Thu 11 Mar 2027 17:00  +12:00  Thu 11 Mar 05:00  Slow: 4 miles, limit 8 kn
+    Thu 11 Mar 2027 17:30  +12:00  Thu 11 Mar 05:30  Sea: 691 miles at 18.7 kn
+    Fri 12 Mar 2027 02:00  +12:00  Thu 11 Mar 14:00  Clocks: -1h
+    Fri 12 Mar 2027 01:00  +11:00  Thu 11 Mar 14:00  Clocks set
+    Sat 13 Mar 2027 05:30  +11:00  Fri 12 Mar 18:30  Slow: 38 miles, limit 12 kn
+    Sat 13 Mar 2027 08:40  +11:00  Fri 12 Mar 21:40  Slow: 2 miles, limit 6 kn
+    Sat 13 Mar 2027 09:00  +11:00  Fri 12 Mar 22:00  Arrive Nouméa
+    """)
+}
+
+test "the passengers get every day but the one that's skipped" {
+  expect passenger(example())[4..13] == [
+    "Mon 01 Mar 2027 17:00  Depart Honolulu",
+    "Tue 02 Mar 2027        At sea through Wed 03 Mar (2 days)",
+    "Thu 04 Mar 2027 02:00  Clocks go back 1h on the night of Wed 03 Mar",
+    "Thu 04 Mar 2027        At sea through Sat 06 Mar (3 days)",
+    "Sun 07 Mar 2027 08:00  Arrive Pago Pago",
+    "Sun 07 Mar 2027 22:00  Depart Pago Pago",
+    "Mon 08 Mar 2027 02:00  Date line: we skip a day, to Tue 09 Mar 02:00",
+    "Tue 09 Mar 2027 07:00  Arrive Apia",
+    "Tue 09 Mar 2027 18:00  Depart Apia",
+  ]
+}
+
+test "a repeated day is listed twice" {
+  expect passenger(crossing("+13", "2027-03-01 17:00", "-10", "2027-03-02 08:00"))[4..] == [
+    "Mon 01 Mar 2027 17:00  Depart Here",
+    "Tue 02 Mar 2027 02:00  Clocks go forward 1h on the night of Mon 01 Mar",
+    "Tue 02 Mar 2027 02:00  Date line: we repeat a day, to Mon 01 Mar 03:00",
+    "Mon 01 Mar 2027        At sea",
+    "Tue 02 Mar 2027 08:00  Arrive There",
+  ]
+}
+
+test "a change on arrival can take the clocks past midnight" {
+  expect passenger(crossing("0", "2027-03-01 08:00", "+1", "2027-03-02 00:30"))[5..] == [
+    "Mon 01 Mar 2027 23:30  Clocks go forward 1h as we arrive",
+    "Tue 02 Mar 2027 00:30  Arrive There",
+  ]
+}
+
+test "a whole day in port isn't a day at sea" {
+  var plan = coastal()
+  plan.legs[0].departure.local = local("2027-02-27 17:00")
+  plan.legs[0].arrival.local = local("2027-02-28 08:00")
+  expect passenger(plan).has("Mon 01 Mar 2027        In Bow")
+}
+
+test "an impossible leg makes both a draft, with no speed and no fuel" {
+  plan = crossing("0", "2027-03-01 17:00", "0", "2027-03-02 08:00", 315)
+  expect bridge(plan).has("DRAFT, NOT FOR ISSUE") and passenger(plan).has("DRAFT, NOT FOR ISSUE")
+  expect bridge(plan).has("Here to There: 315 miles in 15h, IMPOSSIBLE")
+  expect not bridge(plan)
+    .any(line => line.contains(" kn") or line.ends_with(" t") or line.contains(" t."))
+  expect not passenger(example()).has("DRAFT, NOT FOR ISSUE")
+}
+
+test "the edition is the same on both, and changes with the voyage" {
+  expect bridge(example())[1] == passenger(example())[1]
+  expect bridge(example())[1] != bridge(coastal())[1]
+}
+
+test "any voyage that a file can hold has schedules" (legs: List<(Leg, Offset)>) {
+  var ports = legs.map(((_, offset)) => Port { name: "Port", offset })
+  ports.push(Port { name: "End", offset: Offset { minutes: 0 } })
+  plan = Voyage { ship: sample_ship(), ports, legs: legs.map(((leg, _)) => leg) }
+  expect ship_times(bridge(plan), "Arrive ") == ship_times(passenger(plan), "Arrive ")
+}
+
+// The ship's date and time on each line that has these words.
+fn ship_times(lines: [Text], words: Str, or_words: Str = "never") -> List<Text> {
+  lines.filter(line => line.contains(words) or line.contains(or_words)).map(line => "{line[..21]}")
+}
+
+fn written(time: PortTime) -> Text {
+  "{date_text(time.local.minutes)} {clock_text(time.local.minutes)}"
+}
+
+data Hop { offset: Offset, minutes: Sailing, miles: u8, stay: u8 }
+type Sailing = Int where -day <= it <= 15 * day
+
+fn voyage_of(hops: [Hop]) -> Voyage {
+  var ports: List<Port> = [Port { name: "Start", offset: Offset { minutes: 0 } }]
+  var legs = List<Leg>(), utc = 0
+  for i, hop in hops {
+    departure = port_time(utc + ports[i].offset.minutes)
+    utc += hop.minutes
+    legs.push(Leg {
+      departure,
+      arrival: port_time(utc + hop.offset.minutes),
+      miles: ship.Miles(Int(hop.miles)),
+      slow_in: [Stretch { miles: 10, knots: 7 }],
+    })
+
+    ports.push(Port { name: "Port {i}", offset: hop.offset })
+    utc += 10 * Int(hop.stay)
+  }
+
+  Voyage { ship: sample_ship(), ports, legs }
+}
+
+fn port_time(reading: Int) -> PortTime {
+  PortTime { local: LocalTime.of(reading) else panic("it's near 1970") }
+}
+
+test "both schedules give the sheet's port times, and the same clock changes" (hops: List<Hop>) {
+  plan = voyage_of(hops)
+  (for_bridge, for_passengers) = (bridge(plan), passenger(plan))
+  for lines in [for_bridge, for_passengers] {
+    expect ship_times(lines, "Depart ") == plan.legs.map(leg => written(leg.departure))
+    expect ship_times(lines, "Arrive ") == plan.legs.map(leg => written(leg.arrival))
+  }
+
+  // Passengers get a second line for the date, and a date line can bring an hour round again.
+  var on_bridge = ship_times(for_bridge, "Clocks: ")
+  var in_cabins = ship_times(for_passengers, "Clocks go", "Date line")
+  on_bridge.dedup()
+  in_cabins.dedup()
+  expect on_bridge == in_cabins
+}
