@@ -5,6 +5,7 @@ import ./calendar { duration_text }
 import ./cells { Cell }
 import ./fit
 import ./passage
+import ./problems
 import ./route
 import ./ship
 import ./voyage { Slot, Voyage }
@@ -14,6 +15,8 @@ const off_calendar = "That would run off the calendar"
 pub table Page | title: Str {
   itinerary    | "Itinerary"
   ship         | "Ship"
+  bridge       | "Bridge"
+  passengers   | "Passengers"
 }
 
 pub data App {
@@ -30,6 +33,7 @@ pub data App {
   ship_row: Size = 0,
   entry: Entry? = none,
   is_showing_help: Bool = false,
+  is_export_requested: Bool = false,
   // What the last key did, or why it did nothing.
   notice: Notice? = none,
   // Why the last save failed, for as long as there's unsaved work.
@@ -230,6 +234,24 @@ pub fn App.fit_times(edit self) {
     [only] => @change(changed, "Moved the {changed.slot_name(only)}")
     [first, ..] =>
       @change(changed, "Moved {moved.size} times, starting with the {changed.slot_name(first)}")
+  }
+}
+
+pub fn App.request_export(edit self) {
+  if @plan.legs.is_empty() {
+    return @refuse("There's nothing to export until there are two ports")
+  }
+
+  @is_export_requested = true
+}
+
+pub fn App.note_export(edit self, failure: Text?) {
+  @is_export_requested = false
+  if failure is some(reason) { return @refuse("Not exported: {reason}") }
+  if problems.all(@plan).is_empty() {
+    @notice = Notice { text: "Exported bridge.txt and passenger.txt." }
+  } else {
+    @refuse("Exported bridge.txt and passenger.txt as DRAFTS, since there are problems")
   }
 }
 

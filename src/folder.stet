@@ -1,6 +1,7 @@
-// The folder that holds a voyage.
+// The folder that holds a voyage, and the schedules that are exported from it.
 import io
 import json
+import ./schedules
 import ./voyage { Voyage }
 
 // How long to wait for another copy of the program that's saving.
@@ -49,5 +50,18 @@ pub fn Folder.save(edit self, plan: Voyage) {
 
   @saved = @attempted
 }
+
+// The old passenger schedule goes first and the new one comes last, so that whatever fails, the
+// folder never has two that disagree.
+pub fn Folder.export(self, plan: Voyage) {
+  io.make_folders(@path)
+  _turn = io.lock("{@path}/", wait: lock_wait)
+  passenger_file: Path = "{@path}/passenger.txt"
+  io.remove(passenger_file)
+  io.save("{@path}/bridge.txt", file_text(schedules.bridge(plan)))
+  io.save(passenger_file, file_text(schedules.passenger(plan)))
+}
+
+fn file_text(lines: [Text]) -> Text { lines.join("\n") + "\n" }
 
 pub fn to_json(plan: Voyage) -> Text { json.pretty(json.encode(plan)) }

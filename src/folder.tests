@@ -66,3 +66,32 @@ test "a crash or a power cut leaves the old voyage or the new one" {
   Disk.restart(Sim.below(9))
   expect [coastal(), example()].has(load("trip"))
 }
+
+fn edition(name: Str) -> Text? {
+  "{(try Fs.files.get("trip/{name}")).utf8_lossy().lines()[1]}"
+}
+
+fn schedules_agree() -> Bool {
+  edition("passenger.txt") is none or edition("passenger.txt") == edition("bridge.txt")
+}
+
+test "no crash, power cut or failing disk leaves schedules that disagree" {
+  folder = open("trip").0
+  folder.export(coastal())
+  always(schedules_agree, () => {
+    simulate(() => sim.with_crashes(() => {
+      folder.export(example()) catch _ {}
+    }))
+
+    Disk.restart(Sim.below(9))
+  })
+}
+
+test "two exports at once leave one pair of schedules" {
+  folder = open("trip").0
+  always(schedules_agree, () => {
+    _ = tasks.map([coastal(), example()], plan => folder.export(plan))
+  })
+
+  expect edition("passenger.txt") is not none
+}

@@ -33,12 +33,18 @@ fn autosave(edit state: State) {
   }
 }
 
+fn export(edit state: State) {
+  state.folder.export(state.app.plan) catch e { return state.app.note_export(failure: "{e}") }
+  state.app.note_export(failure: none)
+}
+
 // Takes over the terminal, runs the view until it ends, and then puts the terminal back.
 fn run_on_screen(edit state: State) -> ui.Ending {
   options = ui.Options { uses_mouse: false, uses_alt: false }
   (ending, received) = terminal.full_screen(time_to_stop, screen => with ScreenIo = screen.io() {
     ui.run(edit state, options, (edit draft, edit provider) => with ui.View = edit provider {
       view.show(edit draft.app)
+      if draft.app.is_export_requested { export(edit draft) }
       autosave(edit draft)
     })
   })

@@ -92,3 +92,22 @@ test "work that can't be saved is flagged, and printed at the end" {
   expect main() == 1
   expect Stdout.out.contains("NOT SAVED") and Stdout.out.contains(`"name": "Oslo"`)
 }
+
+test "x exports both schedules, even just before quitting" {
+  run_as_written()
+  Fs.files["trip/voyage.json"] = copy samples.example_file
+  Stdin.after(1s, "lll18\rxq")
+  expect main() == 0
+  for name in ["bridge.txt", "passenger.txt"] {
+    expect Fs.files["trip/{name}"].contains("Mon 01 Mar 2027 18:00")
+  }
+}
+
+test "an export that fails says so" {
+  run_as_written()
+  Fs.files["trip/voyage.json"] = copy samples.example_file
+  Fs.free_bytes = 0
+  Stdin.after(1s, "x")
+  Stdin.after(2s, "q")
+  expect main() == 0 and Stdout.out.contains("Not exported")
+}

@@ -8,6 +8,7 @@ import ./grid { alarm, muted }
 import ./help
 import ./passage
 import ./problems
+import ./schedules
 import ./sheet
 import ./ship
 import ./ship_sheet
@@ -29,6 +30,8 @@ pub fn show(edit state: App) {
   match state.page {
     :itinerary => itinerary_page(state)
     :ship => ship_page(state)
+    :bridge => schedule_page("bridge", schedules.bridge(state.plan))
+    :passengers => schedule_page("passengers", schedules.passenger(state.plan))
   }
 
   if state.entry is not none { return entry_lines(edit state) }
@@ -37,9 +40,11 @@ pub fn show(edit state: App) {
   match state.page {
     :itinerary => itinerary_keys(edit state)
     :ship => ship_keys(edit state)
+    :bridge | :passengers => {}
   }
 
-  if ui.is_pressed(:char('u'), help: "undo") { state.undo() }
+  if ui.is_pressed(:char('x'), help: "export") { state.request_export() }
+  if ui.is_pressed(:char('u')) { state.undo() }
   if ui.is_pressed(:char('U')) { state.redo() }
   if ui.is_pressed(:tab, help: "page") { state.turn_page(1) }
   if ui.is_pressed(:tab, mods: :shift) { state.turn_page(-1) }
@@ -98,6 +103,12 @@ fn ship_page(state: App) {
   )
 }
 
+fn schedule_page(name: Str, lines: [Text]) {
+  ui.scroll_list(name, lines.size, line => ui.text(lines[line]))
+  if ui.is_pressed(:char('k')) { ui.scroll_by(name, -1) }
+  if ui.is_pressed(:char('j')) { ui.scroll_by(name, 1) }
+}
+
 fn notice_line(state: App) {
   notice = state.notice else return ui.label("")
   ui.label(notice.text, style: if notice.is_refusal { alarm } else { Style { color: :green } })
@@ -150,9 +161,7 @@ fn itinerary_keys(edit state: App) {
   if ui.is_pressed(:char('N')) { state.begin_new_port(is_before: true) }
   if ui.is_pressed(:char('d')) { state.remove_port() }
 
-  if ui.is_pressed(:char('+'), help: "later") or ui.is_pressed(:char('=')) {
-    state.shift(:time, nudge_minutes)
-  }
+  if ui.is_pressed(:char('+')) or ui.is_pressed(:char('=')) { state.shift(:time, nudge_minutes) }
 
   if ui.is_pressed(:char('-')) { state.shift(:time, -nudge_minutes) }
   if ui.is_pressed(:char('>')) { state.shift(:call, nudge_minutes) }

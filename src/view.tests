@@ -166,3 +166,16 @@ test "? lists the keys, and takes them until it's closed" {
   expect screen(coastal(), "?").contains("undo and redo")
   expect port_names(coastal(), "?d\x1bjjd") == "Aby Cay Dee"
 }
+
+test "the schedules have pages of their own, which scroll" {
+  var worksheet = desk(example())
+  expect worksheet.press("\t\t").contains("Bridge schedule: Southern Petrel")
+  expect worksheet.press("\x1b[F").contains("Arrive Sydney")
+  expect worksheet.press("\t").contains("Passenger schedule: Southern Petrel")
+  expect not worksheet.press("j").contains("Passenger schedule")
+  expect worksheet.press("\t").contains("Honolulu -10:00")
+}
+
+test "there's nothing to export without a leg" {
+  expect screen(Voyage {}, "x").contains("nothing to export")
+}
