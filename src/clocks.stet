@@ -32,7 +32,40 @@ pub fn changes_on_arrival(plan: Voyage, leg: Size) -> Bool {
   on_leg(plan, leg).any(change => change.utc == plan.arrival_utc(leg))
 }
 
+// Each change starts where the last one ended, and together they lead from one offset to the other.
+pub spec fn leads_between(changes: [Change], from: Int, to: Int) -> Bool {
+  if changes.is_empty() { return from == to }
+  changes[0].from == from
+    and changes[changes.size - 1].to == to
+    and every i in 1..changes.size { changes[i].from == changes[i - 1].to }
+}
+
+// Each is made at sea, when the ship's clocks show 02:00.
+pub spec fn are_on_sea_nights(changes: [Change], departure: Int, arrival: Int) -> Bool {
+  every change in changes {
+    departure < change.utc < arrival and (change.utc + change.from).floor_mod(1440) == 120
+  }
+}
+
+// There's one change, on arrival, and the clocks never showed 02:00 on the way.
+pub spec fn is_for_want_of_a_night(
+  changes: [Change],
+  departure: Int,
+  arrival: Int,
+  offset: Int,
+) -> Bool {
+  changes.size == 1
+    and changes[0].utc == arrival
+    and every utc in departure + 1..arrival { (utc + offset).floor_mod(1440) != 120 }
+}
+
 pub fn on_leg(plan: Voyage, leg: Size) -> List<Change> {
+  spec from = plan.ports[leg].offset.minutes
+  spec to = plan.ports[leg + 1].offset.minutes
+  claim leads_between(result, from, to)
+  claim are_on_sea_nights(result, plan.departure_utc(leg), plan.arrival_utc(leg))
+    or is_for_want_of_a_night(result, plan.departure_utc(leg), plan.arrival_utc(leg), from)
+
   place(Crossing {
     departure: plan.departure_utc(leg),
     arrival: plan.arrival_utc(leg),
@@ -43,6 +76,10 @@ pub fn on_leg(plan: Voyage, leg: Size) -> List<Change> {
 
 // Moves the clocks an hour a night, or as little more as the leg's nights allow.
 fn place(crossing: Crossing) -> List<Change> {
+  claim leads_between(result, crossing.from, crossing.to)
+  claim are_on_sea_nights(result, crossing.departure, crossing.arrival)
+    or is_for_want_of_a_night(result, crossing.departure, crossing.arrival, crossing.from)
+
   if crossing.from == crossing.to { return [] }
 
   for nights in reverse 1..=max(crossing.hours(), 1) {

@@ -20,9 +20,32 @@ pub type Obstacle =
 pub fn fitted(plan: Voyage) -> Voyage {
   claim if succeeds { only_moves_unpinned(plan, result) }
 
+  // It leaves no problem behind.
+  claim if succeeds {
+    every i in 0..result.legs.size {
+      if passage.of_leg(result, i) returns outcome { outcome is :possible(_, _) }
+    }
+  }
+
+  claim if succeeds {
+    every i in 0..result.legs.size {
+      not result.misses_window(i + 1) and (result.stay_minutes(i) else 0) >= 0
+    }
+  }
+
   latest = latest_times(plan)
   var legs = List<Leg>()
   for i, leg in plan.legs {
+    invariant legs.size == i
+    invariant every k in 0..i { adjust.is_retimed(plan.legs[k], legs[k]) }
+    invariant every k in 0..i {
+      permits(plan.ports[k + 1].windows, legs[k].arrival.local.minutes)
+    }
+
+    invariant every k in 1..i {
+      legs[k - 1].arrival.local.minutes <= legs[k].departure.local.minutes
+    }
+
     (from, to) = (plan.ports[i], plan.ports[i + 1])
     arrived = legs.last()?.arrival.local.minutes
     departure = fit_departure(plan, i, arrived, latest[2 * i])
@@ -87,6 +110,12 @@ fn fit_arrival(
   soonest: Int,
   latest: Int?,
 ) -> PortTime {
+  claim if succeeds {
+    adjust.keeps_pin(time, result)
+      and result.local.minutes >= soonest
+      and permits(windows, result.local.minutes)
+  }
+
   if time.is_pinned {
     if not permits(windows, time.local.minutes) { fail Obstacle.pinned_outside_window(slot) }
     return kept(time, slot, soonest)

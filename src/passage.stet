@@ -20,6 +20,18 @@ pub table Gap   | message: Str {
 pub data Course { top_speed: Headway, open_miles: Miles, slow_minutes: Int }
 
 pub fn course(ship: Ship, leg: Leg) -> Course {
+  claim if succeeds {
+    ship.rates.last() is some(fastest)
+      and result.top_speed == fastest.knots
+      and leg.miles is some(whole)
+      and whole.units * hour
+        <= result.open_miles.units * hour + result.top_speed.units * result.slow_minutes
+  }
+
+  claim if succeeds and leg.miles is some(whole) {
+    result.open_miles == whole - (leg.slow_out + leg.slow_in).sum(stretch => stretch.miles)
+  }
+
   miles = leg.miles else fail Gap.no_distance
   open_miles = Miles.of(miles - total_miles(leg.slow_out) - total_miles(leg.slow_in))
     else fail Gap.too_much_slow
@@ -33,6 +45,11 @@ pub fn Course.least_minutes(self) -> Int { @slow_minutes + minutes_at(@open_mile
 
 // A slow stretch is sailed at its limit, or at the ship's top speed if that's lower.
 pub fn stretch_minutes(stretch: Stretch, top_speed: Headway) -> Size {
+  // It's the fewest whole minutes that break neither limit.
+  claim stretch.miles.units * hour <= stretch.knots.units * result
+  claim stretch.miles.units * hour <= top_speed.units * result
+  claim stretch.miles.units * hour > min(stretch.knots, top_speed).units * (result - 1)
+
   minutes_at(stretch.miles, min(stretch.knots, top_speed))
 }
 
@@ -42,11 +59,43 @@ fn minutes_at(miles: Miles, knots: Headway) -> Size { (miles.units * hour).ceil_
 fn total_miles(stretches: [Stretch]) -> Tenths { stretches.sum(stretch => stretch.miles) }
 
 pub fn total_minutes(stretches: [Stretch], top_speed: Headway) -> Int {
-  stretches.sum(stretch => stretch_minutes(stretch, top_speed))
+  // Slow water is never a short cut.
+  claim total_miles(stretches).units * hour <= top_speed.units * result
+
+  var minutes = 0
+  for done, stretch in stretches {
+    invariant stretches[..done].sum(each => each.miles).units * hour <= top_speed.units * minutes
+
+    minutes += stretch_minutes(stretch, top_speed)
+  }
+
+  minutes
+}
+
+// Whether the open sea, in the time that the slow stretches leave, takes more than the top speed.
+pub spec fn is_beyond_top_speed(route: Course, minutes: Int) -> Bool {
+  route.open_miles.units * hour > route.top_speed.units * (minutes - route.slow_minutes)
 }
 
 // Works out a leg that has this much sailing time.
 pub fn assess(ship: Ship, leg: Leg, minutes: Int) -> Passage {
+  claim match course(ship, leg) catch _ { none } {
+    some(route) => if is_beyond_top_speed(route, minutes) {
+      result is :impossible(_, _)
+    } else {
+      result is :possible(_, _)
+    }
+    none => result is :unknown(_)
+  }
+
+  // No ship is sent out on a leg that it couldn't finish even at top speed from berth to berth.
+  claim if result is :possible(knots, _) {
+    leg.miles is some(miles)
+      and ship.rates.last() is some(fastest)
+      and miles.units * hour <= fastest.knots.units * minutes
+      and knots <= fastest.knots
+  }
+
   route = course(ship, leg) catch gap { return :unknown(gap) }
   open_minutes = minutes - route.slow_minutes
   if minutes < route.least_minutes() {
@@ -75,6 +124,9 @@ pub fn Passage.fuel(self) -> Tonnes? {
 
 // There's no total unless every leg has a figure, since a part would look like a saving.
 pub fn total_fuel(plan: Voyage) -> Tonnes? {
+  claim (result is not none)
+    == every leg in 0..plan.legs.size { of_leg(plan, leg) is :possible(_, _) }
+
   var total: Tonnes = 0
   for leg in 0..plan.legs.size { total += try of_leg(plan, leg).fuel() }
   total

@@ -34,9 +34,9 @@ pub fn Ship.top_speed(self) -> Headway? { Headway.of((try @rates.last()).knots) 
 pub fn Ship.add_rate(edit self, rate: Rate) -> Size? {
   if @rates.any(listed => listed.knots == rate.knots) { return none }
   position = @rates.count(listed => listed.knots < rate.knots)
+  @rates.insert(position, rate)
 
   // allow(slow-guard): a table has a few dozen rows at most.
-  @rates.insert(position, rate)
   position
 }
 
