@@ -22,12 +22,17 @@ pub fn of_port(plan: Voyage, port: Size) -> List<Line> {
 
   if plan.legs.is_empty() { lines.push(Line { text: "Press n to add the next port." }) }
 
-  windows = Cell.windows(port).text(plan)
-  if not windows.is_empty() {
-    lines.push(Line { text: "Arrivals are taken at {windows}." })
-  }
-
+  if when_and_windows(plan, port) is some(text) { lines.push(Line { text }) }
   lines
+}
+
+// The sheet has no room for the year, or for a long list of windows.
+fn when_and_windows(plan: Voyage, port: Size) -> Text? {
+  if plan.legs.is_empty() { return none }
+  date = calendar.date_text(plan.time(max(2 * port - 1, 0)).local.minutes)
+  windows = Cell.windows(port).text(plan)
+  hours = if windows.is_empty() { "" } else { " Arrivals are taken at {windows}." }
+  "{plan.ports[port].name}, {date}.{hours}"
 }
 
 fn side(plan: Voyage, leg: Size, title: Str, what_if: Str) -> Line {

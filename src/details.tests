@@ -8,13 +8,19 @@ test "a port shows what an extra hour costs on each side" {
   expect texts(of_port(plan, 1)) == [
     "In:  16.0 kn, 60.0 t.      Arriving an hour earlier: 17.2 kn, +8.0 t.",
     "Out: 19.4 kn, 97.5 t.      Leaving an hour later: impossible.",
+    "Bow, Tue 02 Mar 2027.",
   ]
+}
+
+test "a port shows its year and its windows" {
+  expect texts(of_port(example(), 3))
+    .has("Suva, Thu 11 Mar 2027. Arrivals are taken at 06:00-12:00.")
 }
 
 test "an impossible leg has no cost for an extra hour" {
   plan = crossing("0", "2027-03-01 17:00", "0", "2027-03-02 08:00", 315)
-  expect of_port(plan, 0)
-    == [Line { text: "Out: impossible, 45m short at top speed.", is_problem: true }]
+  expect of_port(plan, 0)[0]
+    == Line { text: "Out: impossible, 45m short at top speed.", is_problem: true }
 }
 
 test "a leg shows its slow water and names the evening before each clock change" {
