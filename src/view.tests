@@ -179,3 +179,45 @@ test "the schedules have pages of their own, which scroll" {
 test "there's nothing to export without a leg" {
   expect screen(Voyage {}, "x").contains("nothing to export")
 }
+
+// Keys that don't type over a time, take away a pin or a port, or undo.
+const adjusting_keys = "hjkl+-<>[]f"
+
+test "no adjusting keys move a pinned time" (pins: [Bool; 10], choices: List<u8>) {
+  var plan = example()
+  for slot, is_pinned in pins {
+    if is_pinned != plan.time(slot).is_pinned { plan.toggle_pin(slot) }
+  }
+
+  var worksheet = desk(plan)
+  _ = worksheet.frame_after("ll")
+  for choice in choices.first_items(40) {
+    _ = worksheet.frame_after("{Char(adjusting_keys[choice % adjusting_keys.size])}")
+  }
+
+  for slot, is_pinned in pins {
+    if is_pinned { expect worksheet.state.plan.time(slot) == plan.time(slot) }
+  }
+}
+
+const any_keys: List<Text> = [
+  "h", "j", "jj", "k", "l", "ll", "\x1b[F", "\t", "\x1b[Z", "?", "\r", "\x1b", "d", "u", "U", "p",
+  "f", "x", "+", "<", "]", "[", "nNew\r", "NNew\r", "n14 70\r", "0\r", "14\r", "-12\r", "99999.9\r",
+  "6-7\r", "50@0.1\r", "0001-01-01 00:00\r", "9998-12-31 23:59\r",
+]
+
+test "any keys on any screen can be drawn, and undone" (
+  is_empty: Bool,
+  columns: u8,
+  rows: u8,
+  choices: List<u8>,
+) {
+  plan = if is_empty { Voyage {} } else { example() }
+  var worksheet = desk(plan, (Int(columns), Int(rows) / 8))
+  for choice in choices.first_items(40) {
+    _ = worksheet.frame_after(any_keys[choice % any_keys.size])
+  }
+
+  while not worksheet.state.past.is_empty() { worksheet.state.undo() }
+  expect worksheet.state.plan == plan
+}
