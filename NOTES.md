@@ -1,5 +1,12 @@
 # Notes
 
+## Open questions about the spec
+- Should a voyage with problems be exported at all? It is, and both schedules are headed "DRAFT, NOT FOR ISSUE" and list the problems.
+- When do clocks change on a leg with no sea night, such as a day crossing? They change on arrival, and the sheet says "In port". That isn't counted as a problem.
+- Are arrival windows daily or dated? They're times of day that hold on every date, and they limit only the arrival.
+- Can a port's offset change during a stay, as at the start of summer time? No: a call has one offset.
+- Does fuel include what's burned alongside? No, only from berth to berth.
+
 ## Rules that must always hold
 1. Sailing time is the exact number of minutes that pass between leaving one port and reaching the next, whatever their clocks say, and across the date line too.
 2. A leg that needs more than the ship's top speed is marked impossible, and has no fuel figure. No total hides it.
@@ -7,3 +14,18 @@
 4. The ship's clocks agree with the port's when it arrives. They change at night and at sea, if the leg has such a night.
 5. The bridge and the passengers are never given different times.
 6. The planner's work is never lost without a word, and a file that can't be read is never overwritten.
+
+## Other rules
+- A slow stretch is sailed at its limit, or at the top speed if that's lower, and its time is rounded up to a whole minute. The open sea gets all the rest of the time.
+- Speeds are shown rounded up to a tenth of a knot. Fuel is worked out from the exact speed, and rounded to a tenth of a tonne for each leg.
+- Consumption follows a straight line between two rows of the table. Below the slowest row it stays at that row's, so add a row for 0 knots if the ship ever idles.
+- Clocks move an hour a night, with an odd part of an hour last. With too few nights each takes more, and on a long leg they're spaced out.
+- Offsets more than 12 hours apart mean that the leg crosses the date line. The day is skipped or repeated on the night that takes the clocks past 12 hours from UTC, or else with the leg's last change.
+- Changing a port's offset keeps its local times, pinned or not.
+- A typed time moves no other. A missed window, or a departure before its arrival, is accepted and flagged.
+- A fit goes from the first time to the last, and moves each to the nearest minute that works, which may leave a leg at top speed. A delayed call keeps the length of its stay, unless a pin needs it cut, and then to no less than an hour. A departure that's before its arrival goes an hour after it.
+- A fit that can't mend everything moves nothing, and says what's in the way.
+- Adding or deleting a port clears the distance of each leg whose ends changed. Deleting an end port takes its leg with it, including the neighbor's time on that leg.
+- Years run from 0001 to 9998, distances to 99,999.9 miles, speeds to 99.9 knots and consumption to 9,999.9 tonnes a day.
+- If something else changes voyage.json while it's open, it isn't overwritten. Whenever a save fails, the sheet says "NOT SAVED" and keeps trying, and if it still fails at the end, the voyage is printed and the exit code is 1.
+- Schedules change only when they're exported. Both carry the same edition code, and an export that fails may leave the bridge's with no passenger schedule beside it.
