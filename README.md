@@ -30,7 +30,7 @@ below the sheet say what an extra hour in the selected port would cost on each s
 | `+` `-` | Move the selected time by 15 minutes |
 | `>` `<` | Move it by 15 minutes, along with the port's other time |
 | `]` `[` | Move it by a day, along with the later times as far as the next pin |
-| `p` | Pin or unpin it. A pinned time has a `*`, and the keys above and `f` don't move it |
+| `p` | Pin or unpin it. A pinned time has a `*`, and changes only when you type over it |
 | `f` | Fit: move unpinned times until every leg is possible and every arrival is in a window |
 | `u` `U` | Undo and redo |
 | Tab, Shift-Tab | Turn to the Itinerary, Ship, Bridge or Passengers page |
