@@ -1,7 +1,7 @@
 // What's wrong with a voyage, in words.
 import ./calendar { duration_text }
 import ./passage
-import ./voyage { Voyage }
+import ./voyage { Voyage, arrives_in_window, leaves_before_arriving }
 
 // In the order of sailing.
 pub fn all(plan: Voyage) -> List<Text> {
@@ -15,6 +15,11 @@ pub fn all(plan: Voyage) -> List<Text> {
 }
 
 pub fn at_port(plan: Voyage, port: Size) -> List<Text> {
+  // There's one line for each thing that's wrong.
+  claim result.size
+    == (if arrives_in_window(plan, port) { 0 } else { 1 })
+      + (if leaves_before_arriving(plan, port) { 1 } else { 0 })
+
   var found = List<Text>()
   name = plan.ports[port].name
   if plan.misses_window(port) {

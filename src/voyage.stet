@@ -47,6 +47,15 @@ pub Window is FromText {
   }
 }
 
+// Counting from when the window last opened, this reading comes no later than its closing.
+pub spec fn is_in_window(window: Window, reading: Int) -> Bool {
+  (reading - window.opens).floor_mod(1440) <= (window.closes - window.opens).floor_mod(1440)
+}
+
+pub spec fn is_permitted(windows: [Window], reading: Int) -> Bool {
+  windows.size == 0 or any window in windows { is_in_window(window, reading) }
+}
+
 pub fn Window.has(self, minute: MinuteOfDay) -> Bool {
   if @opens <= @closes {
     @opens <= minute <= @closes
@@ -57,6 +66,8 @@ pub fn Window.has(self, minute: MinuteOfDay) -> Bool {
 
 // Whether an arrival at this reading of the port's clock is allowed. With no windows, any is.
 pub fn permits(windows: [Window], reading: Int) -> Bool {
+  claim result == is_permitted(windows, reading)
+
   windows.is_empty() or windows.any(window => window.has(calendar.minute_of_day(reading)))
 }
 
@@ -81,11 +92,32 @@ pub fn Voyage.sailing_minutes(self, leg: Size) -> Int {
 
 // The first port and the last have no stay.
 pub fn Voyage.stay_minutes(self, port: Size) -> Int? {
+  claim (result is not none) == (0 < port < @legs.size)
+  claim if result is some(stay) {
+    stay == @legs[port].departure.local.minutes - @legs[port - 1].arrival.local.minutes
+  }
+
   if port == 0 or port >= @legs.size { return none }
   @departure_utc(port) - @arrival_utc(port - 1)
 }
 
+// The first port has no arrival, so its windows don't matter.
+pub spec fn arrives_in_window(plan: Voyage, port: Int) -> Bool {
+  if 0 < port <= plan.legs.size {
+    is_permitted(plan.ports[port].windows, plan.legs[port - 1].arrival.local.minutes)
+  } else {
+    true
+  }
+}
+
+pub spec fn leaves_before_arriving(plan: Voyage, port: Int) -> Bool {
+  0 < port < plan.legs.size
+    and plan.legs[port].departure.local.minutes < plan.legs[port - 1].arrival.local.minutes
+}
+
 pub fn Voyage.misses_window(self, port: Size) -> Bool {
+  claim result == not arrives_in_window(self, port)
+
   port > 0 and not permits(@ports[port].windows, @legs[port - 1].arrival.local.minutes)
 }
 

@@ -27,3 +27,16 @@ test "a window includes both its ends, and may span midnight" {
   expect not permits(windows, local("2027-03-01 {outside}").minutes)
   expect permits([], local("2027-03-01 {outside}").minutes)
 }
+
+test "every one of a port's windows counts" {
+  windows = ["1-2", "5-6", "9-10", "13-14", "17-18"].map(text => window(text))
+  for hours in 0..24 {
+    expect permits(windows, hours * 60 + 30) == [1, 5, 9, 13, 17].has(hours)
+  }
+}
+
+test "a window that closes as it opens is one minute long, before 1970 too" {
+  date = each("2027-03-01", "1969-12-31")
+  expect permits([window("6-6")], local("{date} 06:00").minutes)
+  expect not permits([window("6-6")], local("{date} {each("05:59", "06:01")}").minutes)
+}
