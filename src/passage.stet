@@ -19,7 +19,48 @@ pub table Gap   | message: Str {
 // The facts about a leg that don't depend on its times.
 pub data Course { top_speed: Headway, open_miles: Miles, slow_minutes: Int }
 
+// The claims measure a leg with these, in tenths of a mile and of a knot.
+pub spec fn top_tenths(ship: Ship) -> Int {
+  if ship.rates.last() is some(fastest) { fastest.knots.units } else { 0 }
+}
+
+pub spec fn open_tenths(leg: Leg) -> Int {
+  (if leg.miles is some(whole) { whole.units } else { 0 })
+    - leg.slow_out.sum(stretch => stretch.miles.units)
+    - leg.slow_in.sum(stretch => stretch.miles.units)
+}
+
+pub spec fn time_in(stretch: Stretch, top: Int) -> Int {
+  (stretch.miles.units * 60).ceil_div(max(min(stretch.knots.units, top), 1))
+}
+
+pub spec fn time_through(stretches: [Stretch], top: Int) -> Int {
+  stretches.sum(stretch => time_in(stretch, top))
+}
+
+pub spec fn slow_time(ship: Ship, leg: Leg) -> Int {
+  time_through(leg.slow_out, top_tenths(ship)) + time_through(leg.slow_in, top_tenths(ship))
+}
+
+// The planner has entered all that it takes to work the leg out.
+pub spec fn is_complete(ship: Ship, leg: Leg) -> Bool {
+  leg.miles is not none and open_tenths(leg) >= 0 and top_tenths(ship) > 0
+}
+
+// The open sea, in the time that the slow stretches leave, takes no more than the top speed.
+pub spec fn can_be_sailed(ship: Ship, leg: Leg, minutes: Int) -> Bool {
+  is_complete(ship, leg)
+    and open_tenths(leg) * 60 <= top_tenths(ship) * (minutes - slow_time(ship, leg))
+}
+
 pub fn course(ship: Ship, leg: Leg) -> Course {
+  claim succeeds == is_complete(ship, leg)
+  claim if succeeds {
+    result.top_speed.units == top_tenths(ship)
+      and result.open_miles.units == open_tenths(leg)
+      and result.slow_minutes == slow_time(ship, leg)
+  }
+
   claim if succeeds {
     ship.rates.last() is some(fastest)
       and result.top_speed == fastest.knots
@@ -49,6 +90,7 @@ pub fn stretch_minutes(stretch: Stretch, top_speed: Headway) -> Size {
   claim stretch.miles.units * hour <= stretch.knots.units * result
   claim stretch.miles.units * hour <= top_speed.units * result
   claim stretch.miles.units * hour > min(stretch.knots, top_speed).units * (result - 1)
+  claim result == time_in(stretch, top_speed.units)
 
   minutes_at(stretch.miles, min(stretch.knots, top_speed))
 }
@@ -59,6 +101,8 @@ fn minutes_at(miles: Miles, knots: Headway) -> Size { (miles.units * hour).ceil_
 fn total_miles(stretches: [Stretch]) -> Tenths { stretches.sum(stretch => stretch.miles) }
 
 pub fn total_minutes(stretches: [Stretch], top_speed: Headway) -> Int {
+  claim result == time_through(stretches, top_speed.units)
+
   // Slow water is never a short cut.
   claim total_miles(stretches).units * hour <= top_speed.units * result
 
@@ -88,6 +132,25 @@ pub fn assess(ship: Ship, leg: Leg, minutes: Int) -> Passage {
     none => result is :unknown(_)
   }
 
+  // The same, from just what the planner entered.
+  claim (result is :possible(_, _)) == can_be_sailed(ship, leg, minutes)
+  claim (result is :unknown(_)) == not is_complete(ship, leg)
+
+  // What it's short by is the least extra time that would make it possible.
+  claim if result is :impossible(_, short) {
+    can_be_sailed(ship, leg, minutes + short) and not can_be_sailed(ship, leg, minutes + short - 1)
+  }
+
+  // The speed is the slowest, in tenths of a knot, that covers the open sea in its time.
+  spec open_time = minutes - slow_time(ship, leg)
+  claim if result is :possible(knots, _) | :impossible(some(knots), _) {
+    if open_time > 0 {
+      (knots.units - 1) * open_time < open_tenths(leg) * 60 <= knots.units * open_time
+    } else {
+      knots == 0
+    }
+  }
+
   // No ship is sent out on a leg that it couldn't finish even at top speed from berth to berth.
   claim if result is :possible(knots, _) {
     leg.miles is some(miles)
@@ -114,7 +177,13 @@ pub fn assess(ship: Ship, leg: Leg, minutes: Int) -> Passage {
   )
 }
 
+pub spec fn is_possible(plan: Voyage, leg: Int) -> Bool {
+  0 <= leg < plan.legs.size and can_be_sailed(plan.ship, plan.legs[leg], voyage.elapsed(plan, leg))
+}
+
 pub fn of_leg(plan: Voyage, leg: Size) -> Passage {
+  claim (result is :possible(_, _)) == is_possible(plan, leg)
+
   assess(plan.ship, plan.legs[leg], plan.sailing_minutes(leg))
 }
 

@@ -26,6 +26,33 @@ test "slow stretches take their time and fuel first" {
   expect assess(sample_ship(), leg_with_stretches(), 13 * hour) == :impossible(21.9, 60)
 }
 
+// 240 miles of open sea. The stretches take 30, 9 and 20 minutes out, and 60 and 13 minutes in.
+fn winding_leg() -> Leg {
+  Leg {
+    ..leg_of_miles(265.5),
+    slow_out: [
+      Stretch { miles: 2, knots: 4 },
+      Stretch { miles: 1, knots: 7 },
+      Stretch { miles: 6, knots: 18 },
+    ],
+    slow_in: [Stretch { miles: 15, knots: 15 }, Stretch { miles: 1.5, knots: 7 }],
+  }
+}
+
+test "each slow stretch takes its own time, rounded up, and not a minute more" {
+  var leg = winding_leg()
+  (out, minutes_out) = each((0, 0), (1, 30), (2, 39), (3, 59))
+  (back, minutes_in) = each((0, 0), (1, 60), (2, 73))
+  leg.slow_out.truncate(out)
+  leg.slow_in.truncate(back)
+  expect course(sample_ship(), leg).slow_minutes == minutes_out + minutes_in
+}
+
+test "a leg with several stretches is possible in just their time and the open sea's" {
+  expect assess(sample_ship(), winding_leg(), 132 + 720) is :possible(_, _)
+  expect assess(sample_ship(), winding_leg(), 132 + 719) == :impossible(20.1, 1)
+}
+
 test "a leg with no time for the open sea has no speed" {
   minutes = each(120, 0, -600)
   expect assess(sample_ship(), leg_with_stretches(), minutes) == :impossible(none, 840 - minutes)

@@ -3,10 +3,25 @@ import ./calendar { duration_text }
 import ./passage
 import ./voyage { Voyage, arrives_in_window, leaves_before_arriving }
 
+// The ship arrives when it may and leaves no sooner, and the leg that follows can be sailed.
+pub spec fn is_sound_at(plan: Voyage, port: Int) -> Bool {
+  arrives_in_window(plan, port)
+    and not leaves_before_arriving(plan, port)
+    and (port == plan.legs.size or passage.is_possible(plan, port))
+}
+
+pub spec fn is_sound(plan: Voyage) -> Bool {
+  every port in 0..plan.ports.size { is_sound_at(plan, port) }
+}
+
 // In the order of sailing.
 pub fn all(plan: Voyage) -> List<Text> {
+  claim result.is_empty() == is_sound(plan)
+
   var found = List<Text>()
   for port in 0..plan.ports.size {
+    invariant found.is_empty() == every done in 0..port { is_sound_at(plan, done) }
+
     found.append(at_port(plan, port))
     if port < plan.legs.size and on_leg(plan, port) is some(problem) { found.push(problem) }
   }
@@ -34,6 +49,8 @@ pub fn at_port(plan: Voyage, port: Size) -> List<Text> {
 }
 
 pub fn on_leg(plan: Voyage, leg: Size) -> Text? {
+  claim (result is none) == passage.is_possible(plan, leg)
+
   match passage.of_leg(plan, leg) {
     :possible(_, _) => none
     :impossible(_, minutes_short) =>

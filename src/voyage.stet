@@ -79,13 +79,17 @@ pub fn Voyage.arrival_utc(self, leg: Size) -> Int {
   @legs[leg].arrival.local.to_utc(@ports[leg + 1].offset)
 }
 
+// The difference between the two ports' readings, less the amount that the clocks gain.
+pub spec fn elapsed(plan: Voyage, leg: Int) -> Int {
+  if not (0 <= leg < plan.legs.size) { return 0 }
+  plan.legs[leg].arrival.local.minutes
+    - plan.legs[leg].departure.local.minutes
+    - (plan.ports[leg + 1].offset.minutes - plan.ports[leg].offset.minutes)
+}
+
 // This is negative if the leg ends before it begins.
 pub fn Voyage.sailing_minutes(self, leg: Size) -> Int {
-  // It's the difference between the two ports' readings, less the amount that the clocks gain.
-  claim result
-    == @legs[leg].arrival.local.minutes
-      - @legs[leg].departure.local.minutes
-      - (@ports[leg + 1].offset.minutes - @ports[leg].offset.minutes)
+  claim result == elapsed(self, leg)
 
   @arrival_utc(leg) - @departure_utc(leg)
 }
