@@ -121,6 +121,18 @@ pub spec fn is_beyond_top_speed(route: Course, minutes: Int) -> Bool {
   route.open_miles.units * hour > route.top_speed.units * (minutes - route.slow_minutes)
 }
 
+pub spec fn kilograms_through(vessel: Ship, stretches: [Stretch], top: Int) -> Int {
+  stretches.sum(stretch => ship.kilograms(vessel, stretch.miles.units, time_in(stretch, top)))
+}
+
+// Every part of a leg burns fuel, and their sum is rounded to tenths of a tonne.
+pub spec fn fuel_tenths(vessel: Ship, leg: Leg, minutes: Int) -> Int {
+  out = kilograms_through(vessel, leg.slow_out, top_tenths(vessel))
+  open = ship.kilograms(vessel, open_tenths(leg), minutes - slow_time(vessel, leg))
+  back = kilograms_through(vessel, leg.slow_in, top_tenths(vessel))
+  ship.nearest(out + open + back, 100)
+}
+
 // Works out a leg that has this much sailing time.
 pub fn assess(ship: Ship, leg: Leg, minutes: Int) -> Passage {
   claim match course(ship, leg) catch _ { none } {
@@ -149,6 +161,10 @@ pub fn assess(ship: Ship, leg: Leg, minutes: Int) -> Passage {
     } else {
       knots == 0
     }
+  }
+
+  claim if result is :possible(_, fuel) {
+    fuel.units == fuel_tenths(ship, leg, minutes) and fuel >= 0
   }
 
   // No ship is sent out on a leg that it couldn't finish even at top speed from berth to berth.
@@ -181,8 +197,14 @@ pub spec fn is_possible(plan: Voyage, leg: Int) -> Bool {
   0 <= leg < plan.legs.size and can_be_sailed(plan.ship, plan.legs[leg], voyage.elapsed(plan, leg))
 }
 
+pub spec fn fuel_on(plan: Voyage, leg: Int) -> Int {
+  if not is_possible(plan, leg) { return 0 }
+  fuel_tenths(plan.ship, plan.legs[leg], voyage.elapsed(plan, leg))
+}
+
 pub fn of_leg(plan: Voyage, leg: Size) -> Passage {
   claim (result is :possible(_, _)) == is_possible(plan, leg)
+  claim if result is :possible(_, fuel) { fuel.units == fuel_on(plan, leg) }
 
   assess(plan.ship, plan.legs[leg], plan.sailing_minutes(leg))
 }
@@ -195,6 +217,9 @@ pub fn Passage.fuel(self) -> Tonnes? {
 pub fn total_fuel(plan: Voyage) -> Tonnes? {
   claim (result is not none)
     == every leg in 0..plan.legs.size { of_leg(plan, leg) is :possible(_, _) }
+  claim if result is some(sum) {
+    sum.units == range_list(0, plan.legs.size).sum(leg => fuel_on(plan, leg))
+  }
 
   var total: Tonnes = 0
   for leg in 0..plan.legs.size { total += try of_leg(plan, leg).fuel() }
@@ -207,6 +232,8 @@ fn speed(miles: Miles, minutes: Int) -> Tenths {
 }
 
 fn slow_fuel(ship: Ship, stretches: [Stretch], top_speed: Headway) -> FineTonnes {
+  claim result.units == kilograms_through(ship, stretches, top_speed.units) and result >= 0
+
   stretches.sum(stretch => burn(ship, stretch.miles, stretch_minutes(stretch, top_speed)))
 }
 

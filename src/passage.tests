@@ -53,6 +53,21 @@ test "a leg with several stretches is possible in just their time and the open s
   expect assess(sample_ship(), winding_leg(), 132 + 719) == :impossible(20.1, 1)
 }
 
+test "every slow stretch burns its own fuel" {
+  // The open sea burns 60 tonnes. The stretches burn 1, 0.3 and 1.833 out, and 3.667 and 0.433 in.
+  expect assess(sample_ship(), winding_leg(), 132 + 900) == :possible(16, 67.2)
+}
+
+test "the total is the sum of the legs' figures, as they're shown" {
+  var plan = coastal()
+  plan.legs[0] = winding_leg()
+  plan.legs[2].miles = 100.1
+
+  // The first has 768 minutes for the open sea, at 18.75 knots and 145.5 tonnes a day: 77.6 tonnes.
+  expect [0, 1, 2].map(leg => of_leg(plan, leg).fuel()) == [84.8, 60.0, 30.0]
+  expect total_fuel(plan) == 174.8
+}
+
 test "a leg with no time for the open sea has no speed" {
   minutes = each(120, 0, -600)
   expect assess(sample_ship(), leg_with_stretches(), minutes) == :impossible(none, 840 - minutes)

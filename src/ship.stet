@@ -42,10 +42,41 @@ pub fn Ship.add_rate(edit self, rate: Rate) -> Size? {
 
 pub fn Ship.remove_rate(edit self, position: Size) { _ = @rates.remove(position) }
 
+// The whole number that's nearest to a fraction. A half goes up.
+pub spec fn nearest(numerator: Int, denominator: Int) -> Int {
+  (2 * numerator + denominator).floor_div(max(2 * denominator, 1))
+}
+
+// What a run burns at one row's rate, whatever its speed.
+pub spec fn kilograms_at(rate: Rate, minutes: Int) -> Int {
+  nearest(100 * rate.tonnes_per_day.units * minutes, 1440)
+}
+
+// The slower row's rate, plus the part of the rise to the faster row that the run's speed has made.
+pub spec fn kilograms_between(slower: Rate, faster: Rate, tenths: Int, minutes: Int) -> Int {
+  span = faster.knots.units - slower.knots.units
+  rise = faster.tonnes_per_day.units - slower.tonnes_per_day.units
+  beyond = tenths * 60 - slower.knots.units * minutes
+  nearest(100 * (slower.tonnes_per_day.units * minutes * span + rise * beyond), 1440 * span)
+}
+
+// What the table gives for a run of this many tenths of a mile, or 0 if it gives nothing.
+pub spec fn kilograms(vessel: Ship, tenths: Int, minutes: Int) -> Int {
+  row = vessel.rates.find_where(rate => rate.knots.units * minutes >= tenths * 60) else return 0
+  if row == 0 { return kilograms_at(vessel.rates[0], minutes) }
+  kilograms_between(vessel.rates[row - 1], vessel.rates[row], tenths, minutes)
+}
+
 // Returns the fuel for a run at a steady speed. Consumption follows a straight line between two
 // rows, and below the slowest row it stays at that row's. Returns none if the run is faster than
 // the table goes.
 pub fn Ship.fuel(self, miles: Miles, minutes: Size) -> FineTonnes? {
+  claim (result is not none) == @rates.any(rate => rate.knots.units * minutes >= miles.units * 60)
+  claim if result is some(fuel) { fuel.units == kilograms(self, miles.units, minutes) }
+
+  // No run gives fuel back.
+  claim if result is some(fuel) { fuel >= 0 }
+
   // Speeds are compared as the distances that they cover, so that none is ever rounded.
   distance = miles.units * hour
   above = try @rates.find_where(rate => rate.knots.units * minutes >= distance)
@@ -63,6 +94,10 @@ pub fn Ship.fuel(self, miles: Miles, minutes: Size) -> FineTonnes? {
 
 // Rounds a fraction that counts tenths of a tonne.
 fn rounded(numerator: Int, denominator: Int) -> FineTonnes {
+  claim if numerator >= 0 and denominator > 0 {
+    result.units == nearest(100 * numerator, denominator)
+  }
+
   FineTonnes.from_ratio(numerator, denominator * 10, :half_up) else panic("a run's fuel fits")
 }
 
