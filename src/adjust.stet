@@ -24,9 +24,28 @@ pub spec fn keeps_pin(before: PortTime, after: PortTime) -> Bool {
   if before.is_pinned { after == before } else { not after.is_pinned }
 }
 
+// The times in these slots are this much later, and every other is where it was.
+spec fn moves_just(before: Voyage, after: Voyage, first: Int, last: Int, minutes: Int) -> Bool {
+  after.legs.size == before.legs.size and every i, leg in before.legs {
+    after.legs[i].departure.local.minutes - leg.departure.local.minutes
+        == (if first <= 2 * i <= last { minutes } else { 0 })
+      and after.legs[i].arrival.local.minutes - leg.arrival.local.minutes
+        == (if first <= 2 * i + 1 <= last { minutes } else { 0 })
+  }
+}
+
+spec fn can_move(time: PortTime, minutes: Int) -> Bool {
+  not time.is_pinned and -719_162 * 1440 <= time.local.minutes + minutes < 2_932_532 * 1440
+}
+
 // Moves the times from `first` to `last`, including both. If one is pinned, none moves.
 pub fn shifted(plan: Voyage, first: Slot, last: Slot, minutes: Int) -> Voyage {
   claim if succeeds { only_moves_unpinned(plan, result) }
+  claim if succeeds { moves_just(plan, result, first, last, minutes) }
+  claim succeeds == every i, leg in plan.legs {
+    (not (first <= 2 * i <= last) or can_move(leg.departure, minutes))
+      and (not (first <= 2 * i + 1 <= last) or can_move(leg.arrival, minutes))
+  }
 
   var legs = List<Leg>()
   for i, leg in plan.legs {
@@ -42,6 +61,12 @@ pub fn shifted(plan: Voyage, first: Slot, last: Slot, minutes: Int) -> Voyage {
 // Moves a time and those after it, as far as the next one that's pinned.
 pub fn shifted_onward(plan: Voyage, first: Slot, minutes: Int) -> Voyage {
   claim if succeeds { only_moves_unpinned(plan, result) }
+  claim if succeeds {
+    any end in first + 1..=max(2 * plan.legs.size, first + 1) {
+      moves_just(plan, result, first, end - 1, minutes)
+        and (end >= 2 * plan.legs.size or plan.time(end).is_pinned)
+    }
+  }
 
   var last = first
   while last + 1 < plan.slot_count() and not plan.time(last + 1).is_pinned { last += 1 }

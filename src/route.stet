@@ -8,10 +8,39 @@ import ./voyage { Leg, Port, PortTime, Voyage }
 const usual_departure = 17 * hour
 const usual_arrival = 8 * hour
 
+// The ports that both voyages have keep their details, their times and their pins. Only `longer`
+// has the one at `position`.
+pub spec fn differs_by_port(shorter: Voyage, longer: Voyage, position: Int) -> Bool {
+  0 <= position < longer.ports.size
+    and shorter.ship == longer.ship
+    and shorter.ports == longer.ports.without(position)
+    and every i, leg in shorter.legs {
+      leg.departure == longer.legs[if i < position { i } else { i + 1 }].departure
+        and leg.arrival == longer.legs[if i + 1 < position { i } else { i + 1 }].arrival
+    }
+}
+
 // Returns the voyage with a new port at this position, on its neighbor's clock. The first leg of
 // all leaves after the reading `now`. Returns none if a new time would be off the calendar.
 pub fn with_port(plan: Voyage, position: Size, name: Name, now: Int) -> Voyage? {
   require position <= plan.ports.size
+
+  claim if result is some(longer) {
+    differs_by_port(plan, longer, position) and longer.ports[position].name == name
+  }
+
+  // The new legs have no distance, and the others are as they were.
+  claim if result is some(longer) {
+    every i, leg in longer.legs {
+      if i < position - 1 {
+        leg == plan.legs[i]
+      } else if i > position {
+        leg == plan.legs[i - 1]
+      } else {
+        leg.miles is none
+      }
+    }
+  }
 
   neighbor = plan.ports.get(max(position - 1, 0))
   var ports = copy plan.ports, legs = copy plan.legs
@@ -33,6 +62,19 @@ pub fn with_port(plan: Voyage, position: Size, name: Name, now: Int) -> Voyage? 
 
 pub fn without_port(plan: Voyage, position: Size) -> Voyage {
   require position < plan.ports.size
+
+  claim differs_by_port(result, plan, position)
+
+  // The leg that now passes the port has no distance, and the others are as they were.
+  claim every i, leg in result.legs {
+    if i < position - 1 {
+      leg == plan.legs[i]
+    } else if i >= position {
+      leg == plan.legs[i + 1]
+    } else {
+      leg.miles is none
+    }
+  }
 
   var ports = copy plan.ports, legs = copy plan.legs
   _ = ports.remove(position)
