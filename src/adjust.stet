@@ -12,6 +12,20 @@ pub spec fn only_moves_unpinned(before: Voyage, after: Voyage) -> Bool {
     and every i in 0..before.legs.size { is_retimed(before.legs[i], after.legs[i]) }
 }
 
+// The ports are the same, and so is which times are pinned, and what those times are.
+pub spec fn keeps_pins(before: Voyage, after: Voyage) -> Bool {
+  after.ports == before.ports and pins(after.legs) == pins(before.legs)
+}
+
+spec fn pins(legs: [Leg]) -> [(LocalTime?, LocalTime?)] {
+  opaque
+  legs.map(leg => (pin(leg.departure), pin(leg.arrival)))
+}
+
+spec fn pin(time: PortTime) -> LocalTime? {
+  if time.is_pinned { time.local } else { none }
+}
+
 pub spec fn is_retimed(before: Leg, after: Leg) -> Bool {
   keeps_pin(before.departure, after.departure)
     and keeps_pin(before.arrival, after.arrival)

@@ -19,28 +19,43 @@ pub table Page | title: Str {
   passengers   | "Passengers"
 }
 
-pub data App {
-  plan: Voyage,
+// Only these methods can change the voyage, so the rule below holds for every key.
+pub type App {
+  pub readonly plan: Voyage,
   // When the sheet was opened, as a reading in UTC. A new voyage starts from there.
-  opened: Int = 0,
-  page: Page = :itinerary,
+  pub opened: Int = 0,
+  pub page: Page = :itinerary,
   // Ports and legs take turns down the sheet, so port i is on row 2i.
-  row: Size = 0,
+  pub row: Size = 0,
   // Ports and legs have different columns, and the cursor keeps its place in each.
-  port_column: Size = 0,
-  leg_column: Size = 0,
+  pub port_column: Size = 0,
+  pub leg_column: Size = 0,
   // The ship's name is on row 0, above its table.
-  ship_row: Size = 0,
-  entry: Entry? = none,
-  is_showing_help: Bool = false,
-  is_export_requested: Bool = false,
+  pub ship_row: Size = 0,
+  pub entry: Entry? = none,
+  pub is_showing_help: Bool = false,
+  pub is_export_requested: Bool = false,
   // What the last key did, or why it did nothing.
-  notice: Notice? = none,
+  pub notice: Notice? = none,
   // Why the last save failed, for as long as there's unsaved work.
-  save_failure: Text? = none,
-  past: List<Frozen<Voyage>> = [],
-  undone: List<Frozen<Voyage>> = [],
+  pub save_failure: Text? = none,
+  pub readonly past: List<Frozen<Voyage>> = [],
+  pub readonly undone: List<Frozen<Voyage>> = [],
 }
+  // No command moves or drops a pinned time. Those that are let off say what they do instead.
+  claim every method except [
+    finish_entry,
+    set_cell,
+    add_port,
+    remove_port,
+    toggle_pin,
+    undo,
+    redo,
+    change,
+    show,
+  ] { adjust.keeps_pins(old @plan, @plan) }
+
+pub fn App.new(take plan: Voyage, opened: Int = 0) -> App { App { plan, opened } }
 
 // A value that's being typed.
 pub data Entry { target: Target, text: Text = "", is_refused: Bool = false }
@@ -119,6 +134,13 @@ pub fn App.begin_new_port(edit self, is_before: Bool) {
 
 // Text that's refused stays, to be corrected.
 pub fn App.finish_entry(edit self) {
+  claim @plan == old @plan or match (old @entry)?.target {
+    some(:cell(cell)) => cells.retimes_only(cell, old @plan, @plan)
+    some(:new_port(position)) => route.differs_by_port(old @plan, @plan, position)
+    some(:new_rate) => @plan.legs == (old @plan).legs and @plan.ports == (old @plan).ports
+    none => false
+  }
+
   entry = @entry.take() else return
   is_accepted = match entry.target {
     :cell(cell) => @set_cell(cell, entry.text)
@@ -150,6 +172,9 @@ fn App.add_port(edit self, position: Size, typed: Str) -> Bool {
 }
 
 pub fn App.remove_port(edit self) {
+  claim @plan == old @plan
+    or (old @row % 2 == 0 and route.differs_by_port(@plan, old @plan, old @row / 2))
+
   if @plan.ports.is_empty() or not @is_on_port() { return @refuse("Move to a port to delete it") }
   @change(route.without_port(@plan, @row / 2), "{@plan.ports[@row / 2].name} deleted")
 }
@@ -189,6 +214,11 @@ fn App.slot(self) -> Slot? {
 }
 
 pub fn App.toggle_pin(edit self) {
+  claim match (old self).slot() {
+    some(slot) => voyage.differs_by_pin(old @plan, @plan, slot)
+    none => @plan == old @plan
+  }
+
   slot = @slot() else return @refuse("Move to a time to pin it")
   var changed = copy @plan
   changed.toggle_pin(slot)
@@ -196,6 +226,8 @@ pub fn App.toggle_pin(edit self) {
 }
 
 pub fn App.shift(edit self, reach: Reach, minutes: Int) {
+  claim adjust.only_moves_unpinned(old @plan, @plan)
+
   slot = @slot() else return @refuse("Move to an arrival or a departure first")
   changed = match reach {
     :time => adjust.shifted(@plan, slot, slot, minutes)
@@ -213,6 +245,8 @@ pub fn App.shift(edit self, reach: Reach, minutes: Int) {
 }
 
 pub fn App.fit_times(edit self) {
+  claim adjust.only_moves_unpinned(old @plan, @plan)
+
   changed = fit.fitted(@plan) catch obstacle {
     return @refuse(match obstacle {
       :unknown(leg, gap) => "Nothing moved. {@plan.leg_name(leg)}: {gap.message}"
@@ -256,12 +290,16 @@ pub fn App.note_export(edit self, failure: Text?) {
 }
 
 pub fn App.undo(edit self) {
+  claim @plan == ((old @past).last()?.value else old @plan)
+
   earlier = @past.pop() else return @refuse("There's nothing to undo")
   @undone.push(Frozen.of(@plan))
   @show(earlier.into_owned(), "Undone")
 }
 
 pub fn App.redo(edit self) {
+  claim @plan == ((old @undone).last()?.value else old @plan)
+
   later = @undone.pop() else return @refuse("There's nothing to redo")
   @past.push(Frozen.of(@plan))
   @show(later.into_owned(), "Redone")
@@ -269,6 +307,8 @@ pub fn App.redo(edit self) {
 
 // Every edit goes through here, so that it can be undone.
 fn App.change(edit self, take changed: Voyage, action: Str) {
+  claim @plan == old changed
+
   if changed == @plan { return }
   @past.push(Frozen.of(@plan))
   @undone.clear()

@@ -69,8 +69,20 @@ pub table Cell.hint(self) -> Str {
   :rate(_)                     => rate_hint
 }
 
+// No pin has come or gone, and no time has changed but the one in this cell, if it holds one.
+pub spec fn retimes_only(cell: Cell, before: Voyage, after: Voyage) -> Bool {
+  after.legs.size == before.legs.size and every i, leg in before.legs {
+    after.legs[i].departure.is_pinned == leg.departure.is_pinned
+      and after.legs[i].arrival.is_pinned == leg.arrival.is_pinned
+      and (after.legs[i].departure == leg.departure or (cell is :departure(typed) and typed == i))
+      and (after.legs[i].arrival == leg.arrival or (cell is :arrival(typed) and typed == i))
+  }
+}
+
 // Returns the voyage with this text typed into the cell, or none if the text doesn't suit it.
 pub fn Cell.entered(self, take plan: Voyage, typed: Str) -> Voyage? {
+  claim if result is some(after) { retimes_only(self, old plan, after) }
+
   var changed = plan
   text = unicode.trim(typed)
   match self {

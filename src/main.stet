@@ -60,7 +60,7 @@ fn main() -> u8 {
     return io.report(1, "cruise: can't open voyage.json: {e}")
   }
 
-  var state = State { app: App { plan, opened: Clock.now().seconds() / 60 }, folder: opened }
+  var state = State { app: App(plan, opened: Clock.now().seconds() / 60), folder: opened }
   exit_code: u8 = match run_on_screen(edit state) {
     :quit => 0
     :interrupted => 130  // as a shell reports Ctrl-C

@@ -1,6 +1,7 @@
 // What the screen shows, and what each key does.
 import extra/term_ui as ui
 import extra/tui { Key, Style }
+import ./adjust
 import ./app { App, Entry, Page }
 import ./calendar { day }
 import ./details
@@ -18,6 +19,19 @@ const detail_rows = 4
 const nudge_minutes = 15
 
 pub fn show(edit state: App) {
+  // Only Enter in an entry, d, p, u and U can change a pinned time. Those methods say how.
+  claim adjust.keeps_pins(old state.plan, state.plan)
+    or App.finish_entry called
+    or App.remove_port called
+    or App.toggle_pin called
+    or App.undo called
+    or App.redo called
+  claim before App.remove_port(_) { last ui.is_pressed(key: :char('d')) returned true }
+  claim before App.toggle_pin(_) { last ui.is_pressed(key: :char('p')) returned true }
+  claim before App.undo(_) { last ui.is_pressed(key: :char('u')) returned true }
+  claim before App.redo(_) { last ui.is_pressed(key: :char('U')) returned true }
+  claim before App.finish_entry(_) { last ui.text_input returned true }
+
   // A notice lasts until the next key.
   ui.intercept_keys(_ => {
     state.notice = none
@@ -139,6 +153,8 @@ fn is_either_pressed(key: Key, letter: Char) -> Bool {
 
 // The keys that both of the editable pages have.
 fn grid_keys(edit state: App) {
+  claim state.plan == old state.plan
+
   if is_either_pressed(:up, 'k') { state.move_down(-1) }
   if is_either_pressed(:down, 'j') { state.move_down(1) }
   if ui.is_pressed(:page_up) { state.move_down(-page_rows) }
@@ -154,6 +170,10 @@ fn grid_keys(edit state: App) {
 }
 
 fn itinerary_keys(edit state: App) {
+  claim adjust.keeps_pins(old state.plan, state.plan)
+    or App.remove_port called
+    or App.toggle_pin called
+
   grid_keys(edit state)
   if is_either_pressed(:left, 'h') { state.move_right(-1) }
   if is_either_pressed(:right, 'l') { state.move_right(1) }
@@ -173,6 +193,8 @@ fn itinerary_keys(edit state: App) {
 }
 
 fn ship_keys(edit state: App) {
+  claim adjust.keeps_pins(old state.plan, state.plan)
+
   grid_keys(edit state)
   if ui.is_pressed(:char('n'), help: "new speed") { state.entry = Entry { target: :new_rate } }
   if ui.is_pressed(:char('d'), help: "delete") { state.remove_rate() }

@@ -6,7 +6,7 @@ import ./voyage { Voyage }
 type Desk { state: App, session: ui.Session }
 
 fn desk(plan: Voyage, size: (Int, Int) = (80, 24)) -> Desk {
-  Desk { state: App { plan }, session: ui.Session.new(size) }
+  Desk { state: App(plan), session: ui.Session.new(size) }
 }
 
 fn Desk.frame_after(edit self, keys: Str) -> Frame {
@@ -198,6 +198,37 @@ test "no adjusting keys move a pinned time" (pins: [Bool; 10], choices: List<u8>
   for slot, is_pinned in pins {
     if is_pinned { expect worksheet.state.plan.time(slot) == plan.time(slot) }
   }
+}
+
+fn pinned_times(plan: Voyage) -> List<Text> {
+  List
+    .filled_by(plan.slot_count(), slot => slot)
+    .filter(slot => plan.time(slot).is_pinned)
+    .map(slot => "{plan.slot_name(slot)} {plan.time(slot).local}")
+}
+
+test "adding or deleting a port leaves the other ports' pins as they were" {
+  var plan = coastal()
+  for slot in 0..6 { plan.toggle_pin(slot) }
+  to_port = "jj".repeat(each(0..4))
+  var worksheet = desk(plan)
+  _ = worksheet.press("{to_port}{each("n", "N")}Oslo\r")
+  expect worksheet.state.plan.ports.size == 5
+  expect pinned_times(worksheet.state.plan) == pinned_times(plan)
+  _ = worksheet.press("d")
+  expect worksheet.state.plan.ports == plan.ports
+  expect pinned_times(worksheet.state.plan) == pinned_times(plan)
+}
+
+test "typing in any other cell, or on the ship's page, leaves the pins as they were" {
+  var plan = coastal()
+  for slot in 0..6 { plan.toggle_pin(slot) }
+  var worksheet = desk(plan)
+  _ = worksheet.press(
+    each("jjl-3\r", "jjllll12-13\r", "j999\r", "jl50@2\r", "\tjjjd", "\tn22 200\r")
+  )
+
+  expect worksheet.state.plan != plan and pinned_times(worksheet.state.plan) == pinned_times(plan)
 }
 
 const any_keys: List<Text> = [

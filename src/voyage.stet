@@ -133,7 +133,29 @@ pub fn Voyage.time(self, slot: Slot) -> PortTime {
   if slot % 2 == 0 { @legs[slot / 2].departure } else { @legs[slot / 2].arrival }
 }
 
+// Nothing differs but whether the time in this slot is pinned.
+pub spec fn differs_by_pin(before: Voyage, after: Voyage, slot: Int) -> Bool {
+  after.ship == before.ship
+    and after.ports == before.ports
+    and after.legs.size == before.legs.size
+    and every i, leg in before.legs {
+      after.legs[i] == Leg {
+        ..leg,
+        departure: PortTime {
+          ..leg.departure,
+          is_pinned: leg.departure.is_pinned != (slot == 2 * i),
+        },
+        arrival: PortTime {
+          ..leg.arrival,
+          is_pinned: leg.arrival.is_pinned != (slot == 2 * i + 1),
+        },
+      }
+    }
+}
+
 pub fn Voyage.toggle_pin(edit self, slot: Slot) {
+  claim differs_by_pin(old self, self, slot)
+
   edit leg = @legs[slot / 2]
   edit time = if slot % 2 == 0 { leg.departure } else { leg.arrival }
   time.is_pinned = not time.is_pinned
