@@ -115,7 +115,7 @@ pub fn read_name(text: Str) -> Name? {
 }
 
 pub fn read_rate(text: Str) -> Rate? {
-  [knots, tonnes] = text.words().list() else return none
+  [knots, tonnes] = unicode.trim(text).words().list() else return none
   Rate {
     knots: try Knots.of(try Tenths.read(knots)),
     tonnes_per_day: try TonnesPerDay.of(try Tenths.read(tonnes)),

@@ -252,3 +252,8 @@ test "any keys on any screen can be drawn, and undone" (
   while not worksheet.state.past.is_empty() { worksheet.state.undo() }
   expect worksheet.state.plan == plan
 }
+
+test "a speed that's pasted with a no-break space is taken" {
+  keys = each("\tj", "\tn")
+  expect selected(coastal(), "{keys}22 200\u{a0}\r").words().list() == ["22.0", "200.0"]
+}
