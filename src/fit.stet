@@ -2,10 +2,14 @@
 //
 // A pass backward finds the latest that each time can be, if the next pin is to be kept. A pass
 // forward then leaves each time where it is, or else takes the nearest minute that works.
+part proofs/fit
+
 import ./adjust { only_moves_unpinned }
 import ./calendar { LocalTime, hour }
 import ./passage { Gap }
-import ./voyage { Leg, Port, PortTime, Slot, Voyage, Window, permits }
+import ./problems { is_sound }
+import ./ship { Ship }
+import ./voyage { Leg, Port, PortTime, Slot, Voyage, Window, is_permitted, permits }
 
 // A stay is cut only to keep a pin, and never below this.
 const shortest_cut_stay = hour
@@ -17,10 +21,42 @@ pub type Obstacle =
   | pinned_outside_window(Slot)
   | off_calendar
 
+spec fn stay_at(legs: [Leg], port: Int) -> Int {
+  if not (0 < port < legs.size) { return 0 }
+  legs[port].departure.local.minutes - legs[port - 1].arrival.local.minutes
+}
+
+// A departure that's before its arrival counts as a stay of an hour.
+spec fn planned_stay(plan: Voyage, port: Int) -> Int {
+  if 0 < port < plan.legs.size and stay_at(plan.legs, port) >= 0 {
+    stay_at(plan.legs, port)
+  } else {
+    60
+  }
+}
+
+// No stay is cut to less than an hour, and a shorter one isn't cut at all.
+spec fn keeps_stays(plan: Voyage, legs: [Leg]) -> Bool {
+  every port in 1..legs.size { stay_at(legs, port) >= min(planned_stay(plan, port), 60) }
+}
+
+// Of two readings that are as near as each other to the one that's wanted, the earlier is better.
+spec fn is_as_good(chosen: Int, other: Int, wanted: Int) -> Bool {
+  (chosen - wanted).abs() < (other - wanted).abs()
+    or ((chosen - wanted).abs() == (other - wanted).abs() and chosen <= other)
+}
+
+spec fn is_by(reading: Int, latest: Int?) -> Bool {
+  if latest is some(limit) { reading <= limit } else { true }
+}
+
 pub fn fitted(plan: Voyage) -> Voyage {
   claim if succeeds { only_moves_unpinned(plan, result) }
 
+  claim if succeeds { keeps_stays(plan, result.legs) }
+
   // It leaves no problem behind.
+  claim if succeeds { is_sound(result) }
   claim if succeeds {
     every i in 0..result.legs.size {
       if passage.of_leg(result, i) returns outcome { outcome is :possible(_, _) }
@@ -42,9 +78,8 @@ pub fn fitted(plan: Voyage) -> Voyage {
       permits(plan.ports[k + 1].windows, legs[k].arrival.local.minutes)
     }
 
-    invariant every k in 1..i {
-      legs[k - 1].arrival.local.minutes <= legs[k].departure.local.minutes
-    }
+    invariant keeps_stays(plan, legs)
+    invariant every k in 0..i { has_time(plan, k, legs[k]) }
 
     (from, to) = (plan.ports[i], plan.ports[i + 1])
     arrived = legs.last()?.arrival.local.minutes
@@ -54,7 +89,12 @@ pub fn fitted(plan: Voyage) -> Voyage {
     legs.push(Leg { ..leg, departure, arrival })
   }
 
-  Voyage { ..plan, legs }
+  fit = Voyage { ..plan, legs }
+  prove every k in 0..fit.legs.size { passage.is_possible(fit, k) } by {
+    possible_with_time(plan, fit, k)
+  }
+
+  fit
 }
 
 // Returns a reading of the port's clock for each slot, or none if no pin follows it.
@@ -79,6 +119,9 @@ fn pinned_reading(time: PortTime) -> Int? {
 }
 
 fn least_minutes(plan: Voyage, leg: Size) -> Int {
+  claim succeeds == passage.is_complete(plan.ship, plan.legs[leg])
+  claim if succeeds { result == least_time(plan.ship, plan.legs[leg]) }
+
   course = passage.course(plan.ship, plan.legs[leg]) catch gap { fail Obstacle.unknown(leg, gap) }
   course.least_minutes()
 }
@@ -116,6 +159,18 @@ fn fit_arrival(
       and permits(windows, result.local.minutes)
   }
 
+  // It's the best arrival from `soonest` to `latest`.
+  claim if succeeds
+      and not time.is_pinned
+      and is_by(soonest, latest)
+      and (if latest is some(limit) { is_permitted(windows, limit) } else { true }) {
+    is_by(result.local.minutes, latest) and every other: Int {
+      if soonest <= other and is_by(other, latest) and is_permitted(windows, other) {
+        is_as_good(result.local.minutes, other, time.local.minutes)
+      }
+    }
+  }
+
   if time.is_pinned {
     if not permits(windows, time.local.minutes) { fail Obstacle.pinned_outside_window(slot) }
     return kept(time, slot, soonest)
@@ -139,12 +194,18 @@ fn no_later(reading: Int, latest: Int?) -> Int { min(reading, latest else readin
 
 // Every window comes round once a day, so these two searches end.
 fn at_or_after(windows: [Window], reading: Int) -> Int {
+  claim result >= reading and is_permitted(windows, result)
+  claim every passed in reading..result { not is_permitted(windows, passed) }
+
   var found = reading
   while not permits(windows, found) { found += 1 }
   found
 }
 
 fn at_or_before(windows: [Window], reading: Int) -> Int {
+  claim result <= reading and is_permitted(windows, result)
+  claim every passed in result + 1..=reading { not is_permitted(windows, passed) }
+
   var found = reading
   while not permits(windows, found) { found -= 1 }
   found

@@ -1,5 +1,4 @@
 import ./calendar { MinuteOfDay, Offset, minute_of_day }
-import ./problems
 import ./samples { coastal, crossing, example, local, sample_ship, window }
 import ./ship { Miles }
 
@@ -40,6 +39,34 @@ test "an arrival goes to the nearest window that it can reach" {
   expect fitted_times(plan).starts_with("01 17:00, 02 07:00, 02 17:00")
   plan.legs[0].miles = 300
   expect fitted_times(plan).starts_with("01 17:00, 02 12:00, 02 21:00, 03 09:00, 03 18:00")
+}
+
+test "of two windows that are equally near, the arrival goes to the earlier" {
+  var plan = coastal()
+  plan.ports[1].windows = [window("9-10"), window("6-7")]
+  expect fitted_times(plan).starts_with("01 17:00, 02 07:00, 02 17:00")
+  plan.ports[1].windows = [window("0859-10"), window("6-7")]
+  expect fitted_times(plan).starts_with("01 17:00, 02 08:59, 02 17:59")
+}
+
+test "a stay is cut to an hour, and no further" {
+  var plan = three_hours_short([0, 2])
+  plan.legs[0].miles = 460
+  expect fitted_times(plan).starts_with("01 17:00, 02 16:00, 02 17:00")
+  plan.legs[0].miles = 460.1
+  expect fitted(plan) fails Obstacle.too_soon(2, 1)
+
+  // Without the first pin, the ship leaves earlier instead.
+  plan.toggle_pin(0)
+  expect fitted_times(plan).starts_with("01 16:59, 02 16:00, 02 17:00")
+}
+
+test "a stay of less than an hour is neither cut nor stretched" {
+  var plan = three_hours_short([2])
+  plan.legs[1].departure.local = local("2027-03-02 08:20")
+  expect fitted_times(plan).starts_with("01 14:00, 02 08:00, 02 08:20")
+  plan.legs[1].departure.local = local("2027-03-02 08:00")
+  expect fitted_times(plan).starts_with("01 14:00, 02 08:00, 02 08:00")
 }
 
 test "a departure that's before its arrival goes an hour after it" {
