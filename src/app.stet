@@ -246,6 +246,7 @@ pub fn App.shift(edit self, reach: Reach, minutes: Int) {
 
 pub fn App.fit_times(edit self) {
   claim adjust.only_moves_unpinned(old @plan, @plan)
+  claim problems.is_sound(@plan) or @plan == old @plan
 
   changed = fit.fitted(@plan) catch obstacle {
     return @refuse(match obstacle {

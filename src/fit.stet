@@ -21,9 +21,17 @@ pub type Obstacle =
   | pinned_outside_window(Slot)
   | off_calendar
 
+spec fn leaves(legs: [Leg], i: Int) -> Int {
+  if 0 <= i < legs.size { legs[i].departure.local.minutes } else { 0 }
+}
+
+spec fn arrives(legs: [Leg], i: Int) -> Int {
+  if 0 <= i < legs.size { legs[i].arrival.local.minutes } else { 0 }
+}
+
 spec fn stay_at(legs: [Leg], port: Int) -> Int {
   if not (0 < port < legs.size) { return 0 }
-  legs[port].departure.local.minutes - legs[port - 1].arrival.local.minutes
+  leaves(legs, port) - arrives(legs, port - 1)
 }
 
 // A departure that's before its arrival counts as a stay of an hour.
@@ -46,8 +54,29 @@ spec fn is_as_good(chosen: Int, other: Int, wanted: Int) -> Bool {
     or ((chosen - wanted).abs() == (other - wanted).abs() and chosen <= other)
 }
 
-spec fn is_by(reading: Int, latest: Int?) -> Bool {
-  if latest is some(limit) { reading <= limit } else { true }
+// Times that would do: they keep the pins and the stays, and leave no problem.
+spec fn is_solution(plan: Voyage, other: Voyage) -> Bool {
+  only_moves_unpinned(plan, other) and keeps_stays(plan, other.legs) and is_sound(other)
+}
+
+// A departure aims for its planned time, or later if that's needed to keep the length of the stay.
+spec fn wanted_departure(plan: Voyage, legs: [Leg], i: Int) -> Int {
+  if i <= 0 { return leaves(plan.legs, i) }
+  max(leaves(plan.legs, i), arrives(legs, i - 1) + planned_stay(plan, i))
+}
+
+// Wherever the two agree on a time, `fit` has the better choice of the next one.
+spec fn is_nearest(plan: Voyage, fit: [Leg], other: [Leg], i: Int) -> Bool {
+  (if i == 0 or arrives(fit, i - 1) == arrives(other, i - 1) {
+    is_as_good(leaves(fit, i), leaves(other, i), wanted_departure(plan, fit, i))
+  } else {
+    true
+  })
+    and (if leaves(fit, i) == leaves(other, i) {
+      is_as_good(arrives(fit, i), arrives(other, i), arrives(plan.legs, i))
+    } else {
+      true
+    })
 }
 
 pub fn fitted(plan: Voyage) -> Voyage {
@@ -69,7 +98,32 @@ pub fn fitted(plan: Voyage) -> Voyage {
     }
   }
 
+  // It gives up only if no times would do, or at the ends of the calendar.
+  claim if any other: Voyage { is_solution(plan, other) } {
+    succeeds or fails Obstacle.off_calendar
+  }
+
+  // Each time goes to the nearest minute that any solution has, given the time before it.
+  claim if succeeds {
+    every other: Voyage {
+      if is_solution(plan, other) {
+        every i in 0..plan.legs.size { is_nearest(plan, result.legs, other.legs, i) }
+      }
+    }
+  }
+
+  // A voyage that works is left alone.
+  claim if is_sound(plan) { succeeds and result == plan }
+
   latest = latest_times(plan)
+  prove if is_sound(plan) { is_solution(plan, plan) }
+  spec can_fit = is_feasible(plan, latest)
+  prove every other: Voyage {
+    if is_solution(plan, other) { can_fit }
+  } by {
+    solution_is_feasible(plan, latest, other)
+  }
+
   var legs = List<Leg>()
   for i, leg in plan.legs {
     invariant legs.size == i
@@ -80,6 +134,19 @@ pub fn fitted(plan: Voyage) -> Voyage {
 
     invariant keeps_stays(plan, legs)
     invariant every k in 0..i { has_time(plan, k, legs[k]) }
+    invariant if can_fit {
+      every k in 0..i { is_best_by(plan, latest, legs, k) }
+    }
+
+    invariant if is_sound(plan) { legs == plan.legs[..i] }
+
+    prove if is_sound(plan) {
+      is_in_time(latest, plan.legs, i)
+        and has_time(plan, i, leg)
+        and is_permitted(plan.ports[i + 1].windows, arrives(plan.legs, i))
+    } by {
+      solution_is_in_time(plan, latest, plan, i)
+    }
 
     (from, to) = (plan.ports[i], plan.ports[i + 1])
     arrived = legs.last()?.arrival.local.minutes
@@ -94,24 +161,39 @@ pub fn fitted(plan: Voyage) -> Voyage {
     possible_with_time(plan, fit, k)
   }
 
+  prove every other: Voyage {
+    if is_solution(plan, other) {
+      every i in 0..plan.legs.size { is_nearest(plan, fit.legs, other.legs, i) }
+    }
+  } by {
+    best_is_nearest(plan, latest, fit.legs, other)
+  }
+
   fit
 }
 
 // Returns a reading of the port's clock for each slot, or none if no pin follows it.
 fn latest_times(plan: Voyage) -> List<Int?> {
-  var latest = List<Int?>(), limit: Int? = none
+  claim succeeds == plan.legs.all(leg => passage.is_complete(plan.ship, leg))
+  claim if succeeds { are_latest(plan, result, 0) }
+
+  var latest: List<Int?> = List.filled(plan.slot_count(), none), limit: Int? = none
   for i, leg in reverse plan.legs {
+    invariant are_latest(plan, latest, i)
+    invariant limit == latest_to_arrive(plan, latest, i)
+    invariant every k in i..plan.legs.size { passage.is_complete(plan.ship, plan.legs[k]) }
+
     (from, to) = (plan.ports[i], plan.ports[i + 1])
     arrival =
       pinned_reading(leg.arrival) else limit.map(reading => at_or_before(to.windows, reading))
     lead = least_minutes(plan, i) + to.offset.minutes - from.offset.minutes
     departure = pinned_reading(leg.departure) else arrival.map(reading => reading - lead)
-    latest.push(arrival)
-    latest.push(departure)
+    latest[2 * i + 1] = arrival
+    latest[2 * i] = departure
     limit = departure.map(reading => reading - least_stay(plan, i))
   }
 
-  latest.reversed()
+  latest
 }
 
 fn pinned_reading(time: PortTime) -> Int? {
@@ -164,11 +246,8 @@ fn fit_arrival(
       and not time.is_pinned
       and is_by(soonest, latest)
       and (if latest is some(limit) { is_permitted(windows, limit) } else { true }) {
-    is_by(result.local.minutes, latest) and every other: Int {
-      if soonest <= other and is_by(other, latest) and is_permitted(windows, other) {
-        is_as_good(result.local.minutes, other, time.local.minutes)
-      }
-    }
+    is_by(result.local.minutes, latest)
+      and is_best_arrival(windows, result.local.minutes, time.local.minutes, soonest, latest)
   }
 
   if time.is_pinned {

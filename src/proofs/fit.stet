@@ -27,3 +27,137 @@ proof fn possible_with_time(plan: Voyage, other: Voyage, i: Int) {
 
   claim passage.is_possible(other, i) == has_time(plan, i, other.legs[i])
 }
+
+spec fn is_by(reading: Int, latest: Int?) -> Bool {
+  if latest is some(limit) { reading <= limit } else { true }
+}
+
+spec fn limit_at(latest: [Int?], slot: Int) -> Int? {
+  if 0 <= slot < latest.size { latest[slot] } else { none }
+}
+
+// The latest that the ship can reach a port and have its shortest stay, if there were no windows.
+spec fn latest_to_arrive(plan: Voyage, latest: [Int?], port: Int) -> Int? {
+  (try limit_at(latest, 2 * port)) - min(planned_stay(plan, port), 60)
+}
+
+spec fn is_last_permitted(windows: [Window], reading: Int, found: Int) -> Bool {
+  found <= reading
+    and is_permitted(windows, found)
+    and every passed in found + 1..=reading { not is_permitted(windows, passed) }
+}
+
+// What the backward pass finds for one leg.
+spec fn are_latest_on(plan: Voyage, latest: [Int?], i: Int) -> Bool {
+  if not (0 <= i < plan.legs.size) { return false }
+  (departure, arrival) = (limit_at(latest, 2 * i), limit_at(latest, 2 * i + 1))
+  departure_is_right = if plan.legs[i].departure.is_pinned {
+    departure == leaves(plan.legs, i)
+  } else if arrival is some(reading) {
+    departure == reading - lead_on(plan, i)
+  } else {
+    departure is none
+  }
+
+  departure_is_right
+    and if plan.legs[i].arrival.is_pinned {
+      arrival == arrives(plan.legs, i)
+    } else if latest_to_arrive(plan, latest, i + 1) is some(reading) {
+      arrival is some(found) and is_last_permitted(plan.ports[i + 1].windows, reading, found)
+    } else {
+      arrival is none
+    }
+}
+
+spec fn are_latest(plan: Voyage, latest: [Int?], first: Int) -> Bool {
+  latest.size == 2 * plan.legs.size
+    and every i in first..plan.legs.size { are_latest_on(plan, latest, i) }
+}
+
+// No pin of this leg is outside its windows, or too late for the pins that follow.
+spec fn is_feasible_on(plan: Voyage, latest: [Int?], i: Int) -> Bool {
+  0 <= i < plan.legs.size
+    and passage.is_complete(plan.ship, plan.legs[i])
+    and (not plan.legs[i].departure.is_pinned
+      or is_by(leaves(plan.legs, i) + lead_on(plan, i), limit_at(latest, 2 * i + 1)))
+    and (not plan.legs[i].arrival.is_pinned
+      or (is_permitted(plan.ports[i + 1].windows, arrives(plan.legs, i))
+        and is_by(arrives(plan.legs, i), latest_to_arrive(plan, latest, i + 1))))
+}
+
+spec fn is_feasible(plan: Voyage, latest: [Int?]) -> Bool {
+  every i in 0..plan.legs.size { is_feasible_on(plan, latest, i) }
+}
+
+spec fn is_in_time(latest: [Int?], legs: [Leg], i: Int) -> Bool {
+  is_by(leaves(legs, i), limit_at(latest, 2 * i))
+    and is_by(arrives(legs, i), limit_at(latest, 2 * i + 1))
+}
+
+// What the forward pass finds for one leg: the best times that aren't after the latest.
+spec fn is_best_by(plan: Voyage, latest: [Int?], legs: [Leg], i: Int) -> Bool {
+  if not (0 <= i < plan.legs.size) { return false }
+  wanted = wanted_departure(plan, legs, i)
+  is_in_time(latest, legs, i)
+    and (plan.legs[i].departure.is_pinned
+      or leaves(legs, i) == min(wanted, limit_at(latest, 2 * i) else wanted))
+    and (plan.legs[i].arrival.is_pinned
+      or is_best_arrival(
+        plan.ports[i + 1].windows,
+        arrives(legs, i),
+        arrives(plan.legs, i),
+        leaves(legs, i) + lead_on(plan, i),
+        limit_at(latest, 2 * i + 1),
+      ))
+}
+
+spec fn is_best_arrival(
+  windows: [Window],
+  chosen: Int,
+  planned: Int,
+  soonest: Int,
+  latest: Int?,
+) -> Bool {
+  every other: Int {
+    if soonest <= other and is_by(other, latest) and is_permitted(windows, other) {
+      is_as_good(chosen, other, planned)
+    }
+  }
+}
+
+// No solution has a time that's after the latest.
+proof fn solution_is_in_time(plan: Voyage, latest: [Int?], other: Voyage, i: Int) {
+  require are_latest(plan, latest, 0), is_solution(plan, other), 0 <= i < plan.legs.size
+  decreases plan.legs.size - i
+
+  claim is_in_time(latest, other.legs, i) and is_feasible_on(plan, latest, i)
+  claim has_time(plan, i, other.legs[i])
+    and is_permitted(plan.ports[i + 1].windows, arrives(other.legs, i))
+
+  if i + 1 < plan.legs.size { solution_is_in_time(plan, latest, other, i + 1) }
+  prove problems.is_sound_at(other, i) and problems.is_sound_at(other, i + 1)
+  possible_with_time(plan, other, i)
+  prove are_latest_on(plan, latest, i)
+  prove is_by(arrives(other.legs, i), latest_to_arrive(plan, latest, i + 1))
+}
+
+proof fn solution_is_feasible(plan: Voyage, latest: [Int?], other: Voyage) {
+  require are_latest(plan, latest, 0), is_solution(plan, other)
+
+  claim is_feasible(plan, latest)
+
+  prove every i in 0..plan.legs.size { is_feasible_on(plan, latest, i) } by {
+    solution_is_in_time(plan, latest, other, i)
+  }
+}
+
+proof fn best_is_nearest(plan: Voyage, latest: [Int?], fit: [Leg], other: Voyage) {
+  require are_latest(plan, latest, 0), is_solution(plan, other), fit.size == plan.legs.size
+  require every i in 0..fit.size {
+    adjust.is_retimed(plan.legs[i], fit[i]) and is_best_by(plan, latest, fit, i)
+  }
+
+  claim every i in 0..plan.legs.size { is_nearest(plan, fit, other.legs, i) } by {
+    solution_is_in_time(plan, latest, other, i)
+  }
+}
