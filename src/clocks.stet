@@ -40,6 +40,12 @@ pub spec fn leads_between(changes: [Change], from: Int, to: Int) -> Bool {
     and every i in 1..changes.size { changes[i].from == changes[i - 1].to }
 }
 
+// Each comes after the one before it, and really changes the clocks.
+pub spec fn are_in_order(changes: [Change]) -> Bool {
+  changes.all(change => change.from != change.to)
+    and every i in 1..changes.size { changes[i - 1].utc < changes[i].utc }
+}
+
 // Each is made at sea, when the ship's clocks show 02:00.
 pub spec fn are_on_sea_nights(changes: [Change], departure: Int, arrival: Int) -> Bool {
   every change in changes {
@@ -62,7 +68,7 @@ pub spec fn is_for_want_of_a_night(
 pub fn on_leg(plan: Voyage, leg: Size) -> List<Change> {
   spec from = plan.ports[leg].offset.minutes
   spec to = plan.ports[leg + 1].offset.minutes
-  claim leads_between(result, from, to)
+  claim leads_between(result, from, to) and are_in_order(result)
   claim are_on_sea_nights(result, plan.departure_utc(leg), plan.arrival_utc(leg))
     or is_for_want_of_a_night(result, plan.departure_utc(leg), plan.arrival_utc(leg), from)
 
@@ -77,6 +83,7 @@ pub fn on_leg(plan: Voyage, leg: Size) -> List<Change> {
 // Moves the clocks an hour a night, or as little more as the leg's nights allow.
 fn place(crossing: Crossing) -> List<Change> {
   claim leads_between(result, crossing.from, crossing.to)
+  claim are_in_order(result)
   claim are_on_sea_nights(result, crossing.departure, crossing.arrival)
     or is_for_want_of_a_night(result, crossing.departure, crossing.arrival, crossing.from)
 

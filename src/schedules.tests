@@ -17,6 +17,27 @@ test "the bridge gets each change of speed and of clocks, in ship's time and UTC
     """)
 }
 
+test "slow stretches are sailed in the order they were entered, at both ends" {
+  var plan = crossing("0", "2027-03-01 17:00", "0", "2027-03-02 10:12", 265.5)
+  plan.legs[0].slow_out = [
+    Stretch { miles: 2, knots: 4 },
+    Stretch { miles: 1, knots: 7 },
+    Stretch { miles: 6, knots: 18 },
+  ]
+
+  plan.legs[0].slow_in = [Stretch { miles: 15, knots: 15 }, Stretch { miles: 1.5, knots: 7 }]
+  expect bridge(plan)[6..].map(line => "{line[42..]}") == [
+    "17:00  Depart Here",
+    "17:00  Slow: 2 miles, limit 4 kn",
+    "17:30  Slow: 1 miles, limit 7 kn",
+    "17:39  Slow: 6 miles, limit 18 kn",
+    "17:59  Sea: 240 miles at 16.0 kn",
+    "08:59  Slow: 15 miles, limit 15 kn",
+    "09:59  Slow: 1.5 miles, limit 7 kn",
+    "10:12  Arrive There",
+  ]
+}
+
 test "the passengers get every day but the one that's skipped" {
   expect passenger(example())[4..13] == [
     "Mon 01 Mar 2027 17:00  Depart Honolulu",
