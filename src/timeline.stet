@@ -1,5 +1,7 @@
 // What happens on a leg, and when. Both schedules are written from this, so that they agree.
-import ./clocks
+part proofs/timeline
+
+import ./clocks { Change }
 import ./passage
 import ./ship { Miles, Tenths }
 import ./voyage { Stretch, Voyage }
@@ -17,14 +19,73 @@ pub type Kind =
 // What the ship's clocks show.
 pub fn Event.reading(self) -> Int { @utc + @offset }
 
+pub spec fn offset_after(event: Event) -> Int {
+  if event.kind is :clock_change(to) { to } else { event.offset }
+}
+
+spec fn as_change(event: Event) -> Change {
+  Change { utc: event.utc, from: event.offset, to: offset_after(event) }
+}
+
+spec fn is_clock(kind: Kind) -> Bool { kind is :clock_change(_) }
+
 pub fn of_leg(plan: Voyage, leg: Size) -> List<Event> {
+  // It begins and ends at the sheet's two times, and the ship's clocks agree with each port's.
+  claim result.size >= 2
+  claim result.first() is some(first)
+    and first.kind is :depart
+    and first.offset == plan.ports[leg].offset.minutes
+    and first.utc + first.offset == plan.legs[leg].departure.local.minutes
+  claim result.last() is some(last)
+    and last.kind is :arrive
+    and last.offset == plan.ports[leg + 1].offset.minutes
+    and last.utc + last.offset == plan.legs[leg].arrival.local.minutes
+
+  // Between them come the changes of speed and of clocks, each once and in order of time.
+  claim every i in 1..result.size - 1 { result[i].kind is not :depart | :arrive }
+  claim every i in 2..result.size - 1 { result[i - 1].utc <= result[i].utc }
+  claim result.filter(event => is_clock(event.kind)).map(event => as_change(event))
+    == clocks.on_leg(plan, leg)
+  claim is_permutation(
+    result[1..result.size - 1]
+      .map(event => (event.utc, event.kind))
+      .filter(entry => not is_clock(entry.1)),
+    speed_changes(plan, leg),
+  )
+
+  // Each is timed by the clocks as the last change left them.
+  claim every i in 1..result.size { result[i].offset == offset_after(result[i - 1]) }
+
   var under_way = speed_changes(plan, leg)
-  for change in clocks.on_leg(plan, leg) { under_way.push((change.utc, :clock_change(change.to))) }
+  spec speeds = under_way
+  changes = clocks.on_leg(plan, leg)
+  spec nights = changes.map(change => (change.utc, Kind.clock_change(change.to)))
+  for done, change in changes {
+    invariant under_way == speeds + nights[..done]
+
+    under_way.push((change.utc, :clock_change(change.to)))
+  }
+
   under_way.sort_by(((utc, _)) => utc)
+  proof sort_keeps_both(speeds, nights, under_way)
 
   var offset: Int = plan.ports[leg].offset.minutes
   var events: List<Event> = [Event { utc: plan.departure_utc(leg), offset, kind: :depart }]
-  for (utc, kind) in under_way {
+  for done, (utc, kind) in under_way {
+    spec made = under_way[..done].filter(entry => is_clock(entry.1)).size
+
+    invariant events.size == done + 1 and made <= changes.size
+    invariant events[1..].map(event => (event.utc, event.kind)) == under_way[..done]
+    invariant offset == offset_after(events[done])
+    invariant offset
+      == if made == 0 { plan.ports[leg].offset.minutes } else { changes[made - 1].to }
+    invariant events.filter(event => is_clock(event.kind)).map(event => as_change(event))
+      == changes[..made]
+
+    prove if is_clock(kind) { made < nights.size and nights[made] == (utc, kind) } by {
+      filter_join(under_way[..done + 1], under_way[done + 1..], entry => is_clock(entry.1))
+    }
+
     events.push(Event { utc, offset, kind })
     if kind is :clock_change(to) { offset = to }
   }

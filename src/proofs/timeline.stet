@@ -1,0 +1,40 @@
+// Why sorting a leg's events loses none, and keeps its clock changes in turn.
+part of timeline
+
+spec fn is_in_time_order(entries: [(Int, Kind)]) -> Bool {
+  every j in 0..entries.size {
+    every i in 0..j { entries[i].0 <= entries[j].0 }
+  }
+}
+
+proof fn clocks_stay_in_order(entries: [(Int, Kind)]) {
+  require is_in_time_order(entries)
+
+  claim is_in_time_order(entries.filter(entry => is_clock(entry.1)))
+
+  if entries.size > 0 {
+    before = entries[..entries.size - 1]
+    clocks_stay_in_order(before)
+    prove every entry in before.filter(entry => is_clock(entry.1)) {
+      entry.0 <= entries[entries.size - 1].0
+    }
+  }
+}
+
+proof fn sort_keeps_both(speeds: [(Int, Kind)], nights: [(Int, Kind)], sorted: [(Int, Kind)]) {
+  require speeds.all(entry => not is_clock(entry.1)), nights.all(entry => is_clock(entry.1))
+  require every i in 1..nights.size { nights[i - 1].0 < nights[i].0 }
+  require is_permutation(sorted, speeds + nights), is_in_time_order(sorted)
+
+  claim sorted.filter(entry => is_clock(entry.1)) == nights by {
+    permutation_filter(sorted, speeds + nights, entry => is_clock(entry.1))
+    prove (speeds + nights).filter(entry => is_clock(entry.1)) == nights
+    clocks_stay_in_order(sorted)
+    permutation_sorted(sorted.filter(entry => is_clock(entry.1)), nights, (a, b) => a.0 < b.0)
+  }
+
+  claim is_permutation(sorted.filter(entry => not is_clock(entry.1)), speeds) by {
+    permutation_filter(sorted, speeds + nights, entry => not is_clock(entry.1))
+    prove (speeds + nights).filter(entry => not is_clock(entry.1)) == speeds
+  }
+}
