@@ -11,18 +11,78 @@ import ./ship { fuel_text }
 import ./timeline { Event }
 import ./voyage { Voyage }
 
-pub fn bridge(plan: Voyage) -> List<Text> {
-  var lines = heading("Bridge schedule", plan)
-  total = passage.total_fuel(plan).map(fuel => "{fuel_text(fuel)} t") else "no total"
-  lines.push("Fuel at sea: {total}. Distances are in nautical miles.")
-  for leg in 0..plan.legs.size {
-    lines.append(["", leg_heading(plan, leg), "Ship's time            Zone    UTC"])
-    for event in timeline.of_leg(plan, leg) {
-      lines.push(bridge_line(event.utc, event.offset, bridge_text(plan, leg, event)))
-      if event.kind is :clock_change(to) { lines.push(bridge_line(event.utc, to, "Clocks set")) }
-    }
+// A schedule before it's written out. Only an event has a time of day.
+type Part = note(Text) | event(Event)
+
+spec fn events_in(parts: [Part]) -> [Event] {
+  parts.filter_map(part => if part is :event(event) { event } else { none })
+}
+
+// Passengers aren't told about speeds.
+spec fn concerns_passengers(event: Event) -> Bool {
+  event.kind is :depart | :arrive | :clock_change(_)
+}
+
+// The bridge and the passengers are never given different times. Their schedules have the same
+// departures, arrivals and clock changes in the same order, and each is written with the same time.
+pub proof fn schedules_agree(plan: Voyage, event: Event) {
+  claim if bridge_parts(plan) returns on_bridge and passenger_parts(plan) returns in_cabins {
+    events_in(in_cabins) == events_in(on_bridge).filter(each => concerns_passengers(each))
   }
 
+  claim if bridge_lines(plan, event) returns on_bridge
+      and passenger_lines(plan, event) returns in_cabins
+      and time_text(event.reading()) returns time {
+    on_bridge[0].starts_with(time) and in_cabins.all(line => line.starts_with(time))
+  }
+}
+
+fn written(parts: [Part], lines_of: fn(Event) -> List<Text>) -> List<Text> {
+  parts.flat_map(part => match part {
+    :note(text) => [text]
+    :event(event) => lines_of(event)
+  })
+}
+
+// As in "Mon 01 Mar 2027 17:00".
+fn time_text(reading: Int) -> Text { "{date_text(reading)} {clock_text(reading)}" }
+
+pub fn bridge(plan: Voyage) -> List<Text> {
+  claim every event in timeline.of_voyage(plan) {
+    if bridge_lines(plan, event) returns lines { lines.all(line => result.has(line)) }
+  }
+
+  written(bridge_parts(plan), event => bridge_lines(plan, event))
+}
+
+fn bridge_parts(plan: Voyage) -> List<Part> {
+  claim events_in(result) == timeline.of_voyage(plan)
+
+  var parts = heading("Bridge schedule", plan).map(line => Part.note(line))
+  total = passage.total_fuel(plan).map(fuel => "{fuel_text(fuel)} t") else "no total"
+  parts.push(:note("Fuel at sea: {total}. Distances are in nautical miles."))
+  for event in timeline.of_voyage(plan) {
+    if event.kind is :depart {
+      parts.append([
+        :note(""),
+        :note(leg_heading(plan, event.leg)),
+        :note("Ship's time            Zone    UTC"),
+      ])
+    }
+
+    parts.push(:event(event))
+  }
+
+  parts
+}
+
+fn bridge_lines(plan: Voyage, event: Event) -> List<Text> {
+  claim result.size == if event.kind is :clock_change(_) { 2 } else { 1 }
+  claim result[0].starts_with(time_text(event.reading()))
+  claim if event.kind is :clock_change(to) { result[1].starts_with(time_text(event.utc + to)) }
+
+  var lines: List<Text> = [bridge_line(event.utc, event.offset, bridge_text(plan, event))]
+  if event.kind is :clock_change(to) { lines.push(bridge_line(event.utc, to, "Clocks set")) }
   lines
 }
 
@@ -38,51 +98,69 @@ fn leg_heading(plan: Voyage, leg: Size) -> Text {
 }
 
 fn bridge_line(utc: Int, offset: Int, text: Str) -> Text {
-  on_board = "{date_text(utc + offset)} {clock_text(utc + offset)}"
-  "{on_board}  {offset_text(offset)}  {day_text(utc)} {clock_text(utc)}  {text}"
+  "{time_text(utc + offset)}  {offset_text(offset)}  {day_text(utc)} {clock_text(utc)}  {text}"
 }
 
-fn bridge_text(plan: Voyage, leg: Size, event: Event) -> Text {
+fn bridge_text(plan: Voyage, event: Event) -> Text {
   match event.kind {
-    :depart => "Depart {plan.ports[leg].name}"
+    :depart => "Depart {plan.ports[event.leg].name}"
     :slow(stretch) =>
       "Slow: {number_text(stretch.miles)} miles, limit {number_text(stretch.knots)} kn"
     :open_sea(miles, knots) => "Sea: {number_text(miles)} miles at {knots} kn"
     :clock_change(to) => "Clocks: {clocks.summary(event.offset, to)}"
-    :arrive => "Arrive {plan.ports[leg + 1].name}"
+    :arrive => "Arrive {plan.ports[event.leg + 1].name}"
   }
 }
 
 pub fn passenger(plan: Voyage) -> List<Text> {
-  var lines = heading("Passenger schedule", plan)
-  lines.append(["All times are ship's time, which is local time in port.", ""])
-
-  // The start of the first day that has no line yet.
-  var unlisted: Int? = none
-  for leg in 0..plan.legs.size {
-    for event in timeline.of_leg(plan, leg) {
-      texts = passenger_texts(plan, leg, event)
-      if texts.is_empty() { continue }
-
-      today = start_of_day(event.reading())
-      if unlisted is some(first) and first < today {
-        place = if event.kind is :depart { "In {plan.ports[leg].name}" } else { "At sea" }
-        lines.push(whole_days(place, first, today - day))
-      }
-
-      for text in texts {
-        lines.push("{date_text(today)} {clock_text(event.reading())}  {text}")
-      }
-
-      unlisted = if event.kind is :clock_change(to) {
-        day_after_change(event, to)
-      } else {
-        today + day
-      }
+  claim every event in timeline.of_voyage(plan) {
+    if concerns_passengers(event) and passenger_lines(plan, event) returns lines {
+      lines.all(line => result.has(line))
     }
   }
 
-  lines
+  written(passenger_parts(plan), event => passenger_lines(plan, event))
+}
+
+fn passenger_parts(plan: Voyage) -> List<Part> {
+  claim events_in(result) == timeline.of_voyage(plan).filter(event => concerns_passengers(event))
+
+  var parts = heading("Passenger schedule", plan).map(line => Part.note(line))
+  parts.append([:note("All times are ship's time, which is local time in port."), :note("")])
+
+  // The start of the first day that has no line yet.
+  var unlisted: Int? = none
+  events = timeline.of_voyage(plan)
+  for done, event in events {
+    invariant events_in(parts) == events[..done].filter(each => concerns_passengers(each))
+
+    if event.kind is :slow(_) | :open_sea(_, _) { continue }
+
+    today = start_of_day(event.reading())
+    if unlisted is some(first) and first < today {
+      place = if event.kind is :depart { "In {plan.ports[event.leg].name}" } else { "At sea" }
+      parts.push(:note(whole_days(place, first, today - day)))
+    }
+
+    parts.push(:event(event))
+    unlisted = if event.kind is :clock_change(to) {
+      day_after_change(event, to)
+    } else {
+      today + day
+    }
+  }
+
+  parts
+}
+
+fn passenger_lines(plan: Voyage, event: Event) -> List<Text> {
+  claim result.all(line => line.starts_with(time_text(event.reading())))
+
+  // It's never left out.
+  claim if event.kind is :depart | :arrive { result.size == 1 }
+  claim if event.kind is :clock_change(to) and to != event.offset { result.size >= 1 }
+
+  passenger_texts(plan, event).map(text => "{time_text(event.reading())}  {text}")
 }
 
 // Clocks that go back past midnight don't bring back the day before.
@@ -101,15 +179,17 @@ fn whole_days(place: Str, first: Int, last: Int) -> Text {
   "{date_text(first)}        {place}{span}"
 }
 
-// Passengers aren't told about speeds.
-fn passenger_texts(plan: Voyage, leg: Size, event: Event) -> List<Text> {
+fn passenger_texts(plan: Voyage, event: Event) -> List<Text> {
+  // Both are told of the same port.
+  claim if event.kind is :depart | :arrive { result == [bridge_text(plan, event)] }
+
   match event.kind {
-    :depart => ["Depart {plan.ports[leg].name}"]
-    :arrive => ["Arrive {plan.ports[leg + 1].name}"]
+    :depart => ["Depart {plan.ports[event.leg].name}"]
+    :arrive => ["Arrive {plan.ports[event.leg + 1].name}"]
     :slow(_) | :open_sea(_, _) => []
     :clock_change(to) => clock_texts(
       clocks.Change { utc: event.utc, from: event.offset, to },
-      is_on_arrival: event.utc == plan.arrival_utc(leg),
+      is_on_arrival: event.utc == plan.arrival_utc(event.leg),
     )
   }
 }

@@ -102,7 +102,7 @@ fn ship_times(lines: [Text], words: Str, or_words: Str = "never") -> List<Text> 
   lines.filter(line => line.contains(words) or line.contains(or_words)).map(line => "{line[..21]}")
 }
 
-fn written(time: PortTime) -> Text {
+fn as_listed(time: PortTime) -> Text {
   "{date_text(time.local.minutes)} {clock_text(time.local.minutes)}"
 }
 
@@ -137,8 +137,8 @@ test "both schedules give the sheet's port times, and the same clock changes" (h
   plan = voyage_of(hops)
   (for_bridge, for_passengers) = (bridge(plan), passenger(plan))
   for lines in [for_bridge, for_passengers] {
-    expect ship_times(lines, "Depart ") == plan.legs.map(leg => written(leg.departure))
-    expect ship_times(lines, "Arrive ") == plan.legs.map(leg => written(leg.arrival))
+    expect ship_times(lines, "Depart ") == plan.legs.map(leg => as_listed(leg.departure))
+    expect ship_times(lines, "Arrive ") == plan.legs.map(leg => as_listed(leg.arrival))
   }
 
   // Passengers get a second line for the date, and a date line can bring an hour round again.
@@ -147,4 +147,39 @@ test "both schedules give the sheet's port times, and the same clock changes" (h
   on_bridge.dedup()
   in_cabins.dedup()
   expect on_bridge == in_cabins
+}
+
+fn zone_minutes(line: Str) -> Int {
+  Offset.read(line[23..29])?.minutes else panic("that's a zone")
+}
+
+// What a passenger has to be told, to have the time of the bridge's `after` line.
+fn advice(before: Str, after: Str) -> List<Text> {
+  var lines = List<Text>(), hands = zone_minutes(after) - zone_minutes(before)
+  verb = if hands > 0 { "skip" } else { "repeat" }
+  is_date_line = hands.abs() > 720
+  if is_date_line { hands -= hands.sign() * day }
+  if hands != 0 {
+    direction = if hands > 0 { "forward" } else { "back" }
+    lines.push("{before[..21]}  Clocks go {direction} {duration_text(hands.abs())} ")
+  }
+
+  if is_date_line {
+    lines.push("{before[..21]}  Date line: we {verb} a day, to {after[..10]} {after[16..21]}")
+  }
+
+  lines
+}
+
+test "a passenger who follows the schedule has the bridge's time" (hops: List<Hop>) {
+  plan = voyage_of(hops)
+  for_bridge = bridge(plan)
+  var expected = List<Text>()
+  for i, line in for_bridge {
+    if line.ends_with("Clocks set") { expected.append(advice(for_bridge[i - 1], line)) }
+  }
+
+  told = passenger(plan).filter(line => line.contains("Clocks go") or line.contains("Date line"))
+  expect told.size == expected.size
+  for i, line in told { expect line.starts_with(expected[i]) }
 }

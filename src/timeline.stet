@@ -7,7 +7,7 @@ import ./ship { Miles, Tenths }
 import ./voyage { Stretch, Voyage }
 
 // `offset` is what the ship's clocks keep as the event begins.
-pub data Event { utc: Int, offset: Int, kind: Kind }
+pub data Event { leg: Size, utc: Int, offset: Int, kind: Kind }
 
 pub type Kind =
   | depart
@@ -29,9 +29,45 @@ spec fn as_change(event: Event) -> Change {
 
 spec fn is_clock(kind: Kind) -> Bool { kind is :clock_change(_) }
 
+pub fn of_voyage(plan: Voyage) -> List<Event> {
+  // It has each leg's events in turn, and no others.
+  claim every leg in 0..plan.legs.size {
+    result.filter(event => event.leg == leg) == of_leg(plan, leg)
+  }
+
+  claim result.all(event => event.leg < plan.legs.size)
+  claim every i in 1..result.size { result[i - 1].leg <= result[i].leg }
+
+  var events = List<Event>()
+  for leg in 0..plan.legs.size {
+    invariant events.all(event => event.leg < leg)
+    invariant every done in 0..leg {
+      events.filter(event => event.leg == done) == of_leg(plan, done)
+    }
+
+    added = of_leg(plan, leg)
+    prove every done in 0..=leg {
+      (events + added).filter(event => event.leg == done)
+        == if done == leg { added } else { events.filter(event => event.leg == done) }
+    } by {
+      filter_join(events, added, event => event.leg == done)
+      if done == leg {
+        filter_none(events, event => event.leg == done)
+        filter_all(added, event => event.leg == done)
+      } else {
+        filter_none(added, event => event.leg == done)
+      }
+    }
+
+    events.append(added)
+  }
+
+  events
+}
+
 pub fn of_leg(plan: Voyage, leg: Size) -> List<Event> {
   // It begins and ends at the sheet's two times, and the ship's clocks agree with each port's.
-  claim result.size >= 2
+  claim result.size >= 2 and result.all(event => event.leg == leg)
   claim result.first() is some(first)
     and first.kind is :depart
     and first.offset == plan.ports[leg].offset.minutes
@@ -70,7 +106,7 @@ pub fn of_leg(plan: Voyage, leg: Size) -> List<Event> {
   proof sort_keeps_both(speeds, nights, under_way)
 
   var offset: Int = plan.ports[leg].offset.minutes
-  var events: List<Event> = [Event { utc: plan.departure_utc(leg), offset, kind: :depart }]
+  var events: List<Event> = [Event { leg, utc: plan.departure_utc(leg), offset, kind: :depart }]
   for done, (utc, kind) in under_way {
     spec made = under_way[..done].filter(entry => is_clock(entry.1)).size
 
@@ -86,11 +122,11 @@ pub fn of_leg(plan: Voyage, leg: Size) -> List<Event> {
       filter_join(under_way[..done + 1], under_way[done + 1..], entry => is_clock(entry.1))
     }
 
-    events.push(Event { utc, offset, kind })
+    events.push(Event { leg, utc, offset, kind })
     if kind is :clock_change(to) { offset = to }
   }
 
-  events.push(Event { utc: plan.arrival_utc(leg), offset, kind: :arrive })
+  events.push(Event { leg, utc: plan.arrival_utc(leg), offset, kind: :arrive })
   events
 }
 
