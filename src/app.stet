@@ -55,6 +55,14 @@ pub type App {
     show,
   ] { adjust.keeps_pins(old @plan, @plan) }
 
+  // Whatever a command replaces can be had back.
+  claim every method except [undo, show] {
+    @plan == old @plan
+      or (@past.size == (old @past).size + 1
+        and @past[..@past.size - 1] == old @past
+        and @past.last()?.value == old @plan)
+  }
+
 pub fn App.new(take plan: Voyage, opened: Int = 0) -> App { App { plan, opened } }
 
 // A value that's being typed.
@@ -292,6 +300,7 @@ pub fn App.note_export(edit self, failure: Text?) {
 
 pub fn App.undo(edit self) {
   claim @plan == ((old @past).last()?.value else old @plan)
+  claim (old @past).is_empty() or @undone.last()?.value == old @plan
 
   earlier = @past.pop() else return @refuse("There's nothing to undo")
   @undone.push(Frozen.of(@plan))

@@ -23,6 +23,11 @@ pub fn open(take path: Path) -> (Folder, Voyage) {
 }
 
 fn load(path: Path) -> Voyage {
+  // Only a file that isn't there counts as an empty voyage.
+  claim if succeeds {
+    io.read returned _ or io.read failed io.Error { reason: :missing, .. }
+  }
+
   bytes = io.read("{path}/voyage.json") catch io.Error { reason: :missing, .. } { return Voyage {} }
   json.decode_saved<Voyage>(bytes)
 }

@@ -26,6 +26,9 @@ type State { app: App, folder: Folder }
 
 // Work goes on after a save fails, and the save is tried again.
 fn autosave(edit state: State) {
+  claim state.app.plan == old state.app.plan
+  claim if Folder.save failed _ { state.app.save_failure is not none }
+
   if state.folder.holds(state.app.plan) {
     state.app.save_failure = none
   } else if ui.every("save", save_interval) {
@@ -34,6 +37,8 @@ fn autosave(edit state: State) {
 }
 
 fn export(edit state: State) {
+  claim state.app.plan == old state.app.plan
+
   state.folder.export(state.app.plan) catch e { return state.app.note_export(failure: "{e}") }
   state.app.note_export(failure: none)
 }
@@ -54,7 +59,32 @@ fn run_on_screen(edit state: State) -> ui.Ending {
   ending
 }
 
+// Returns whether the voyage was saved.
+fn save_or_print(edit state: State) -> Bool {
+  claim before Folder.save(_, plan) { plan == old state.app.plan }
+  claim if result {
+    Folder.save returned _
+  } else {
+    folder.to_json(plan: old state.app.plan) called and Console.print called
+  }
+
+  state.folder.save(state.app.plan) catch e {
+    Console.print(folder.to_json(state.app.plan))
+    _ = io.report(1, "cruise: can't save the voyage, so it's printed above: {e}")
+    return false
+  }
+
+  true
+}
+
 fn main() -> u8 {
+  // The work is saved however the screen ended.
+  claim after run_on_screen(_) returned _ { save_or_print called }
+  claim after run_on_screen(_) failed _ { save_or_print called }
+
+  // A voyage that couldn't be read is never saved over.
+  claim before Folder.save(_, _) { folder.open returned _ }
+
   options = cli.read<Options>("cruise") catch e { return cli.report(e) }
   (opened, plan) = folder.open(options.folder.path()) catch e {
     return io.report(1, "cruise: can't open voyage.json: {e}")
@@ -68,11 +98,5 @@ fn main() -> u8 {
     io.report(1, "cruise: can't use the terminal: {e}")
   }
 
-  // The work is saved however the screen ended.
-  state.folder.save(state.app.plan) catch e {
-    Console.print(folder.to_json(state.app.plan))
-    return io.report(1, "cruise: can't save the voyage, so it's printed above: {e}")
-  }
-
-  exit_code
+  if save_or_print(edit state) { exit_code } else { 1 }
 }

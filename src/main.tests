@@ -111,3 +111,56 @@ test "an export that fails says so" {
   Stdin.after(2s, "q")
   expect main() == 0 and Stdout.out.contains("Not exported")
 }
+
+test "a voyage that can't be read isn't taken for an empty one" {
+  run_as_written()
+  Fs.files["trip/voyage.json/inside"] = []
+  Stdin.after(1s, "q")
+  expect main() == 1 and Log.lines.any(line => line.contains("can't open voyage.json"))
+}
+
+test "a save that failed is tried again while the sheet is open" {
+  run_as_written()
+  Fs.free_bytes = 0
+  Stdin.after(1s, "nOslo\r")
+  Stdin.after(5s, "q")
+  (exit_code, early) = tasks.all(
+    () => main(),
+    () => {
+      _ = tasks.sleep(2s)
+      Fs.free_bytes = 1_000_000
+      _ = tasks.sleep(1s)
+      saved_ports()
+    },
+  )
+
+  expect Stdout.out.contains("NOT SAVED") and early == ["Oslo"] and exit_code == 0
+}
+
+test "if something else changes the file, both its work and the planner's are kept" {
+  run_as_written()
+  Stdin.after(2s, "nOslo\r")
+  Stdin.after(3s, "q")
+  (exit_code, _) = tasks.all(
+    () => main(),
+    () => {
+      _ = tasks.sleep(1s)
+      Fs.files["trip/voyage.json"] = copy samples.example_file
+    },
+  )
+
+  expect exit_code == 1 and Fs.files["trip/voyage.json"] == samples.example_file
+  expect Stdout.out.contains("NOT SAVED") and Stdout.out.contains(`"name": "Oslo"`)
+  expect Log.lines.any(line => line.contains("something else has changed voyage.json"))
+}
+
+test "an export with problems says that it's a draft" {
+  run_as_written()
+  Fs.files["trip/voyage.json"] = copy samples.example_file
+  Stdin.after(1s, "j9999\rx")
+  Stdin.after(2s, "q")
+  expect main() == 0 and Stdout.out.contains("DRAFTS")
+  for name in ["bridge.txt", "passenger.txt"] {
+    expect Fs.files["trip/{name}"].contains("Honolulu to Pago Pago: impossible")
+  }
+}
