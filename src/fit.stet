@@ -181,7 +181,6 @@ fn latest_times(plan: Voyage) -> List<Int?> {
   for i, leg in reverse plan.legs {
     invariant are_latest(plan, latest, i)
     invariant limit == latest_to_arrive(plan, latest, i)
-    invariant every k in i..plan.legs.size { passage.is_complete(plan.ship, plan.legs[k]) }
 
     (from, to) = (plan.ports[i], plan.ports[i + 1])
     arrival =

@@ -20,6 +20,7 @@ pub fn all(plan: Voyage) -> List<Text> {
 
   var found = List<Text>()
   for port in 0..plan.ports.size {
+    // Nothing is listed for as long as every port so far is sound.
     invariant found.is_empty() == every done in 0..port { is_sound_at(plan, done) }
 
     found.append(at_port(plan, port))

@@ -50,12 +50,9 @@ pub fn of_voyage(plan: Voyage) -> List<Event> {
       (events + added).filter(event => event.leg == done)
         == if done == leg { added } else { events.filter(event => event.leg == done) }
     } by {
-      filter_join(events, added, event => event.leg == done)
       if done == leg {
         filter_none(events, event => event.leg == done)
         filter_all(added, event => event.leg == done)
-      } else {
-        filter_none(added, event => event.leg == done)
       }
     }
 

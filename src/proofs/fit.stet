@@ -135,9 +135,9 @@ proof fn solution_is_in_time(plan: Voyage, latest: [Int?], other: Voyage, i: Int
     and is_permitted(plan.ports[i + 1].windows, arrives(other.legs, i))
 
   if i + 1 < plan.legs.size { solution_is_in_time(plan, latest, other, i + 1) }
-  prove problems.is_sound_at(other, i) and problems.is_sound_at(other, i + 1)
   possible_with_time(plan, other, i)
-  prove are_latest_on(plan, latest, i)
+
+  // It leaves the next port in time, and keeps its stay there, so it arrives in time too.
   prove is_by(arrives(other.legs, i), latest_to_arrive(plan, latest, i + 1))
 }
 

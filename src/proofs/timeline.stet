@@ -12,13 +12,7 @@ proof fn clocks_stay_in_order(entries: [(Int, Kind)]) {
 
   claim is_in_time_order(entries.filter(entry => is_clock(entry.1)))
 
-  if entries.size > 0 {
-    before = entries[..entries.size - 1]
-    clocks_stay_in_order(before)
-    prove every entry in before.filter(entry => is_clock(entry.1)) {
-      entry.0 <= entries[entries.size - 1].0
-    }
-  }
+  if entries.size > 0 { clocks_stay_in_order(entries[..entries.size - 1]) }
 }
 
 proof fn sort_keeps_both(speeds: [(Int, Kind)], nights: [(Int, Kind)], sorted: [(Int, Kind)]) {
@@ -27,14 +21,10 @@ proof fn sort_keeps_both(speeds: [(Int, Kind)], nights: [(Int, Kind)], sorted: [
   require is_permutation(sorted, speeds + nights), is_in_time_order(sorted)
 
   claim sorted.filter(entry => is_clock(entry.1)) == nights by {
-    permutation_filter(sorted, speeds + nights, entry => is_clock(entry.1))
     prove (speeds + nights).filter(entry => is_clock(entry.1)) == nights
     clocks_stay_in_order(sorted)
     permutation_sorted(sorted.filter(entry => is_clock(entry.1)), nights, (a, b) => a.0 < b.0)
   }
 
-  claim is_permutation(sorted.filter(entry => not is_clock(entry.1)), speeds) by {
-    permutation_filter(sorted, speeds + nights, entry => not is_clock(entry.1))
-    prove (speeds + nights).filter(entry => not is_clock(entry.1)) == speeds
-  }
+  claim is_permutation(sorted.filter(entry => not is_clock(entry.1)), speeds)
 }
