@@ -51,6 +51,16 @@ test "eastward over the date line, a day is repeated" {
     == ["02 02:00 > 01 03:00", "02 02:00 > 02 03:00"]
 }
 
+test "the date changes only once the clocks are past 12 hours from UTC" {
+  expect changes("+11", "01 17:00", "-11", "02 08:00")
+    == ["02 02:00 > 02 03:00", "03 02:00 > 02 03:00"]
+}
+
+test "a change of just 12 hours doesn't cross the date line" {
+  expect summary(0, 720) == "+12h" and summary(0, 721) == "-11h59, skip a day"
+  expect summary(0, -720) == "-12h" and summary(1, -720) == "+11h59, repeat a day"
+}
+
 expect summary(0, 0) == "" and summary(0, -90) == "-1h30"
 expect summary(780, -600) == "+1h, repeat a day" and summary(-600, 840) == "skip a day"
 

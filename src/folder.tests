@@ -57,6 +57,16 @@ test "after a failing disk, the file is whole and saving goes on" {
   expect load("trip") == coastal()
 }
 
+test "a save that seemed to fail isn't later taken for someone else's" {
+  save_in_new_run(example())
+  var folder = Folder { path: "trip", saved: Frozen.of(coastal()), attempted: Frozen.of(example()) }
+  Fs.free_bytes = 0
+  expect folder.save(Voyage {}) fails io.Error { reason: :full, .. }
+  Fs.free_bytes = 1_000_000
+  folder.save(Voyage {})
+  expect load("trip") == Voyage {}
+}
+
 test "a crash or a power cut leaves the old voyage or the new one" {
   save_in_new_run(coastal())
   simulate(() => sim.with_crashes(() => {

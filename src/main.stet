@@ -28,6 +28,9 @@ type State { app: App, folder: Folder }
 fn autosave(edit state: State) {
   claim state.app.plan == old state.app.plan
   claim if Folder.save failed _ { state.app.save_failure is not none }
+  claim if Folder.holds returned true and Folder.save never called {
+    state.app.save_failure is none
+  }
 
   if state.folder.holds(state.app.plan) {
     state.app.save_failure = none

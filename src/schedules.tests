@@ -85,6 +85,28 @@ test "an impossible leg makes both a draft, with no speed and no fuel" {
   expect not passenger(example()).has("DRAFT, NOT FOR ISSUE")
 }
 
+test "a draft lists every problem, and has no fuel total" {
+  var plan = coastal()
+  plan.legs[0].miles = 315
+  plan.legs[2].miles = none
+  for lines in [bridge(plan), passenger(plan)] {
+    expect lines[3..6] == [
+      "DRAFT, NOT FOR ISSUE",
+      "- Aby to Bow: impossible, 45m short at top speed",
+      "- Cay to Dee: needs a distance",
+    ]
+  }
+
+  expect bridge(plan).has("Fuel at sea: no total. Distances are in nautical miles.")
+  expect bridge(coastal()).has("Fuel at sea: 180.0 t. Distances are in nautical miles.")
+}
+
+test "a minute's change makes a new edition" {
+  var plan = coastal()
+  plan.legs[2].arrival.local = local("2027-03-04 08:01")
+  expect bridge(plan)[1] != bridge(coastal())[1]
+}
+
 test "the edition is the same on both, and changes with the voyage" {
   expect bridge(example())[1] == passenger(example())[1]
   expect bridge(example())[1] != bridge(coastal())[1]

@@ -17,7 +17,11 @@ pub type Kind =
   | arrive
 
 // What the ship's clocks show.
-pub fn Event.reading(self) -> Int { @utc + @offset }
+pub fn Event.reading(self) -> Int {
+  claim result == @utc + @offset
+
+  @utc + @offset
+}
 
 pub spec fn offset_after(event: Event) -> Int {
   if event.kind is :clock_change(to) { to } else { event.offset }

@@ -50,6 +50,16 @@ test "a missed window and a stay that ends too soon are problems" {
   expect screen(plan).contains("!09:00-11:00 -1h") and screen(plan).contains("2 problems")
 }
 
+test "a leg that ends before it begins is impossible, and has no speed" {
+  expect screen(crossing("0", "2027-03-01 17:00", "0", "2027-03-01 16:00"))
+    .contains("│ 100 · · -1h IMPOSSIBLE\n")
+}
+
+test "a clock change with no sea night is marked, and isn't a problem" {
+  shown = screen(crossing("0", "2027-03-01 08:00", "+1", "2027-03-01 18:00"))
+  expect shown.contains("In port: +1h") and not shown.contains("problem")
+}
+
 test "the cursor stops at the edges, and keeps its column among the ports" {
   expect selected(coastal(), "kh").trim() == "Aby"
   expect selected(coastal(), "llj").trim() == "240"
