@@ -22,8 +22,8 @@
 - Clocks move an hour a night, with an odd part of an hour last. With too few nights each takes more, and on a long leg they're spaced out.
 - Offsets more than 12 hours apart mean that the leg crosses the date line. The day is skipped or repeated on the night that takes the clocks past 12 hours from UTC, or else with the leg's last change.
 - Changing a port's offset keeps its local times, pinned or not.
-- A typed time moves no other. A missed window, or a departure before its arrival, is accepted and flagged.
-- A fit goes from the first time to the last, and moves each to the nearest minute that works, which may leave a leg at top speed. A delayed call keeps the length of its stay, unless a pin needs it cut, and then to no less than an hour. A departure that's before its arrival goes an hour after it.
+- A typed time moves no other. A missed window, or a departure before its arrival, is accepted and flagged. A stay of no minutes is allowed.
+- A fit goes from the first time to the last, and moves each to the nearest minute that works, or the earlier of two, which may leave a leg at top speed. A delayed call keeps the length of its stay, unless a pin needs it cut, and then to no less than an hour. A shorter stay isn't cut. A departure that's before its arrival goes an hour after it.
 - A fit that can't mend everything moves nothing, and says what's in the way.
 - Adding or deleting a port clears the distance of each leg whose ends changed. Deleting an end port takes its leg with it, including the neighbor's time on that leg.
 - Years run from 0001 to 9998, distances to 99,999.9 miles, speeds to 99.9 knots and consumption to 9,999.9 tonnes a day.

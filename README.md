@@ -46,21 +46,47 @@ below the sheet say what an extra hour in the selected port would cost on each s
 | A row of the ship's table | Knots and tonnes a day: `18 119.5`. The fastest row is the top speed |
 
 ## What's proved
-- Sailing time is the difference between the two local times, less what the clocks gain, to the
+These hold for every voyage. They say nothing of a run that panics, which is only tested for.
+
+- **Sailing time** is the difference between the two local times, less what the clocks gain, to the
   minute and for any two offsets. Reading and writing the dates is only tested.
-- Given a leg's open miles and its time in slow water, it's marked impossible exactly when the open
-  sea needs more than the top speed. A leg that's too long even at top speed from berth to berth is
-  never called possible. There's a fuel total exactly when every leg is possible. Adding up the time
-  in slow water is only tested.
-- Moving times and fitting them leave every pinned time as it was, and change nothing but times.
-- When a fit succeeds, every leg is possible, no arrival is flagged as outside its windows, and the
-  ship leaves no port before it arrives. What counts as inside a window is only tested, and so is
-  that a fit succeeds whenever it could.
-- A leg's clock changes lead from one port's offset to the next's. Each is made at sea at 02:00,
-  unless the leg has no 02:00, and then there's one change on arrival. How the hours are shared among
-  the nights is only tested.
+- **Speed.** Each slow stretch takes the fewest whole minutes that break neither its limit nor the
+  top speed. Once a leg has its distance and the ship its table, the leg is impossible exactly when
+  the open sea needs more than the top speed in the time that's left. Its speed is what the open sea
+  needs, rounded up to a tenth of a knot, and what it's short by is the least time that would do.
+- **Fuel.** A possible leg's figure is the sum of what the table gives for the open sea and for each
+  slow stretch, each to the nearest kilogram, rounded to a tenth of a tonne. It's never negative.
+  There's a total exactly when every leg is possible, and it's the sum of the legs' figures.
+- **Problems.** An arrival is flagged exactly when the port has windows and it's in none of them, and
+  a stay exactly when it ends before it begins. A voyage has no problems exactly when nothing is
+  flagged and every leg is possible. Their wording, and the DRAFT heading, are only tested.
+- **Pins.** Moving times and fitting them leave every pinned time as it was, and change nothing but
+  times. Only five keys can change a pin: Enter, `d`, `p`, `u` and `U`. What's typed changes no time
+  but the one that it's typed over. When a port is added or deleted, the others keep their times and
+  pins, apart from the leg that goes with an end port. `p` changes just one pin, and undo and redo
+  bring back a whole voyage. That a key does its job, on the cell under the cursor, is only tested.
+- **A fit** that succeeds leaves no problem, cuts no stay to less than an hour, and doesn't cut a
+  shorter one at all. It succeeds whenever any times would do that and keep the pins, unless it runs
+  off the calendar. Taking the times in order, each goes to the nearest minute that leaves a way to
+  fit the rest, or to the earlier of two. A departure aims to keep the length of its stay. A voyage
+  with no problems is left alone. The reason that's given for a failure is only tested.
+- **Clock changes** on a leg are in order, and lead from one port's offset to the next's. Each is made
+  at sea at 02:00, unless the leg has no 02:00, and then there's one change on arrival. How the hours
+  are shared among the nights, and which night has the date line, are only tested.
+- **The two schedules** of a voyage have the same departures, arrivals and clock changes, in the same
+  order, and their lines for each begin with the same date and time. Departures and arrivals are at
+  the sheet's times. The bridge's changes of speed come when the stretches end, taken in the order
+  they were entered. The words after a line's time are only tested, including how far the clocks go
+  and the time after the date line, and so are the lines for whole days.
+- **Your work.** Every edit leaves the voyage that it replaced for undo. However the screen ends, the
+  voyage is then saved or else printed, and nothing is saved if it couldn't be opened. What a save
+  does to the file is only tested.
 
 ## What's only tested
-The fuel figures, the speeds that are shown, the screen and its keys, and that both schedules give
-the sheet's times. So are saving and exporting, which are tried with crashes, failing disks and two
-planners at once. Numbers are checked against their ranges when they're typed or loaded.
+The screen, including that it shows the figures above, and reading what's typed. So are saving and
+exporting, which are tried with crashes, failing disks and two planners at once: that a file which
+something else has changed isn't overwritten, and that the two exported files never disagree.
+
+## What's checked as it runs
+Numbers are checked against their ranges when they're typed or loaded. So is that the ship's table
+is in order, and that there's one leg between each two ports.
