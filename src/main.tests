@@ -164,3 +164,20 @@ test "an export with problems says that it's a draft" {
     expect Fs.files["trip/{name}"].contains("Honolulu to Pago Pago: impossible")
   }
 }
+
+test "work that was saved isn't lost if something then puts the old file back" {
+  run_as_written()
+  Fs.files["trip/voyage.json"] = copy samples.example_file
+  Stdin.after(1s, "nOslo\r")
+  Stdin.after(5s, "q")
+  (exit_code, _) = tasks.all(
+    () => main(),
+    () => {
+      _ = tasks.sleep(2s)
+      Fs.files["trip/voyage.json"] = copy samples.example_file
+    },
+  )
+
+  expect exit_code == 1 and Fs.files["trip/voyage.json"] == samples.example_file
+  expect Stdout.out.contains("NOT SAVED") and Stdout.out.contains(`"name": "Oslo"`)
+}
