@@ -181,3 +181,44 @@ test "work that was saved isn't lost if something then puts the old file back" {
   expect exit_code == 1 and Fs.files["trip/voyage.json"] == samples.example_file
   expect Stdout.out.contains("NOT SAVED") and Stdout.out.contains(`"name": "Oslo"`)
 }
+
+type Happening = edit_sheet | replace_file | damage_file | remove_file
+
+// What something else leaves in the file.
+table left_by(happening: Happening) -> Str? {
+  :replace_file               => `{"ship":{"name":"Theirs"}}`
+  :damage_file                => `{"ship":`
+  :edit_sheet or :remove_file => none
+}
+
+test "whatever happens to the file, the planner's work ends up in it or printed" {
+  run_as_written()
+  happenings = [each(Happening.all), each(Happening.all), each(Happening.all)]
+  quits_at_once = each(false, true)
+  for i, happening in happenings {
+    if happening is :edit_sheet { Stdin.after(2s * (i + 1), "nOslo\r") }
+  }
+
+  Stdin.after(if quits_at_once { 6010ms } else { 8s }, "q")
+  (exit_code, _) = tasks.all(
+    () => main(),
+    () => for happening in happenings {
+      _ = tasks.sleep(2s)
+      if happening is :remove_file { io.remove("trip/voyage.json") }
+      if left_by(happening) is some(text) { Fs.files["trip/voyage.json"] = copy text.bytes }
+    },
+  )
+
+  edits = happenings.count(happening => happening is :edit_sheet)
+  printed = Stdout.out.utf8_lossy().count(`"name": "Oslo"`)
+  last_change = happenings.last_where(happening => happening is not :edit_sheet)
+  if last_change is some(change) and left_by(change) is some(theirs) {
+    expect Fs.files["trip/voyage.json"] == theirs and printed == edits
+    expect exit_code == (if edits > 0 { 1 } else { 0 })
+
+    // The planner is told in good time, since a terminal that's closed can't be printed on.
+    if not quits_at_once { expect Stdout.out.contains("NOT SAVED") == (edits > 0) }
+  } else {
+    expect saved_ports().size == edits and printed == 0 and exit_code == 0
+  }
+}
