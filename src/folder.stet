@@ -8,7 +8,15 @@ import ./voyage { Voyage }
 const lock_wait = 2s
 
 // The file holds `saved`, or else `attempted`, since a save that fails may still have happened.
-pub type Folder { path: Path, saved: Frozen<Voyage>, attempted: Frozen<Voyage> }
+pub type Folder {
+  path: Path,
+  saved: Frozen<Voyage>,
+  attempted: Frozen<Voyage>,
+  work: Work = :none_saved,
+}
+
+// Work is displaced when something else changes or removes the file that it was saved in.
+type Work = none_saved | in_file | displaced
 
 pub data ChangedElsewhere {}
 
@@ -32,12 +40,28 @@ fn load(path: Path) -> Voyage {
   json.decode_saved<Voyage>(bytes)
 }
 
+// This goes by what was last seen of the file.
 pub fn Folder.holds(self, plan: Voyage) -> Bool {
-  @saved.value == plan and @attempted.value == plan
+  @work is not :displaced and @saved.value == plan and @attempted.value == plan
+}
+
+// Looks at whether saved work is still there. If the file can't be read, the next save says why.
+pub fn Folder.check_on_work(edit self) {
+  if @work is not :in_file { return }
+  found: Voyage? = load(@path) catch _ { none }
+  if found != @saved.value { @work = :displaced }
 }
 
 // Fails, and leaves the file alone, if it holds something that this program didn't put there.
 pub fn Folder.save(edit self, plan: Voyage) {
+  // An earlier save is never taken on trust.
+  claim if succeeds {
+    io.update returned _
+      or (any load(_) returned found { found == plan })
+      or (old @work is :none_saved and plan == old @saved.value)
+  }
+
+  @check_on_work()
   if @holds(plan) { return }
 
   io.make_folders(@path)
@@ -53,7 +77,7 @@ pub fn Folder.save(edit self, plan: Voyage) {
     "{to_json(plan)}\n".into_bytes()
   })
 
-  @saved = @attempted
+  (@saved, @work) = (@attempted, :in_file)
 }
 
 // The old passenger schedule goes first and the new one comes last, so that whatever fails, the

@@ -21,6 +21,7 @@ Options is cli.Cli { folder as "FOLDER" }
 const time_to_stop = 5s
 
 const save_interval = 250ms
+const check_interval = 1s
 
 type State { app: App, folder: Folder }
 
@@ -34,6 +35,7 @@ fn autosave(edit state: State) {
 
   if state.folder.holds(state.app.plan) {
     state.app.save_failure = none
+    if ui.every("check", check_interval) { state.folder.check_on_work() }
   } else if ui.every("save", save_interval) {
     state.folder.save(state.app.plan) catch e { state.app.save_failure = "{e}" }
   }
