@@ -1,3 +1,4 @@
+import file_details
 import sim
 import system { FakeDisk, FakeLog }
 import tasks
@@ -104,4 +105,24 @@ test "two exports at once leave one pair of schedules" {
   })
 
   expect edition("passenger.txt") is not none
+}
+
+test "schedules that are links are both replaced where the links lead" {
+  folder = open("trip").0
+  Fs.files["trip/issued/bridge.txt"] = copy "an old edition".bytes
+  Fs.files["trip/issued/passenger.txt"] = copy "an old edition".bytes
+  file_details.make_symlink("issued/bridge.txt", "trip/bridge.txt")
+  file_details.make_symlink("issued/passenger.txt", "trip/passenger.txt")
+  folder.export(example())
+  expect io.read_text("trip/issued/bridge.txt").contains("Depart Honolulu")
+  expect io.read_text("trip/issued/passenger.txt").contains("Depart Honolulu")
+}
+
+test "an export doesn't change who may read the schedules" {
+  folder = open("trip").0
+  folder.export(coastal())
+  name = each("bridge.txt", "passenger.txt")
+  file_details.chmod("trip/{name}", 0o640)
+  folder.export(example())
+  expect file_details.metadata("trip/{name}", follow: true)?.mode == 0o640
 }
