@@ -80,13 +80,15 @@ pub fn Folder.save(edit self, plan: Voyage) {
   (@saved, @work) = (@attempted, :in_file)
 }
 
-// The old passenger schedule goes first and the new one comes last, so that whatever fails, the
-// folder never has two that disagree.
+const withdrawn = "There's no passenger schedule, since the last export didn't finish.\n"
+
+// The old passenger schedule is withdrawn first and the new one comes last, so that whatever fails,
+// the folder never has two that disagree.
 pub fn Folder.export(self, plan: Voyage) {
   io.make_folders(@path)
   _turn = io.lock("{@path}/", wait: lock_wait)
   passenger_file: Path = "{@path}/passenger.txt"
-  io.remove(passenger_file)
+  io.save(passenger_file, withdrawn)
   io.save("{@path}/bridge.txt", file_text(schedules.bridge(plan)))
   io.save(passenger_file, file_text(schedules.passenger(plan)))
 }

@@ -79,7 +79,8 @@ test "a crash or a power cut leaves the old voyage or the new one" {
 }
 
 fn edition(name: Str) -> Text? {
-  "{(try Fs.files.get("trip/{name}")).utf8_lossy().lines()[1]}"
+  text = (try Fs.files.get("trip/{name}")).utf8_lossy()
+  if text == withdrawn { none } else { "{text.lines()[1]}" }
 }
 
 fn schedules_agree() -> Bool {
@@ -125,4 +126,12 @@ test "an export doesn't change who may read the schedules" {
   file_details.chmod("trip/{name}", 0o640)
   folder.export(example())
   expect file_details.metadata("trip/{name}", follow: true)?.mode == 0o640
+}
+
+test "an export to a full disk leaves the last pair of schedules" {
+  folder = open("trip").0
+  folder.export(coastal())
+  Fs.free_bytes = 0
+  expect folder.export(example()) fails io.Error { reason: :full, .. }
+  expect edition("passenger.txt") is not none and schedules_agree()
 }

@@ -10,7 +10,8 @@ import ./app { App }
 import ./folder { Folder }
 import ./view
 
-// Files are only ever saved over, which keeps their links and permissions. None is removed or moved.
+// Files are only ever saved over, which keeps their links and permissions. None is removed or
+// moved.
 claim never uses files except [files.read, io.make_folders, io.lock, io.save, io.update]
 
 // Plans a cruise's port calls, speeds, fuel and clock changes.
