@@ -222,3 +222,18 @@ test "whatever happens to the file, the planner's work ends up in it or printed"
     expect saved_ports().size == edits and printed == 0 and exit_code == 0
   }
 }
+
+// Alt-B, Alt-F and Alt-D edit by words, and a Mac sends the first two for Option and an arrow.
+test "Alt and a letter, in the middle of typing, isn't a command" {
+  run_as_written()
+  Fs.files["trip/voyage.json"] = copy samples.example_file
+
+  // This leaves a fit something to do, and opens Pago Pago's arrival.
+  Stdin.after(1s, "j3400\rjll\r")
+  Stdin.after(2s, "\x1b{each("dfbpnuUxq".char_list())}")
+  Stdin.after(3s, "\r")
+  Stdin.after(4s, "\x03")
+  var expected = samples.example()
+  expected.legs[0].miles = 3400
+  expect main() == 130 and folder.open("trip").1 == expected
+}
