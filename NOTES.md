@@ -26,6 +26,7 @@
 - A fit goes from the first time to the last, and moves each to the nearest minute that works, or the earlier of two, which may leave a leg at top speed. A delayed call keeps the length of its stay, unless a pin needs it cut, and then to no less than an hour. A shorter stay isn't cut. A departure that's before its arrival goes an hour after it.
 - A fit that can't mend everything moves nothing, and says what's in the way.
 - Adding or deleting a port clears the distance of each leg whose ends changed. Deleting an end port takes its leg with it, including the neighbor's time on that leg.
+- Alt and a letter is never a command. A key that comes within 50 ms of Esc counts as having Alt, since a terminal sends them alike.
 - Years run from 0001 to 9998, distances to 99,999.9 miles, speeds to 99.9 knots and consumption to 9,999.9 tonnes a day.
 - If something else changes voyage.json while it's open, it isn't overwritten, and any edits made on the sheet count as not saved, even those that were saved before. If the file is removed, an edited voyage is saved again. Whenever a save fails, the sheet says "NOT SAVED" and keeps trying, and if it still fails at the end, the voyage is printed and the exit code is 1.
 - Schedules change only when they're exported. Both carry the same edition code, and an export that fails may leave the bridge's with just a note in passenger.txt that there's no schedule. The folder's files may be links, but only to places inside it.

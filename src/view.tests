@@ -10,7 +10,7 @@ fn desk(plan: Voyage, size: (Int, Int) = (80, 24)) -> Desk {
 }
 
 fn Desk.frame_after(edit self, keys: Str) -> Frame {
-  @session.send_keys(keys, uses_alt: false)
+  @session.send_keys(keys)
   @session.render((edit provider) => with ui.View = edit provider { show(edit @state) })
 }
 
@@ -174,7 +174,10 @@ test "the lines below the sheet follow the cursor" {
 
 test "? lists the keys, and takes them until it's closed" {
   expect screen(coastal(), "?").contains("undo and redo")
-  expect port_names(coastal(), "?d\x1bjjd") == "Aby Cay Dee"
+  var worksheet = desk(coastal())
+  _ = worksheet.press("?d\x1b")
+  _ = worksheet.press("jjd")
+  expect worksheet.state.plan.ports.map(port => "{port.name}") == ["Aby", "Cay", "Dee"]
 }
 
 test "the schedules have pages of their own, which scroll" {
