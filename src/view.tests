@@ -270,3 +270,18 @@ test "a speed that's pasted with a no-break space is taken" {
   keys = each("\tj", "\tn")
   expect selected(coastal(), "{keys}22 200\u{a0}\r").words().list() == ["22.0", "200.0"]
 }
+
+// The screen as one line, so that it doesn't matter where a sentence wraps.
+fn unwrapped(shown: Str) -> Text { shown.replace("\n", " ") }
+
+test "every night of a Pacific crossing is shown" {
+  plan = crossing("+9", "2027-04-20 17:00", "-7", "2027-04-30 07:00", 4260)
+  expect unwrapped(screen(plan, "j")).contains("Sun 25 Apr (+1h), Mon 26 Apr (+1h).")
+}
+
+test "a long path doesn't hide why the voyage isn't saved" {
+  var worksheet = desk(coastal())
+  worksheet.state.save_failure =
+    `"Documents/Deployment/2027-28 season/Southern Petrel/Pacific/voyage.json": the disk is full`
+  expect unwrapped(worksheet.press("")).contains("the disk is full")
+}
