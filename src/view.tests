@@ -1,5 +1,6 @@
 // A Session runs the view with no terminal.
 import extra/tui { Frame }
+import ./calendar { Offset }
 import ./samples { coastal, crossing, example, local, window }
 import ./voyage { Voyage }
 
@@ -284,4 +285,62 @@ test "a long path doesn't hide why the voyage isn't saved" {
   worksheet.state.save_failure =
     `"Documents/Deployment/2027-28 season/Southern Petrel/Pacific/voyage.json": the disk is full`
   expect unwrapped(worksheet.press("")).contains("the disk is full")
+}
+
+type Days = Int where 0 <= it <= 20
+type NameSize = Int where 1 <= it <= 40
+
+// Every port has several windows, and the second has both of the problems that a port can have.
+fn wordy_voyage(name_size: NameSize, from: Offset, to: Offset, days: Days) -> Voyage {
+  var plan = coastal()
+  for edit port in plan.ports {
+    port.name = "{"Port Saint Vincent and the Grenadine Isles".first_bytes(name_size).trim()}"
+    port.windows = ["1-2", "3-4", "5-6", "11-12"].map(text => window(text))
+  }
+
+  (plan.ports[0].offset, plan.ports[1].offset) = (from, to)
+  plan.legs[0].arrival.local = local("2027-03-{(2 + days).zero_pad(2)} 08:00")
+  plan.legs[1].departure.local = local("2027-03-02 07:00")
+  plan.toggle_pin(1)
+  plan
+}
+
+test "whatever the sheet has to say can be read in full, at 80 columns" (
+  name_size: NameSize,
+  from: Offset,
+  to: Offset,
+  days: Days,
+) {
+  var worksheet = desk(wordy_voyage(name_size, from, to, days))
+
+  // These visit a leg and a port, have a move and a fit refused, and mistype each kind of cell.
+  mistyped = "\r?\r"
+  for keys in [
+    "j",
+    "jll+",
+    "f",
+    mistyped,
+    "\x1b",
+    "h{mistyped}",
+    "\x1b",
+    "lll{mistyped}",
+    "\x1b",
+    "j{mistyped}",
+    "\x1b",
+    "l{mistyped}",
+    "\x1b",
+    "d",
+  ] {
+    shown = unwrapped(worksheet.press(keys))
+    state = worksheet.state
+    lines = if state.is_on_port() {
+      details.of_port(state.plan, state.row / 2)
+    } else {
+      details.of_leg(state.plan, state.row / 2)
+    }
+
+    for line in lines { expect shown.contains(line.text.words().list().join(" ")) }
+    if state.notice is some(notice) { expect shown.contains(notice.text) }
+    if state.entry is some(entry) { expect shown.contains(entry.target.prompt().1) }
+  }
 }
