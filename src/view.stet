@@ -15,7 +15,8 @@ import ./ship
 import ./ship_sheet
 
 const page_rows = 10
-const detail_rows = 4
+const least_detail_rows = 4
+const most_detail_rows = 10
 const nudge_minutes = 15
 
 pub fn show(edit state: App) {
@@ -39,7 +40,7 @@ pub fn show(edit state: App) {
   })
 
   title_bar(state)
-  if state.save_failure is some(reason) { ui.label("NOT SAVED: {reason}", style: alarm) }
+  if state.save_failure is some(reason) { ui.text("NOT SAVED: {reason}", style: alarm) }
   ui.separator()
   match state.page {
     :itinerary => itinerary_page(state)
@@ -92,21 +93,27 @@ fn title_bar(state: App) {
 fn itinerary_page(state: App) {
   sheet.show(state)
   ui.separator()
-  ui.column(height: :fixed(detail_rows), () => {
-    if state.plan.ports.is_empty() {
-      return ui.text("Press n to add the first port, and Tab for the ship's fuel table.")
-    }
-
-    lines = if state.is_on_port() {
-      details.of_port(state.plan, state.row / 2)
-    } else {
-      details.of_leg(state.plan, state.row / 2)
-    }
-
-    for line in lines {
-      ui.text(line.text, style: if line.is_problem { alarm } else { Style {} })
-    }
+  ui.row(height: :at_most(most_detail_rows), () => {
+    // This keeps the usual few lines from resizing the sheet as the cursor moves.
+    ui.column(width: :fixed(0), height: :fixed(least_detail_rows), () => {})
+    ui.column(width: :fill, () => detail_lines(state))
   })
+}
+
+fn detail_lines(state: App) {
+  if state.plan.ports.is_empty() {
+    return ui.text("Press n to add the first port, and Tab for the ship's fuel table.")
+  }
+
+  lines = if state.is_on_port() {
+    details.of_port(state.plan, state.row / 2)
+  } else {
+    details.of_leg(state.plan, state.row / 2)
+  }
+
+  for line in lines {
+    ui.text(line.text, style: if line.is_problem { alarm } else { Style {} })
+  }
 }
 
 fn ship_page(state: App) {
@@ -125,7 +132,7 @@ fn schedule_page(name: Str, lines: [Text]) {
 
 fn notice_line(state: App) {
   notice = state.notice else return ui.label("")
-  ui.label(notice.text, style: if notice.is_refusal { alarm } else { Style { color: :green } })
+  ui.text(notice.text, style: if notice.is_refusal { alarm } else { Style { color: :green } })
 }
 
 fn entry_lines(edit state: App) {
@@ -138,9 +145,9 @@ fn entry_lines(edit state: App) {
   })
 
   if entry.is_refused {
-    ui.label("Try again. {hint}", style: alarm)
+    ui.text("Try again. {hint}", style: alarm)
   } else {
-    ui.label(hint, style: muted)
+    ui.text(hint, style: muted)
   }
 
   if is_submitted { state.finish_entry() }
