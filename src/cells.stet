@@ -69,14 +69,23 @@ pub table Cell.hint(self) -> Str {
   :rate(_)                     => rate_hint
 }
 
+// An offset says which instant a port's times are, so only typing over it changes it.
+spec fn keeps_other_offsets(cell: Cell, before: Voyage, after: Voyage) -> Bool {
+  after.ports.size == before.ports.size and every i, port in before.ports {
+    after.ports[i].offset == port.offset or (cell is :offset(typed) and typed == i)
+  }
+}
+
 // No pin has come or gone, and no time has changed but the one in this cell, if it holds one.
 pub spec fn retimes_only(cell: Cell, before: Voyage, after: Voyage) -> Bool {
-  after.legs.size == before.legs.size and every i, leg in before.legs {
-    after.legs[i].departure.is_pinned == leg.departure.is_pinned
-      and after.legs[i].arrival.is_pinned == leg.arrival.is_pinned
-      and (after.legs[i].departure == leg.departure or (cell is :departure(typed) and typed == i))
-      and (after.legs[i].arrival == leg.arrival or (cell is :arrival(typed) and typed == i))
-  }
+  keeps_other_offsets(cell, before, after)
+    and after.legs.size == before.legs.size
+    and every i, leg in before.legs {
+      after.legs[i].departure.is_pinned == leg.departure.is_pinned
+        and after.legs[i].arrival.is_pinned == leg.arrival.is_pinned
+        and (after.legs[i].departure == leg.departure or (cell is :departure(typed) and typed == i))
+        and (after.legs[i].arrival == leg.arrival or (cell is :arrival(typed) and typed == i))
+    }
 }
 
 // Returns the voyage with this text typed into the cell, or none if the text doesn't suit it.

@@ -103,6 +103,11 @@ pub fn fitted(plan: Voyage) -> Voyage {
     succeeds or fails Obstacle.off_calendar
   }
 
+  // It blames the calendar only if a time that it chose is outside the years 0001 to 9998.
+  claim if fails Obstacle.off_calendar {
+    any unpinned(reading) failed _ { not (-719_162 * 1440 <= reading < 2_932_532 * 1440) }
+  }
+
   // Each time goes to the nearest minute that any solution has, given the time before it.
   claim if succeeds {
     every other: Voyage {

@@ -206,6 +206,9 @@ pub fn of_leg(plan: Voyage, leg: Size) -> Passage {
   claim (result is :possible(_, _)) == is_possible(plan, leg)
   claim if result is :possible(_, fuel) { fuel.units == fuel_on(plan, leg) }
 
+  // So all that's claimed of `assess`, such as the speed, holds for the voyage's own legs.
+  claim result == assess(plan.ship, plan.legs[leg], voyage.elapsed(plan, leg))
+
   assess(plan.ship, plan.legs[leg], plan.sailing_minutes(leg))
 }
 
