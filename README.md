@@ -62,30 +62,35 @@ These hold for every voyage. They say nothing of a run that panics, which is onl
   flagged and every leg is possible. Their wording, and the DRAFT heading, are only tested.
 - **Pins.** Moving times and fitting them leave every pinned time as it was, and change nothing but
   times. Only five keys can change a pin: Enter, `d`, `p`, `u` and `U`. What's typed changes no time
-  but the one that it's typed over. When a port is added or deleted, the others keep their times and
-  pins, apart from the leg that goes with an end port. `p` changes just one pin, and undo and redo
-  bring back a whole voyage. That a key does its job, on the cell under the cursor, is only tested.
+  or offset but the one that it's typed over. When a port is added or deleted, the others keep their
+  times and pins, apart from the leg that goes with an end port. `p` changes just one pin, and undo
+  and redo bring back a whole voyage. That a key does its job, on the cell under the cursor, is only
+  tested.
 - **A fit** that succeeds leaves no problem, cuts no stay to less than an hour, and doesn't cut a
-  shorter one at all. It succeeds whenever any times would do that and keep the pins, unless it runs
-  off the calendar. Taking the times in order, each goes to the nearest minute that leaves a way to
-  fit the rest, or to the earlier of two. A departure aims to keep the length of its stay. A voyage
-  with no problems is left alone. The reason that's given for a failure is only tested.
+  shorter one at all. It succeeds whenever any times would do that and keep the pins, unless a time
+  that it picks is off the calendar. Taking the times in order, each goes to the nearest minute that
+  leaves a way to fit the rest, or to the earlier of two. A departure aims to keep the length of its
+  stay. A voyage with no problems is left alone. Which pin or leg it blames for a failure is only
+  tested.
 - **Clock changes** on a leg are in order, and lead from one port's offset to the next's. Each is made
   at sea at 02:00, unless the leg has no 02:00, and then there's one change on arrival. How the hours
   are shared among the nights, and which night has the date line, are only tested.
-- **The two schedules** of a voyage have the same departures, arrivals and clock changes, in the same
-  order, and their lines for each begin with the same date and time. Departures and arrivals are at
+- **The two schedules** of a voyage are written from the same departures, arrivals and clock changes.
+  Both have a line for each, which begins with the same date and time. Departures and arrivals are at
   the sheet's times. The bridge's changes of speed come when the stretches end, taken in the order
-  they were entered. The words after a line's time are only tested, including how far the clocks go
-  and the time after the date line, and so are the lines for whole days.
+  they were entered. The rest of the page is only tested: the order of its lines, what other lines it
+  has, and the words after a line's time, including how far the clocks go and the time after the date
+  line.
 - **Your work.** Every edit leaves the voyage that it replaced for undo. However the screen ends, the
-  voyage is then saved or else printed, and nothing is saved if it couldn't be opened. What a save
-  does to the file is only tested.
+  voyage is then saved or else printed, and nothing is saved if it couldn't be opened. An earlier save
+  counts only if the file is read and still has it. No file is ever removed or moved. What a save
+  writes in the file is only tested.
 
 ## What's only tested
 The screen, including that it shows the figures above, and reading what's typed. So are saving and
 exporting, which are tried with crashes, failing disks and two planners at once: that a file which
-something else has changed isn't overwritten, and that the two exported files never disagree.
+something else has changed isn't overwritten, that the sheet then says NOT SAVED, and that the two
+exported files never disagree.
 
 ## What's checked as it runs
 Numbers are checked against their ranges when they're typed or loaded. So is that the ship's table
