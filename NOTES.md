@@ -1,11 +1,14 @@
 # Notes
 
 ## Open questions about the spec
-- Should a voyage with problems be exported at all? It is, and both schedules are headed "DRAFT, NOT FOR ISSUE" and list the problems.
+- Should a voyage with problems be exported at all? It is, and both schedules are headed "DRAFT, NOT FOR ISSUE" and list the problems. They replace the last pair, even if that was fit for issue.
 - When do clocks change on a leg with no sea night, such as a day crossing? They change on arrival, and the sheet says "In port". That isn't counted as a problem.
 - Are arrival windows daily or dated? They're times of day that hold on every date, and they limit only the arrival.
-- Can a port's offset change during a stay, as at the start of summer time? No: a call has one offset.
-- Does fuel include what's burned alongside? No, only from berth to berth.
+- Can a port's offset change during a stay, as at the start of summer time? No: a call has one offset, so one of its legs is an hour out unless the port is entered twice, with a leg of 0 miles between.
+- Does fuel include what's burned alongside? No, only from berth to berth. So on a slow leg, an extra hour in port can show as a saving.
+- Should a ship speed up to a slow stretch's limit? It does, so a limit can add fuel: the example's ship burns 29.4 t on 150 miles in 15 hours, and 37.9 t if 60 of them are limited to 20 knots. The alternative is to sail a stretch no faster than the open sea.
+- Should a sheet that hasn't been edited notice that voyage.json has changed? It doesn't, so `x` there replaces a colleague's newer schedules with the times on the screen, and gives no warning. The alternative is to refuse the export, or to reload.
+- Should work that can't be saved go to a second file? It's only printed at the end, so closing the terminal while the sheet says "NOT SAVED" loses it.
 
 ## Rules that must always hold
 1. Sailing time is the exact number of minutes that pass between leaving one port and reaching the next, whatever their clocks say, and across the date line too.
