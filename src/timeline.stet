@@ -190,6 +190,7 @@ fn speed_changes(plan: Voyage, leg: Size) -> List<(Int, Kind)> {
   spec first_back = changes.size
   for done, stretch in plan.legs[leg].slow_in {
     invariant changes.size == first_back + done
+    invariant every i in 0..done { changes[first_back + i].1 == :slow(back[i]) }
     invariant every i in 0..done {
       changes[first_back + i].0 == plan.arrival_utc(leg) - passage.time_through(back[i..], top)
     }
