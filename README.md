@@ -83,8 +83,8 @@ These hold for every voyage. They say nothing of a run that panics, which is onl
   line.
 - **Your work.** Every edit leaves the voyage that it replaced for undo. However the screen ends, the
   voyage is then saved or else printed, and nothing is saved if it couldn't be opened. An earlier save
-  counts only if the file is read and still has it. No file is ever removed or moved. What a save
-  writes in the file is only tested.
+  counts only if the file is read and still has it. None of your files is ever removed or moved. What
+  a save writes in the file is only tested.
 
 ## What's only tested
 The screen, including that it shows the figures above, and reading what's typed. So are saving and

@@ -14,6 +14,8 @@ pub type Folder {
   attempted: Frozen<Voyage>,
   work: Work = :none_saved,
 }
+  // It never forgets that it has saved something.
+  claim every method { old @work is :none_saved or @work is not :none_saved }
 
 // Work is displaced when something else changes or removes the file that it was saved in.
 type Work = none_saved | in_file | displaced
@@ -60,6 +62,8 @@ pub fn Folder.save(edit self, plan: Voyage) {
       or (any load(_) returned found { found == plan })
       or (old @work is :none_saved and plan == old @saved.value)
   }
+
+  claim if io.update returned _ { @work is :in_file }
 
   @check_on_work()
   if @holds(plan) { return }
