@@ -1,0 +1,56 @@
+// These tests run several sheets at once on one simulated machine.
+import extra/tui
+import server/scenarios { HostProcess, becomes_true, read_file, start_command, write_file }
+import ./main
+import ./samples
+
+fn screen(sheet: HostProcess) -> Text {
+  var pane = tui.Pane.new(80, 24, 0)
+  _ = pane.push(sheet.terminal_output().bytes)
+  pane.frame(0).text().words().list().join(" ")
+}
+
+// Types the keys, and waits for the screen to show the text.
+fn press(sheet: HostProcess, keys: Str, expected: Str) {
+  sheet.type_text(keys)
+  expect becomes_true(1s, () => screen(sheet).contains(expected))
+}
+
+fn open_sheet() -> HostProcess {
+  sheet = start_command("trip", has_terminal: true)
+  press(sheet, "", "Honolulu")
+  sheet
+}
+
+// Opens two sheets on the example, and returns the one that's left after the other has moved Pago
+// Pago's departure to 22:15, exported and quit.
+fn overtaken_sheet() -> HostProcess {
+  write_file("trip/voyage.json", samples.example_file)
+  (first, second) = (open_sheet(), open_sheet())
+  press(second, "jjlll+x", "Exported")
+  second.type_text("q")
+  expect second.wait_for_exit(1s) == 0
+  first
+}
+
+fn shared_files() -> List<Text?> {
+  ["voyage.json", "bridge.txt", "passenger.txt"].map(name => read_file("trip/{name}"))
+}
+
+test "an unedited sheet says that the voyage has changed, and won't export over it" with scenarios {
+  scenarios.run(main.main, autostart: false, () => {
+    sheet = overtaken_sheet()
+    theirs = shared_files()
+    notice = "voyage.json has changed. Quit and reopen it."
+    if each(false, true) {
+      expect becomes_true(2s, () => screen(sheet).contains(notice))
+    } else {
+      expect not screen(sheet).contains(notice)
+    }
+
+    press(sheet, "x", "Not exported: something else has changed voyage.json.")
+    sheet.type_text("q")
+    expect sheet.wait_for_exit(1s) == 0
+    expect shared_files() == theirs and read_file("trip/unsaved-1.json") is none
+  })
+}
