@@ -191,15 +191,12 @@ table left_by(happening: Happening) -> Str? {
   :edit_sheet or :remove_file => none
 }
 
-test "whatever happens to the file, the planner's work ends up in it or printed" {
-  run_as_written()
-  happenings = [each(Happening.all), each(Happening.all), each(Happening.all)]
-  quits_at_once = each(false, true)
+// Runs the sheet, while one of these happens every two seconds. Returns its exit code.
+fn run_through(happenings: [Happening]) -> u8 {
   for i, happening in happenings {
     if happening is :edit_sheet { Stdin.after(2s * (i + 1), "nOslo\r") }
   }
 
-  Stdin.after(if quits_at_once { 6010ms } else { 8s }, "q")
   (exit_code, _) = tasks.all(
     () => main(),
     () => for happening in happenings {
@@ -209,10 +206,24 @@ test "whatever happens to the file, the planner's work ends up in it or printed"
     },
   )
 
+  exit_code
+}
+
+// What something else has left in the file at the end.
+fn left_after(happenings: [Happening]) -> Str? {
+  left_by(try happenings.last_where(happening => happening is not :edit_sheet))
+}
+
+test "whatever happens to the file, the planner's work ends up in it or printed" {
+  run_as_written()
+  happenings = [each(Happening.all), each(Happening.all), each(Happening.all)]
+  quits_at_once = each(false, true)
+  Stdin.after(if quits_at_once { 6010ms } else { 8s }, "q")
+  exit_code = run_through(happenings)
+
   edits = happenings.count(happening => happening is :edit_sheet)
   printed = Stdout.out.utf8_lossy().count(`"name": "Oslo"`)
-  last_change = happenings.last_where(happening => happening is not :edit_sheet)
-  if last_change is some(change) and left_by(change) is some(theirs) {
+  if left_after(happenings) is some(theirs) {
     expect Fs.files["trip/voyage.json"] == theirs and printed == edits
     expect exit_code == (if edits > 0 { 1 } else { 0 })
 
@@ -220,6 +231,23 @@ test "whatever happens to the file, the planner's work ends up in it or printed"
     if not quits_at_once { expect Stdout.out.contains("NOT SAVED") == (edits > 0) }
   } else {
     expect saved_ports().size == edits and printed == 0 and exit_code == 0
+  }
+}
+
+test "whatever happens to the file, x exports just when it's the sheet's own or missing" {
+  run_as_written()
+  Fs.files["trip/voyage.json"] = copy samples.example_file
+  schedules = ["trip/bridge.txt", "trip/passenger.txt"]
+  for file in schedules { Fs.files[file] = copy "as issued".bytes }
+  happenings = [each(Happening.all), each(Happening.all), each(Happening.all)]
+  Stdin.after(each(6010ms, 8s), "x")
+  Stdin.after(9s, "q")
+  _ = run_through(happenings)
+
+  is_refused = left_after(happenings) is not none
+  expect Stdout.out.contains("Not exported") == is_refused
+  for file in schedules {
+    expect if is_refused { Fs.files[file] == "as issued" } else { Fs.files[file].contains("Apia") }
   }
 }
 
