@@ -39,6 +39,8 @@ pub type App {
   pub notice: Notice? = none,
   // Why the last save failed, for as long as there's unsaved work.
   pub save_failure: Text? = none,
+  // The sheet has no edits, and voyage.json is no longer what it opened.
+  pub is_outdated: Bool = false,
   pub readonly past: List<Frozen<Voyage>> = [],
   pub readonly undone: List<Frozen<Voyage>> = [],
 }

@@ -54,6 +54,36 @@ pub fn Folder.check_on_work(edit self) {
   if found != @saved.value { @work = :displaced }
 }
 
+// Whether a sheet that has saved nothing has been overtaken by a change to the file.
+pub fn Folder.is_outdated(self) -> Bool {
+  if @work is not :none_saved { return false }
+  @check_unchanged() catch _ { return true }
+  false
+}
+
+// Fails unless the file is missing, or has what this sheet last read or saved.
+fn Folder.check_unchanged(self) {
+  claim if succeeds {
+    io.read failed io.Error { reason: :missing, .. }
+      or any io.read(_, _) returned bytes { Folder.own_voyage(self, bytes) returned _ }
+  }
+
+  bytes = io.read("{@path}/voyage.json") catch io.Error { reason: :missing, .. } { return }
+  _ = @own_voyage(bytes)
+}
+
+// Fails if these bytes of voyage.json are anything but this sheet's voyage.
+fn Folder.own_voyage(self, bytes: [u8]) -> Voyage {
+  claim if succeeds {
+    json.decode_saved<Voyage>(bytes) == result
+      and (result == @saved.value or result == @attempted.value)
+  }
+
+  found = json.decode_saved<Voyage>(bytes) catch _ { fail ChangedElsewhere {} }
+  if found != @saved.value and found != @attempted.value { fail ChangedElsewhere {} }
+  found
+}
+
 // Fails, and leaves the file alone, if it holds something that this program didn't put there.
 pub fn Folder.save(edit self, plan: Voyage) {
   // An earlier save is never taken on trust.
@@ -71,12 +101,7 @@ pub fn Folder.save(edit self, plan: Voyage) {
   io.make_folders(@path)
   file: Path = "{@path}/voyage.json"
   io.update(file, wait: lock_wait, contents => {
-    if contents is some(bytes) {
-      found = json.decode_saved<Voyage>(bytes) catch _ { fail ChangedElsewhere {} }
-      if found != @saved.value and found != @attempted.value { fail ChangedElsewhere {} }
-      @saved = Frozen.of(found)
-    }
-
+    if contents is some(bytes) { @saved = Frozen.of(@own_voyage(bytes)) }
     @attempted = Frozen.of(plan)
     "{to_json(plan)}\n".into_bytes()
   })
@@ -89,8 +114,13 @@ const withdrawn = "There's no passenger schedule, since the last export didn't f
 // The old passenger schedule is withdrawn first and the new one comes last, so that whatever fails,
 // the folder never has two that disagree.
 pub fn Folder.export(self, plan: Voyage) {
+  // The voyage is checked after the wait, in which another sheet may have saved and exported.
+  claim before Folder.check_unchanged(_) { io.lock returned _ }
+  claim before io.save(_, _) { Folder.check_unchanged(self) returned _ }
+
   io.make_folders(@path)
   _turn = io.lock("{@path}/", wait: lock_wait)
+  @check_unchanged()
   passenger_file: Path = "{@path}/passenger.txt"
   io.save(passenger_file, withdrawn)
   io.save("{@path}/bridge.txt", file_text(schedules.bridge(plan)))

@@ -135,3 +135,36 @@ test "an export to a full disk leaves the last pair of schedules" {
   expect folder.export(example()) fails io.Error { reason: :full, .. }
   expect edition("passenger.txt") is not none and schedules_agree()
 }
+
+test "an export is refused if the file has any other voyage" (own: Voyage, other: Voyage) {
+  Fs.files["trip/voyage.json"] = to_json(own).into_bytes()
+  folder = open("trip").0
+  Fs.files["trip/voyage.json"] = json.encode(other).into_bytes()
+  if other == own { return folder.export(own) }
+  expect folder.export(own) fails ChangedElsewhere {}
+  expect Fs.files.keys() == ["trip/voyage.json"]
+}
+
+test "an export is refused if the file can't be read" {
+  save_in_new_run(coastal())
+  folder = open("trip").0
+  Fs.denied = ["trip/voyage.json"]
+  expect folder.export(coastal()) fails io.Error { reason: :denied, .. }
+  expect Fs.files.keys() == ["trip/voyage.json"]
+}
+
+test "an export is refused if the voyage is replaced while it waits its turn" {
+  save_in_new_run(coastal())
+  folder = open("trip").0
+  _ = tasks.all(
+    () => {
+      _turn = io.lock("trip/")
+      _ = tasks.sleep(1s)
+      save_in_new_run(example())
+    },
+    () => {
+      _ = tasks.sleep(500ms)
+      expect folder.export(coastal()) fails ChangedElsewhere {}
+    },
+  )
+}

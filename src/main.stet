@@ -39,8 +39,12 @@ fn autosave(edit state: State) {
 
   if state.folder.holds(state.app.plan) {
     state.app.save_failure = none
-    if ui.every("check", check_interval) { state.folder.check_on_work() }
+    if ui.every("check", check_interval) {
+      state.folder.check_on_work()
+      state.app.is_outdated = state.folder.is_outdated()
+    }
   } else if ui.every("save", save_interval) {
+    state.app.is_outdated = false
     state.folder.save(state.app.plan) catch e { state.app.save_failure = "{e}" }
   }
 }

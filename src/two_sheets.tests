@@ -1,8 +1,12 @@
 // These tests run several sheets at once on one simulated machine.
 import extra/tui
-import server/scenarios { HostProcess, becomes_true, read_file, start_command, write_file }
+import server/scenarios {
+  HostProcess, becomes_true, consistently, read_file, remove_file, start_command, write_file,
+}
 import ./main
 import ./samples
+
+const notice = "voyage.json has changed. Quit and reopen it."
 
 fn screen(sheet: HostProcess) -> Text {
   var pane = tui.Pane.new(80, 24, 0)
@@ -41,7 +45,6 @@ test "an unedited sheet says that the voyage has changed, and won't export over 
   scenarios.run(main.main, autostart: false, () => {
     sheet = overtaken_sheet()
     theirs = shared_files()
-    notice = "voyage.json has changed. Quit and reopen it."
     if each(false, true) {
       expect becomes_true(2s, () => screen(sheet).contains(notice))
     } else {
@@ -52,5 +55,27 @@ test "an unedited sheet says that the voyage has changed, and won't export over 
     sheet.type_text("q")
     expect sheet.wait_for_exit(1s) == 0
     expect shared_files() == theirs and read_file("trip/unsaved-1.json") is none
+  })
+}
+
+test "the notice lasts as long as the file is damaged, whatever keys are pressed" with scenarios {
+  scenarios.run(main.main, autostart: false, () => {
+    write_file("trip/voyage.json", samples.example_file)
+    sheet = open_sheet()
+    sheet.type_text(each("", "?", "\r", "\t\t"))
+    expect consistently(2s, () => not screen(sheet).contains(notice))
+
+    write_file("trip/voyage.json", "half an edit")
+    expect becomes_true(2s, () => screen(sheet).contains(notice))
+    sheet.type_text("j")
+    expect consistently(2s, () => screen(sheet).contains(notice))
+
+    if each(false, true) {
+      write_file("trip/voyage.json", samples.example_file)
+    } else {
+      remove_file("trip/voyage.json")
+    }
+
+    expect becomes_true(2s, () => not screen(sheet).contains(notice))
   })
 }

@@ -41,6 +41,10 @@ pub fn show(edit state: App) {
 
   title_bar(state)
   if state.save_failure is some(reason) { ui.text("NOT SAVED: {reason}", style: alarm) }
+  if state.is_outdated {
+    ui.text("voyage.json has changed. Quit and reopen it.", style: alarm)
+  }
+
   ui.separator()
   match state.page {
     :itinerary => itinerary_page(state)
