@@ -79,3 +79,27 @@ test "the notice lasts as long as the file is damaged, whatever keys are pressed
     expect becomes_true(2s, () => not screen(sheet).contains(notice))
   })
 }
+
+test "an edit that can't be saved outlasts the terminal, in a file of its own" with scenarios {
+  scenarios.run(main.main, autostart: false, () => {
+    sheet = overtaken_sheet()
+    theirs = shared_files()
+    (earlier, rescue): (Str?, Str) = each((none, "unsaved-1.json"), ("old work", "unsaved-2.json"))
+    if earlier is some(text) { write_file("trip/unsaved-1.json", text) }
+
+    press(sheet, "jjjjlll+", "NOT SAVED")
+    press(sheet, "+x", "Not exported")
+    expect screen(sheet).contains("changed voyage.json. Your work is in {rescue}.")
+    sheet.signal(:hup)
+    expect sheet.wait_for_exit(1s) is not none
+
+    expect shared_files() == theirs
+    if earlier is not none { expect read_file("trip/unsaved-1.json") == earlier }
+    expect read_file("trip/unsaved-{if earlier is none { 2 } else { 3 }}.json") is none
+
+    write_file("rescued/voyage.json", read_file("trip/{rescue}") else "")
+    reopened = start_command("rescued", has_terminal: true)
+    press(reopened, "", "Pago Pago -11:00 Sun 07 Mar 08:00 Sun 07 Mar 22:00")
+    expect screen(reopened).contains("Apia +13:00 Tue 09 Mar 07:00 Tue 09 Mar 18:30")
+  })
+}
