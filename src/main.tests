@@ -1,9 +1,11 @@
 // These tests run the real main on a fake terminal. Time is simulated, so waiting takes no time.
+import json
 import sockets { FakeSignals }
 import system { FakeDisk, FakeEnv, FakeLog, FakeStdin, FakeStdout }
 import tasks
 import unix { FakeTerminal }
 import ./samples
+import ./voyage { Voyage }
 
 with Env = FakeEnv { vars: Map(), arguments: ["trip"] },
   Fs, Disk, FileInfo, FileControl = FakeDisk.new(),
@@ -249,6 +251,53 @@ test "whatever happens to the file, x exports just when it's the sheet's own or 
   for file in schedules {
     expect if is_refused { Fs.files[file] == "as issued" } else { Fs.files[file].contains("Apia") }
   }
+}
+
+type Mishap = another_edit | replace_voyage | deny_voyage | remove_rescue | replace_rescue
+
+// Whether some file in the folder is a voyage with this many ports.
+fn is_kept(ports: Int) -> Bool {
+  Fs.files.any((name, bytes) => {
+    name.ends_with(".json") and json.try_decode<Voyage>(bytes.utf8_lossy())?.ports.size == ports
+  })
+}
+
+test "whatever stops a save, every edit is soon in a file, and nobody else's is overwritten" {
+  run_as_written()
+  mishaps = [each(Mishap.all), each(Mishap.all), each(Mishap.all)]
+  for i, mishap in mishaps {
+    if mishap is :another_edit { Stdin.after(2s * (i + 1), "nOslo\r") }
+  }
+
+  // The first edit is saved in good time, and the last one comes just before the terminal closes.
+  Stdin.after(1s, "nOslo\r")
+  Stdin.after(8s, "nOslo\r")
+  Signals.after(8010ms, :hup)
+  var edits = 1, theirs = Set<Text>()
+  _ = tasks.all(
+    () => {
+      _ = tasks.sleep(2s)
+      for mishap in mishaps {
+        match mishap {
+          :another_edit => edits += 1
+          :replace_voyage => theirs.add("trip/voyage.json")
+          :deny_voyage => Fs.denied = ["trip/voyage.json"]
+          :remove_rescue => if not theirs.has("trip/unsaved-1.json") {
+            io.remove("trip/unsaved-1.json")
+          }
+          :replace_rescue => theirs.add("trip/unsaved-1.json")
+        }
+
+        for file in theirs { Fs.files[file] = copy `{}`.bytes }
+        _ = tasks.sleep(1500ms)
+        expect is_kept(edits) and theirs.all(file => Fs.files[file] == `{}`)
+        _ = tasks.sleep(500ms)
+      }
+    },
+    () => main(),
+  )
+
+  expect is_kept(edits + 1) and theirs.all(file => Fs.files[file] == `{}`)
 }
 
 // Alt-B, Alt-F and Alt-D edit by words, and a Mac sends the first two for Option and an arrow.
