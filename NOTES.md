@@ -7,7 +7,6 @@
 - Can a port's offset change during a stay, as at the start of summer time? No: a call has one offset, so one of its legs is an hour out unless the port is entered twice, with a leg of 0 miles between.
 - Does fuel include what's burned alongside? No, only from berth to berth. So on a slow leg, an extra hour in port can show as a saving.
 - Should a ship speed up to a slow stretch's limit? It does, so a limit can add fuel: the example's ship burns 29.4 t on 150 miles in 15 hours, and 37.9 t if 60 of them are limited to 20 knots. The alternative is to sail a stretch no faster than the open sea.
-- Should work that can't be saved go to a second file? It's only printed at the end, so closing the terminal while the sheet says "NOT SAVED" loses it.
 
 ## Rules that must always hold
 1. Sailing time is the exact number of minutes that pass between leaving one port and reaching the next, whatever their clocks say, and across the date line too.
@@ -17,6 +16,7 @@
 5. The bridge and the passengers are never given different times.
 6. The planner's work is never lost without a word, and a file that can't be read is never overwritten.
 7. A sheet never exports once another voyage has replaced its own in voyage.json.
+8. While the folder can be written to, edits that can't go in voyage.json are kept in a file.
 
 ## Other rules
 - A slow stretch is sailed at its limit, or at the top speed if that's lower, and its time is rounded up to a whole minute. The open sea gets all the rest of the time.
@@ -32,6 +32,8 @@
 - Alt and a letter is never a command. A key that comes within 50 ms of Esc counts as having Alt, since a terminal sends them alike.
 - Years run from 0001 to 9998, distances to 99,999.9 miles, speeds to 99.9 knots and consumption to 9,999.9 tonnes a day.
 - If something else changes voyage.json while it's open, it isn't overwritten, and any edits made on the sheet count as not saved, even those that were saved before. If the file is removed, an edited voyage is saved again. Whenever a save fails, the sheet says "NOT SAVED" and keeps trying, and if it still fails at the end, the voyage is printed and the exit code is 1.
+- Whenever a save fails, the whole voyage goes in the sheet's rescue file, as promptly and in the same form. That's the first of unsaved-1.json, unsaved-2.json and so on that doesn't exist. The NOT SAVED line and the message at the end name it, or say that it can't be written either.
+- A sheet keeps to its own rescue file, and writes it again if it's removed. If something else changes that file or makes it unwritable, the sheet leaves it and takes the next free name. No rescue file is ever removed, and one stays as it was last written once a save succeeds or the edits are undone.
 - An export is refused, and touches neither schedule, if voyage.json at that moment can't be read or holds a voyage other than the one that the sheet last read or saved. A file that's missing, that's been put back, or that has the same voyage laid out differently doesn't stop it.
 - While an export would be refused, a sheet with no edits says that voyage.json has changed and should be reopened, within two seconds. It still quits with code 0. So does one whose edits were all undone before any was saved.
 - Schedules change only when they're exported. Both carry the same edition code, and an export that fails may leave the bridge's with just a note in passenger.txt that there's no schedule. The folder's files may be links, but only to places inside it.

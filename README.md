@@ -45,6 +45,22 @@ below the sheet say what an extra hour in the selected port would cost on each s
 | Slow out, Slow in | Miles at a speed limit, in the order they're sailed: `38@12, 2@6` |
 | A row of the ship's table | Knots and tonnes a day: `18 119.5`. The fastest row is the top speed |
 
+## If voyage.json changes, or can't be saved
+A sheet never saves or exports over a voyage that something else has put in voyage.json. With no
+edits, it says that the file has changed: quit, and open it again.
+
+With edits that can't be saved, for that reason or any other, it says NOT SAVED and keeps the whole
+voyage in a rescue file in the same folder: unsaved-1.json, or the next number that's free. To carry
+on from one, copy it to a new folder as voyage.json:
+
+    mkdir /tmp/rescued
+    cp /tmp/pacific/unsaved-1.json /tmp/rescued/voyage.json
+    tmp/main /tmp/rescued
+
+To carry on in the same folder, quit its sheets, keep a copy of voyage.json, which may have someone
+else's work, and copy the rescue file over it. Nothing merges the two. Delete a rescue file yourself
+when you're done with it.
+
 ## What's proved
 These hold for every voyage. They say nothing of a run that panics, which is only tested for.
 
@@ -83,14 +99,18 @@ These hold for every voyage. They say nothing of a run that panics, which is onl
   line.
 - **Your work.** Every edit leaves the voyage that it replaced for undo. However the screen ends, the
   voyage is then saved or else printed, and nothing is saved if it couldn't be opened. An earlier save
-  counts only if the file is read and still has it. None of your files is ever removed or moved. What
-  a save writes in the file is only tested.
+  counts only if the file is read and still has it. Whenever a save fails, a rescue file is tried,
+  and at the end that comes before the printing. None of your files is ever removed or moved. What a
+  save or a rescue writes, and which rescue file it picks, are only tested.
+- **An export** writes nothing until it has had its turn at the folder, and then found that
+  voyage.json is missing or has the voyage that the sheet remembers as its own. That it remembers the
+  right one is only tested.
 
 ## What's only tested
 The screen, including that it shows the figures above, and reading what's typed. So are saving and
 exporting, which are tried with crashes, failing disks and two planners at once: that a file which
-something else has changed isn't overwritten, that the sheet then says NOT SAVED, and that the two
-exported files never disagree.
+something else has changed isn't overwritten, that the sheet then says NOT SAVED or that the file has
+changed, that the edits reach a rescue file, and that the two exported files never disagree.
 
 ## What's checked as it runs
 Numbers are checked against their ranges when they're typed or loaded. So is that the ship's table

@@ -37,7 +37,7 @@ pub type App {
   pub is_export_requested: Bool = false,
   // What the last key did, or why it did nothing.
   pub notice: Notice? = none,
-  // Why the last save failed, for as long as there's unsaved work.
+  // Why the last save failed, and where the work went, for as long as there's unsaved work.
   pub save_failure: Text? = none,
   // The sheet has no edits, and voyage.json is no longer what it opened.
   pub is_outdated: Bool = false,

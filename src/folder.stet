@@ -13,6 +13,7 @@ pub type Folder {
   saved: Frozen<Voyage>,
   attempted: Frozen<Voyage>,
   work: Work = :none_saved,
+  rescue_file: RescueFile? = none,
 }
   // It never forgets that it has saved something.
   claim every method { old @work is :none_saved or @work is not :none_saved }
@@ -103,10 +104,71 @@ pub fn Folder.save(edit self, plan: Voyage) {
   io.update(file, wait: lock_wait, contents => {
     if contents is some(bytes) { @saved = Frozen.of(@own_voyage(bytes)) }
     @attempted = Frozen.of(plan)
-    "{to_json(plan)}\n".into_bytes()
+    file_bytes(plan)
   })
 
   (@saved, @work) = (@attempted, :in_file)
+}
+
+// Keeps a voyage that can't be saved in this sheet's rescue file, and returns that file's name.
+pub fn Folder.rescue(edit self, plan: Voyage) -> Text {
+  // An earlier rescue is never taken on trust.
+  claim if succeeds { RescueFile.write(plan: plan) returned true }
+
+  if edit @rescue_file is some(own) {
+    // A file that's been put out of reach is given up, since the folder may still take another.
+    is_kept = own.write(@path, plan) catch io.Error { reason: :denied | :is_folder, .. } { false }
+    if is_kept { return own.name }
+  }
+
+  var number = 0
+  loop {
+    number += 1
+    var fresh = RescueFile { name: "unsaved-{number}.json" }
+    file: Path = "{@path}/{fresh.name}"
+    if io.exists(file) { continue }
+
+    is_kept = fresh.write(@path, plan) catch e {
+      // If the file was made all the same, the next try mustn't make another.
+      if io.exists(file) { @rescue_file = fresh }
+      fail e
+    }
+
+    if is_kept {
+      @rescue_file = fresh
+      return fresh.name
+    }
+  }
+}
+
+// The file holds `written`, or else `attempted`, since a write that fails may still have happened.
+type RescueFile { name: Text, written: Frozen<Voyage>? = none, attempted: Frozen<Voyage>? = none }
+
+// Returns false, and leaves the file alone, if it holds something that this sheet didn't put there.
+fn RescueFile.write(edit self, folder: Path, plan: Voyage) -> Bool {
+  file: Path = "{folder}/{@name}"
+
+  // This is called several times a second, and mostly has nothing new to write.
+  if @written?.value == plan and @attempted?.value == plan {
+    found: Voyage? = json.decode_saved<Voyage>(io.read(file)) catch _ { none }
+    if found == plan { return true }
+  }
+
+  io.update(file, wait: lock_wait, contents => {
+    if contents is some(bytes) {
+      found = json.decode_saved<Voyage>(bytes) catch _ { fail ChangedElsewhere {} }
+      if @written?.value != found and @attempted?.value != found { fail ChangedElsewhere {} }
+      @written = Frozen.of(found)
+    }
+
+    @attempted = Frozen.of(plan)
+    file_bytes(plan)
+  }) catch ChangedElsewhere(_) {
+    return false
+  }
+
+  @written = @attempted
+  true
 }
 
 const withdrawn = "There's no passenger schedule, since the last export didn't finish.\n"
@@ -128,5 +190,7 @@ pub fn Folder.export(self, plan: Voyage) {
 }
 
 fn file_text(lines: [Text]) -> Text { lines.join("\n") + "\n" }
+
+fn file_bytes(plan: Voyage) -> List<u8> { "{to_json(plan)}\n".into_bytes() }
 
 pub fn to_json(plan: Voyage) -> Text { json.pretty(json.encode(plan)) }

@@ -78,6 +78,87 @@ test "a crash or a power cut leaves the old voyage or the new one" {
   expect [coastal(), example()].has(load("trip"))
 }
 
+fn rescued(number: Int) -> Voyage {
+  json.decode_saved<Voyage>(io.read("trip/unsaved-{number}.json"))
+}
+
+fn folder_on_disk() -> Folder {
+  io.make_folders("trip")
+  open("trip").0
+}
+
+test "a rescue file is just what a save would have written" (plan: Voyage) {
+  var folder = folder_on_disk()
+  folder.save(coastal())
+  expect folder.rescue(plan) == "unsaved-1.json"
+  folder.save(plan)
+  expect Fs.files["trip/unsaved-1.json"] == Fs.files["trip/voyage.json"]
+}
+
+test "a sheet takes the first name that's free, and keeps to it" {
+  var folder = folder_on_disk()
+  match each("the same voyage", "a folder", "a broken link") {
+    "a folder" => io.make_folders("trip/unsaved-1.json")
+    "a broken link" => file_details.make_symlink("gone", "trip/unsaved-1.json")
+    else => Fs.files["trip/unsaved-1.json"] = file_bytes(coastal())
+  }
+
+  Fs.files["trip/unsaved-3.json"] = []
+  expect folder.rescue(coastal()) == "unsaved-2.json"
+  io.remove("trip/unsaved-1.json")
+  if each(false, true) { io.remove("trip/unsaved-2.json") }
+  plan = each(coastal(), example())
+  expect folder.rescue(plan) == "unsaved-2.json" and rescued(2) == plan
+}
+
+test "sheets that need rescuing at once get a file each" {
+  folder = folder_on_disk()
+  plans = [coastal(), example(), Voyage {}]
+  names = simulate(only: [], () => tasks.map(plans, plan => {
+    var own = copy folder
+    _ = own.rescue(coastal())
+    own.rescue(plan)
+  }))
+
+  expect names.sorted() == ["unsaved-1.json", "unsaved-2.json", "unsaved-3.json"]
+  for i, name in names { expect Fs.files["trip/{name}"] == file_bytes(plans[i]) }
+}
+
+test "a rescue file that's no longer the sheet's to write is left for another" {
+  var folder = folder_on_disk(), other = folder_on_disk()
+  _ = folder.rescue(coastal())
+  first = "trip/unsaved-1.json"
+  match each("unreadable", "read-only", "a folder", "another sheet's") {
+    "unreadable" => file_details.chmod("trip/unsaved-1.json", 0)
+    "read-only" => file_details.chmod("trip/unsaved-1.json", 0o444)
+    change => {
+      io.remove("trip/unsaved-1.json")
+      if change == "a folder" {
+        io.make_folders("trip/unsaved-1.json")
+      } else {
+        expect other.rescue(Voyage {}) == "unsaved-1.json"
+      }
+    }
+  }
+
+  left = copy Fs.files.get(first)
+  expect folder.rescue(example()) == "unsaved-2.json" and rescued(2) == example()
+  expect Fs.files.get(first) == left
+}
+
+test "after a failing disk, a sheet still has just one rescue file" {
+  var folder = folder_on_disk()
+  simulate(
+    () => for plan in [coastal(), coastal(), example()] {
+      _ = folder.rescue(plan) catch _ { continue }
+      expect Fs.files["trip/unsaved-1.json"] == file_bytes(plan)
+    }
+  )
+
+  expect folder.rescue(Voyage {}) == "unsaved-1.json" and rescued(1) == Voyage {}
+  expect not io.exists("trip/unsaved-2.json")
+}
+
 fn edition(name: Str) -> Text? {
   text = (try Fs.files.get("trip/{name}")).utf8_lossy()
   if text == withdrawn { none } else { "{text.lines()[1]}" }

@@ -4,11 +4,13 @@
 import cli
 import io
 import screen_io { ScreenIo }
+import system
 import terminal
 import extra/term_ui as ui
 import ./app { App }
 import ./folder { Folder }
 import ./view
+import ./voyage { Voyage }
 
 // Files are only ever saved over, which keeps their links and permissions. None is removed or
 // moved.
@@ -33,6 +35,7 @@ type State { app: App, folder: Folder }
 fn autosave(edit state: State) {
   claim state.app.plan == old state.app.plan
   claim if Folder.save failed _ { state.app.save_failure is not none }
+  claim after Folder.save(_, _) failed _ { Folder.rescue(plan: old state.app.plan) called }
   claim if Folder.holds returned true and Folder.save never called {
     state.app.save_failure is none
   }
@@ -45,8 +48,16 @@ fn autosave(edit state: State) {
     }
   } else if ui.every("save", save_interval) {
     state.app.is_outdated = false
-    state.folder.save(state.app.plan) catch e { state.app.save_failure = "{e}" }
+    state.folder.save(state.app.plan) catch e {
+      state.app.save_failure = "{e}. {rescue(edit state.folder, state.app.plan)}"
+    }
   }
+}
+
+// Tries the rescue file, and returns what to tell the planner.
+fn rescue(edit place: Folder, plan: Voyage) -> Text {
+  name = place.rescue(plan) catch e { return "A rescue file can't be written either: {e}." }
+  "Your work is in {name}."
 }
 
 fn export(edit state: State) {
@@ -81,9 +92,13 @@ fn save_or_print(edit state: State) -> Bool {
     folder.to_json(plan: old state.app.plan) called and Console.print called
   }
 
+  // Printing on a terminal that's been closed can end the program.
+  claim before Console.print(_) { Folder.rescue(plan: old state.app.plan) called }
+
   state.folder.save(state.app.plan) catch e {
+    outcome = system.unquoted_line(rescue(edit state.folder, state.app.plan))
     Console.print(folder.to_json(state.app.plan))
-    _ = io.report(1, "cruise: can't save the voyage, so it's printed above: {e}")
+    _ = io.report(1, "cruise: can't save the voyage, so it's printed above: {e}. {outcome}")
     return false
   }
 

@@ -5,7 +5,6 @@ import system { FakeDisk, FakeEnv, FakeLog, FakeStdin, FakeStdout }
 import tasks
 import unix { FakeTerminal }
 import ./samples
-import ./voyage { Voyage }
 
 with Env = FakeEnv { vars: Map(), arguments: ["trip"] },
   Fs, Disk, FileInfo, FileControl = FakeDisk.new(),
@@ -93,6 +92,8 @@ test "work that can't be saved is flagged, and printed at the end" {
   Stdin.after(2s, "q")
   expect main() == 1
   expect Stdout.out.contains("NOT SAVED") and Stdout.out.contains(`"name": "Oslo"`)
+  expect Stdout.out.contains("either:") and not Stdout.out.contains("Your work is in")
+  expect Log.lines.any(line => line.contains("A rescue file can't be written either"))
 }
 
 test "x exports both schedules, even just before quitting" {
@@ -153,7 +154,9 @@ test "if something else changes the file, both its work and the planner's are ke
 
   expect exit_code == 1 and Fs.files["trip/voyage.json"] == samples.example_file
   expect Stdout.out.contains("NOT SAVED") and Stdout.out.contains(`"name": "Oslo"`)
-  expect Log.lines.any(line => line.contains("something else has changed voyage.json"))
+  expect Log.lines.any(line => {
+    line.contains("something else has changed voyage.json. Your work is in unsaved-1.json.")
+  })
 }
 
 test "an export with problems says that it's a draft" {
@@ -228,6 +231,7 @@ test "whatever happens to the file, the planner's work ends up in it or printed"
   if left_after(happenings) is some(theirs) {
     expect Fs.files["trip/voyage.json"] == theirs and printed == edits
     expect exit_code == (if edits > 0 { 1 } else { 0 })
+    expect if edits > 0 { is_kept(edits) } else { Fs.files.size == 1 }
 
     // The planner is told in good time, since a terminal that's closed can't be printed on.
     if not quits_at_once { expect Stdout.out.contains("NOT SAVED") == (edits > 0) }

@@ -60,6 +60,10 @@ class Worksheet:
         while not self.screen.shows(until):
             self.screen.play(self.read())
 
+    def close_terminal(self):
+        os.close(self.keyboard)
+        self.program.wait(timeout=30)
+
     def quit(self):
         os.write(self.keyboard, b"q")
         try:
