@@ -1,4 +1,4 @@
-import ./samples { coastal, leg_of, local, sample_ship }
+import ./samples { coastal, example, leg_of, limited, local, sample_ship }
 
 fn leg_of_miles(miles: Miles) -> Leg { leg_of("2027-03-01 17:00", "2027-03-02 08:00", miles) }
 
@@ -119,4 +119,21 @@ test "a leg's fuel is rounded once, and not part by part" {
   short = Stretch { miles: 0.7, knots: 6 }
   leg = Leg { ..leg_of_miles(2.1), slow_in: [short, short, short] }
   expect assess(sample_ship(), leg, 21) == :possible(0, 0.7)
+}
+
+test "a limit above the speed that the leg needs changes nothing" {
+  expect of_leg(limited(150, "02 08:00"), 0) == :possible(10, 29.4)
+  expect of_leg(limited(150, "02 08:00", out: [(60, 20)]), 0) == :possible(10, 29.4)
+  expect of_leg(limited(10, "01 22:00", out: [(10, 6)]), 0) == :possible(2, 6.4)
+}
+
+test "stretches are held to their limits from the lowest up, for as long as they'd be broken" {
+  expect of_leg(limited(150, "02 08:00", [(2, 6)], [(38, 12), (2, 6)]), 0) == :possible(10.2, 29.6)
+  expect of_leg(limited(150, "02 08:00", [(30, 5)], [(40, 12)]), 0) == :possible(14.2, 33.7)
+  expect total_fuel(example()) == 1263.2
+}
+
+test "a limit that's just under the top speed still decides whether the leg is possible" {
+  expect of_leg(limited(150, "02 00:06", out: [(60, 20)]), 0) == :possible(22, 53.4)
+  expect of_leg(limited(150, "02 00:05", out: [(60, 20)]), 0) == :impossible(22.1, 1)
 }

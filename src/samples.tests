@@ -1,8 +1,8 @@
 // Voyages for the tests of several modules.
 import json
 import ./calendar { LocalTime, Offset }
-import ./ship { Miles, Rate, Ship }
-import ./voyage { Leg, Port, PortTime, Voyage, Window }
+import ./ship { Headway, Miles, Rate, Ship }
+import ./voyage { Leg, Port, PortTime, Stretch, Voyage, Window }
 
 pub fn local(text: Str) -> LocalTime { LocalTime.read(text) else panic("that's a time") }
 
@@ -58,4 +58,18 @@ pub const example_file: [u8] = embed "../example/voyage.json"
 // Honolulu to Sydney, as in the README.
 pub fn example() -> Voyage {
   json.decode<Voyage>(example_file) catch _ { panic("that's a voyage") }
+}
+
+// The example's ship on one leg that leaves at 17:00, with stretches as (miles, knots).
+pub fn limited(
+  miles: Miles,
+  arrival: Str,
+  out: [(Miles, Headway)] = [],
+  back: [(Miles, Headway)] = [],
+) -> Voyage {
+  var plan = crossing("0", "2027-03-01 17:00", "0", "2027-03-{arrival}", miles)
+  plan.ship = example().ship
+  plan.legs[0].slow_out = out.map(((length, knots)) => Stretch { miles: length, knots })
+  plan.legs[0].slow_in = back.map(((length, knots)) => Stretch { miles: length, knots })
+  plan
 }

@@ -1,5 +1,5 @@
 import ./calendar { LocalTime, Offset }
-import ./samples { coastal, crossing, example, local, sample_ship }
+import ./samples { coastal, crossing, example, limited, local, sample_ship }
 import ./voyage { Leg, Port, PortTime, Stretch }
 
 test "the bridge gets each change of speed and of clocks, in ship's time and UTC" {
@@ -35,6 +35,33 @@ test "slow stretches are sailed in the order they were entered, at both ends" {
     "08:59  Slow: 15 miles, limit 15 kn",
     "09:59  Slow: 1.5 miles, limit 7 kn",
     "10:12  Arrive There",
+  ]
+}
+
+// The lines of a voyage's only leg, from their time in UTC on.
+fn orders(plan: Voyage) -> List<Text> { bridge(plan)[6..].map(line => "{line[42..]}") }
+
+test "a stretch that isn't held to its limit has the speed to make" {
+  expect orders(limited(150, "02 08:00", out: [(60, 20)])) == [
+    "17:00  Depart Here",
+    "17:00  Slow: 60 miles, limit 20 kn, make 10.0 kn",
+    "23:00  Sea: 90 miles at 10.0 kn",
+    "08:00  Arrive There",
+  ]
+
+  expect orders(limited(150, "02 08:00", [(2, 6)], [(38, 12), (2, 6)])) == [
+    "17:00  Depart Here",
+    "17:00  Slow: 2 miles, limit 6 kn",
+    "17:20  Sea: 108 miles at 10.2 kn",
+    "03:56  Slow: 38 miles, limit 12 kn, make 10.2 kn",
+    "07:40  Slow: 2 miles, limit 6 kn",
+    "08:00  Arrive There",
+  ]
+
+  expect orders(limited(10, "01 22:00", out: [(10, 6)])) == [
+    "17:00  Depart Here",
+    "17:00  Slow: 10 miles, limit 6 kn, make 2.0 kn",
+    "22:00  Arrive There",
   ]
 }
 
