@@ -6,7 +6,6 @@
 - Are arrival windows daily or dated? They're times of day that hold on every date, and they limit only the arrival.
 - Can a port's offset change during a stay, as at the start of summer time? No: a call has one offset, so one of its legs is an hour out unless the port is entered twice, with a leg of 0 miles between.
 - Does fuel include what's burned alongside? No, only from berth to berth. So on a slow leg, an extra hour in port can show as a saving.
-- Should a ship speed up to a slow stretch's limit? It does, so a limit can add fuel: the example's ship burns 29.4 t on 150 miles in 15 hours, and 37.9 t if 60 of them are limited to 20 knots. The alternative is to sail a stretch no faster than the open sea.
 
 ## Rules that must always hold
 1. Sailing time is the exact number of minutes that pass between leaving one port and reaching the next, whatever their clocks say, and across the date line too.
@@ -17,9 +16,12 @@
 6. The planner's work is never lost without a word, and a file that can't be read is never overwritten.
 7. A sheet never exports once another voyage has replaced its own in voyage.json.
 8. While the folder can be written to, edits that can't go in voyage.json are kept in a file.
+9. The ship never breaks a limit, and never sails a limited stretch faster than the open sea.
 
 ## Other rules
-- A slow stretch is sailed at its limit, or at the top speed if that's lower, and its time is rounded up to a whole minute. The open sea gets all the rest of the time.
+- On a possible leg, the stretches are taken from the lowest limit up. If the miles that aren't yet held, over the time that's left for them, need more than a stretch's limit, it's held to that limit and its time is rounded up to a whole minute. The other stretches are sailed with the open sea at one speed, which Knots shows, even if the leg has no open sea.
+- Whether a leg is possible, the figures for one that isn't, and the times that a fit picks all go by each stretch at its limit, or at the top speed if that's lower, with its time rounded up.
+- The bridge has a line for every stretch, with its limit, and with the speed to make if it isn't held. Each line is timed when the ship gets there, to the nearest minute or the later of two, so it's the speed that has to be kept to, and not the gap between two lines. An open sea of 0 miles has no line, unless the whole leg is 0 miles and takes some time.
 - Speeds are shown rounded up to a tenth of a knot. Fuel is worked out from the exact speed, and rounded to a tenth of a tonne for each leg.
 - Consumption follows a straight line between two rows of the table. Below the slowest row it stays at that row's, so add a row for 0 knots if the ship ever idles.
 - Clocks move an hour a night, with an odd part of an hour last. With too few nights each takes more, and on a long leg they're spaced out.

@@ -19,8 +19,9 @@ and fill in the ship's table on the Ship page. The terminal should be at least 8
      │ 82      3@6       ·           9h         9.3       16.3  skip a day
     Apia            +13:00 Tue 09 Mar 07:00  Tue 09 Mar 18:00  07:00-09:00   11h
 
-Between each two ports is their leg, whose Knots are the speed needed on the open sea. The lines
-below the sheet say what an extra hour in the selected port would cost on each side.
+Between each two ports is their leg, whose Knots are the speed needed on the open sea. A slow stretch
+is sailed at that speed too, unless its limit is lower. The lines below the sheet say what an extra
+hour in the selected port would cost on each side.
 
 | Key | What it does |
 |-|-|
@@ -66,12 +67,16 @@ These hold for every voyage. They say nothing of a run that panics, which is onl
 
 - **Sailing time** is the difference between the two local times, less what the clocks gain, to the
   minute and for any two offsets. Reading and writing the dates is only tested.
-- **Speed.** Each slow stretch takes the fewest whole minutes that break neither its limit nor the
-  top speed. Once a leg has its distance and the ship its table, the leg is impossible exactly when
-  the open sea needs more than the top speed in the time that's left. Its speed is what the open sea
-  needs, rounded up to a tenth of a knot, and what it's short by is the least time that would do.
-- **Fuel.** A possible leg's figure is the sum of what the table gives for the open sea and for each
-  slow stretch, each to the nearest kilogram, rounded to a tenth of a tonne. It's never negative.
+- **Speed.** Once a leg has its distance and the ship its table, the leg is impossible exactly when
+  the open sea needs more than the top speed, after each slow stretch has had the fewest whole minutes
+  that break neither its limit nor the top speed. What it's short by is the least time that would do.
+  A possible leg's speed is the slowest, in tenths of a knot, that gets there in time when the
+  stretches with lower limits are held to them.
+- **Limits.** Each stretch is either held to a limit that's below the leg's speed, or given the leg's
+  speed, which is then within its limit. How the bridge's line words that is only tested.
+- **Fuel.** A possible leg's figure is the sum of what the table gives for each stretch that's held
+  and for the rest as one run, each to the nearest kilogram, rounded to a tenth of a tonne. It's never
+  negative.
   There's a total exactly when every leg is possible, and it's the sum of the legs' figures.
 - **Problems.** An arrival is flagged exactly when the port has windows and it's in none of them, and
   a stay exactly when it ends before it begins. A voyage has no problems exactly when nothing is
@@ -93,8 +98,8 @@ These hold for every voyage. They say nothing of a run that panics, which is onl
   are shared among the nights, and which night has the date line, are only tested.
 - **The two schedules** of a voyage are written from the same departures, arrivals and clock changes.
   Both have a line for each, which begins with the same date and time. Departures and arrivals are at
-  the sheet's times. The bridge's changes of speed come when the stretches end, taken in the order
-  they were entered. The rest of the page is only tested: the order of its lines, what other lines it
+  the sheet's times. The bridge has a change of speed for each stretch, in the order they were
+  entered, at the minute that's nearest to when the ship gets there. The rest of the page is only tested: the order of its lines, what other lines it
   has, and the words after a line's time, including how far the clocks go and the time after the date
   line.
 - **Your work.** Every edit leaves the voyage that it replaced for undo. However the screen ends, the

@@ -1,4 +1,6 @@
 // What a leg asks of the ship: its speed on the open sea and its fuel, or why it can't be sailed.
+part proofs/passage
+
 import ./calendar { hour }
 import ./ship { FineTonnes, Headway, Miles, Ship, Tenths, Tonnes }
 import ./voyage { Leg, Stretch, Voyage }
@@ -16,7 +18,8 @@ pub table Gap   | message: Str {
   no_table      | "needs the ship's fuel table"
 }
 
-// The facts about a leg that don't depend on its times.
+// The facts about a leg that don't depend on its times. `slow_minutes` is the least that its
+// stretches can take.
 pub data Course { top_speed: Headway, open_miles: Miles, slow_minutes: Int }
 
 // The claims measure a leg with these, in tenths of a mile and of a knot.
@@ -84,7 +87,7 @@ pub fn course(ship: Ship, leg: Leg) -> Course {
 // The shortest sailing time in which the leg is possible.
 pub fn Course.least_minutes(self) -> Int { @slow_minutes + minutes_at(@open_miles, @top_speed) }
 
-// A slow stretch is sailed at its limit, or at the ship's top speed if that's lower.
+// The least time for a stretch: at its limit, or at the ship's top speed if that's lower.
 pub fn stretch_minutes(stretch: Stretch, top_speed: Headway) -> Size {
   // It's the fewest whole minutes that break neither limit.
   claim stretch.miles.units * hour <= stretch.knots.units * result
@@ -125,12 +128,123 @@ pub spec fn kilograms_through(vessel: Ship, stretches: [Stretch], top: Int) -> I
   stretches.sum(stretch => ship.kilograms(vessel, stretch.miles.units, time_in(stretch, top)))
 }
 
-// Every part of a leg burns fuel, and their sum is rounded to tenths of a tonne.
+// At this speed on the open sea, the stretches with lower limits are held to them.
+pub spec fn held(stretches: [Stretch], knots: Int) -> [Stretch] {
+  stretches.filter(stretch => stretch.knots.units < knots)
+}
+
+pub spec fn tenths_through(stretches: [Stretch]) -> Int {
+  stretches.sum(stretch => stretch.miles.units)
+}
+
+// The miles that aren't held, and the time that's left for them.
+pub spec fn free_tenths(leg: Leg, knots: Int) -> Int {
+  (if leg.miles is some(whole) { whole.units } else { 0 })
+    - tenths_through(held(leg.slow_out + leg.slow_in, knots))
+}
+
+pub spec fn free_time(ship: Ship, leg: Leg, minutes: Int, knots: Int) -> Int {
+  minutes - time_through(held(leg.slow_out + leg.slow_in, knots), top_tenths(ship))
+}
+
+pub spec fn is_fast_enough(ship: Ship, leg: Leg, minutes: Int, knots: Int) -> Bool {
+  free_tenths(leg, knots) * 60 <= knots * free_time(ship, leg, minutes, knots)
+}
+
+pub spec fn is_slowest(ship: Ship, leg: Leg, minutes: Int, knots: Int) -> Bool {
+  knots >= 0
+    and is_fast_enough(ship, leg, minutes, knots)
+    and every slower in 0..knots { not is_fast_enough(ship, leg, minutes, slower) }
+}
+
+pub spec fn steady_tenths(ship: Ship, leg: Leg, minutes: Int) -> Int {
+  range_list(0, top_tenths(ship) + 1).find_where(knots => is_fast_enough(ship, leg, minutes, knots))
+    else 0
+}
+
+// The open sea and the stretches that aren't held are one run, at one speed. `knots` is that speed
+// rounded up, which is above a limit just when the exact speed is.
+pub data Pace { knots: Tenths, miles: Miles, minutes: Size }
+
+// How long some of its miles take, to the nearest minute, or the later of two.
+pub fn Pace.minutes_for(self, miles: Tenths) -> Int {
+  claim if miles >= 0 and @miles > 0 {
+    result == ship.nearest(miles.units * @minutes, @miles.units)
+  }
+
+  if @miles == 0 { return 0 }
+  miles.units.mul_div(@minutes, @miles.units, :half_up) else panic("it's part of the run's time")
+}
+
+pub fn is_held(stretch: Stretch, knots: Tenths) -> Bool { stretch.knots < knots }
+
+fn held_at(leg: Leg, knots: Tenths) -> List<Stretch> {
+  claim result == held(leg.slow_out + leg.slow_in, knots.units)
+
+  (leg.slow_out + leg.slow_in).filter(stretch => is_held(stretch, knots))
+}
+
+// Holding a stretch only makes the rest faster, so each round can hold all that the last one's
+// speed would break. That comes to the same as taking them one by one from the lowest limit up.
+pub fn pace(ship: Ship, leg: Leg, minutes: Int) -> Pace {
+  proved require can_be_sailed(ship, leg, minutes)
+
+  claim is_slowest(ship, leg, minutes, result.knots.units)
+  claim result.knots.units == steady_tenths(ship, leg, minutes)
+  claim is_pace_holding(ship, leg, minutes, result.knots.units, result)
+
+  var knots: Tenths = 0
+  loop {
+    invariant 0 <= knots.units <= top_tenths(ship)
+    invariant every slower in 0..knots.units { not is_fast_enough(ship, leg, minutes, slower) }
+
+    rest = pace_holding(ship, leg, minutes, knots)
+    if rest.knots <= knots {
+      proof settles(ship, leg, minutes, knots.units, rest)
+      proof slowest_is_steady(ship, leg, minutes, knots.units)
+      return rest
+    }
+
+    prove every slower in knots.units..rest.knots.units {
+      not is_fast_enough(ship, leg, minutes, slower)
+    } by {
+      is_too_slow(ship, leg, minutes, knots.units, rest, slower)
+    }
+
+    knots = rest.knots
+  }
+}
+
+// It's what the rest of the leg needs, once the limits below `knots` are held.
+pub spec fn is_pace_holding(ship: Ship, leg: Leg, minutes: Int, knots: Int, rest: Pace) -> Bool {
+  rest.miles.units == free_tenths(leg, knots)
+    and rest.minutes == free_time(ship, leg, minutes, knots)
+    and 0 <= rest.knots.units <= top_tenths(ship)
+    and rest.miles.units * 60 <= rest.knots.units * rest.minutes
+    and (rest.knots.units == 0 or rest.miles.units * 60 > (rest.knots.units - 1) * rest.minutes)
+}
+
+fn pace_holding(ship: Ship, leg: Leg, minutes: Int, knots: Tenths) -> Pace {
+  proved require can_be_sailed(ship, leg, minutes) and knots.units <= top_tenths(ship)
+
+  claim is_pace_holding(ship, leg, minutes, knots.units, result)
+
+  proof stays_possible(ship, leg, minutes, knots.units)
+  whole = leg.miles else panic("a possible leg has a distance")
+  top_speed = ship.top_speed() else panic("a possible leg's ship has a table")
+  slow = held_at(leg, knots)
+  miles = Miles(whole - total_miles(slow))
+  time_left = minutes - total_minutes(slow, top_speed)
+  Pace { knots: if time_left > 0 { speed(miles, time_left) } else { 0 }, miles, minutes: time_left }
+}
+
+// Each stretch that's held burns fuel, as does the rest of the leg, and their sum is rounded to
+// tenths of a tonne.
 pub spec fn fuel_tenths(vessel: Ship, leg: Leg, minutes: Int) -> Int {
-  out = kilograms_through(vessel, leg.slow_out, top_tenths(vessel))
-  open = ship.kilograms(vessel, open_tenths(leg), minutes - slow_time(vessel, leg))
-  back = kilograms_through(vessel, leg.slow_in, top_tenths(vessel))
-  ship.nearest(out + open + back, 100)
+  knots = steady_tenths(vessel, leg, minutes)
+  slow = kilograms_through(vessel, held(leg.slow_out + leg.slow_in, knots), top_tenths(vessel))
+  rest = ship.kilograms(vessel, free_tenths(leg, knots), free_time(vessel, leg, minutes, knots))
+  ship.nearest(slow + rest, 100)
 }
 
 // Works out a leg that has this much sailing time.
@@ -153,14 +267,16 @@ pub fn assess(ship: Ship, leg: Leg, minutes: Int) -> Passage {
     can_be_sailed(ship, leg, minutes + short) and not can_be_sailed(ship, leg, minutes + short - 1)
   }
 
-  // The speed is the slowest, in tenths of a knot, that covers the open sea in its time.
+  // The speed is the slowest, in tenths of a knot, that gets there in time and breaks no limit.
+  claim if result is :possible(knots, _) {
+    knots.units == steady_tenths(ship, leg, minutes) and is_slowest(ship, leg, minutes, knots.units)
+  }
+
+  // An impossible leg has what the open sea would need, with every stretch at its fastest.
   spec open_time = minutes - slow_time(ship, leg)
-  claim if result is :possible(knots, _) | :impossible(some(knots), _) {
-    if open_time > 0 {
-      (knots.units - 1) * open_time < open_tenths(leg) * 60 <= knots.units * open_time
-    } else {
-      knots == 0
-    }
+  claim if result is :impossible(some(knots), _) {
+    open_time > 0
+      and (knots.units - 1) * open_time < open_tenths(leg) * 60 <= knots.units * open_time
   }
 
   claim if result is :possible(_, fuel) {
@@ -176,19 +292,19 @@ pub fn assess(ship: Ship, leg: Leg, minutes: Int) -> Passage {
   }
 
   route = course(ship, leg) catch gap { return :unknown(gap) }
-  open_minutes = minutes - route.slow_minutes
   if minutes < route.least_minutes() {
+    open_minutes = minutes - route.slow_minutes
     return :impossible(
       knots: if open_minutes > 0 { speed(route.open_miles, open_minutes) } else { none },
       minutes_short: route.least_minutes() - minutes,
     )
   }
 
-  fuel = burn(ship, route.open_miles, open_minutes)
-    + slow_fuel(ship, leg.slow_out, route.top_speed)
-    + slow_fuel(ship, leg.slow_in, route.top_speed)
+  steady = pace(ship, leg, minutes)
+  fuel = burn(ship, steady.miles, steady.minutes)
+    + slow_fuel(ship, held_at(leg, steady.knots), route.top_speed)
   :possible(
-    knots: if open_minutes > 0 { speed(route.open_miles, open_minutes) } else { 0 },
+    knots: steady.knots,
     fuel: Tonnes.from_decimal(fuel, :half_up) else panic("it has fewer places"),
   )
 }

@@ -54,8 +54,9 @@ test "a leg with several stretches is possible in just their time and the open s
 }
 
 test "every slow stretch burns its own fuel" {
-  // The open sea burns 60 tonnes. The stretches burn 1, 0.3 and 1.833 out, and 3.667 and 0.433 in.
-  expect assess(sample_ship(), winding_leg(), 132 + 900) == :possible(16, 67.2)
+  // Those that are held burn 1 and 0.3 tonnes out, and 3.667 and 0.433 in. That leaves 920 minutes
+  // for the other and the open sea, which burn 61.833.
+  expect assess(sample_ship(), winding_leg(), 132 + 900) == :possible(16.1, 67.2)
 }
 
 test "the total is the sum of the legs' figures, as they're shown" {
@@ -75,8 +76,8 @@ test "a leg with no time for the open sea has no speed" {
 
 test "a leg can be slow all the way" {
   canal = Leg { ..leg_with_stretches(), miles: 15 }
-  expect assess(sample_ship(), canal, 120) == :possible(0, 4)
-  expect assess(sample_ship(), canal, 180) == :possible(0, 6)
+  expect assess(sample_ship(), canal, 120) == :possible(10, 4)
+  expect assess(sample_ship(), canal, 180) == :possible(5, 6)
   expect assess(sample_ship(), canal, 119) == :impossible(none, 1)
 }
 
@@ -118,7 +119,8 @@ test "a leg's fuel is rounded once, and not part by part" {
   // Each stretch burns 0.233 tonnes.
   short = Stretch { miles: 0.7, knots: 6 }
   leg = Leg { ..leg_of_miles(2.1), slow_in: [short, short, short] }
-  expect assess(sample_ship(), leg, 21) == :possible(0, 0.7)
+  expect assess(sample_ship(), leg, 21) == :possible(6, 0.7)
+  expect assess(sample_ship(), Leg { ..leg, miles: 12.1 }, 81) == :possible(10, 2.7)
 }
 
 test "a limit above the speed that the leg needs changes nothing" {

@@ -104,8 +104,10 @@ fn bridge_line(utc: Int, offset: Int, text: Str) -> Text {
 fn bridge_text(plan: Voyage, event: Event) -> Text {
   match event.kind {
     :depart => "Depart {plan.ports[event.leg].name}"
-    :slow(stretch) =>
-      "Slow: {number_text(stretch.miles)} miles, limit {number_text(stretch.knots)} kn"
+    :slow(stretch, to_make) => {
+      speed = to_make.map(knots => ", make {knots} kn") else ""
+      "Slow: {number_text(stretch.miles)} miles, limit {number_text(stretch.knots)} kn{speed}"
+    }
     :open_sea(miles, knots) => "Sea: {number_text(miles)} miles at {knots} kn"
     :clock_change(to) => "Clocks: {clocks.summary(event.offset, to)}"
     :arrive => "Arrive {plan.ports[event.leg + 1].name}"
@@ -134,7 +136,7 @@ fn passenger_parts(plan: Voyage) -> List<Part> {
   for done, event in events {
     invariant events_in(parts) == events[..done].filter(each => concerns_passengers(each))
 
-    if event.kind is :slow(_) | :open_sea(_, _) { continue }
+    if event.kind is :slow(_, _) | :open_sea(_, _) { continue }
 
     today = start_of_day(event.reading())
     if unlisted is some(first) and first < today {
@@ -186,7 +188,7 @@ fn passenger_texts(plan: Voyage, event: Event) -> List<Text> {
   match event.kind {
     :depart => ["Depart {plan.ports[event.leg].name}"]
     :arrive => ["Arrive {plan.ports[event.leg + 1].name}"]
-    :slow(_) | :open_sea(_, _) => []
+    :slow(_, _) | :open_sea(_, _) => []
     :clock_change(to) => clock_texts(
       clocks.Change { utc: event.utc, from: event.offset, to },
       is_on_arrival: event.utc == plan.arrival_utc(event.leg),

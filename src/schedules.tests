@@ -26,12 +26,12 @@ test "slow stretches are sailed in the order they were entered, at both ends" {
   ]
 
   plan.legs[0].slow_in = [Stretch { miles: 15, knots: 15 }, Stretch { miles: 1.5, knots: 7 }]
-  expect bridge(plan)[6..].map(line => "{line[42..]}") == [
+  expect orders(plan) == [
     "17:00  Depart Here",
     "17:00  Slow: 2 miles, limit 4 kn",
     "17:30  Slow: 1 miles, limit 7 kn",
-    "17:39  Slow: 6 miles, limit 18 kn",
-    "17:59  Sea: 240 miles at 16.0 kn",
+    "17:39  Slow: 6 miles, limit 18 kn, make 16.1 kn",
+    "18:01  Sea: 240 miles at 16.1 kn",
     "08:59  Slow: 15 miles, limit 15 kn",
     "09:59  Slow: 1.5 miles, limit 7 kn",
     "10:12  Arrive There",
@@ -63,6 +63,12 @@ test "a stretch that isn't held to its limit has the speed to make" {
     "17:00  Slow: 10 miles, limit 6 kn, make 2.0 kn",
     "22:00  Arrive There",
   ]
+}
+
+test "a line that falls halfway between two minutes gets the later, and the next doesn't drift" {
+  // Each stretch takes half a minute.
+  lines = orders(limited(12, "01 18:00", out: [(0.1, 12), (0.1, 12), (0.1, 20)]))
+  expect lines[1..5].map(line => "{line[..5]}") == ["17:00", "17:01", "17:01", "17:02"]
 }
 
 test "the passengers get every day but the one that's skipped" {

@@ -2,16 +2,17 @@
 part proofs/timeline
 
 import ./clocks { Change }
-import ./passage
+import ./passage { Pace }
 import ./ship { Miles, Tenths }
-import ./voyage { Stretch, Voyage }
+import ./voyage { Leg, Stretch, Voyage }
 
 // `offset` is what the ship's clocks keep as the event begins.
 pub data Event { leg: Size, utc: Int, offset: Int, kind: Kind }
 
 pub type Kind =
   | depart
-  | slow(Stretch)
+  // A stretch that's held to its limit has no speed of its own to make.
+  | slow(Stretch, knots: Tenths?)
   | open_sea(miles: Miles, knots: Tenths)
   | clock_change(to: Int)
   | arrive
@@ -131,75 +132,133 @@ pub fn of_leg(plan: Voyage, leg: Size) -> List<Event> {
   events
 }
 
+// What these orders spend held to limits, in minutes, and what they sail at the leg's speed.
+spec fn held_time(orders: [Kind], top: Int) -> Int {
+  orders.sum(kind => if kind is :slow(stretch, none) { passage.time_in(stretch, top) } else { 0 })
+}
+
+spec fn free_tenths(orders: [Kind]) -> Int {
+  orders.sum(kind => match kind {
+    :slow(stretch, some(_)) => stretch.miles.units
+    :open_sea(miles, _) => miles.units
+    else => 0
+  })
+}
+
+// When the ship has carried out these orders, in minutes from the berth.
+spec fn time_after(orders: [Kind], top: Int, pace: Pace) -> Int {
+  held_time(orders, top)
+    + if pace.miles == 0 {
+      0
+    } else {
+      ship.nearest(free_tenths(orders) * pace.minutes, pace.miles.units)
+    }
+}
+
+// The ship breaks no limit, and sails no stretch faster than it does the open sea.
+spec fn is_safe(kind: Kind, knots: Tenths) -> Bool {
+  match kind {
+    :slow(stretch, none) => stretch.knots < knots
+    :slow(stretch, some(to_make)) => to_make == knots and to_make <= stretch.knots
+    :open_sea(_, to_make) => to_make == knots
+    else => false
+  }
+}
+
 // A leg that can't be sailed has none.
 fn speed_changes(plan: Voyage, leg: Size) -> List<(Int, Kind)> {
-  spec out = plan.legs[leg].slow_out
-  spec back = plan.legs[leg].slow_in
-  spec top = passage.top_tenths(plan.ship)
-  spec open_time = voyage.elapsed(plan, leg) - passage.slow_time(plan.ship, plan.legs[leg])
-  claim result.size
-    == if passage.is_possible(plan, leg) {
-      out.size + back.size + (if open_time > 0 { 1 } else { 0 })
-    } else {
-      0
-    }
-
-  claim every (_, kind) in result { kind is :slow(_) | :open_sea(_, _) }
-
-  // The stretches are sailed in the order they were entered, from the berth and up to the next one.
-  claim if passage.is_possible(plan, leg) {
-    every i, stretch in out {
-      result[i].1 == :slow(stretch)
-        and result[i].0 == plan.departure_utc(leg) + passage.time_through(out[..i], top)
-    }
+  claim every (_, kind) in result { kind is :slow(_, _) | :open_sea(_, _) }
+  claim if passage.of_leg(plan, leg) is :possible(knots, _) {
+    every (_, kind) in result { is_safe(kind, knots) }
+  } else {
+    result.is_empty()
   }
 
-  claim if passage.is_possible(plan, leg) {
-    every i, stretch in back {
-      result[result.size - back.size + i].1 == :slow(stretch)
-        and result[result.size - back.size + i].0
-          == plan.arrival_utc(leg) - passage.time_through(back[i..], top)
-    }
+  // Each order comes when the ship has carried out the ones before it, and the last ends on
+  // arrival.
+  claim if passage.is_possible(plan, leg)
+      and passage.pace(plan.ship, plan.legs[leg], plan.sailing_minutes(leg)) returns steady
+      and passage.course(plan.ship, plan.legs[leg]) returns route
+      and speed_orders(plan.legs[leg], route.open_miles, steady) returns all_orders {
+    result.size == all_orders.size
+      and every i, (utc, kind) in result {
+        kind == all_orders[i]
+          and utc
+            == plan.departure_utc(leg) + time_after(all_orders[..i], route.top_speed.units, steady)
+      }
+      and (steady.miles == 0
+        or time_after(all_orders, route.top_speed.units, steady) == voyage.elapsed(plan, leg))
   }
 
-  // The open sea comes between them, at a speed that covers it in time and that the ship can make.
-  claim if passage.is_possible(plan, leg) and open_time > 0 {
-    result[out.size] is (utc, :open_sea(miles, knots))
-      and utc == plan.departure_utc(leg) + passage.time_through(out, top)
-      and miles.units == passage.open_tenths(plan.legs[leg])
-      and miles.units * 60 <= knots.units * open_time
-      and knots.units <= top
-  }
-
-  :possible(knots, _) = passage.of_leg(plan, leg) else return []
+  if passage.of_leg(plan, leg) is not :possible(_, _) { return [] }
   course = passage.course(plan.ship, plan.legs[leg]) catch _ {
     panic("a possible leg has a course")
   }
 
-  var changes = List<(Int, Kind)>(), utc = plan.departure_utc(leg)
-  for done, stretch in plan.legs[leg].slow_out {
-    invariant utc == plan.departure_utc(leg) + passage.time_through(out[..done], top)
+  pace = passage.pace(plan.ship, plan.legs[leg], plan.sailing_minutes(leg))
 
-    changes.push((utc, :slow(stretch)))
-    utc += passage.stretch_minutes(stretch, course.top_speed)
-  }
+  proof runs_to_the_end(pace)
 
-  open_minutes = plan.sailing_minutes(leg) - course.slow_minutes
-  if open_minutes > 0 { changes.push((utc, :open_sea(course.open_miles, knots))) }
-  utc += open_minutes
-  spec first_back = changes.size
-  for done, stretch in plan.legs[leg].slow_in {
-    invariant changes.size == first_back + done
-    invariant every i in 0..done { changes[first_back + i].1 == :slow(back[i]) }
+  // The run at the leg's speed is timed from its start, so that rounding doesn't add up.
+  var changes = List<(Int, Kind)>(), held_minutes = 0, sailed: Tenths = 0
+  orders = speed_orders(plan.legs[leg], course.open_miles, pace)
+  for done, kind in orders {
+    invariant held_minutes == held_time(orders[..done], course.top_speed.units)
+    invariant sailed.units == free_tenths(orders[..done]) and sailed >= 0
+    invariant changes.size == done
     invariant every i in 0..done {
-      changes[first_back + i].0 == plan.arrival_utc(leg) - passage.time_through(back[i..], top)
+      changes[i].1 == orders[i]
+        and changes[i].0
+          == plan.departure_utc(leg) + time_after(orders[..i], course.top_speed.units, pace)
     }
 
-    invariant utc == plan.arrival_utc(leg) - passage.time_through(back[done..], top)
-
-    changes.push((utc, :slow(stretch)))
-    utc += passage.stretch_minutes(stretch, course.top_speed)
+    changes.push((plan.departure_utc(leg) + held_minutes + pace.minutes_for(sailed), kind))
+    match kind {
+      :slow(stretch, none) => held_minutes += passage.stretch_minutes(stretch, course.top_speed)
+      :slow(stretch, some(_)) => sailed += stretch.miles
+      :open_sea(miles, _) => sailed += miles
+      :depart | :clock_change(_) | :arrive => {}
+    }
   }
 
   changes
+}
+
+fn speed_orders(leg: Leg, open_miles: Miles, pace: Pace) -> List<Kind> {
+  claim result.all(kind => is_safe(kind, pace.knots))
+
+  // The stretches are sailed in the order they were entered, with any open sea between.
+  spec has_sea = open_miles > 0 or (pace.miles == 0 and pace.minutes > 0)
+  claim result.size == leg.slow_out.size + leg.slow_in.size + (if has_sea { 1 } else { 0 })
+  claim every i, stretch in leg.slow_out { result[i] is :slow(listed, _) and listed == stretch }
+  claim if has_sea {
+    result[leg.slow_out.size] == :open_sea(open_miles, pace.knots)
+  }
+
+  claim every i, stretch in leg.slow_in {
+    result[result.size - leg.slow_in.size + i] is :slow(listed, _) and listed == stretch
+  }
+
+  // They add up to the leg's held time and its other miles, so the last ends at the arrival.
+  spec slow = passage.held(leg.slow_out + leg.slow_in, pace.knots.units)
+  claim every top: Int { held_time(result, top) == passage.time_through(slow, top) }
+  claim free_tenths(result)
+    == open_miles.units
+      + passage.tenths_through(leg.slow_out + leg.slow_in)
+      - passage.tenths_through(slow)
+
+  proof orders_add_up(leg.slow_out, pace.knots)
+  proof orders_add_up(leg.slow_in, pace.knots)
+  var orders = leg.slow_out.map(stretch => slow_order(stretch, pace.knots))
+
+  // A leg of no miles spends its time on the open sea.
+  if open_miles > 0 or (pace.miles == 0 and pace.minutes > 0) {
+    orders.push(:open_sea(open_miles, pace.knots))
+  }
+
+  orders + leg.slow_in.map(stretch => slow_order(stretch, pace.knots))
+}
+
+fn slow_order(stretch: Stretch, knots: Tenths) -> Kind {
+  :slow(stretch, if passage.is_held(stretch, knots) { none } else { knots })
 }

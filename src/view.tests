@@ -1,7 +1,7 @@
 // A Session runs the view with no terminal.
 import extra/tui { Frame }
 import ./calendar { Offset }
-import ./samples { coastal, crossing, example, local, window }
+import ./samples { coastal, crossing, example, limited, local, window }
 import ./voyage { Voyage }
 
 type Desk { state: App, session: ui.Session }
@@ -278,6 +278,11 @@ fn unwrapped(shown: Str) -> Text { shown.replace("\n", " ") }
 test "every night of a Pacific crossing is shown" {
   plan = crossing("+9", "2027-04-20 17:00", "-7", "2027-04-30 07:00", 4260)
   expect unwrapped(screen(plan, "j")).contains("Sun 25 Apr (+1h), Mon 26 Apr (+1h).")
+}
+
+test "the bridge's page shows the speed to make in a stretch" {
+  expect unwrapped(screen(limited(150, "02 08:00", out: [(60, 20)]), "\t\t"))
+    .contains("Slow: 60 miles, limit 20 kn, make 10.0 kn")
 }
 
 test "a long path doesn't hide why the voyage isn't saved" {

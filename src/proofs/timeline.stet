@@ -28,3 +28,20 @@ proof fn sort_keeps_both(speeds: [(Int, Kind)], nights: [(Int, Kind)], sorted: [
 
   claim is_permutation(sorted.filter(entry => not is_clock(entry.1)), speeds)
 }
+
+proof fn orders_add_up(stretches: [Stretch], knots: Tenths) {
+  claim free_tenths(stretches.map(stretch => slow_order(stretch, knots)))
+    == passage.tenths_through(stretches)
+      - passage.tenths_through(passage.held(stretches, knots.units))
+  claim every top: Int {
+    held_time(stretches.map(stretch => slow_order(stretch, knots)), top)
+      == passage.time_through(passage.held(stretches, knots.units), top)
+  }
+
+  if stretches.size > 0 { orders_add_up(stretches[..stretches.size - 1], knots) }
+}
+
+proof fn runs_to_the_end(pace: Pace) {
+  claim pace.miles == 0
+    or ship.nearest(pace.miles.units * pace.minutes, pace.miles.units) == pace.minutes
+}
