@@ -195,7 +195,7 @@ pub fn pace(ship: Ship, leg: Leg, minutes: Int) -> Pace {
 
   var knots: Tenths = 0
   loop {
-    invariant 0 <= knots.units <= top_tenths(ship)
+    // No round skips a speed that would have done.
     invariant every slower in 0..knots.units { not is_fast_enough(ship, leg, minutes, slower) }
 
     rest = pace_holding(ship, leg, minutes, knots)

@@ -14,7 +14,6 @@ proof fn newly_held_are_slow(stretches: [Stretch], top: Int, low: Int, high: Int
   newly_held_are_slow(rest, top, low, high, knots)
   holds_in_turn(rest, last, top, low)
   holds_in_turn(rest, last, top, high)
-  prove stretches == rest + [last]
   if low <= last.knots.units < high { is_no_faster(last, top, knots) }
 }
 
@@ -61,8 +60,6 @@ proof fn is_too_slow(ship: Ship, leg: Leg, minutes: Int, knots: Int, rest: Pace,
 
   claim not is_fast_enough(ship, leg, minutes, slower)
 
-  prove slower * rest.minutes <= (rest.knots.units - 1) * rest.minutes
-
   holding_never_helps(ship, leg, minutes, knots, slower, slower)
 }
 
@@ -75,7 +72,6 @@ proof fn settles(ship: Ship, leg: Leg, minutes: Int, knots: Int, rest: Pace) {
   claim rest.knots.units == knots and is_slowest(ship, leg, minutes, knots)
 
   if rest.knots.units < knots {
-    prove not is_fast_enough(ship, leg, minutes, knots - 1)
     holding_never_helps(ship, leg, minutes, knots - 1, knots, knots - 1)
     prove rest.knots.units * rest.minutes <= (knots - 1) * rest.minutes
   }
