@@ -1,11 +1,7 @@
 # Notes
 
 ## Open questions about the spec
-- Should a voyage with problems be exported at all? It is, and both schedules are headed "DRAFT, NOT FOR ISSUE" and list the problems. They replace the last pair, even if that was fit for issue.
-- When do clocks change on a leg with no sea night, such as a day crossing? They change on arrival, and the sheet says "In port". That isn't counted as a problem.
-- Are arrival windows daily or dated? They're times of day that hold on every date, and they limit only the arrival.
-- Can a port's offset change during a stay, as at the start of summer time? No: a call has one offset, so one of its legs is an hour out unless the port is entered twice, with a leg of 0 miles between.
-- Does fuel include what's burned alongside? No, only from berth to berth. So on a slow leg, an extra hour in port can show as a saving.
+None.
 
 ## Rules that must always hold
 1. Sailing time is the exact number of minutes that pass between leaving one port and reaching the next, whatever their clocks say, and across the date line too.
@@ -24,8 +20,12 @@
 - The bridge has a line for every stretch, with its limit, and with the speed to make if it isn't held. Each line is timed when the ship gets there, to the nearest minute or the later of two, so it's the speed that has to be kept to, and not the gap between two lines. An open sea of 0 miles has no line, unless the whole leg is 0 miles and takes some time.
 - Speeds are shown rounded up to a tenth of a knot. Fuel is worked out from the exact speed, and rounded to a tenth of a tonne for each leg.
 - Consumption follows a straight line between two rows of the table. Below the slowest row it stays at that row's, so add a row for 0 knots if the ship ever idles.
+- Fuel is counted from berth to berth, with none for time alongside. So on a slow leg, an extra hour in port can show as a saving.
+- On a leg with no sea night, clocks change on arrival, and the sheet says "In port". That isn't counted as a problem.
 - Clocks move an hour a night, with an odd part of an hour last. With too few nights each takes more, and on a long leg they're spaced out.
 - Offsets more than 12 hours apart mean that the leg crosses the date line. The day is skipped or repeated on the night that takes the clocks past 12 hours from UTC, or else with the leg's last change.
+- A call has one offset, even if summer time starts or ends during the stay.
+- Arrival windows are times of day that hold on every date, and they limit only the arrival.
 - Changing a port's offset keeps its local times, pinned or not.
 - A typed time moves no other. A missed window, or a departure before its arrival, is accepted and flagged. A stay of no minutes is allowed.
 - A fit goes from the first time to the last, and moves each to the nearest minute that works, or the earlier of two, which may leave a leg at top speed. A delayed call keeps the length of its stay, unless a pin needs it cut, and then to no less than an hour. A shorter stay isn't cut. A departure that's before its arrival goes an hour after it.
@@ -38,4 +38,5 @@
 - A sheet keeps to its own rescue file, and writes it again if it's removed. If something else changes that file or makes it unwritable, the sheet leaves it and takes the next free name. No rescue file is ever removed, and one stays as it was last written once a save succeeds or the edits are undone.
 - An export is refused, and touches neither schedule, if voyage.json at that moment can't be read or holds a voyage other than the one that the sheet last read or saved. A file that's missing, that's been put back, or that has the same voyage laid out differently doesn't stop it.
 - While an export would be refused, a sheet with no edits says that voyage.json has changed and should be reopened, within two seconds. It still quits with code 0. So does one whose edits were all undone before any was saved.
+- A voyage with problems is exported as a draft, even over a pair that was fit for issue. Both schedules are headed "DRAFT, NOT FOR ISSUE" and list the problems.
 - Schedules change only when they're exported. Both carry the same edition code, and an export that fails may leave the bridge's with just a note in passenger.txt that there's no schedule. The folder's files may be links, but only to places inside it.

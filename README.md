@@ -46,6 +46,17 @@ hour in the selected port would cost on each side.
 | Slow out, Slow in | Miles at a speed limit, in the order they're sailed: `38@12, 2@6` |
 | A row of the ship's table | Knots and tonnes a day: `18 119.5`. The fastest row is the top speed |
 
+## Two limits
+**Fuel is counted from berth to berth.** What's burned alongside is left out, so on a slow leg an
+extra hour in port can show as a saving.
+
+**A call has one offset.** If summer time starts or ends during a stay, one of the port's legs would
+be an hour out. So enter the port twice, first with the offset on arrival and then with the one on
+departure, and give the leg between them 0 miles. Have that leg leave and arrive at the moment when
+the clocks change, such as 02:00 and 03:00, so that its sailing time is 0, and pin both times. Leave
+the second entry's windows empty, and type in again any distance that adding it cleared. The
+schedules list that leg's departure and arrival, with the clock change between them.
+
 ## If voyage.json changes, or can't be saved
 A sheet never saves or exports over a voyage that something else has put in voyage.json. With no
 edits, it says that the file has changed: quit, and open it again.

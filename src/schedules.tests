@@ -1,5 +1,5 @@
 import ./calendar { LocalTime, Offset }
-import ./samples { coastal, crossing, example, limited, local, sample_ship }
+import ./samples { coastal, crossing, example, leg_of, limited, local, port_at, sample_ship }
 import ./voyage { Leg, Port, PortTime, Stretch }
 
 test "the bridge gets each change of speed and of clocks, in ship's time and UTC" {
@@ -99,6 +99,24 @@ test "a change on arrival can take the clocks past midnight" {
   expect passenger(crossing("0", "2027-03-01 08:00", "+1", "2027-03-02 00:30"))[5..] == [
     "Mon 01 Mar 2027 23:30  Clocks go forward 1h as we arrive",
     "Tue 02 Mar 2027 00:30  Arrive There",
+  ]
+}
+
+test "a port that's entered twice takes the start or the end of summer time during a stay" {
+  (before, after, left, reached, told) =
+    each(("+10", "+11", "02:00", "03:00", "forward"), ("+11", "+10", "03:00", "02:00", "back"))
+
+  plan = Voyage {
+    ship: sample_ship(),
+    ports: [port_at("Sydney", before), port_at("Sydney", after)],
+    legs: [leg_of("2027-10-03 {left}", "2027-10-03 {reached}", 0)],
+  }
+
+  expect plan.sailing_minutes(0) == 0 and passage.total_fuel(plan) == 0.0
+  expect passenger(plan)[4..] == [
+    "Sun 03 Oct 2027 {left}  Depart Sydney",
+    "Sun 03 Oct 2027 {left}  Clocks go {told} 1h as we arrive",
+    "Sun 03 Oct 2027 {reached}  Arrive Sydney",
   ]
 }
 
