@@ -87,8 +87,8 @@ These hold for every voyage. They say nothing of a run that panics, which is onl
   speed, which is then within its limit. How the bridge's line words that is only tested.
 - **Fuel.** A possible leg's figure is the sum of what the table gives for each stretch that's held
   and for the rest as one run, each to the nearest kilogram, rounded to a tenth of a tonne. It's never
-  negative.
-  There's a total exactly when every leg is possible, and it's the sum of the legs' figures.
+  negative. There's a total exactly when every leg is possible, and it's the sum of the legs'
+  figures.
 - **Problems.** An arrival is flagged exactly when the port has windows and it's in none of them, and
   a stay exactly when it ends before it begins. A voyage has no problems exactly when nothing is
   flagged and every leg is possible. Their wording, and the DRAFT heading, are only tested.
@@ -110,15 +110,15 @@ These hold for every voyage. They say nothing of a run that panics, which is onl
 - **The two schedules** of a voyage are written from the same departures, arrivals and clock changes.
   Both have a line for each, which begins with the same date and time. Departures and arrivals are at
   the sheet's times. The bridge has a change of speed for each stretch, in the order they were
-  entered, at the minute that's nearest to when the ship gets there. The rest of the page is only tested: the order of its lines, what other lines it
-  has, and the words after a line's time, including how far the clocks go and the time after the date
-  line.
+  entered, at the minute that's nearest to when the ship gets there. The rest of the page is only
+  tested: the order of its lines, what other lines it has, and the words after a line's time,
+  including how far the clocks go and the time after the date line.
 - **Your work.** Every edit leaves the voyage that it replaced for undo. However the screen ends, the
   voyage is then saved or else printed, and nothing is saved if it couldn't be opened. An earlier save
   counts only if the file is read and still has it. Whenever a save fails, a rescue file is tried,
   and at the end that comes before the printing. None of your files is ever removed or moved. What a
   save or a rescue writes, and which rescue file it picks, are only tested.
-- **An export** writes nothing until it has had its turn at the folder, and then found that
+- **An export** writes no schedule until it has had its turn at the folder, and then found that
   voyage.json is missing or has the voyage that the sheet remembers as its own. That it remembers the
   right one is only tested.
 
