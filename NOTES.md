@@ -13,6 +13,9 @@ None.
 7. A sheet never exports once another voyage has replaced its own in voyage.json.
 8. While the folder can be written to, edits that can't go in voyage.json are kept in a file.
 9. The ship never breaks a limit, and never sails a limited stretch faster than the open sea.
+10. Economizing never raises the total, leaves a problem or moves a pin.
+11. No times that economizing's rules allow have a lower total than those that it picks.
+12. A fit that succeeds meets every port's terms.
 
 ## Other rules
 - On a possible leg, the stretches are taken from the lowest limit up. If the miles that aren't yet held, over the time that's left for them, need more than a stretch's limit, it's held to that limit and its time is rounded up to a whole minute. The other stretches are sailed with the open sea at one speed, which Knots shows, even if the leg has no open sea.
@@ -20,16 +23,22 @@ None.
 - The bridge has a line for every stretch, with its limit, and with the speed to make if it isn't held. Each line is timed when the ship gets there, to the nearest minute or the later of two, so it's the speed that has to be kept to, and not the gap between two lines. An open sea of 0 miles has no line, unless the whole leg is 0 miles and takes some time.
 - Speeds are shown rounded up to a tenth of a knot. Fuel is worked out from the exact speed, and rounded to a tenth of a tonne for each leg.
 - Consumption follows a straight line between two rows of the table. Below the slowest row it stays at that row's, so add a row for 0 knots if the ship ever idles.
-- Fuel is counted from berth to berth, with none for time alongside. So on a slow leg, an extra hour in port can show as a saving.
+- With a rate in port, each stay burns it for its length, to the nearest tenth of a tonne, with halves going up. A stay that ends before it begins burns none, and the first and last ports have no stay. The total and the cost of an extra hour include the stays. With no rate, time in port is free, so on a slow leg an extra hour there can show as a saving.
+- With a rate in port, even of 0, the bridge schedule heads with fuel at sea, alongside and in all. While a leg has no figure, only the fuel alongside is given.
 - On a leg with no sea night, clocks change on arrival, and the sheet says "In port". That isn't counted as a problem.
 - Clocks move an hour a night, with an odd part of an hour last. With too few nights each takes more, and on a long leg they're spaced out.
 - Offsets more than 12 hours apart mean that the leg crosses the date line. The day is skipped or repeated on the night that takes the clocks past 12 hours from UTC, or else with the leg's last change.
 - A call has one offset, even if summer time starts or ends during the stay.
-- Arrival windows are times of day that hold on every date, and they limit only the arrival.
+- Windows are times of day that hold on every date. Arrival windows limit only the arrival, and departure windows only the departure.
+- A least stay runs from 0m to 999h. Minutes after an `h` take two digits, and minutes alone may pass an hour, as in `90m`. A bare number is refused.
+- A least stay does nothing at the first or last port, nor do departure windows at the last. They can still be entered there, and apply if the port stops being an end.
 - Changing a port's offset keeps its local times, pinned or not.
-- A typed time moves no other. A missed window, or a departure before its arrival, is accepted and flagged. A stay of no minutes is allowed.
-- A fit goes from the first time to the last, and moves each to the nearest minute that works, or the earlier of two, which may leave a leg at top speed. A delayed call keeps the length of its stay, unless a pin needs it cut, and then to no less than an hour. A shorter stay isn't cut. A departure that's before its arrival goes an hour after it.
+- A typed time moves no other. A missed window, a stay that's shorter than the port's least, or a departure before its arrival, is accepted and flagged. The last of those isn't flagged as a short stay too. With no least stay, a stay of no minutes is allowed.
+- A fit goes from the first time to the last, and moves each to the nearest minute that works, or the earlier of two, which may leave a leg at top speed. A delayed call aims to keep the length of its stay, which is cut only if a pin needs that or the nearest minute in a departure window is earlier.
+- At a port with no least stay, a fit cuts a stay to no less than an hour, doesn't cut a shorter one, and aims a departure that's before its arrival an hour after it. A least stay replaces that hour, even if it's less, and a shorter stay is lengthened to at least that.
 - A fit that can't mend everything moves nothing, and says what's in the way.
+- Economizing keeps the first departure, the last arrival and the pins. Each other time stays put or goes to a quarter hour of the same local date, the voyage has no problems, and a port with no least stay keeps a stay at least as long as it has. Of those times it takes the lowest total as the sheet shows it, then the fewest minutes moved, then the earlier at the first time that differs.
+- Economizing is one edit, and says how many times moved and what that saved. If nothing saves fuel, or the voyage has a problem or no leg, it says so and leaves nothing to undo.
 - Adding or deleting a port clears the distance of each leg whose ends changed. Deleting an end port takes its leg with it, including the neighbor's time on that leg.
 - Alt and a letter is never a command. A key that comes within 50 ms of Esc counts as having Alt, since a terminal sends them alike.
 - Years run from 0001 to 9998, distances to 99,999.9 miles, speeds to 99.9 knots and consumption to 9,999.9 tonnes a day.
