@@ -122,3 +122,14 @@ pub fn duration_text(minutes: Int) -> Text {
   if hours == 0 { return "{sign}{rest}m" }
   if rest == 0 { "{sign}{hours}h" } else { "{sign}{hours}h{rest.zero_pad(2)}" }
 }
+
+// Reads "45m", "9h" or "134h05", as minutes.
+pub fn read_duration(text: Str) -> Int? {
+  if text.strip_suffix("m") is some(digits) { return digits.parse_digits(10) }
+
+  (before, some(after)) = text.cut('h') else return none
+  hours = try before.parse_digits(10)
+  minutes = if after.is_empty() { 0 } else { try after.parse_digits(10) }
+  if after.size is not 0 | 2 or minutes >= hour { return none }
+  (try hours.checked_mul(hour)).checked_add(minutes)
+}

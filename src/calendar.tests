@@ -39,3 +39,14 @@ test "a reading in UTC agrees with the library's" (moment: LocalTime, offset: Of
 expect date_text(local("2027-03-01 17:00").minutes) == "Mon 01 Mar 2027"
 expect date_text(local("1969-12-31 23:59").minutes) == "Wed 31 Dec 1969"
 expect [0, 45, 540, 8045, -90].map(n => duration_text(n)) == ["0m", "45m", "9h", "134h05", "-1h30"]
+
+test "a length of time reads back as it's written" (minutes: u32) {
+  expect read_duration(duration_text(minutes)) == Int(minutes)
+}
+
+test "a length of time needs its unit, and two digits for minutes after hours" {
+  expect read_duration(each("1h30", "01h30", "90m")) == 90 and read_duration("8h00") == 480
+  expect read_duration(each("", "8", "8x", "h", "m", "h30", "7h5", "7h60", "7h030", "7h30m"))
+    is none
+  expect read_duration(each("-1h", "+1h", "7h-5", "1.5h", "8 h", "999999999999999999h")) is none
+}

@@ -1,12 +1,17 @@
 // What's wrong with a voyage, in words.
 import ./calendar { duration_text }
 import ./passage
-import ./voyage { Voyage, arrives_in_window, leaves_before_arriving }
+import ./voyage {
+  Voyage, arrives_in_window, leaves_before_arriving, leaves_in_window, stays_too_briefly,
+}
 
-// The ship arrives when it may and leaves no sooner, and the leg that follows can be sailed.
+// The ship arrives when it may, stays long enough and leaves when it may, and the leg that follows
+// can be sailed.
 pub spec fn is_sound_at(plan: Voyage, port: Int) -> Bool {
   arrives_in_window(plan, port)
     and not leaves_before_arriving(plan, port)
+    and not stays_too_briefly(plan, port)
+    and leaves_in_window(plan, port)
     and (port == plan.legs.size or passage.is_possible(plan, port))
 }
 
@@ -31,10 +36,11 @@ pub fn all(plan: Voyage) -> List<Text> {
 }
 
 pub fn at_port(plan: Voyage, port: Size) -> List<Text> {
-  // There's one line for each thing that's wrong.
+  // There's one line for each of the arrival, the stay and the departure that's wrong.
   claim result.size
     == (if arrives_in_window(plan, port) { 0 } else { 1 })
-      + (if leaves_before_arriving(plan, port) { 1 } else { 0 })
+      + (if leaves_before_arriving(plan, port) or stays_too_briefly(plan, port) { 1 } else { 0 })
+      + (if leaves_in_window(plan, port) { 0 } else { 1 })
 
   var found = List<Text>()
   name = plan.ports[port].name
@@ -44,6 +50,12 @@ pub fn at_port(plan: Voyage, port: Size) -> List<Text> {
 
   if plan.stay_minutes(port) is some(stay) and stay < 0 {
     found.push("{name}: the ship leaves before it arrives")
+  } else if plan.misses_least_stay(port) {
+    found.push("{name}: the stay is shorter than the port's least stay")
+  }
+
+  if plan.misses_departure_window(port) {
+    found.push("{name}: the departure is outside the port's departure windows")
   }
 
   found

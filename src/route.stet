@@ -44,7 +44,8 @@ pub fn with_port(plan: Voyage, position: Size, name: Name, now: Int) -> Voyage? 
 
   neighbor = plan.ports.get(max(position - 1, 0))
   var ports = copy plan.ports, legs = copy plan.legs
-  ports.insert(position, Port { name, offset: neighbor?.offset else Offset { minutes: 0 } })
+  offset = neighbor?.offset else Offset { minutes: 0 }
+  ports.insert(position, Port { name, offset })
   if plan.ports.size == 1 {
     legs.push(try overnight_after(now))
   } else if position == plan.ports.size and position > 0 {

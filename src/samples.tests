@@ -2,11 +2,13 @@
 import json
 import ./calendar { LocalTime, Offset }
 import ./ship { Headway, Miles, Rate, Ship }
-import ./voyage { Leg, Port, PortTime, Stretch, Voyage, Window }
+import ./voyage { LeastStay, Leg, Port, PortTime, Stretch, Voyage, Window }
 
 pub fn local(text: Str) -> LocalTime { LocalTime.read(text) else panic("that's a time") }
 
 pub fn window(text: Str) -> Window { Window.read(text) else panic("that's a window") }
+
+pub fn least(text: Str) -> LeastStay { LeastStay.read(text) else panic("that's a least stay") }
 
 pub fn port_at(name: Str, offset: Str) -> Port {
   Port { name, offset: Offset.read(offset) else panic("that's an offset") }

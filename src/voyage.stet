@@ -1,15 +1,27 @@
 // What the planner enters: the ship, the ports, and the legs between them.
 import json { Json }
-import ./calendar { LocalTime, MinuteOfDay, Offset }
+import ./calendar { LocalTime, MinuteOfDay, Offset, hour }
 import ./ship { Headway, Miles, Name, Ship }
 
 // Leg i runs from port i to port i + 1.
 pub data Voyage is Json { ship: Ship = Ship {}, ports: List<Port> = [], legs: List<Leg> = [] }
   where legs.size == max(ports.size - 1, 0), "must have one leg between each two ports"
 
-pub data Port { name: Name, offset: Offset, windows: List<Window> = [] }
+// `windows` are for arrivals.
+pub data Port {
+  name: Name,
+  offset: Offset,
+  windows: List<Window> = [],
+  least_stay: LeastStay? = none,
+  departure_windows: List<Window> = [],
+}
 
-// The times of day at which a port takes arrivals, including both ends. It may span midnight.
+pub type StayMinutes = Int where 0 <= it <= 999 * hour
+
+// How long a call at a port has to last.
+pub data LeastStay { minutes: StayMinutes }
+
+// The times of day at which a ship may arrive, or leave, including both ends. It may span midnight.
 pub data Window { opens: MinuteOfDay, closes: MinuteOfDay }
 
 // `miles` is from berth to berth, so it includes the slow stretches at both ends.
@@ -28,6 +40,18 @@ pub type Slot = Size
 
 // A part of a leg that has a speed limit.
 pub data Stretch { miles: Miles, knots: Headway }
+
+pub LeastStay is Shown {
+  fn text(self) -> Text { calendar.duration_text(@minutes) }
+}
+
+pub LeastStay is FromText {
+  misfit = "must be from 0m to 999h, such as 8h, 7h30 or 45m"
+
+  fn read(text: Str) -> LeastStay? {
+    LeastStay { minutes: try StayMinutes.of(try calendar.read_duration(text)) }
+  }
+}
 
 pub Window is Shown {
   fn text(self) -> Text {
@@ -64,7 +88,7 @@ pub fn Window.has(self, minute: MinuteOfDay) -> Bool {
   }
 }
 
-// Whether an arrival at this reading of the port's clock is allowed. With no windows, any is.
+// Whether this reading of the port's clock is allowed. With no windows, any is.
 pub fn permits(windows: [Window], reading: Int) -> Bool {
   claim result == is_permitted(windows, reading)
 
@@ -114,6 +138,23 @@ pub spec fn arrives_in_window(plan: Voyage, port: Int) -> Bool {
   }
 }
 
+// The last port has no departure, so its departure windows don't matter.
+pub spec fn leaves_in_window(plan: Voyage, port: Int) -> Bool {
+  if 0 <= port < plan.legs.size {
+    is_permitted(plan.ports[port].departure_windows, plan.legs[port].departure.local.minutes)
+  } else {
+    true
+  }
+}
+
+// The first port and the last have no stay, so a least stay there doesn't matter.
+pub spec fn stays_too_briefly(plan: Voyage, port: Int) -> Bool {
+  0 < port < plan.legs.size
+    and plan.ports[port].least_stay is some(least)
+    and plan.legs[port].departure.local.minutes
+      < plan.legs[port - 1].arrival.local.minutes + least.minutes
+}
+
 pub spec fn leaves_before_arriving(plan: Voyage, port: Int) -> Bool {
   0 < port < plan.legs.size
     and plan.legs[port].departure.local.minutes < plan.legs[port - 1].arrival.local.minutes
@@ -123,6 +164,21 @@ pub fn Voyage.misses_window(self, port: Size) -> Bool {
   claim result == not arrives_in_window(self, port)
 
   port > 0 and not permits(@ports[port].windows, @legs[port - 1].arrival.local.minutes)
+}
+
+pub fn Voyage.misses_departure_window(self, port: Size) -> Bool {
+  claim result == not leaves_in_window(self, port)
+
+  port < @legs.size
+    and not permits(@ports[port].departure_windows, @legs[port].departure.local.minutes)
+}
+
+pub fn Voyage.misses_least_stay(self, port: Size) -> Bool {
+  claim result == stays_too_briefly(self, port)
+
+  @stay_minutes(port) is some(stay)
+    and @ports[port].least_stay is some(least)
+    and stay < least.minutes
 }
 
 pub fn Voyage.leg_name(self, leg: Size) -> Text { "{@ports[leg].name} to {@ports[leg + 1].name}" }
