@@ -1,4 +1,4 @@
-// Moves the unpinned times so that every leg is possible and every arrival is in a window.
+// Moves the unpinned times so that every leg is possible and every port's terms are met.
 //
 // A pass backward finds the latest that each time can be, if the next pin is to be kept. A pass
 // forward then leaves each time where it is, or else takes the nearest minute that works.
@@ -11,7 +11,7 @@ import ./problems { is_sound }
 import ./ship { Ship }
 import ./voyage { Leg, Port, PortTime, Slot, Voyage, Window, is_permitted, permits }
 
-// A stay is cut only to keep a pin, and never below this.
+// At a port with no least stay, a stay is never cut below this.
 const shortest_cut_stay = hour
 
 pub type Obstacle =
@@ -34,18 +34,20 @@ spec fn stay_at(legs: [Leg], port: Int) -> Int {
   leaves(legs, port) - arrives(legs, port - 1)
 }
 
-// A departure that's before its arrival counts as a stay of an hour.
-spec fn planned_stay(plan: Voyage, port: Int) -> Int {
-  if 0 < port < plan.legs.size and stay_at(plan.legs, port) >= 0 {
-    stay_at(plan.legs, port)
-  } else {
-    60
-  }
+// It's the port's least stay. With none, no stay is cut to less than an hour, and a shorter one
+// isn't cut at all, unless it ends before it begins.
+spec fn shortest_allowed(plan: Voyage, port: Int) -> Int {
+  if not (0 < port < plan.legs.size) { return 60 }
+  if plan.ports[port].least_stay is some(least) { return least.minutes }
+  if 0 <= stay_at(plan.legs, port) < 60 { stay_at(plan.legs, port) } else { 60 }
 }
 
-// No stay is cut to less than an hour, and a shorter one isn't cut at all.
+spec fn planned_stay(plan: Voyage, port: Int) -> Int {
+  max(stay_at(plan.legs, port), shortest_allowed(plan, port))
+}
+
 spec fn keeps_stays(plan: Voyage, legs: [Leg]) -> Bool {
-  every port in 1..legs.size { stay_at(legs, port) >= min(planned_stay(plan, port), 60) }
+  every port in 1..legs.size { stay_at(legs, port) >= shortest_allowed(plan, port) }
 }
 
 // Of two readings that are as near as each other to the one that's wanted, the earlier is better.
@@ -98,6 +100,14 @@ pub fn fitted(plan: Voyage) -> Voyage {
     }
   }
 
+  // It meets every port's terms.
+  claim if succeeds {
+    every i, leg in result.legs {
+      is_permitted(plan.ports[i].departure_windows, leg.departure.local.minutes)
+        and (i == 0 or stay_at(result.legs, i) >= (plan.ports[i].least_stay?.minutes else 0))
+    }
+  }
+
   // It gives up only if no times would do, or at the ends of the calendar.
   claim if any other: Voyage { is_solution(plan, other) } {
     succeeds or fails Obstacle.off_calendar
@@ -134,7 +144,8 @@ pub fn fitted(plan: Voyage) -> Voyage {
     invariant legs.size == i
     invariant every k in 0..i { adjust.is_retimed(plan.legs[k], legs[k]) }
     invariant every k in 0..i {
-      permits(plan.ports[k + 1].windows, legs[k].arrival.local.minutes)
+      is_permitted(plan.ports[k].departure_windows, leaves(legs, k))
+        and is_permitted(plan.ports[k + 1].windows, arrives(legs, k))
     }
 
     invariant keeps_stays(plan, legs)
@@ -148,6 +159,7 @@ pub fn fitted(plan: Voyage) -> Voyage {
     prove if is_sound(plan) {
       is_in_time(latest, plan.legs, i)
         and has_time(plan, i, leg)
+        and is_permitted(plan.ports[i].departure_windows, leaves(plan.legs, i))
         and is_permitted(plan.ports[i + 1].windows, arrives(plan.legs, i))
     } by {
       solution_is_in_time(plan, latest, plan, i)
@@ -157,7 +169,8 @@ pub fn fitted(plan: Voyage) -> Voyage {
     arrived = legs.last()?.arrival.local.minutes
     departure = fit_departure(plan, i, arrived, latest[2 * i])
     soonest = departure.local.to_utc(from.offset) + least_minutes(plan, i) + to.offset.minutes
-    arrival = fit_arrival(leg.arrival, 2 * i + 1, to.windows, soonest, latest[2 * i + 1])
+    planned = leg.arrival.local.minutes
+    arrival = fit_time(leg.arrival, 2 * i + 1, to.windows, planned, soonest, latest[2 * i + 1])
     legs.push(Leg { ..leg, departure, arrival })
   }
 
@@ -191,10 +204,11 @@ fn latest_times(plan: Voyage) -> List<Int?> {
     arrival =
       pinned_reading(leg.arrival) else limit.map(reading => at_or_before(to.windows, reading))
     lead = least_minutes(plan, i) + to.offset.minutes - from.offset.minutes
-    departure = pinned_reading(leg.departure) else arrival.map(reading => reading - lead)
+    departure = pinned_reading(leg.departure)
+      else arrival.map(reading => at_or_before(from.departure_windows, reading - lead))
     latest[2 * i + 1] = arrival
     latest[2 * i] = departure
-    limit = departure.map(reading => reading - least_stay(plan, i))
+    limit = departure.map(reading => reading - shortest_stay(plan, i))
   }
 
   latest
@@ -213,65 +227,69 @@ fn least_minutes(plan: Voyage, leg: Size) -> Int {
 }
 
 // A stay that ends before it begins has no length to keep.
-fn wanted_stay(plan: Voyage, port: Size) -> Size {
-  if plan.stay_minutes(port) is some(stay) and stay >= 0 { stay } else { shortest_cut_stay }
-}
+fn shortest_stay(plan: Voyage, port: Size) -> Size {
+  claim result == shortest_allowed(plan, port)
 
-fn least_stay(plan: Voyage, port: Size) -> Size { min(wanted_stay(plan, port), shortest_cut_stay) }
+  stay = plan.stay_minutes(port) else return shortest_cut_stay
+  if plan.ports[port].least_stay is some(least) { return least.minutes }
+  if stay >= 0 { min(stay, shortest_cut_stay) } else { shortest_cut_stay }
+}
 
 // A late arrival delays the departure as well, so that the stay keeps its length if there's room.
 fn fit_departure(plan: Voyage, leg: Size, arrived: Int?, latest: Int?) -> PortTime {
   time = plan.legs[leg].departure
-  planned = time.local.minutes
-  start = arrived
-    else return if time.is_pinned { time } else { unpinned(no_later(planned, latest)) }
-  soonest = start + least_stay(plan, leg)
-  if time.is_pinned { return kept(time, 2 * leg, soonest) }
+  var wanted: Int = time.local.minutes, soonest: Int? = none
+  if arrived is some(start) and plan.stay_minutes(leg) is some(stay) {
+    shortest = shortest_stay(plan, leg)
+    wanted = max(wanted, start + max(stay, shortest))
+    soonest = start + shortest
+  }
 
-  unpinned(max(no_later(max(planned, start + wanted_stay(plan, leg)), latest), soonest))
+  fit_time(time, 2 * leg, plan.ports[leg].departure_windows, wanted, soonest, latest)
 }
 
 // If `soonest` is after `latest`, this is late, and the pin that it misses is what's reported.
-fn fit_arrival(
+fn fit_time(
   time: PortTime,
   slot: Slot,
   windows: [Window],
-  soonest: Int,
+  wanted: Int,
+  soonest: Int?,
   latest: Int?,
 ) -> PortTime {
   claim if succeeds {
     adjust.keeps_pin(time, result)
-      and result.local.minutes >= soonest
-      and permits(windows, result.local.minutes)
+      and is_from(result.local.minutes, soonest)
+      and is_permitted(windows, result.local.minutes)
   }
 
-  // It's the best arrival from `soonest` to `latest`.
+  // It's the best time from `soonest` to `latest`.
   claim if succeeds
       and not time.is_pinned
-      and is_by(soonest, latest)
-      and (if latest is some(limit) { is_permitted(windows, limit) } else { true }) {
+      and (latest is none
+        or latest is some(limit) and is_from(limit, soonest) and is_permitted(windows, limit)) {
     is_by(result.local.minutes, latest)
-      and is_best_arrival(windows, result.local.minutes, time.local.minutes, soonest, latest)
+      and is_best_time(windows, result.local.minutes, wanted, soonest, latest)
   }
 
   if time.is_pinned {
-    if not permits(windows, time.local.minutes) { fail Obstacle.pinned_outside_window(slot) }
-    return kept(time, slot, soonest)
+    reading = time.local.minutes
+    if not permits(windows, reading) { fail Obstacle.pinned_outside_window(slot) }
+    if soonest is some(limit) and reading < limit { fail Obstacle.too_soon(slot, limit - reading) }
+    return time
   }
 
-  target = max(no_later(time.local.minutes, latest), soonest)
+  target = no_sooner(no_later(wanted, latest), soonest)
   (earlier, later) = (at_or_before(windows, target), at_or_after(windows, target))
-  unpinned(if earlier >= soonest and target - earlier <= later - target { earlier } else { later })
-}
-
-fn kept(time: PortTime, slot: Slot, soonest: Int) -> PortTime {
-  if time.local.minutes < soonest { fail Obstacle.too_soon(slot, soonest - time.local.minutes) }
-  time
+  is_reachable = earlier >= (soonest else earlier)
+  unpinned(if is_reachable and target - earlier <= later - target { earlier } else { later })
 }
 
 fn unpinned(reading: Int) -> PortTime {
   PortTime { local: LocalTime.of(reading) else fail Obstacle.off_calendar }
 }
+
+fn no_sooner(reading: Int, soonest: Int?) -> Int { max(reading, soonest else reading) }
 
 fn no_later(reading: Int, latest: Int?) -> Int { min(reading, latest else reading) }
 

@@ -1,6 +1,7 @@
 import ./calendar { MinuteOfDay, Offset, minute_of_day }
-import ./samples { coastal, crossing, example, local, sample_ship, window }
+import ./samples { coastal, crossing, example, least, local, sample_ship, window }
 import ./ship { Miles }
+import ./voyage { LeastStay }
 
 // The times after a fit, without their year and month.
 fn fitted_times(plan: Voyage) -> Text {
@@ -88,13 +89,66 @@ test "what can't be fitted is named" {
   ) fails Obstacle.off_calendar
 }
 
+test "a short stay is lengthened to the port's least, and on to a departure window" {
+  var plan = coastal()
+  plan.ports[1].least_stay = least("10h")
+  expect fitted_times(plan).starts_with("01 17:00, 02 08:00, 02 18:00, 03 08:00")
+  plan.ports[1].departure_windows = [window("6-1730"), window("21-23")]
+  expect fitted_times(plan).starts_with("01 17:00, 02 08:00, 02 21:00, 03 09:00, 03 18:00")
+
+  // If the departure can't move, the arrival does, and the leg before it.
+  plan.toggle_pin(2)
+  plan.ports[1].least_stay = least("13h")
+  expect fitted_times(plan).starts_with("01 16:00, 02 04:00, 02 17:00")
+}
+
+test "a least stay replaces the hour, even if it's less" {
+  var plan = three_hours_short([0, 2])
+  plan.ports[1].least_stay = least("6h01")
+  expect fitted(plan) fails Obstacle.too_soon(2, 1)
+  plan.ports[1].least_stay = least("0m")
+  plan.legs[0].miles = 480
+  expect fitted_times(plan).starts_with("01 17:00, 02 17:00, 02 17:00")
+
+  plan = coastal()
+  plan.ports[1].least_stay = least("20m")
+  plan.legs[1].departure.local = local("2027-03-02 06:00")
+  expect fitted_times(plan).starts_with("01 17:00, 02 08:00, 02 08:20")
+}
+
+test "a departure goes to the nearest minute in a window, or the earlier of two" {
+  var plan = coastal()
+  plan.ports[0].departure_windows = [window("18-19"), window("15-16")]
+  plan.ports[1].departure_windows = [window("1759-19"), window("15-16")]
+  plan.ports[2].departure_windows = [window("9-1630")]
+  expect fitted_times(plan) == "01 16:00, 02 08:00, 02 17:59, 03 08:00, 03 16:30, 04 08:00"
+}
+
+test "a departure passes over a nearer window that would miss a pin" {
+  var plan = coastal()
+  plan.legs[1].miles = 290
+  plan.toggle_pin(3)
+  plan.ports[1].departure_windows = [window("18-19"), window("6-7")]
+  expect fitted_times(plan).starts_with("01 17:00, 02 06:00, 02 07:00, 03 08:00")
+}
+
+test "a pinned departure that's outside its windows is named" {
+  var plan = coastal()
+  port = each(0, 1)
+  plan.toggle_pin(2 * port)
+  plan.ports[port].departure_windows = [window("18-19")]
+  expect fitted(plan) fails Obstacle.pinned_outside_window(slot) and slot == 2 * port
+}
+
 // A leg and the port that it reaches. A time with no `drift` is pinned.
 data Hop {
   offset: Offset,
   miles: u8,
   spare_minutes: u8,
   extra_stay: u8,
+  least_stay: u8?,
   window_margins: (u8, u8)?,
+  departure_margins: (u8, u8)?,
   departure_drift: i16?,
   arrival_drift: i16?,
 }
@@ -104,12 +158,18 @@ fn drifted(reading: Int, drift: i16?) -> PortTime {
   PortTime { local, is_pinned: drift is none }
 }
 
+fn windows_around(reading: Int, margins: (u8, u8)?) -> List<Window> {
+  (before, after) = margins else return []
+  [Window { opens: minute_of_day(reading - before), closes: minute_of_day(reading + after) }]
+}
+
 // Builds a voyage that works, and then scatters its unpinned times.
 fn scattered(hops: [Hop]) -> Voyage {
   var ports = [Port { name: "Start", offset: Offset { minutes: 0 } }].map(port => port)
   var legs = List<Leg>(), utc = 0, offset = 0
   for hop in hops {
     departure = drifted(utc + offset, hop.departure_drift)
+    ports[legs.size].departure_windows = windows_around(utc + offset, hop.departure_margins)
     utc += 3 * Int(hop.miles) + hop.spare_minutes  // A mile takes 3 minutes at top speed.
     offset = hop.offset.minutes
     arrival = utc + offset
@@ -119,15 +179,10 @@ fn scattered(hops: [Hop]) -> Voyage {
       miles: Miles(Int(hop.miles)),
     })
 
-    var port = Port { name: "Next", offset: hop.offset }
-    if hop.window_margins is some((before, after)) {
-      port.windows = [
-        Window { opens: minute_of_day(arrival - before), closes: minute_of_day(arrival + after) },
-      ]
-    }
-
-    ports.push(port)
-    utc += hour + Int(hop.extra_stay)
+    least_stay = hop.least_stay.map(minutes => LeastStay { minutes })
+    windows = windows_around(arrival, hop.window_margins)
+    ports.push(Port { name: "Next", offset: hop.offset, windows, least_stay })
+    utc += (least_stay?.minutes else hour) + Int(hop.extra_stay)
   }
 
   Voyage { ship: sample_ship(), ports, legs }

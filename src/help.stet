@@ -11,7 +11,7 @@ const keys: List<(Text, Text)> = [
   (">  <", "move both of the port's times by 15 minutes"),
   ("]  [", "move the time by a day, and later ones up to a pin"),
   ("p", "pin the time (*), so that only typing changes it"),
-  ("f", "fit unpinned times to the top speed and the windows"),
+  ("f", "fit unpinned times to the top speed and ports' terms"),
   ("x", "export the bridge and passenger schedules"),
   ("u  U", "undo and redo"),
   ("Tab", "turn the page. Shift-Tab turns back"),

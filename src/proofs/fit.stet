@@ -32,13 +32,17 @@ spec fn is_by(reading: Int, latest: Int?) -> Bool {
   if latest is some(limit) { reading <= limit } else { true }
 }
 
+spec fn is_from(reading: Int, soonest: Int?) -> Bool {
+  if soonest is some(limit) { reading >= limit } else { true }
+}
+
 spec fn limit_at(latest: [Int?], slot: Int) -> Int? {
   if 0 <= slot < latest.size { latest[slot] } else { none }
 }
 
 // The latest that the ship can reach a port and have its shortest stay, if there were no windows.
 spec fn latest_to_arrive(plan: Voyage, latest: [Int?], port: Int) -> Int? {
-  (try limit_at(latest, 2 * port)) - min(planned_stay(plan, port), 60)
+  (try limit_at(latest, 2 * port)) - shortest_allowed(plan, port)
 }
 
 spec fn is_last_permitted(windows: [Window], reading: Int, found: Int) -> Bool {
@@ -54,7 +58,8 @@ spec fn are_latest_on(plan: Voyage, latest: [Int?], i: Int) -> Bool {
   departure_is_right = if plan.legs[i].departure.is_pinned {
     departure == leaves(plan.legs, i)
   } else if arrival is some(reading) {
-    departure == reading - lead_on(plan, i)
+    departure is some(found)
+      and is_last_permitted(plan.ports[i].departure_windows, reading - lead_on(plan, i), found)
   } else {
     departure is none
   }
@@ -79,7 +84,8 @@ spec fn is_feasible_on(plan: Voyage, latest: [Int?], i: Int) -> Bool {
   0 <= i < plan.legs.size
     and passage.is_complete(plan.ship, plan.legs[i])
     and (not plan.legs[i].departure.is_pinned
-      or is_by(leaves(plan.legs, i) + lead_on(plan, i), limit_at(latest, 2 * i + 1)))
+      or (is_permitted(plan.ports[i].departure_windows, leaves(plan.legs, i))
+        and is_by(leaves(plan.legs, i) + lead_on(plan, i), limit_at(latest, 2 * i + 1))))
     and (not plan.legs[i].arrival.is_pinned
       or (is_permitted(plan.ports[i + 1].windows, arrives(plan.legs, i))
         and is_by(arrives(plan.legs, i), latest_to_arrive(plan, latest, i + 1))))
@@ -97,12 +103,17 @@ spec fn is_in_time(latest: [Int?], legs: [Leg], i: Int) -> Bool {
 // What the forward pass finds for one leg: the best times that aren't after the latest.
 spec fn is_best_by(plan: Voyage, latest: [Int?], legs: [Leg], i: Int) -> Bool {
   if not (0 <= i < plan.legs.size) { return false }
-  wanted = wanted_departure(plan, legs, i)
   is_in_time(latest, legs, i)
     and (plan.legs[i].departure.is_pinned
-      or leaves(legs, i) == min(wanted, limit_at(latest, 2 * i) else wanted))
+      or is_best_time(
+        plan.ports[i].departure_windows,
+        leaves(legs, i),
+        wanted_departure(plan, legs, i),
+        if i > 0 { arrives(legs, i - 1) + shortest_allowed(plan, i) } else { none },
+        limit_at(latest, 2 * i),
+      ))
     and (plan.legs[i].arrival.is_pinned
-      or is_best_arrival(
+      or is_best_time(
         plan.ports[i + 1].windows,
         arrives(legs, i),
         arrives(plan.legs, i),
@@ -111,16 +122,16 @@ spec fn is_best_by(plan: Voyage, latest: [Int?], legs: [Leg], i: Int) -> Bool {
       ))
 }
 
-spec fn is_best_arrival(
+spec fn is_best_time(
   windows: [Window],
   chosen: Int,
-  planned: Int,
-  soonest: Int,
+  wanted: Int,
+  soonest: Int?,
   latest: Int?,
 ) -> Bool {
   every other: Int {
-    if soonest <= other and is_by(other, latest) and is_permitted(windows, other) {
-      is_as_good(chosen, other, planned)
+    if is_from(other, soonest) and is_by(other, latest) and is_permitted(windows, other) {
+      is_as_good(chosen, other, wanted)
     }
   }
 }
@@ -132,6 +143,7 @@ proof fn solution_is_in_time(plan: Voyage, latest: [Int?], other: Voyage, i: Int
 
   claim is_in_time(latest, other.legs, i) and is_feasible_on(plan, latest, i)
   claim has_time(plan, i, other.legs[i])
+    and is_permitted(plan.ports[i].departure_windows, leaves(other.legs, i))
     and is_permitted(plan.ports[i + 1].windows, arrives(other.legs, i))
 
   if i + 1 < plan.legs.size { solution_is_in_time(plan, latest, other, i + 1) }
