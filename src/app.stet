@@ -17,6 +17,7 @@ pub table Page | title: Str {
   ship         | "Ship"
   bridge       | "Bridge"
   passengers   | "Passengers"
+  terms        | "Terms"
 }
 
 // Only these methods can change the voyage, so the rule below holds for every key.
@@ -25,11 +26,13 @@ pub type App {
   // When the sheet was opened, as a reading in UTC. A new voyage starts from there.
   pub opened: Int = 0,
   pub page: Page = :itinerary,
-  // Ports and legs take turns down the sheet, so port i is on row 2i.
+  // Ports and legs take turns down the sheet, so port i is on row 2i. The Terms page has the same
+  // port selected, or the one that the leg leaves.
   pub row: Size = 0,
   // Ports and legs have different columns, and the cursor keeps its place in each.
   pub port_column: Size = 0,
   pub leg_column: Size = 0,
+  pub terms_column: Size = 0,
   // The ship's name is on row 0, above its table.
   pub ship_row: Size = 0,
   pub entry: Entry? = none,
@@ -89,10 +92,12 @@ pub fn App.row_count(self) -> Size { @plan.ports.size + @plan.legs.size }
 pub fn App.is_on_port(self) -> Bool { @row % 2 == 0 }
 
 pub fn App.column(self) -> Size {
+  if @page is :terms { return @terms_column }
   if @is_on_port() { @port_column } else { @leg_column }
 }
 
 fn App.cells_in_row(self) -> List<Cell?> {
+  if @page is :terms { return cells.of_terms(@row / 2) }
   if @is_on_port() { cells.of_port(@plan, @row / 2) } else { cells.of_leg(@row / 2) }
 }
 
@@ -112,11 +117,18 @@ pub fn App.turn_page(edit self, pages: Int) {
 pub fn App.move_down(edit self, rows: Int) {
   if @page is :ship { @ship_row = step(@ship_row, rows, @plan.ship.rates.size + 1) }
   if @page is :itinerary { @row = step(@row, rows, @row_count()) }
+  if @page is :terms { @row = 2 * step(@row / 2, rows, @plan.ports.size) }
 }
 
 pub fn App.move_right(edit self, columns: Int) {
   column = step(@column(), columns, @cells_in_row().size)
-  if @is_on_port() { @port_column = column } else { @leg_column = column }
+  if @page is :terms {
+    @terms_column = column
+  } else if @is_on_port() {
+    @port_column = column
+  } else {
+    @leg_column = column
+  }
 }
 
 // The cursor stops at the edges.

@@ -2,13 +2,15 @@
 import unicode
 import ./calendar { Offset }
 import ./ship { Headway, Miles, Knots, Name, Rate, Tenths, TonnesPerDay }
-import ./voyage { Stretch, Voyage, Window }
+import ./voyage { LeastStay, Stretch, Voyage, Window }
 
 // Each holds the position of its port, its leg or its row of the ship's table.
 pub type Cell =
   | port_name(Size)
   | offset(Size)
   | windows(Size)
+  | least_stay(Size)
+  | departure_windows(Size)
   | departure(Size)
   | arrival(Size)
   | miles(Size)
@@ -26,12 +28,18 @@ pub fn of_port(plan: Voyage, port: Size) -> List<Cell?> {
 
 pub fn of_leg(leg: Size) -> List<Cell?> { [Cell.miles(leg), Cell.slow_out(leg), Cell.slow_in(leg)] }
 
+pub fn of_terms(port: Size) -> List<Cell?> {
+  [Cell.windows(port), Cell.least_stay(port), Cell.departure_windows(port)]
+}
+
 // The cell's value, as it would be typed.
 pub fn Cell.text(self, plan: Voyage) -> Text {
   match self {
     :port_name(port) => plan.ports[port].name
     :offset(port) => "{plan.ports[port].offset}"
-    :windows(port) => plan.ports[port].windows.map(window => "{window}").join(", ")
+    :windows(port) => windows_text(plan.ports[port].windows)
+    :least_stay(port) => plan.ports[port].least_stay.map(least => "{least}") else ""
+    :departure_windows(port) => windows_text(plan.ports[port].departure_windows)
     :departure(leg) => "{plan.legs[leg].departure.local}"
     :arrival(leg) => "{plan.legs[leg].arrival.local}"
     :miles(leg) => if plan.legs[leg].miles is some(miles) { number_text(miles) } else { "" }
@@ -43,30 +51,33 @@ pub fn Cell.text(self, plan: Voyage) -> Text {
 }
 
 pub table Cell.title(self) -> Str {
-  :port_name(_) => "Port"
-  :offset(_)    => "Offset from UTC"
-  :windows(_)   => "Arrival windows"
-  :departure(_) => "Departure"
-  :arrival(_)   => "Arrival"
-  :miles(_)     => "Distance"
-  :slow_out(_)  => "Slow on leaving"
-  :slow_in(_)   => "Slow on approach"
-  :ship_name    => "Ship"
-  :rate(_)      => "Consumption"
+  :port_name(_)         => "Port"
+  :offset(_)            => "Offset from UTC"
+  :windows(_)           => "Arrival windows"
+  :least_stay(_)        => "Least stay"
+  :departure_windows(_) => "Departure windows"
+  :departure(_)         => "Departure"
+  :arrival(_)           => "Arrival"
+  :miles(_)             => "Distance"
+  :slow_out(_)          => "Slow on leaving"
+  :slow_in(_)           => "Slow on approach"
+  :ship_name            => "Ship"
+  :rate(_)              => "Consumption"
 }
 
 pub const rate_hint = "Knots and tonnes a day, as in 18 119.5. Each speed is listed once"
 
 // What may be typed.
 pub table Cell.hint(self) -> Str {
-  :port_name(_)                => "The port's name"
-  :offset(_)                   => "The port's clock on that day, from -12:00 to +14:00, as in -10 or +5:30"
-  :windows(_)                  => "Local times, as in 06:00-09:00, 22:00-01:00. Leave it empty for any time"
-  :departure(_) or :arrival(_) => "Local time, as in 17:30, 2027-03-01 or 2027-03-01 17:30"
-  :miles(_)                    => "Nautical miles from berth to berth, to a tenth, up to 99999.9"
-  :slow_out(_) or :slow_in(_)  => "Miles@knots, as in 20@12, 2.5@6. Leave it empty for none"
-  :ship_name                   => "The ship's name"
-  :rate(_)                     => rate_hint
+  :port_name(_)                        => "The port's name"
+  :offset(_)                           => "The port's clock on that day, from -12:00 to +14:00, as in -10 or +5:30"
+  :least_stay(_)                       => "From 0m to 999h, as in 8h, 7h30 or 45m. Leave it empty for none"
+  :windows(_) or :departure_windows(_) => "Local times, as in 06:00-09:00, 22:00-01:00. Leave it empty for any time"
+  :departure(_) or :arrival(_)         => "Local time, as in 17:30, 2027-03-01 or 2027-03-01 17:30"
+  :miles(_)                            => "Nautical miles from berth to berth, to a tenth, up to 99999.9"
+  :slow_out(_) or :slow_in(_)          => "Miles@knots, as in 20@12, 2.5@6. Leave it empty for none"
+  :ship_name                           => "The ship's name"
+  :rate(_)                             => rate_hint
 }
 
 // An offset says which instant a port's times are, so only typing over it changes it.
@@ -97,7 +108,13 @@ pub fn Cell.entered(self, take plan: Voyage, typed: Str) -> Voyage? {
   match self {
     :port_name(port) => changed.ports[port].name = try read_name(text)
     :offset(port) => changed.ports[port].offset = try Offset.read(text)
-    :windows(port) => changed.ports[port].windows = try read_list(text, item => Window.read(item))
+    :windows(port) => changed.ports[port].windows = try read_windows(text)
+    :least_stay(port) => changed.ports[port].least_stay = if text.is_empty() {
+      none
+    } else {
+      try LeastStay.read(text)
+    }
+    :departure_windows(port) => changed.ports[port].departure_windows = try read_windows(text)
     :departure(leg) =>
       changed.legs[leg].departure.local = try changed.legs[leg].departure.local.amended(text)
     :arrival(leg) =>
@@ -133,6 +150,8 @@ pub fn read_rate(text: Str) -> Rate? {
 
 fn read_miles(text: Str) -> Miles? { Miles.of(try Tenths.read(text)) }
 
+fn read_windows(text: Str) -> List<Window>? { read_list(text, item => Window.read(item)) }
+
 fn read_stretch(text: Str) -> Stretch? {
   (miles, knots) = text.cut('@')
   Stretch {
@@ -149,6 +168,8 @@ fn read_list<T: Owned>(text: Str, read_item: fn(Str) -> T?) -> List<T>? {
 }
 
 pub fn number_text(number: Tenths) -> Text { number.text().without_trailing_zeros() }
+
+fn windows_text(windows: [Window]) -> Text { windows.map(window => "{window}").join(", ") }
 
 fn stretches_text(stretches: [Stretch]) -> Text {
   stretches.map(stretch => "{number_text(stretch.miles)}@{number_text(stretch.knots)}").join(", ")

@@ -6,6 +6,9 @@ test "each kind of cell reads what's typed" {
   expect after_typing(:port_name(1), " Île des Pins ") == "Île des Pins"
   expect after_typing(:offset(1), "5:45") == "+05:45"
   expect after_typing(:windows(1), "6-9,2230 - 1") == "06:00-09:00, 22:30-01:00"
+  expect after_typing(:departure_windows(1), "16-20,2230 - 1") == "16:00-20:00, 22:30-01:00"
+  stay = each("8h", "7h30", "45m", "0m", "999h")
+  expect after_typing(:least_stay(1), " {stay} ") == stay
   expect after_typing(:departure(1), "1830") == "2027-03-02 18:30"
   expect after_typing(:arrival(1), "2027-03-09") == "2027-03-09 08:00"
   expect after_typing(:miles(1), "1200.5") == "1200.5" and after_typing(:miles(1), "1200") == "1200"
@@ -20,6 +23,8 @@ test "lists and distances can be emptied, but names, offsets and times can't" {
 test "what doesn't suit a cell is refused" {
   expect after_typing(:port_name(1), each("a\nb", "a\x1b[2J", "a\u{202e}b")) is none
   expect after_typing(:windows(1), each("6", "6-", "6-9,", "6-25")) is none
+  expect after_typing(:departure_windows(1), "6-25") is none
+  expect after_typing(:least_stay(1), each("1000h", "999h01", "8x", "8", "-1h")) is none
   expect after_typing(:miles(1), each("-1", "100000", "1.25", "1,200", "far")) is none
   expect after_typing(:rate(0), each("", "9", "9 1 2", "100 5", "9 -1", "9 10000", "16 5")) is none
   expect after_typing(:slow_in(1), each("5", "5@0", "5@100", "-5@6", "2,5@6")) is none
@@ -30,4 +35,10 @@ test "typing a cell's own text changes nothing" {
   for cell in of_port(plan, each(0..6)) + of_leg(each(0..5)) {
     if cell is some(present) { expect present.entered(plan, present.text(plan)) == plan }
   }
+}
+
+test "clearing one of a port's terms removes it" {
+  (cell, typed) = each((Cell.least_stay(1), "0m"), (Cell.departure_windows(1), "16-20"))
+  plan = cell.entered(coastal(), typed) else panic("that suits the cell")
+  expect plan != coastal() and cell.entered(plan, " ") == coastal()
 }

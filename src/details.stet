@@ -23,7 +23,22 @@ pub fn of_port(plan: Voyage, port: Size) -> List<Line> {
   if plan.legs.is_empty() { lines.push(Line { text: "Press n to add the next port." }) }
 
   if when_and_windows(plan, port) is some(text) { lines.push(Line { text }) }
+  if stay_text(plan, port) is some(text) { lines.push(Line { text }) }
   lines
+}
+
+// This leaves out any term that does nothing, at an end of the voyage.
+fn stay_text(plan: Voyage, port: Size) -> Text? {
+  var sentences = List<Text>()
+  if plan.stay_minutes(port) is some(stay) and plan.ports[port].least_stay is some(least) {
+    sentences.push("Stay {duration_text(stay)}, least {least}.")
+  }
+
+  if port < plan.legs.size and not plan.ports[port].departure_windows.is_empty() {
+    sentences.push("Departures at {Cell.departure_windows(port).text(plan)}.")
+  }
+
+  if sentences.is_empty() { none } else { sentences.join(" ") }
 }
 
 // The sheet has no room for the year, or for a long list of windows.

@@ -16,6 +16,7 @@ const keys: List<(Text, Text)> = [
   ("u  U", "undo and redo"),
   ("Tab", "turn the page. Shift-Tab turns back"),
   ("q", "quit. The voyage is saved as you go"),
+  ("Terms page", "each port's least stay and departure windows"),
 ]
 
 // Returns true when it's dismissed.

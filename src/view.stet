@@ -13,10 +13,11 @@ import ./schedules
 import ./sheet
 import ./ship
 import ./ship_sheet
+import ./terms_sheet
 
 const page_rows = 10
 const least_detail_rows = 4
-const most_detail_rows = 10
+const most_detail_rows = 13
 const nudge_minutes = 15
 
 pub fn show(edit state: App) {
@@ -51,6 +52,7 @@ pub fn show(edit state: App) {
     :ship => ship_page(state)
     :bridge => schedule_page("bridge", schedules.bridge(state.plan))
     :passengers => schedule_page("passengers", schedules.passenger(state.plan))
+    :terms => terms_page(state)
   }
 
   if state.entry is not none { return entry_lines(edit state) }
@@ -60,6 +62,7 @@ pub fn show(edit state: App) {
     :itinerary => itinerary_keys(edit state)
     :ship => ship_keys(edit state)
     :bridge | :passengers => {}
+    :terms => terms_keys(edit state)
   }
 
   if ui.is_pressed(:char('x'), help: "export") { state.request_export() }
@@ -96,6 +99,15 @@ fn title_bar(state: App) {
 
 fn itinerary_page(state: App) {
   sheet.show(state)
+  detail_pane(state)
+}
+
+fn terms_page(state: App) {
+  terms_sheet.show(state)
+  detail_pane(state)
+}
+
+fn detail_pane(state: App) {
   ui.separator()
   ui.row(height: :at_most(most_detail_rows), () => {
     // This keeps the usual few lines from resizing the sheet as the cursor moves.
@@ -106,10 +118,11 @@ fn itinerary_page(state: App) {
 
 fn detail_lines(state: App) {
   if state.plan.ports.is_empty() {
+    if state.page is :terms { return ui.text("Add the ports on the Itinerary page first.") }
     return ui.text("Press n to add the first port, and Tab for the ship's fuel table.")
   }
 
-  lines = if state.is_on_port() {
+  lines = if state.is_on_port() or state.page is :terms {
     details.of_port(state.plan, state.row / 2)
   } else {
     details.of_leg(state.plan, state.row / 2)
@@ -162,7 +175,7 @@ fn is_either_pressed(key: Key, letter: Char) -> Bool {
   ui.is_pressed(key) or ui.is_pressed(:char(letter))
 }
 
-// The keys that both of the editable pages have.
+// The keys that all of the editable pages have.
 fn grid_keys(edit state: App) {
   claim state.plan == old state.plan
 
@@ -180,14 +193,20 @@ fn grid_keys(edit state: App) {
   }
 }
 
+fn column_keys(edit state: App) {
+  claim state.plan == old state.plan
+
+  if is_either_pressed(:left, 'h') { state.move_right(-1) }
+  if is_either_pressed(:right, 'l') { state.move_right(1) }
+}
+
 fn itinerary_keys(edit state: App) {
   claim adjust.keeps_pins(old state.plan, state.plan)
     or App.remove_port called
     or App.toggle_pin called
 
   grid_keys(edit state)
-  if is_either_pressed(:left, 'h') { state.move_right(-1) }
-  if is_either_pressed(:right, 'l') { state.move_right(1) }
+  column_keys(edit state)
   if ui.is_pressed(:char('n'), help: "new") { state.begin_new_port(is_before: false) }
   if ui.is_pressed(:char('N')) { state.begin_new_port(is_before: true) }
   if ui.is_pressed(:char('d')) { state.remove_port() }
@@ -200,6 +219,14 @@ fn itinerary_keys(edit state: App) {
   if ui.is_pressed(:char(']')) { state.shift(:onward, day) }
   if ui.is_pressed(:char('[')) { state.shift(:onward, -day) }
   if ui.is_pressed(:char('p'), help: "pin") { state.toggle_pin() }
+  if ui.is_pressed(:char('f'), help: "fit") { state.fit_times() }
+}
+
+fn terms_keys(edit state: App) {
+  claim adjust.keeps_pins(old state.plan, state.plan)
+
+  grid_keys(edit state)
+  column_keys(edit state)
   if ui.is_pressed(:char('f'), help: "fit") { state.fit_times() }
 }
 

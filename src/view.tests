@@ -1,7 +1,7 @@
 // A Session runs the view with no terminal.
 import extra/tui { Frame }
 import ./calendar { Offset }
-import ./samples { coastal, crossing, example, limited, local, window }
+import ./samples { coastal, crossing, example, least, limited, local, window }
 import ./voyage { Voyage }
 
 type Desk { state: App, session: ui.Session }
@@ -187,7 +187,42 @@ test "the schedules have pages of their own, which scroll" {
   expect worksheet.press("\x1b[F").contains("Arrive Sydney")
   expect worksheet.press("\t").contains("Passenger schedule: Southern Petrel")
   expect not worksheet.press("j").contains("Passenger schedule")
+  expect worksheet.press("\t").contains("Least stay")
   expect worksheet.press("\t").contains("Honolulu -10:00")
+}
+
+// Shift-Tab turns back from the itinerary to the last page.
+const to_terms = "\x1b[Z"
+
+test "the Terms page lists every port's terms, and marks those that aren't met" {
+  shown = screen(example(), "{to_terms}jl8h\rl16-23\rjj6-1630, 20-23\rh10h\r")
+  expect shown.contains("Honolulu · · ·\nPago Pago 06:00-10:00 8h 16:00-23:00\n")
+  expect shown.contains("Suva 06:00-12:00 !10h !06:00-16:30, 20:00-23:00\nNouméa · · ·\n")
+  expect shown.contains("2 problems")
+  expect shown.contains("Stay 9h, least 10h. Departures at 06:00-16:30, 20:00-23:00.")
+}
+
+test "a long list of windows goes on to more lines" {
+  shown = screen(coastal(), "{to_terms}jll1-2, 3-4, 5-6, 7-8, 9-10\r")
+  expect shown.contains(
+    "Bow · · !01:00-02:00, 03:00-04:00,\n05:00-06:00, 07:00-08:00,\n09:00-10:00\nCay · · ·\n"
+  )
+}
+
+test "the Terms page and the itinerary keep to the same port" {
+  expect selected(example(), "jjjj{to_terms}").trim() == "07:00-09:00"
+  expect selected(example(), "jjjjj{to_terms}").trim() == "07:00-09:00"
+  expect selected(example(), "{to_terms}jjjll\t").trim() == "Suva"
+  expect screen(Voyage {}, "{to_terms}jl8h\r").contains("Add the ports")
+}
+
+test "a term is refused, cleared and undone like any other cell" {
+  var worksheet = desk(coastal())
+  expect worksheet.press("{to_terms}jl8x\r").contains("Least stay: 8x\nTry again.")
+  expect worksheet.press("\x158h\r").contains("Bow · 8h ·")
+  _ = worksheet.press("\r\x15\r")
+  expect worksheet.state.plan == coastal()
+  expect worksheet.press("u").contains("Bow · 8h ·")
 }
 
 test "there's nothing to export without a leg" {
@@ -248,7 +283,7 @@ test "typing in any other cell, or on the ship's page, leaves the pins as they w
 const any_keys: List<Text> = [
   "h", "j", "jj", "k", "l", "ll", "\x1b[F", "\t", "\x1b[Z", "?", "\r", "\x1b", "d", "u", "U", "p",
   "f", "x", "+", "<", "]", "[", "nNew\r", "NNew\r", "n14 70\r", "0\r", "14\r", "-12\r", "99999.9\r",
-  "6-7\r", "50@0.1\r", "0001-01-01 00:00\r", "9998-12-31 23:59\r",
+  "6-7\r", "999h\r", "0m\r", "50@0.1\r", "0001-01-01 00:00\r", "9998-12-31 23:59\r",
 ]
 
 test "any keys on any screen can be drawn, and undone" (
@@ -295,12 +330,14 @@ test "a long path doesn't hide why the voyage isn't saved" {
 type Days = Int where 0 <= it <= 20
 type NameSize = Int where 1 <= it <= 40
 
-// Every port has several windows, and the second has both of the problems that a port can have.
+// Every port has several windows, and the second has all three problems that a port can have.
 fn wordy_voyage(name_size: NameSize, from: Offset, to: Offset, days: Days) -> Voyage {
   var plan = coastal()
   for edit port in plan.ports {
     port.name = "{"Port Saint Vincent and the Grenadine Isles".first_bytes(name_size).trim()}"
     port.windows = ["1-2", "3-4", "5-6", "11-12"].map(text => window(text))
+    port.departure_windows = port.windows
+    port.least_stay = least("998h59")
   }
 
   (plan.ports[0].offset, plan.ports[1].offset) = (from, to)
@@ -335,10 +372,14 @@ test "whatever the sheet has to say can be read in full, at 80 columns" (
     "l{mistyped}",
     "\x1b",
     "d",
+    "k{to_terms}",
+    "l{mistyped}",
+    "\x1b",
+    "l{mistyped}",
   ] {
     shown = unwrapped(worksheet.press(keys))
     state = worksheet.state
-    lines = if state.is_on_port() {
+    lines = if state.is_on_port() or state.page is :terms {
       details.of_port(state.plan, state.row / 2)
     } else {
       details.of_leg(state.plan, state.row / 2)
