@@ -33,7 +33,7 @@ pub type App {
   pub port_column: Size = 0,
   pub leg_column: Size = 0,
   pub terms_column: Size = 0,
-  // The ship's name is on row 0, above its table.
+  // The ship's name is on row 0, above its table, and its rate in port is on the last.
   pub ship_row: Size = 0,
   pub entry: Entry? = none,
   pub is_showing_help: Bool = false,
@@ -89,6 +89,8 @@ pub data Notice { text: Text, is_refusal: Bool = false }
 
 pub fn App.row_count(self) -> Size { @plan.ports.size + @plan.legs.size }
 
+pub fn App.ship_row_count(self) -> Size { @plan.ship.rates.size + 2 }
+
 pub fn App.is_on_port(self) -> Bool { @row % 2 == 0 }
 
 pub fn App.column(self) -> Size {
@@ -104,7 +106,8 @@ fn App.cells_in_row(self) -> List<Cell?> {
 // The cell under the cursor, unless the cursor is on a blank.
 pub fn App.cell(self) -> Cell? {
   if @page is :ship {
-    return if @ship_row == 0 { :ship_name } else { :rate(@ship_row - 1) }
+    if @ship_row == 0 { return :ship_name }
+    return if @ship_row <= @plan.ship.rates.size { :rate(@ship_row - 1) } else { :rate_in_port }
   }
 
   if @plan.ports.is_empty() { none } else { @cells_in_row()[@column()] }
@@ -115,7 +118,7 @@ pub fn App.turn_page(edit self, pages: Int) {
 }
 
 pub fn App.move_down(edit self, rows: Int) {
-  if @page is :ship { @ship_row = step(@ship_row, rows, @plan.ship.rates.size + 1) }
+  if @page is :ship { @ship_row = step(@ship_row, rows, @ship_row_count()) }
   if @page is :itinerary { @row = step(@row, rows, @row_count()) }
   if @page is :terms { @row = 2 * step(@row / 2, rows, @plan.ports.size) }
 }
@@ -222,6 +225,9 @@ pub fn App.remove_rate(edit self) {
   var changed = copy @plan
   changed.ship.remove_rate(row)
   @change(changed, "Speed deleted")
+
+  // The cursor doesn't drop off the end of the table.
+  @ship_row = min(@ship_row, @plan.ship.rates.size)
 }
 
 // What moves along with the cursor: the time that it's on, both of its port's, or all that follow.
@@ -351,7 +357,7 @@ fn App.show(edit self, take changed: Voyage, action: Str) {
   @plan = changed
   @notice = Notice { text }
   @row = step(@row, 0, @row_count())
-  @ship_row = step(@ship_row, 0, @plan.ship.rates.size + 1)
+  @ship_row = step(@ship_row, 0, @ship_row_count())
 }
 
 fn App.refuse(edit self, reason: Str) { @notice = Notice { text: "{reason}.", is_refusal: true } }

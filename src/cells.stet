@@ -18,6 +18,7 @@ pub type Cell =
   | slow_in(Size)
   | ship_name
   | rate(Size)
+  | rate_in_port
 
 // The first port has no arrival, and the last has no departure.
 pub fn of_port(plan: Voyage, port: Size) -> List<Cell?> {
@@ -47,6 +48,7 @@ pub fn Cell.text(self, plan: Voyage) -> Text {
     :slow_in(leg) => stretches_text(plan.legs[leg].slow_in)
     :ship_name => plan.ship.name
     :rate(row) => rate_text(plan.ship.rates[row])
+    :rate_in_port => plan.ship.rate_in_port.map(rate => number_text(rate)) else ""
   }
 }
 
@@ -63,6 +65,7 @@ pub table Cell.title(self) -> Str {
   :slow_in(_)           => "Slow on approach"
   :ship_name            => "Ship"
   :rate(_)              => "Consumption"
+  :rate_in_port         => "Rate in port"
 }
 
 pub const rate_hint = "Knots and tonnes a day, as in 18 119.5. Each speed is listed once"
@@ -78,6 +81,7 @@ pub table Cell.hint(self) -> Str {
   :slow_out(_) or :slow_in(_)          => "Miles@knots, as in 20@12, 2.5@6. Leave it empty for none"
   :ship_name                           => "The ship's name"
   :rate(_)                             => rate_hint
+  :rate_in_port                        => "Tonnes a day alongside, to a tenth, up to 9999.9. Leave it empty for none"
 }
 
 // An offset says which instant a port's times are, so only typing over it changes it.
@@ -130,6 +134,11 @@ pub fn Cell.entered(self, take plan: Voyage, typed: Str) -> Voyage? {
     :rate(row) => {
       changed.ship.remove_rate(row)
       _ = try changed.ship.add_rate(try read_rate(text))
+    }
+    :rate_in_port => changed.ship.rate_in_port = if text.is_empty() {
+      none
+    } else {
+      try TonnesPerDay.of(try Tenths.read(text))
     }
   }
 

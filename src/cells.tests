@@ -42,3 +42,10 @@ test "clearing one of a port's terms removes it" {
   plan = cell.entered(coastal(), typed) else panic("that suits the cell")
   expect plan != coastal() and cell.entered(plan, " ") == coastal()
 }
+
+test "the rate in port runs from 0 to 9999.9, and clearing it removes it" {
+  rate = each("0", "24.5", "9999.9")
+  plan = Cell.rate_in_port.entered(coastal(), rate) else panic("that's a rate")
+  expect Cell.rate_in_port.text(plan) == rate and Cell.rate_in_port.entered(plan, "") == coastal()
+  expect after_typing(:rate_in_port, each("-1", "10000", "1.25", "24t")) is none
+}

@@ -4,20 +4,21 @@ import ./cells { Cell, number_text }
 import ./clocks
 import ./passage { Passage }
 import ./problems
-import ./ship { difference_text, fuel_text }
+import ./ship { Tonnes, difference_text, fuel_text }
 import ./voyage { Voyage }
 
 pub data Line { text: Text, is_problem: Bool = false }
 
-// The legs on both sides, and what an extra hour in port would do to each.
+// The legs on both sides, and what an extra hour in port would do to each and to the stay.
 pub fn of_port(plan: Voyage, port: Size) -> List<Line> {
   var lines = problems.at_port(plan, port).map(text => Line { text, is_problem: true })
+  in_port = extra_hour_alongside(plan, port)
   if port > 0 {
-    lines.push(side(plan, port - 1, "In: ", "Arriving an hour earlier"))
+    lines.push(side(plan, port - 1, "In: ", "Arriving an hour earlier", in_port))
   }
 
   if port < plan.legs.size {
-    lines.push(side(plan, port, "Out:", "Leaving an hour later"))
+    lines.push(side(plan, port, "Out:", "Leaving an hour later", in_port))
   }
 
   if plan.legs.is_empty() { lines.push(Line { text: "Press n to add the next port." }) }
@@ -27,11 +28,22 @@ pub fn of_port(plan: Voyage, port: Size) -> List<Line> {
   lines
 }
 
+fn extra_hour_alongside(plan: Voyage, port: Size) -> Tonnes {
+  stay = plan.stay_minutes(port) else return 0
+  plan.ship.fuel_alongside(stay + hour) - plan.ship.fuel_alongside(stay)
+}
+
 // This leaves out any term that does nothing, at an end of the voyage.
 fn stay_text(plan: Voyage, port: Size) -> Text? {
   var sentences = List<Text>()
-  if plan.stay_minutes(port) is some(stay) and plan.ports[port].least_stay is some(least) {
-    sentences.push("Stay {duration_text(stay)}, least {least}.")
+  if plan.stay_minutes(port) is some(stay) {
+    if plan.ship.rate_in_port is not none {
+      sentences.push("Alongside: {fuel_text(plan.ship.fuel_alongside(stay))} t.")
+    }
+
+    if plan.ports[port].least_stay is some(least) {
+      sentences.push("Stay {duration_text(stay)}, least {least}.")
+    }
   }
 
   if port < plan.legs.size and not plan.ports[port].departure_windows.is_empty() {
@@ -50,14 +62,14 @@ fn when_and_windows(plan: Voyage, port: Size) -> Text? {
   "{plan.ports[port].name}, {date}.{hours}"
 }
 
-fn side(plan: Voyage, leg: Size, title: Str, what_if: Str) -> Line {
+fn side(plan: Voyage, leg: Size, title: Str, what_if: Str, in_port: Tonnes) -> Line {
   now = passage.of_leg(plan, leg)
   text = "{title} {passage_text(now)}."
   fuel = now.fuel() else return Line { text, is_problem: true }
 
   hurried = passage.assess(plan.ship, plan.legs[leg], plan.sailing_minutes(leg) - hour)
   outcome = match hurried {
-    :possible(knots, more) => "{knots} kn, {difference_text(more - fuel)}"
+    :possible(knots, more) => "{knots} kn, {difference_text(more - fuel + in_port)}"
     :impossible(_, _) | :unknown(_) => "impossible"
   }
 

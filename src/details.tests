@@ -1,4 +1,4 @@
-import ./samples { coastal, crossing, example }
+import ./samples { coastal, crossing, example, local }
 
 fn texts(lines: [Line]) -> List<Text> { lines.map(line => line.text) }
 
@@ -33,4 +33,25 @@ test "a leg shows its slow water and names the evening before each clock change"
 test "a day crossing says that it has no night" {
   expect texts(of_leg(crossing("0", "2027-03-01 08:00", "+1", "2027-03-01 18:00"), 0))
     .has("There's no night at sea, so clocks change on arrival: +1h.")
+}
+
+test "an extra hour costs the change in the stay's figure too, except at the ends" {
+  var plan = coastal()
+  plan.ship.rate_in_port = 1  // Nine hours burn 0.375 t, and ten burn 0.417 t.
+  expect texts(of_port(plan, 1))[..2] == texts(of_port(coastal(), 1))[..2]
+
+  plan.ship.rate_in_port = 48
+  expect texts(of_port(plan, 1)) == [
+    "In:  16.0 kn, 60.0 t.      Arriving an hour earlier: 17.2 kn, +10.0 t.",
+    "Out: 16.0 kn, 60.0 t.      Leaving an hour later: 17.2 kn, +10.0 t.",
+    "Bow, Tue 02 Mar 2027.",
+    "Alongside: 18.0 t.",
+  ]
+
+  for end in [0, 3] { expect of_port(plan, end) == of_port(coastal(), end) }
+
+  // Only the part of the hour that's after the arrival burns anything.
+  plan.legs[1].departure.local = local("2027-03-02 07:30")
+  expect texts(of_port(plan, 1))[1].ends_with("+9.0 t.")
+  expect texts(of_port(plan, 1)).has("Alongside: 0.0 t.")
 }

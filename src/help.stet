@@ -16,6 +16,7 @@ const keys: List<(Text, Text)> = [
   ("u  U", "undo and redo"),
   ("Tab", "turn the page. Shift-Tab turns back"),
   ("q", "quit. The voyage is saved as you go"),
+  ("Ship page", "the fuel table, and the rate burned in port"),
   ("Terms page", "each port's least stay and departure windows"),
 ]
 

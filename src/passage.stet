@@ -332,8 +332,8 @@ pub fn Passage.fuel(self) -> Tonnes? {
   if self is :possible(_, fuel) { fuel } else { none }
 }
 
-// There's no total unless every leg has a figure, since a part would look like a saving.
-pub fn total_fuel(plan: Voyage) -> Tonnes? {
+// There's no sum unless every leg has a figure, since a part would look like a saving.
+pub fn fuel_at_sea(plan: Voyage) -> Tonnes? {
   claim (result is not none)
     == every leg in 0..plan.legs.size { of_leg(plan, leg) is :possible(_, _) }
   claim if result is some(sum) {
@@ -343,6 +343,38 @@ pub fn total_fuel(plan: Voyage) -> Tonnes? {
   var total: Tonnes = 0
   for leg in 0..plan.legs.size { total += try of_leg(plan, leg).fuel() }
   total
+}
+
+// Nothing is counted before the first departure, or after the last arrival.
+pub spec fn fuel_in(plan: Voyage, port: Int) -> Int {
+  if not (0 < port < plan.legs.size) { return 0 }
+  stay = plan.legs[port].departure.local.minutes - plan.legs[port - 1].arrival.local.minutes
+  ship.tenths_alongside(plan.ship, stay)
+}
+
+pub fn fuel_alongside(plan: Voyage) -> Tonnes {
+  claim result.units == range_list(0, plan.legs.size).sum(port => fuel_in(plan, port))
+
+  var total: Tonnes = 0
+  for port in 0..plan.legs.size {
+    if plan.stay_minutes(port) is some(stay) { total += plan.ship.fuel_alongside(stay) }
+  }
+
+  total
+}
+
+// The legs' figures and the stays', in tenths of a tonne.
+pub spec fn total_tenths(plan: Voyage) -> Int {
+  range_list(0, plan.legs.size).sum(leg => fuel_on(plan, leg))
+    + range_list(0, plan.legs.size).sum(port => fuel_in(plan, port))
+}
+
+pub fn total_fuel(plan: Voyage) -> Tonnes? {
+  claim (result is not none)
+    == every leg in 0..plan.legs.size { of_leg(plan, leg) is :possible(_, _) }
+  claim if result is some(sum) { sum.units == total_tenths(plan) }
+
+  (try fuel_at_sea(plan)) + fuel_alongside(plan)
 }
 
 // This rounds up, so a speed that's just over the top speed doesn't look equal to it.

@@ -139,3 +139,11 @@ test "a limit that's just under the top speed still decides whether the leg is p
   expect of_leg(limited(150, "02 00:06", out: [(60, 20)]), 0) == :possible(22, 53.4)
   expect of_leg(limited(150, "02 00:05", out: [(60, 20)]), 0) == :impossible(22.1, 1)
 }
+
+test "the total includes each stay's own figure, and nothing at the ends" {
+  var plan = coastal()
+  plan.ship.rate_in_port = 0.4  // Nine hours burn 0.15 t.
+  expect fuel_at_sea(plan) == 180.0 and fuel_alongside(plan) == 0.4 and total_fuel(plan) == 180.4
+  plan.legs[0].miles = none
+  expect total_fuel(plan) is none
+}

@@ -7,7 +7,7 @@ import ./cells { number_text }
 import ./clocks
 import ./passage
 import ./problems
-import ./ship { fuel_text }
+import ./ship { Tonnes, fuel_text }
 import ./timeline { Event }
 import ./voyage { Voyage }
 
@@ -58,9 +58,7 @@ pub fn bridge(plan: Voyage) -> List<Text> {
 fn bridge_parts(plan: Voyage) -> List<Part> {
   claim events_in(result) == timeline.of_voyage(plan)
 
-  var parts = heading("Bridge schedule", plan).map(line => Part.note(line))
-  total = passage.total_fuel(plan).map(fuel => "{fuel_text(fuel)} t") else "no total"
-  parts.push(:note("Fuel at sea: {total}. Distances are in nautical miles."))
+  var parts = (heading("Bridge schedule", plan) + fuel_lines(plan)).map(line => Part.note(line))
   for event in timeline.of_voyage(plan) {
     if event.kind is :depart {
       parts.append([
@@ -75,6 +73,17 @@ fn bridge_parts(plan: Voyage) -> List<Part> {
 
   parts
 }
+
+fn fuel_lines(plan: Voyage) -> List<Text> {
+  at_sea = "Fuel at sea: {total_text(passage.fuel_at_sea(plan))}."
+  units = "Distances are in nautical miles."
+  if plan.ship.rate_in_port is none { return ["{at_sea} {units}"] }
+
+  alongside = total_text(passage.fuel_alongside(plan))
+  ["{at_sea} Alongside: {alongside}. In all: {total_text(passage.total_fuel(plan))}.", units]
+}
+
+fn total_text(total: Tonnes?) -> Text { total.map(fuel => "{fuel_text(fuel)} t") else "no total" }
 
 fn bridge_lines(plan: Voyage, event: Event) -> List<Text> {
   claim result.size == if event.kind is :clock_change(_) { 2 } else { 1 }

@@ -152,6 +152,19 @@ test "a draft lists every problem, and has no fuel total" {
   expect bridge(coastal()).has("Fuel at sea: 180.0 t. Distances are in nautical miles.")
 }
 
+test "with a rate in port, the bridge's schedule heads with fuel at sea, alongside and in all" {
+  var plan = coastal()
+  plan.ship.rate_in_port = 0
+  expect bridge(plan)[2..4] == [
+    "Fuel at sea: 180.0 t. Alongside: 0.0 t. In all: 180.0 t.",
+    "Distances are in nautical miles.",
+  ]
+
+  plan.ship.rate_in_port = 24
+  plan.legs[2].miles = none
+  expect bridge(plan).has("Fuel at sea: no total. Alongside: 18.0 t. In all: no total.")
+}
+
 test "a minute's change makes a new edition" {
   var plan = coastal()
   plan.legs[2].arrival.local = local("2027-03-04 08:01")

@@ -23,7 +23,11 @@ pub type Name = Text
 
 pub data Rate { knots: Knots, tonnes_per_day: TonnesPerDay }
 
-pub data Ship is Json { name: Name = "", rates: List<Rate> = [] }
+pub data Ship is Json {
+  name: Name = "",
+  rates: List<Rate> = [],
+  rate_in_port: TonnesPerDay? = none,
+}
   where every i in 1..rates.size { rates[i - 1].knots < rates[i].knots },
     "must list each speed once, slowest first"
 
@@ -99,6 +103,21 @@ fn rounded(numerator: Int, denominator: Int) -> FineTonnes {
   }
 
   FineTonnes.from_ratio(numerator, denominator * 10, :half_up) else panic("a run's fuel fits")
+}
+
+// What a stay of this length burns, in tenths of a tonne. One that ends before it begins burns
+// none.
+pub spec fn tenths_alongside(vessel: Ship, minutes: Int) -> Int {
+  rate = vessel.rate_in_port else return 0
+  if minutes < 0 { 0 } else { nearest(rate.units * minutes, 1440) }
+}
+
+pub fn Ship.fuel_alongside(self, minutes: Int) -> Tonnes {
+  claim result.units == tenths_alongside(self, minutes) and result >= 0
+
+  rate = @rate_in_port else return 0
+  if minutes < 0 { return 0 }
+  Tonnes.from_ratio(rate.units * minutes, day * 10, :half_up) else panic("a stay's fuel fits")
 }
 
 // As in "1,263.2".

@@ -70,3 +70,10 @@ test "fuel agrees with a plain calculation" (rates: List<Rate>, miles: Miles, ex
   fuel = ship.fuel(miles, minutes) else panic("that's below the top speed")
   expect (F64(fuel) - plain_fuel(ship, F64(miles), F64(minutes) / 60.0)).abs() < 0.000501
 }
+
+test "a stay burns the rate in port, to the nearest tenth of a tonne, with halves going up" {
+  vessel = Ship { rate_in_port: 24 }
+  expect [-60, 0, 2, 3, 8, 9, 660].map(minutes => vessel.fuel_alongside(minutes))
+    == [0.0, 0.0, 0.0, 0.1, 0.1, 0.2, 11.0]
+  expect Ship {}.fuel_alongside(660) == 0.0
+}

@@ -1,4 +1,4 @@
-// Draws the ship's name, and its table of speed against consumption.
+// Draws the ship's name, its table of speed against consumption, and its rate in port.
 import extra/tui { Style }
 import ./app { App }
 import ./grid { Box, muted }
@@ -9,11 +9,18 @@ const column_width = 15
 pub fn show(state: App) {
   vessel = state.plan.ship
   grid.show(
-    vessel.rates.size + 1,
+    state.ship_row_count(),
     state.ship_row,
     _ => [headings()],
     (row, screen) => {
-      var boxes = if row == 0 { [name_box(vessel, screen)] } else { rate_row(vessel, row - 1) }
+      var boxes = if row == 0 {
+        [name_box(vessel, screen)]
+      } else if row <= vessel.rates.size {
+        rate_row(vessel, row - 1)
+      } else {
+        port_row(vessel)
+      }
+
       boxes[0].is_selected = row == state.ship_row
       boxes
     },
@@ -41,6 +48,16 @@ fn rate_row(vessel: Ship, position: Size) -> List<Box> {
     Box { text: entered, width: entered.size },
     Box { text: worked_out, width: worked_out.size, style: muted },
     Box { text: if is_top { "  top speed" } else { "" }, width: column_width },
+  ]
+}
+
+fn port_row(vessel: Ship) -> List<Box> {
+  entered = columns("In port", vessel.rate_in_port.map(rate => "{rate}") else "·")
+  hourly = vessel.rate_in_port.map(rate => (F64(rate) / 24.0).to_fixed(2)) else ""
+  worked_out = columns(hourly, "")
+  [
+    Box { text: entered, width: entered.char_count() },
+    Box { text: worked_out, width: worked_out.size, style: muted },
   ]
 }
 

@@ -136,7 +136,7 @@ fn detail_lines(state: App) {
 fn ship_page(state: App) {
   ship_sheet.show(state)
   ui.text(
-    "Press n to add a speed. The fastest is the ship's top speed. Consumption follows a straight line between two rows, and below the slowest it stays at that row's.",
+    "Press n to add a speed. The fastest is the ship's top speed. Consumption follows a straight line between two rows, and below the slowest it stays at that row's. In port is what each stay burns, and may be left empty.",
     style: muted,
   )
 }

@@ -133,6 +133,14 @@ test "a change to the table changes the legs" {
   expect screen(coastal(), "\tjddd\x1b[Z").contains("15h ? ?")
 }
 
+test "the rate in port is below the table, and isn't deleted with the speeds" {
+  expect screen(coastal(), "\t").contains("top speed\nIn port ·\n")
+  shown = screen(coastal(), "\t\x1b[F24\r")
+  expect shown.contains("In port 24.0 1.00\n") and shown.contains("Fuel 198.0 t")
+  expect shown.contains("Rate in port set: +18.0 t of fuel.")
+  expect screen(coastal(), "\t\x1b[F24\rkddd").contains("Ship: Petrel\nIn port 24.0")
+}
+
 test "the cursor follows a speed to its place in the table" {
   expect selected(coastal(), "\tn12 60\r").words().list() == ["12.0", "60.0"]
   expect selected(coastal(), "\tj22 200\r").words().list() == ["22.0", "200.0"]
