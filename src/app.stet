@@ -3,6 +3,7 @@ import unicode
 import ./adjust
 import ./calendar { duration_text }
 import ./cells { Cell }
+import ./economy
 import ./fit
 import ./passage
 import ./problems
@@ -287,17 +288,46 @@ pub fn App.fit_times(edit self) {
     })
   }
 
-  var moved = List<Slot>()
-  for slot in 0..changed.slot_count() {
-    if changed.time(slot) != @plan.time(slot) { moved.push(slot) }
-  }
-
+  moved = moved_slots(@plan, changed)
   match moved {
     [] => @notice = Notice { text: "Every time fits already." }
     [only] => @change(changed, "Moved the {changed.slot_name(only)}")
     [first, ..] =>
       @change(changed, "Moved {moved.size} times, starting with the {changed.slot_name(first)}")
   }
+}
+
+pub fn App.economize(edit self) {
+  changed = economy.economized(@plan) catch refusal {
+    return @refuse(match refusal {
+      :no_leg => "There's nothing to economize until there are two ports"
+      :problem(first) => "Nothing moved, since there's a problem to mend first. {first}"
+    })
+  }
+
+  count = moved_slots(@plan, changed).size
+  saving = sound_total(@plan) - sound_total(changed)
+  @change(changed, "Economized")
+  @notice = Notice {
+    text: if count == 0 {
+      "Nothing to save: no other times that are allowed burn less fuel."
+    } else {
+      "Moved {count.with_noun("time", "times")} and saved {ship.fuel_text(saving)} t of fuel."
+    },
+  }
+}
+
+fn moved_slots(before: Voyage, after: Voyage) -> List<Slot> {
+  var moved = List<Slot>()
+  for slot in 0..after.slot_count() {
+    if after.time(slot) != before.time(slot) { moved.push(slot) }
+  }
+
+  moved
+}
+
+fn sound_total(plan: Voyage) -> ship.Tonnes {
+  passage.total_fuel(plan) else panic("a voyage with no problems has a total")
 }
 
 pub fn App.request_export(edit self) {

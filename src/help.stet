@@ -12,6 +12,7 @@ const keys: List<(Text, Text)> = [
   ("]  [", "move the time by a day, and later ones up to a pin"),
   ("p", "pin the time (*), so that only typing changes it"),
   ("f", "fit unpinned times to the top speed and ports' terms"),
+  ("e", "economize: find the times that burn least fuel"),
   ("x", "export the bridge and passenger schedules"),
   ("u  U", "undo and redo"),
   ("Tab", "turn the page. Shift-Tab turns back"),

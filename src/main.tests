@@ -86,6 +86,19 @@ test "an edit made at the last moment is saved, however the program ends" {
   expect saved_ports() == ["Oslo"]
 }
 
+test "a port's terms and the rate in port are there when the sheet is reopened" {
+  run_as_written()
+  Fs.files["trip/voyage.json"] = copy samples.example_file
+  Stdin.after(1s, "\t\x1b[F24\r\t\t\tjl7h30\rl16-23\rq")
+  expect main() == 0
+
+  var expected = samples.example()
+  expected.ship.rate_in_port = 24
+  expected.ports[1].least_stay = samples.least("7h30")
+  expected.ports[1].departure_windows = [samples.window("16-23")]
+  expect folder.open("trip").1 == expected
+}
+
 test "work that can't be saved is flagged, and printed at the end" {
   run_as_written()
   Fs.free_bytes = 0

@@ -220,6 +220,7 @@ fn itinerary_keys(edit state: App) {
   if ui.is_pressed(:char('[')) { state.shift(:onward, -day) }
   if ui.is_pressed(:char('p'), help: "pin") { state.toggle_pin() }
   if ui.is_pressed(:char('f'), help: "fit") { state.fit_times() }
+  if ui.is_pressed(:char('e'), help: "economize") { state.economize() }
 }
 
 fn terms_keys(edit state: App) {
@@ -228,6 +229,7 @@ fn terms_keys(edit state: App) {
   grid_keys(edit state)
   column_keys(edit state)
   if ui.is_pressed(:char('f'), help: "fit") { state.fit_times() }
+  if ui.is_pressed(:char('e'), help: "economize") { state.economize() }
 }
 
 fn ship_keys(edit state: App) {

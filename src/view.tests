@@ -233,12 +233,108 @@ test "a term is refused, cleared and undone like any other cell" {
   expect worksheet.press("u").contains("Bow · 8h ·")
 }
 
+// The times of day between the first departure and the last arrival, which are on the example's
+// dates.
+fn Desk.inner_times(self) -> Text {
+  var times = List<Text>()
+  for slot in 1..9 {
+    reading = @state.plan.time(slot).local.minutes
+    expect calendar.day_text(reading) == calendar.day_text(example().time(slot).local.minutes)
+    times.push(calendar.clock_text(reading))
+  }
+
+  times.join(" ")
+}
+
+test "e says what it moved and saved, and one u takes it all back" {
+  var worksheet = desk(example())
+  shown = worksheet.press("e")
+  expect shown.contains("Moved 6 times and saved 13.3 t of fuel.")
+  expect shown.contains("Fuel 1,249.9 t")
+  expect worksheet.inner_times() == "09:45 23:45 07:00 18:00 06:15 15:15 08:45 16:45"
+  expect worksheet.press("e").contains("Nothing to save")
+  expect worksheet.press("u").contains("Fuel 1,263.2 t") and worksheet.state.plan == example()
+  expect worksheet.press("u").contains("nothing to undo")
+}
+
+test "e says why it can't start" {
+  expect screen(Voyage {}, "e").contains("nothing to economize until there are two ports")
+  expect unwrapped(screen(coastal(), "j360\re"))
+    .contains("Nothing moved, since there's a problem to mend first. Aby to Bow: impossible")
+}
+
+const set_rate_in_port = "\t\x1b[F24\r\x1b[Z"
+
+test "the example, with 24 tonnes a day alongside" {
+  var worksheet = desk(example())
+  shown = worksheet.press(set_rate_in_port)
+  expect shown.contains("Fuel 1,305.2 t") and shown.contains("+4.6 t.")
+  shown_at_apia = worksheet.press("jjjj")
+  expect shown_at_apia.contains("Alongside: 11.0 t.")
+  expect shown_at_apia.lines().any(line => line.starts_with("Out:") and line.ends_with("+5.5 t."))
+  expect worksheet.press("\t\t")
+    .contains("Fuel at sea: 1,263.2 t. Alongside: 42.0 t. In all: 1,305.2 t.")
+}
+
+// This leaves the cursor on Nouméa, on the itinerary.
+fn desk_with_terms() -> Desk {
+  var worksheet = desk(example())
+  _ = worksheet.press("{set_rate_in_port}{to_terms}")
+  _ = worksheet.press("jl8h\rl16-23\r" + "jh8h\rl16-20\r".repeat(2) + "jh7h\rl16-19\rhh7-10\r\t")
+  worksheet
+}
+
+test "e keeps to the ports' terms, and weighs the fuel alongside" {
+  var worksheet = desk_with_terms()
+  shown = worksheet.press("{each("", to_terms)}e")
+  expect shown.contains("Moved 6 times and saved 39.6 t") and shown.contains("Fuel 1,265.6 t")
+  expect worksheet.inner_times() == "10:00 20:30 07:00 16:00 08:00 16:00 09:30 16:30"
+
+  worksheet = desk_with_terms()
+  expect worksheet.press("\t\r\x15\r\x1b[Ze").contains("Fuel 1,230.8 t")
+  expect worksheet.inner_times() == "10:00 22:15 07:00 16:00 08:00 16:00 09:30 16:30"
+}
+
+test "e works around pinned times" {
+  var worksheet = desk_with_terms()
+  expect worksheet.press("kkllplpe").contains("Fuel 1,272.6 t")
+  expect worksheet.inner_times() == "10:00 20:30 07:00 16:00 08:00 17:00 10:00 17:00"
+}
+
+test "a short stay makes drafts and stops e, until f mends it" {
+  var worksheet = desk(example())
+  expect worksheet.press("{to_terms}jjjl10h\rl06:00-17:30, 20:00-23:00\r").contains("1 problem")
+  problem = "Suva: the stay is shorter than the port's least stay"
+  plan = copy worksheet.state.plan
+  for lines in [schedules.bridge(plan), schedules.passenger(plan)] {
+    expect lines[3..5] == ["DRAFT, NOT FOR ISSUE", "- {problem}"]
+  }
+
+  expect unwrapped(worksheet.press("e")).contains("mend first. {problem}.")
+  expect worksheet.state.plan == plan
+  shown = worksheet.press("f")
+  expect shown.contains("Moved the departure from Suva") and shown.contains("Fuel 1,290.4 t")
+  expect worksheet.inner_times() == "08:00 22:00 07:00 18:00 08:00 20:00 09:00 17:00"
+}
+
+test "f cuts a stay to the port's least, and not a minute further" {
+  var worksheet = desk(example())
+  _ = worksheet.press("jjjjjjlll2027-03-12 06:00\rpjj22:00\rp{to_terms}l")
+  expect worksheet.press("5h35\rf").contains("Moved the arrival at Nouméa.")
+  expect worksheet.state.plan.legs[3].arrival.local == local("2027-03-13 16:25")
+
+  _ = worksheet.press("u5h36\r")
+  plan = copy worksheet.state.plan
+  expect worksheet.press("f").contains("The pinned departure from Nouméa is 1m too soon")
+  expect worksheet.state.plan == plan
+}
+
 test "there's nothing to export without a leg" {
   expect screen(Voyage {}, "x").contains("nothing to export")
 }
 
 // Keys that don't type over a time, take away a pin or a port, or undo.
-const adjusting_keys = "hjkl+-<>[]f"
+const adjusting_keys = "hjkl+-<>[]fe"
 
 test "no adjusting keys move a pinned time" (pins: [Bool; 10], choices: List<u8>) {
   var plan = example()
@@ -290,8 +386,8 @@ test "typing in any other cell, or on the ship's page, leaves the pins as they w
 
 const any_keys: List<Text> = [
   "h", "j", "jj", "k", "l", "ll", "\x1b[F", "\t", "\x1b[Z", "?", "\r", "\x1b", "d", "u", "U", "p",
-  "f", "x", "+", "<", "]", "[", "nNew\r", "NNew\r", "n14 70\r", "0\r", "14\r", "-12\r", "99999.9\r",
-  "6-7\r", "999h\r", "0m\r", "50@0.1\r", "0001-01-01 00:00\r", "9998-12-31 23:59\r",
+  "f", "e", "x", "+", "<", "]", "[", "nNew\r", "NNew\r", "n14 70\r", "0\r", "14\r", "-12\r",
+  "99999.9\r", "6-7\r", "999h\r", "0m\r", "50@0.1\r", "0001-01-01 00:00\r", "9998-12-31 23:59\r",
 ]
 
 test "any keys on any screen can be drawn, and undone" (
@@ -363,12 +459,13 @@ test "whatever the sheet has to say can be read in full, at 80 columns" (
 ) {
   var worksheet = desk(wordy_voyage(name_size, from, to, days))
 
-  // These visit a leg and a port, have a move and a fit refused, and mistype each kind of cell.
+  // These visit a leg and a port, have a move, a fit and e refused, and mistype each kind of cell.
   mistyped = "\r?\r"
   for keys in [
     "j",
     "jll+",
     "f",
+    "e",
     mistyped,
     "\x1b",
     "h{mistyped}",
