@@ -298,6 +298,11 @@ pub fn App.fit_times(edit self) {
 }
 
 pub fn App.economize(edit self) {
+  claim adjust.only_moves_unpinned(old @plan, @plan)
+  claim @plan == old @plan
+    or (problems.is_sound(@plan) and passage.total_tenths(@plan) < passage.total_tenths(old @plan))
+  claim if economy.economized(old @plan) returns best { @plan == best }
+
   changed = economy.economized(@plan) catch refusal {
     return @refuse(match refusal {
       :no_leg => "There's nothing to economize until there are two ports"
