@@ -9,7 +9,7 @@ import ./adjust { only_moves_unpinned }
 import ./calendar { LocalTime, Reading, day }
 import ./passage
 import ./problems { is_sound }
-import ./ship { Ship, Tonnes }
+import ./ship { Tonnes }
 import ./voyage { Leg, PortTime, Slot, Voyage, is_permitted, permits }
 
 const quarter_hour = 15
@@ -204,7 +204,6 @@ fn finishes_from(plan: Voyage, slot: Slot, onward: Finishes) -> Finishes {
   var found = Finishes(), fuel_by_gap = Map<Int, Tonnes?>()
   readings = choices(plan, slot)
   for done, reading in readings {
-    invariant is_remembered(plan, slot, fuel_by_gap)
     invariant every other, finish in found {
       readings.has(other) and is_best(plan, slot, other, finish, onward)
     }

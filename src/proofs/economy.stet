@@ -1,7 +1,7 @@
 // Why economizing finds the best times. Nothing here is built.
 part of economy
 
-// The ticket's rules come to one on each time, and one on each gap between two neighbors.
+// The rules come to one on each time, and one on each gap between two neighbors.
 spec fn is_choice(plan: Voyage, slot: Int, reading: Int) -> Bool {
   if not (0 <= slot < 2 * plan.legs.size) { return false }
   i = slot / 2
@@ -55,22 +55,6 @@ spec fn fuel_from(plan: Voyage, other: Voyage, slot: Int) -> Int {
   fuel_over(plan, slot, gap_after(other, slot)) + fuel_from(plan, other, slot + 1)
 }
 
-proof fn sails_alike(vessel: Ship, before: Leg, after: Leg, minutes: Int) {
-  require adjust.is_retimed(before, after)
-
-  claim passage.can_be_sailed(vessel, after, minutes)
-    == passage.can_be_sailed(vessel, before, minutes)
-  claim passage.fuel_tenths(vessel, after, minutes) == passage.fuel_tenths(vessel, before, minutes)
-
-  prove every knots: Int {
-    passage.is_fast_enough(vessel, after, minutes, knots)
-      == passage.is_fast_enough(vessel, before, minutes, knots)
-  }
-
-  prove passage.steady_tenths(vessel, after, minutes)
-    == passage.steady_tenths(vessel, before, minutes)
-}
-
 // What the sheet says of a leg is what the search finds for its gap.
 proof fn leg_agrees(plan: Voyage, other: Voyage, i: Int) {
   require only_moves_unpinned(plan, other), 0 <= i < plan.legs.size
@@ -79,10 +63,6 @@ proof fn leg_agrees(plan: Voyage, other: Voyage, i: Int) {
   claim if passage.is_possible(other, i) {
     passage.fuel_on(other, i) == fuel_over(plan, 2 * i, gap_after(other, 2 * i))
   }
-
-  prove voyage.elapsed(other, i) == sailing_time(plan, i, gap_after(other, 2 * i))
-
-  sails_alike(plan.ship, plan.legs[i], other.legs[i], voyage.elapsed(other, i))
 }
 
 proof fn stay_agrees(plan: Voyage, other: Voyage, port: Int) {
@@ -94,8 +74,6 @@ proof fn stay_agrees(plan: Voyage, other: Voyage, port: Int) {
       and not voyage.stays_too_briefly(other, port))
   claim passage.fuel_in(other, port)
     == fuel_over(plan, 2 * port - 1, gap_after(other, 2 * port - 1))
-
-  prove problems.is_sound_at(plan, port)
 }
 
 proof fn allowed_at(plan: Voyage, other: Voyage, slot: Int) {
@@ -104,9 +82,8 @@ proof fn allowed_at(plan: Voyage, other: Voyage, slot: Int) {
   claim is_choice(plan, slot, reading_at(other, slot))
   claim slot == 2 * plan.legs.size - 1 or is_long_enough(plan, slot, gap_after(other, slot))
 
+  // A slot begins either a leg or a stay.
   i = slot / 2
-  prove problems.is_sound_at(other, i) and problems.is_sound_at(other, i + 1)
-  prove adjust.is_retimed(plan.legs[i], other.legs[i])
   leg_agrees(plan, other, i)
   if i + 1 < plan.legs.size { stay_agrees(plan, other, i + 1) }
 }
@@ -115,10 +92,6 @@ proof fn allowed_is_path(plan: Voyage, other: Voyage) {
   require is_sound(plan), is_allowed(plan, other)
 
   claim is_path(plan, other)
-
-  prove every slot in 0..2 * plan.legs.size { is_choice(plan, slot, reading_at(other, slot)) } by {
-    allowed_at(plan, other, slot)
-  }
 
   prove every slot in 0..2 * plan.legs.size - 1 {
     is_long_enough(plan, slot, gap_after(other, slot))
@@ -133,8 +106,6 @@ proof fn path_is_sound_at(plan: Voyage, other: Voyage, port: Int) {
 
   claim problems.is_sound_at(other, port)
   claim if 0 < port < plan.legs.size { keeps_stay(plan, other, port) }
-
-  prove problems.is_sound_at(plan, port)
 
   if port > 0 {
     prove is_choice(plan, 2 * port - 1, reading_at(other, 2 * port - 1))
@@ -155,10 +126,6 @@ proof fn path_is_allowed(plan: Voyage, other: Voyage) {
   prove every port in 0..other.ports.size { problems.is_sound_at(other, port) } by {
     path_is_sound_at(plan, other, port)
   }
-
-  prove every port in 1..plan.legs.size { keeps_stay(plan, other, port) } by {
-    path_is_sound_at(plan, other, port)
-  }
 }
 
 // The legs and the stays before this port's departure, and all that follow it, make up the total.
@@ -171,16 +138,12 @@ proof fn adds_up(plan: Voyage, other: Voyage, i: Int) {
       + range_list(0, i + 1).sum(port => passage.fuel_in(other, port))
       + fuel_from(plan, other, 2 * i)
 
-  prove problems.is_sound_at(other, i)
-
   leg_agrees(plan, other, i)
   prove fuel_from(plan, other, 2 * i)
     == passage.fuel_on(other, i) + fuel_from(plan, other, 2 * i + 1)
   if i + 1 < plan.legs.size {
     adds_up(plan, other, i + 1)
     stay_agrees(plan, other, i + 1)
-    prove fuel_from(plan, other, 2 * i + 1)
-      == passage.fuel_in(other, i + 1) + fuel_from(plan, other, 2 * i + 2)
   }
 }
 
@@ -259,11 +222,6 @@ proof fn goes_on(plan: Voyage, finishes: [Finishes], slot: Int, reading: Reading
   require are_best_from(plan, finishes, 0), 0 <= slot < finishes.size, finishes[slot].has(reading)
 
   claim slot == finishes.size - 1 or finishes[slot + 1].has(finishes[slot][reading].next)
-
-  if slot < finishes.size - 1 {
-    prove are_best(plan, slot, finishes[slot], finishes[slot + 1])
-    prove is_best(plan, slot, reading, finishes[slot].get(reading), finishes[slot + 1])
-  }
 }
 
 // What the forward pass finds for one time.
@@ -302,26 +260,10 @@ proof fn legs_follow(plan: Voyage, finishes: [Finishes], best: Voyage) {
 
   claim follows_all(finishes, best) and only_moves_unpinned(plan, best)
 
-  prove every slot in 0..finishes.size - 1 {
-    follows(finishes, slot, reading_at(best, slot), reading_at(best, slot + 1))
-  } by {
-    prove is_leg_found(plan, finishes, slot / 2, best.legs[slot / 2])
-    if slot % 2 == 1 {
-      k = (slot + 1) / 2
-      prove follows(
-        finishes,
-        2 * k - 1,
-        best.legs[k - 1].arrival.local.minutes,
-        best.legs[k].departure.local.minutes,
-      )
-    }
-  }
-
   // A pinned time's only choice is where it is.
   prove every i in 0..plan.legs.size { adjust.is_retimed(plan.legs[i], best.legs[i]) } by {
     costs_as_found(plan, finishes, best, 2 * i)
     costs_as_found(plan, finishes, best, 2 * i + 1)
-    prove is_leg_found(plan, finishes, i, best.legs[i])
   }
 }
 
@@ -339,10 +281,6 @@ proof fn costs_as_found(plan: Voyage, finishes: [Finishes], best: Voyage, slot: 
   if slot < finishes.size - 1 {
     costs_as_found(plan, finishes, best, slot + 1)
     takes_a_step(plan, finishes, best, slot)
-  } else {
-    takes_a_step(plan, finishes, best, slot - 1)
-    prove reading_at(best, slot) == reading_at(plan, slot)
-    prove minutes_moved_from(plan, best, slot + 1) == 0
   }
 }
 
@@ -356,14 +294,10 @@ proof fn takes_a_step(plan: Voyage, finishes: [Finishes], best: Voyage, slot: In
   claim finishes[slot].get(reading) is some(finish)
     and finish.next == reading_at(best, slot + 1)
     and leads_on(plan, slot, reading, finish, finishes[slot + 1])
-
-  prove follows(finishes, slot, reading, reading_at(best, slot + 1))
-  prove are_best(plan, slot, finishes[slot], finishes[slot + 1])
-  prove is_choice(plan, slot, reading)
-  prove is_best(plan, slot, reading, finishes[slot].get(reading), finishes[slot + 1])
 }
 
-// No times that keep the rules finish better than the search found, or as well and sooner.
+// No times that keep the rules finish better than the search found, or as well with an earlier next
+// time.
 proof fn none_is_better(plan: Voyage, finishes: [Finishes], other: Voyage, slot: Int) {
   require are_best_from(plan, finishes, 0), is_path(plan, other), 0 <= slot < finishes.size
   decreases finishes.size - slot
@@ -377,18 +311,10 @@ proof fn none_is_better(plan: Voyage, finishes: [Finishes], other: Voyage, slot:
       slot == finishes.size - 1 or finish.next <= reading_at(other, slot + 1),
     )
 
-  (reading, next) = (reading_at(other, slot), reading_at(other, slot + 1))
-  prove is_choice(plan, slot, reading)
+  reading = reading_at(other, slot)
   if slot < finishes.size - 1 {
     none_is_better(plan, finishes, other, slot + 1)
-    prove are_best(plan, slot, finishes[slot], finishes[slot + 1])
     prove is_best(plan, slot, reading, finishes[slot].get(reading), finishes[slot + 1])
-    prove is_long_enough(plan, slot, gap_after(other, slot))
-    prove finishes[slot + 1].get(next) is some(rest)
-      and is_unbeaten_by(plan, slot, reading, finishes[slot].get(reading), next, rest)
-  } else {
-    prove reading == reading_at(plan, slot)
-    prove minutes_moved_from(plan, other, slot + 1) == 0
   }
 }
 
@@ -408,15 +334,8 @@ proof fn wins_from(plan: Voyage, finishes: [Finishes], best: Voyage, other: Voya
 
   costs_as_found(plan, finishes, best, slot)
   none_is_better(plan, finishes, other, slot)
-  if slot < finishes.size - 1 {
-    prove follows(finishes, slot, reading_at(best, slot), reading_at(best, slot + 1))
-    if reading_at(best, slot + 1) == reading_at(other, slot + 1) {
-      wins_from(plan, finishes, best, other, slot + 1)
-    } else if reading_at(best, slot + 1) < reading_at(other, slot + 1) {
-      prove is_no_later(best, other, slot + 1)
-    }
-  } else {
-    prove is_no_later(best, other, slot + 1)
+  if slot < finishes.size - 1 and reading_at(best, slot + 1) == reading_at(other, slot + 1) {
+    wins_from(plan, finishes, best, other, slot + 1)
   }
 }
 
@@ -432,8 +351,6 @@ proof fn found_is_allowed(plan: Voyage, finishes: [Finishes], best: Voyage) {
 
   prove every slot in 0..2 * plan.legs.size - 1 {
     is_long_enough(plan, slot, gap_after(best, slot))
-  } by {
-    costs_as_found(plan, finishes, best, slot)
   }
 
   path_is_allowed(plan, best)
@@ -446,7 +363,6 @@ proof fn found_wins(plan: Voyage, finishes: [Finishes], best: Voyage, other: Voy
   claim is_as_good(plan, best, other)
 
   allowed_is_path(plan, other)
-  prove reading_at(best, 0) == reading_at(plan, 0) and reading_at(other, 0) == reading_at(plan, 0)
   wins_from(plan, finishes, best, other, 0)
   adds_up(plan, best, 0)
   adds_up(plan, other, 0)
