@@ -1,7 +1,7 @@
 # Cruise itinerary worksheet
 A table of port calls on the terminal. It turns local arrival and departure times into the speed and
 fuel that each leg needs and the nights when the ship's clocks change, and exports matching bridge
-and passenger schedules.
+and passenger schedules. It also finds the times that burn least fuel, on each port's terms.
 
     stet build
     cp -r example /tmp/pacific
@@ -21,7 +21,7 @@ and fill in the ship's table on the Ship page. The terminal should be at least 8
 
 Between each two ports is their leg, whose Knots are the speed needed on the open sea. A slow stretch
 is sailed at that speed too, unless its limit is lower. The lines below the sheet say what an extra
-hour in the selected port would cost on each side.
+hour in the selected port would cost on each side, and what its stay burns.
 
 | Key | What it does |
 |-|-|
@@ -32,9 +32,10 @@ hour in the selected port would cost on each side.
 | `>` `<` | Move it by 15 minutes, along with the port's other time |
 | `]` `[` | Move it by a day, along with the later times as far as the next pin |
 | `p` | Pin or unpin it. A pinned time has a `*`, and changes only when you type over it |
-| `f` | Fit: move unpinned times until every leg is possible and every arrival is in a window |
+| `f` | Fit: move unpinned times until every leg is possible and every port's terms are met |
+| `e` | Economize: move unpinned times to those that burn least fuel |
 | `u` `U` | Undo and redo |
-| Tab, Shift-Tab | Turn to the Itinerary, Ship, Bridge or Passengers page |
+| Tab, Shift-Tab | Turn to the Itinerary, Ship, Bridge, Passengers or Terms page |
 | `x` `?` `q` | Export, list the keys, and quit |
 
 | Cell | What to type |
@@ -42,20 +43,49 @@ hour in the selected port would cost on each side.
 | UTC | The port's offset on the day of the call: `-10`, `+5:30` |
 | Arrive, Depart | Local time: `17:30`, `1730`, `2027-03-01` or `2027-03-01 17:30` |
 | Windows | When the port takes arrivals: `06:00-09:00, 22:00-01:00` |
+| Least stay | On the Terms page, from `0m` to `999h`: `8h`, `7h30`, `45m` |
+| Departure windows | On the Terms page, when a ship may leave: `16:00-23:00` |
 | Miles | Nautical miles from berth to berth, including the slow stretches: `735.5` |
 | Slow out, Slow in | Miles at a speed limit, in the order they're sailed: `38@12, 2@6` |
 | A row of the ship's table | Knots and tonnes a day: `18 119.5`. The fastest row is the top speed |
+| In port | Below the ship's table, tonnes a day alongside, from `0` to `9999.9` |
 
-## Two limits
-**Fuel is counted from berth to berth.** What's burned alongside is left out, so on a slow leg an
-extra hour in port can show as a saving.
+To remove a least stay, windows or the rate in port, clear the cell: Enter, Ctrl-U, Enter.
 
-**A call has one offset.** If summer time starts or ends during a stay, one of the port's legs would
-be an hour out. So enter the port twice, first with the offset on arrival and then with the one on
-departure, and give the leg between them 0 miles. Have that leg leave and arrive at the moment when
-the clocks change, such as 02:00 and 03:00, so that its sailing time is 0, and pin both times. Leave
-the second entry's windows empty, and type in again any distance that adding it cleared. The
-schedules list that leg's departure and arrival, with the clock change between them.
+## Port terms
+The Terms page, one Shift-Tab from the itinerary, lists every port's arrival windows, least stay and
+departure windows. `f` and `e` work there too. A shorter stay, or a time outside its windows, is
+accepted and flagged as a problem, so an export is a draft. It's red on the itinerary, and the term
+that it breaks has a `!`. A least stay does nothing at the first or last port, nor do departure
+windows at the last.
+
+## Fuel alongside
+With a rate in port, each stay burns it for its length, to the nearest tenth of a tonne. The total
+and the cost of an extra hour include that, and the bridge schedule heads with fuel at sea, alongside
+and in all. Nothing is counted before the first departure or after the last arrival. With no rate,
+time in port is free, so on a slow leg an extra hour there can show as a saving.
+
+## Economizing
+On a voyage with no problems, `e` picks the times with the lowest total, of all that keep these
+rules:
+
+- The first departure, the last arrival and every pinned time stay put.
+- Each other time stays put, or goes to a quarter hour of the same local date.
+- The voyage has no problems.
+- A port with no least stay keeps a stay at least as long as it has now.
+
+Among equal totals, it takes the times that move the fewest minutes, and then the earlier. It says
+how many times moved and what that saved, and one `u` takes it all back. At a port with no windows
+any hour will do, so give it some to keep its times out of the night.
+
+## A call has one offset
+If summer time starts or ends during a stay, one of the port's legs would be an hour out. So enter
+the port twice, first with the offset on arrival and then with the one on departure, and give the
+leg between them 0 miles. Have that leg leave and arrive at the moment when the clocks change, such
+as 02:00 and 03:00, so that its sailing time is 0, and pin both times. Give the arrival windows to
+the first entry and the departure windows to the second, share any least stay between them, and type
+in again any distance that adding the second cleared. The schedules list that leg's departure and
+arrival, with the clock change between them.
 
 ## If voyage.json changes, or can't be saved
 A sheet never saves or exports over a voyage that something else has put in voyage.json. With no
@@ -87,22 +117,29 @@ These hold for every voyage. They say nothing of a run that panics, which is onl
   speed, which is then within its limit. How the bridge's line words that is only tested.
 - **Fuel.** A possible leg's figure is the sum of what the table gives for each stretch that's held
   and for the rest as one run, each to the nearest kilogram, rounded to a tenth of a tonne. It's never
-  negative. There's a total exactly when every leg is possible, and it's the sum of the legs'
-  figures.
-- **Problems.** An arrival is flagged exactly when the port has windows and it's in none of them, and
-  a stay exactly when it ends before it begins. A voyage has no problems exactly when nothing is
-  flagged and every leg is possible. Their wording, and the DRAFT heading, are only tested.
-- **Pins.** Moving times and fitting them leave every pinned time as it was, and change nothing but
+  negative. A stay's is the rate in port for its length, to the nearest tenth with halves going up, or
+  none if it ends before it begins. There's a total exactly when every leg is possible, and it's the
+  sum of the legs' figures and the stays'. The cost of an extra hour is only tested.
+- **Problems.** An arrival or a departure is flagged exactly when the port has windows for it and it's
+  in none of them, and a stay exactly when it ends before it begins or is shorter than the port's
+  least. A voyage has no problems exactly when nothing is flagged and every leg is possible. Their
+  wording, and the DRAFT heading, are only tested.
+- **Pins.** Moving, fitting and economizing leave every pinned time as it was, and change nothing but
   times. Only five keys can change a pin: Enter, `d`, `p`, `u` and `U`. What's typed changes no time
   or offset but the one that it's typed over. When a port is added or deleted, the others keep their
   times and pins, apart from the leg that goes with an end port. `p` changes just one pin, and undo
   and redo bring back a whole voyage. That a key does its job, on the cell under the cursor, is only
   tested.
-- **A fit** that succeeds leaves no problem, cuts no stay to less than an hour, and doesn't cut a
-  shorter one at all. It succeeds whenever any times would do that and keep the pins, unless a time
-  that it picks is off the calendar. Taking the times in order, each goes to the nearest minute that
-  leaves a way to fit the rest, or to the earlier of two. A departure aims to keep the length of its
-  stay. A voyage with no problems is left alone. Which pin or leg it blames for a failure is only
+- **A fit** that succeeds leaves no problem, and so meets every port's terms. At a port with no
+  least stay, it cuts no stay to less than an hour, and doesn't cut a shorter one at all. It
+  succeeds whenever any times would do that and keep the pins, unless a time that it picks is off
+  the calendar. Taking the times in order, each goes to the nearest minute that leaves a way to fit
+  the rest, or to the earlier of two. A departure aims to keep the length of its stay. A voyage with
+  no problems is left alone. Which pin or leg it blames for a failure is only tested.
+- **Economizing** is refused exactly when the voyage has a problem or no leg. Otherwise its times keep
+  the four rules above, and no times that keep them have a lower total. Of those with the same total,
+  none moves fewer minutes, or as few and is earlier at the first time that differs. It either lowers
+  the total or changes nothing. What it says that it moved and saved, and how long it takes, are only
   tested.
 - **Clock changes** on a leg are in order, and lead from one port's offset to the next's. Each is made
   at sea at 02:00, unless the leg has no 02:00, and then there's one change on arrival. How the hours
