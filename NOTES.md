@@ -1,7 +1,7 @@
 # Notes
 
 ## Open questions about the spec
-- May a departure window cut a stay when no pin needs it? A fit takes the nearest minute that the terms allow, so a 17:00 departure with windows that close at 16:30 goes to 16:30, and not to the next day. The stay is still no shorter than the port's least, or than the hour's rule allows.
+- May a departure window cut a stay when no pin needs it? A fit takes the nearest minute that the terms allow, so a 17:00 departure with windows that close at 16:30 goes to 16:30, and not to the next day. The stay still isn't cut below the port's least stay, or below an hour if it has none.
 
 ## Rules that must always hold
 1. Sailing time is the exact number of minutes that pass between leaving one port and reaching the next, whatever their clocks say, and across the date line too.

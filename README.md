@@ -61,9 +61,9 @@ windows at the last.
 
 ## Fuel alongside
 With a rate in port, each stay burns it for its length, to the nearest tenth of a tonne. The total
-and the cost of an extra hour include that, and the bridge schedule heads with fuel at sea, alongside
-and in all. Nothing is counted before the first departure or after the last arrival. With no rate,
-time in port is free, so on a slow leg an extra hour there can show as a saving.
+and the cost of an extra hour include that, and the bridge schedule heads with fuel at sea,
+alongside and in all. Nothing is counted before the first departure or after the last arrival. With
+no rate, time in port is free, so on a slow leg an extra hour there can show as a saving.
 
 ## Economizing
 On a voyage with no problems, `e` picks the times with the lowest total, of all that keep these
@@ -116,31 +116,31 @@ These hold for every voyage. They say nothing of a run that panics, which is onl
 - **Limits.** Each stretch is either held to a limit that's below the leg's speed, or given the leg's
   speed, which is then within its limit. How the bridge's line words that is only tested.
 - **Fuel.** A possible leg's figure is the sum of what the table gives for each stretch that's held
-  and for the rest as one run, each to the nearest kilogram, rounded to a tenth of a tonne. It's never
-  negative. A stay's is the rate in port for its length, to the nearest tenth with halves going up, or
-  none if it ends before it begins. There's a total exactly when every leg is possible, and it's the
-  sum of the legs' figures and the stays'. The cost of an extra hour is only tested.
-- **Problems.** An arrival or a departure is flagged exactly when the port has windows for it and it's
-  in none of them, and a stay exactly when it ends before it begins or is shorter than the port's
-  least. A voyage has no problems exactly when nothing is flagged and every leg is possible. Their
-  wording, and the DRAFT heading, are only tested.
-- **Pins.** Moving, fitting and economizing leave every pinned time as it was, and change nothing but
-  times. Only five keys can change a pin: Enter, `d`, `p`, `u` and `U`. What's typed changes no time
-  or offset but the one that it's typed over. When a port is added or deleted, the others keep their
-  times and pins, apart from the leg that goes with an end port. `p` changes just one pin, and undo
-  and redo bring back a whole voyage. That a key does its job, on the cell under the cursor, is only
-  tested.
+  and for the rest as one run, each to the nearest kilogram, rounded to a tenth of a tonne. It's
+  never negative. A stay's is the rate in port for its length, to the nearest tenth with halves
+  going up, or none if it ends before it begins. There's a total exactly when every leg is possible,
+  and it's the sum of the legs' figures and the stays'. The cost of an extra hour is only tested.
+- **Problems.** An arrival or a departure is flagged exactly when the port has windows for it and
+  it's in none of them, and a stay exactly when it ends before it begins or is shorter than the
+  port's least. A voyage has no problems exactly when nothing is flagged and every leg is possible.
+  Their wording, and the DRAFT heading, are only tested.
+- **Pins.** Moving, fitting and economizing leave every pinned time as it was, and change nothing
+  but times. Only five keys can change a pin: Enter, `d`, `p`, `u` and `U`. What's typed changes no
+  time or offset but the one that it's typed over. When a port is added or deleted, the others keep
+  their times and pins, apart from the leg that goes with an end port. `p` changes just one pin, and
+  undo and redo bring back a whole voyage. That a key does its job, on the cell under the cursor, is
+  only tested.
 - **A fit** that succeeds leaves no problem, and so meets every port's terms. At a port with no
   least stay, it cuts no stay to less than an hour, and doesn't cut a shorter one at all. It
   succeeds whenever any times would do that and keep the pins, unless a time that it picks is off
   the calendar. Taking the times in order, each goes to the nearest minute that leaves a way to fit
   the rest, or to the earlier of two. A departure aims to keep the length of its stay. A voyage with
   no problems is left alone. Which pin or leg it blames for a failure is only tested.
-- **Economizing** is refused exactly when the voyage has a problem or no leg. Otherwise its times keep
-  the four rules above, and no times that keep them have a lower total. Of those with the same total,
-  none moves fewer minutes, or as few and is earlier at the first time that differs. It either lowers
-  the total or changes nothing. What it says that it moved and saved, and how long it takes, are only
-  tested.
+- **Economizing** is refused exactly when the voyage has a problem or no leg. Otherwise its times
+  keep the four rules above, and no times that keep them have a lower total. Of those with the same
+  total, none moves fewer minutes, or as few and is earlier at the first time that differs. It
+  either lowers the total or changes nothing. What it says that it moved and saved, and how long it
+  takes, are only tested.
 - **Clock changes** on a leg are in order, and lead from one port's offset to the next's. Each is made
   at sea at 02:00, unless the leg has no 02:00, and then there's one change on arrival. How the hours
   are shared among the nights, and which night has the date line, are only tested.
