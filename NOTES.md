@@ -1,7 +1,7 @@
 # Notes
 
 ## Open questions about the spec
-- May a departure window cut a stay when no pin needs it? A fit takes the nearest minute that the terms allow, so a 17:00 departure with windows that close at 16:30 goes to 16:30, and not to the next day. The stay still isn't cut below the port's least stay, or below an hour if it has none.
+- What should a leg do when all of its nights at sea are quiet, as Pago Pago to Apia's is with 2027-03-07? The ticket keeps clock changes off quiet nights, but rule 4 has them at night and at sea. I kept rule 4: the leg keeps the nights that it would have with no quiet nights, and the sheet says so. The other way is to change the clocks on arrival, which would need an exception to rule 4.
 
 ## Rules that must always hold
 1. Sailing time is the exact number of minutes that pass between leaving one port and reaching the next, whatever their clocks say, and across the date line too.
@@ -16,6 +16,7 @@
 10. Economizing never raises the total, leaves a problem or moves a pin.
 11. No times that economizing's rules allow have a lower total than those that it picks.
 12. A fit that succeeds meets every port's terms.
+13. Quiet nights change no port time, speed or fuel figure, and none of the times that a fit or economizing picks.
 
 ## Other rules
 - On a possible leg, the stretches are taken from the lowest limit up. If the miles that aren't yet held, over the time that's left for them, need more than a stretch's limit, it's held to that limit and its time is rounded up to a whole minute. The other stretches are sailed with the open sea at one speed, which Knots shows, even if the leg has no open sea.
@@ -28,6 +29,9 @@
 - On a leg with no sea night, clocks change on arrival, and the sheet says "In port". That isn't counted as a problem.
 - Clocks move an hour a night, with an odd part of an hour last. With too few nights each takes more, and on a long leg they're spaced out.
 - Offsets more than 12 hours apart mean that the leg crosses the date line. The day is skipped or repeated on the night that takes the clocks past 12 hours from UTC, or else with the leg's last change.
+- The voyage has one list of quiet nights, kept in order with no date twice. A night goes by the date of its evening on the ship's calendar, even if the ship sails after midnight. The dates stay put when times move or ports come and go, and one that's in port, outside the voyage or skipped at the date line does nothing.
+- A leg that would change its clocks or its date on a quiet night uses its earliest nights that aren't quiet instead, with no spacing out. The hours are shared among them, and the date line placed, as on any other leg with that many nights.
+- A leg whose clocks can't keep off the quiet nights keeps its usual nights. That isn't counted as a problem, so it doesn't make a draft or stop economizing. A change on arrival is on no night, so quiet nights don't touch it.
 - A call has one offset, even if summer time starts or ends during the stay.
 - Windows are times of day that hold on every date. Arrival windows limit only the arrival, and departure windows only the departure.
 - A least stay runs from 0m to 999h. Minutes after an `h` take two digits, and minutes alone may pass an hour, as in `90m`. A bare number is refused.
@@ -35,6 +39,7 @@
 - Changing a port's offset keeps its local times, pinned or not.
 - A typed time moves no other. A missed window, a stay that's shorter than the port's least, or a departure before its arrival, is accepted and flagged. The last of those isn't flagged as a short stay too. With no least stay, a stay of no minutes is allowed.
 - A fit goes from the first time to the last, and moves each to the nearest minute that works, or the earlier of two, which may leave a leg at top speed. A delayed call aims to keep the length of its stay, which is cut only if a pin needs that or the nearest minute in a departure window is earlier.
+- A departure window may cut a stay even when no pin needs it, so a fit takes a 17:00 departure with windows that close at 16:30 to 16:30, and not to the next day. A least stay is how the planner prevents that.
 - At a port with no least stay, a fit cuts a stay to no less than an hour, doesn't cut a shorter one, and aims a departure that's before its arrival an hour after it. A least stay replaces that hour, even if it's less, and a shorter stay is lengthened to at least that.
 - A fit that can't mend everything moves nothing, and says what's in the way.
 - Economizing keeps the first departure, the last arrival and the pins. Each other time stays put or goes to a quarter hour of the same local date, the voyage has no problems, and a port with no least stay keeps a stay at least as long as it has. Of those times it takes the lowest total as the sheet shows it, then the fewest minutes moved, then the earlier at the first time that differs.
