@@ -8,6 +8,7 @@ pub type Refusal = pinned(Slot) | off_calendar
 pub spec fn only_moves_unpinned(before: Voyage, after: Voyage) -> Bool {
   after.ship == before.ship
     and after.ports == before.ports
+    and after.quiet_nights == before.quiet_nights
     and after.legs.size == before.legs.size
     and every i in 0..before.legs.size { is_retimed(before.legs[i], after.legs[i]) }
 }

@@ -9,6 +9,7 @@ pub const day = 1440
 
 // The years 0001 to 9998, so that a port's time has a four-digit year on every other clock too.
 pub type Reading = Int where -719_162 * day <= it < 2_932_532 * day
+pub type DayNumber = Int where -719_162 <= it < 2_932_532
 pub type MinuteOfDay = Int where 0 <= it < day
 
 // The world's clocks run from UTC-12 to UTC+14.
@@ -16,6 +17,9 @@ pub type OffsetMinutes = Int where -12 * hour <= it <= 14 * hour
 
 // A date and time on a port's clock.
 pub data LocalTime { minutes: Reading }
+
+// A date, as days since 1970-01-01.
+pub data Date { days: DayNumber }
 
 // How far a port's clock is ahead of UTC.
 pub data Offset { minutes: OffsetMinutes }
@@ -43,6 +47,16 @@ pub fn LocalTime.amended(self, text: Str) -> LocalTime? {
   if read_time_of_day(text) is some(minute) { return LocalTime.of(start_of_day(@minutes) + minute) }
   if read_date(text) is some(midnight) { return LocalTime.of(midnight + minute_of_day(@minutes)) }
   LocalTime.read(text)
+}
+
+pub Date is Shown {
+  fn text(self) -> Text { "{date_of(@days * day)}" }
+}
+
+pub Date is FromText {
+  misfit = "must be a date, such as 2027-12-24"
+
+  fn read(text: Str) -> Date? { Date { days: try DayNumber.of((try read_date(text)) / day) } }
 }
 
 pub Offset is Shown {

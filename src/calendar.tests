@@ -31,6 +31,8 @@ test "times and offsets read back as they're written" (moment: LocalTime, offset
   expect LocalTime.read("{moment}") == moment and Offset.read("{offset}") == offset
 }
 
+test "a date reads back as it's written" (date: Date) { expect Date.read("{date}") == date }
+
 test "a reading in UTC agrees with the library's" (moment: LocalTime, offset: Offset) {
   expected = time.parse("{moment}:00{offset}".replace(" ", "T")) else panic("that's RFC 3339")
   expect moment.to_utc(offset) * 60 == expected.seconds()

@@ -1,8 +1,8 @@
 // The values that the planner can enter, and how each is written and read.
 import unicode
-import ./calendar { Offset }
+import ./calendar { Date, Offset }
 import ./ship { Headway, Miles, Knots, Name, Rate, Tenths, TonnesPerDay }
-import ./voyage { LeastStay, Stretch, Voyage, Window }
+import ./voyage { LeastStay, QuietNights, Stretch, Voyage, Window }
 
 // Each holds the position of its port, its leg or its row of the ship's table.
 pub type Cell =
@@ -19,6 +19,7 @@ pub type Cell =
   | ship_name
   | rate(Size)
   | rate_in_port
+  | quiet_nights
 
 // The first port has no arrival, and the last has no departure.
 pub fn of_port(plan: Voyage, port: Size) -> List<Cell?> {
@@ -49,6 +50,7 @@ pub fn Cell.text(self, plan: Voyage) -> Text {
     :ship_name => plan.ship.name
     :rate(row) => rate_text(plan.ship.rates[row])
     :rate_in_port => plan.ship.rate_in_port.map(rate => number_text(rate)) else ""
+    :quiet_nights => plan.quiet_nights.map(date => "{date}").join(", ")
   }
 }
 
@@ -66,6 +68,7 @@ pub table Cell.title(self) -> Str {
   :ship_name            => "Ship"
   :rate(_)              => "Consumption"
   :rate_in_port         => "Rate in port"
+  :quiet_nights         => "Quiet nights"
 }
 
 pub const rate_hint = "Knots and tonnes a day, as in 18 119.5. Each speed is listed once"
@@ -82,6 +85,7 @@ pub table Cell.hint(self) -> Str {
   :ship_name                           => "The ship's name"
   :rate(_)                             => rate_hint
   :rate_in_port                        => "Tonnes a day alongside, to a tenth, up to 9999.9. Leave it empty for none"
+  :quiet_nights                        => "The evenings' dates, as in 2027-12-24, 2027-12-31. Leave it empty for none"
 }
 
 // An offset says which instant a port's times are, so only typing over it changes it.
@@ -140,6 +144,7 @@ pub fn Cell.entered(self, take plan: Voyage, typed: Str) -> Voyage? {
     } else {
       try TonnesPerDay.of(try Tenths.read(text))
     }
+    :quiet_nights => changed.quiet_nights = try read_quiet_nights(text)
   }
 
   changed
@@ -160,6 +165,13 @@ pub fn read_rate(text: Str) -> Rate? {
 fn read_miles(text: Str) -> Miles? { Miles.of(try Tenths.read(text)) }
 
 fn read_windows(text: Str) -> List<Window>? { read_list(text, item => Window.read(item)) }
+
+fn read_quiet_nights(text: Str) -> QuietNights? {
+  var dates = try read_list(text, item => Date.read(item))
+  dates.sort_by(date => date.days)
+  dates.dedup()
+  dates
+}
 
 fn read_stretch(text: Str) -> Stretch? {
   (miles, knots) = text.cut('@')

@@ -49,3 +49,15 @@ test "the rate in port runs from 0 to 9999.9, and clearing it removes it" {
   expect Cell.rate_in_port.text(plan) == rate and Cell.rate_in_port.entered(plan, "") == coastal()
   expect after_typing(:rate_in_port, each("-1", "10000", "1.25", "24t")) is none
 }
+
+test "quiet nights are put in order, with no date twice, and clearing them removes them" {
+  typed = "9998-12-31, 2027-03-03,2027-03-01 , 2027-03-03, 0001-01-01"
+  plan = Cell.quiet_nights.entered(coastal(), typed) else panic("those are dates")
+  expect Cell.quiet_nights.text(plan) == "0001-01-01, 2027-03-01, 2027-03-03, 9998-12-31"
+  expect Cell.quiet_nights.entered(plan, " ") == coastal()
+}
+
+test "a quiet night has to be a date on the calendar" {
+  typed = each("2027-02-30", "gala", "2027-03-05 22:00", "0000-12-31", "9999-01-01", ",")
+  expect after_typing(:quiet_nights, each(typed, "2027-03-03, {typed}")) is none
+}

@@ -48,6 +48,8 @@ test "a file that isn't a voyage is refused, and left alone" {
     `{"ports":[{"name":"A","offset":"0"},{"name":"B","offset":"0"}]}`,
     `{"ship":{"rates":[{"knots":9,"tonnes_per_day":1},{"knots":9,"tonnes_per_day":2}]}}`,
     `{"ports":[{"name":"A","offset":"0","least_stay":"1000h"}]}`,
+    `{"quiet_nights":["2027-02-30"]}`,
+    `{"quiet_nights":["2027-03-02","2027-03-01"]}`,
     `{"from_a_later_version":1}`,
   )
 

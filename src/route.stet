@@ -13,6 +13,7 @@ const usual_arrival = 8 * hour
 pub spec fn differs_by_port(shorter: Voyage, longer: Voyage, position: Int) -> Bool {
   0 <= position < longer.ports.size
     and shorter.ship == longer.ship
+    and shorter.quiet_nights == longer.quiet_nights
     and shorter.ports == longer.ports.without(position)
     and every i, leg in shorter.legs {
       leg.departure == longer.legs[if i < position { i } else { i + 1 }].departure
@@ -58,7 +59,7 @@ pub fn with_port(plan: Voyage, position: Size, name: Name, now: Int) -> Voyage? 
     legs.insert(0, try overnight_before(legs[0].departure.local.minutes))
   }
 
-  Voyage { ship: plan.ship, ports, legs }
+  Voyage { ..plan, ports, legs }
 }
 
 pub fn without_port(plan: Voyage, position: Size) -> Voyage {
@@ -87,7 +88,7 @@ pub fn without_port(plan: Voyage, position: Size) -> Voyage {
     _ = legs.remove(max(position - 1, 0))
   }
 
-  Voyage { ship: plan.ship, ports, legs }
+  Voyage { ..plan, ports, legs }
 }
 
 fn unpinned(reading: Int) -> PortTime? { PortTime { local: try LocalTime.of(reading) } }

@@ -1,4 +1,4 @@
-import ./samples { coastal, crossing, example, local }
+import ./samples { coastal, crossing, example, local, with_quiet }
 
 fn added(plan: Voyage, position: Size) -> Voyage {
   with_port(plan, position, "New", local("2027-01-07 12:00").minutes) else panic("it's in range")
@@ -30,6 +30,12 @@ test "removing a new port loses only the distance of the leg that it split" {
   var expected = example()
   if 0 < position < 6 { expected.legs[position - 1].miles = none }
   expect without_port(added(example(), position), position) == expected
+}
+
+test "the quiet nights stay as ports come and go" {
+  (plan, position) = (with_quiet(example(), ["2027-03-03"]), each(0..6))
+  expect added(plan, position).quiet_nights == plan.quiet_nights
+  expect without_port(plan, position).quiet_nights == plan.quiet_nights
 }
 
 test "every port can be removed" {

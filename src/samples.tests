@@ -1,6 +1,6 @@
 // Voyages for the tests of several modules.
 import json
-import ./calendar { LocalTime, Offset }
+import ./calendar { Date, LocalTime, Offset }
 import ./ship { Headway, Miles, Rate, Ship }
 import ./voyage { LeastStay, Leg, Port, PortTime, Stretch, Voyage, Window }
 
@@ -9,6 +9,11 @@ pub fn local(text: Str) -> LocalTime { LocalTime.read(text) else panic("that's a
 pub fn window(text: Str) -> Window { Window.read(text) else panic("that's a window") }
 
 pub fn least(text: Str) -> LeastStay { LeastStay.read(text) else panic("that's a least stay") }
+
+// The dates have to be in order.
+pub fn with_quiet(plan: Voyage, dates: [Str]) -> Voyage {
+  Voyage { ..plan, quiet_nights: dates.map(text => Date.read(text) else panic("that's a date")) }
+}
 
 pub fn port_at(name: Str, offset: Str) -> Port {
   Port { name, offset: Offset.read(offset) else panic("that's an offset") }

@@ -1,11 +1,19 @@
 // What the planner enters: the ship, the ports, and the legs between them.
 import json { Json }
-import ./calendar { LocalTime, MinuteOfDay, Offset, hour }
+import ./calendar { Date, LocalTime, MinuteOfDay, Offset, hour }
 import ./ship { Headway, Miles, Name, Ship }
 
 // Leg i runs from port i to port i + 1.
-pub data Voyage is Json { ship: Ship = Ship {}, ports: List<Port> = [], legs: List<Leg> = [] }
-  where legs.size == max(ports.size - 1, 0), "must have one leg between each two ports"
+pub data Voyage is Json {
+  ship: Ship = Ship {},
+  ports: List<Port> = [],
+  legs: List<Leg> = [],
+  quiet_nights: QuietNights = [],
+} where legs.size == max(ports.size - 1, 0), "must have one leg between each two ports"
+
+// The nights to keep clock changes off, each by the date of its evening on the ship's calendar.
+pub type QuietNights = List<Date>
+  where every i in 1..it.size { it[i - 1].days < it[i].days }, "must list each date once, in order"
 
 // `windows` are for arrivals.
 pub data Port {
@@ -193,6 +201,7 @@ pub fn Voyage.time(self, slot: Slot) -> PortTime {
 pub spec fn differs_by_pin(before: Voyage, after: Voyage, slot: Int) -> Bool {
   after.ship == before.ship
     and after.ports == before.ports
+    and after.quiet_nights == before.quiet_nights
     and after.legs.size == before.legs.size
     and every i, leg in before.legs {
       after.legs[i] == Leg {
