@@ -1,6 +1,6 @@
 // When the ship's clocks change, on the way from one port's time to the next.
 import ./calendar { OffsetMinutes, day, hour }
-import ./voyage { Voyage }
+import ./voyage { QuietNights, Voyage }
 
 // Clocks are changed when they show 02:00.
 const change_time = 2 * hour
@@ -12,6 +12,11 @@ pub data Change { utc: Int, from: Int, to: Int }
 
 // A night goes by the date of the evening before it. This is a reading on that date.
 pub fn Change.evening(self) -> Int { @utc + @from - half_day }
+
+fn Change.is_on_quiet_night(self, quiet: QuietNights) -> Bool {
+  days = @evening().floor_div(day)
+  quiet.get(quiet.partition_point(date => date.days < days))?.days == days
+}
 
 // A leg's two ends, in UTC, and the offsets there.
 data Crossing { departure: Int, arrival: Int, from: OffsetMinutes, to: OffsetMinutes }
@@ -72,12 +77,27 @@ pub fn on_leg(plan: Voyage, leg: Size) -> List<Change> {
   claim are_on_sea_nights(result, plan.departure_utc(leg), plan.arrival_utc(leg))
     or is_for_want_of_a_night(result, plan.departure_utc(leg), plan.arrival_utc(leg), from)
 
-  place(Crossing {
+  crossing = Crossing {
     departure: plan.departure_utc(leg),
     arrival: plan.arrival_utc(leg),
     from: plan.ports[leg].offset.minutes,
     to: plan.ports[leg + 1].offset.minutes,
-  })
+  }
+
+  place_around(crossing, plan.quiet_nights)
+}
+
+// Keeps the usual nights, unless one is quiet and there are others to be had.
+fn place_around(crossing: Crossing, quiet: QuietNights) -> List<Change> {
+  usual = place(crossing)
+  if not usual.any(change => change.is_on_quiet_night(quiet)) { return usual }
+
+  for nights in reverse 1..=max(crossing.hours(), 1) {
+    if crossing.on_earliest(nights, quiet) is some(changes) { return changes }
+  }
+
+  // The clocks have to change at night and at sea, even if that's on a quiet night.
+  usual
 }
 
 // Moves the clocks an hour a night, or as little more as the leg's nights allow.
@@ -104,12 +124,32 @@ fn Crossing.hours(self) -> Int { hand_minutes(@from, @to).abs().ceil_div(hour) }
 // The last ones may fall after the arrival.
 fn Crossing.spread_over(self, nights: Int) -> List<Change> {
   spacing = max((@arrival - @departure) / day / nights, 1)
-  first_night = calendar.next_time_of_day(@departure + @from, change_time) + (spacing - 1) / 2 * day
-  List.filled_by(nights, done => {
-    // The nights are counted on the first port's calendar, so only the hands bring one nearer.
-    utc = first_night + done * spacing * day - @from - @hands_after(done, nights)
-    Change { utc, from: @offset_after(done, nights), to: @offset_after(done + 1, nights) }
-  })
+  first = @first_night() + (spacing - 1) / 2 * day
+  List.filled_by(nights, done => @change_on(first + done * spacing * day, done, nights))
+}
+
+// Shares the change among this many of the earliest nights that aren't quiet. Returns none if the
+// leg has too few.
+fn Crossing.on_earliest(self, nights: Int, quiet: QuietNights) -> List<Change>? {
+  var changes = List<Change>(), night = @first_night()
+  while changes.size < nights {
+    change = @change_on(night, changes.size, nights)
+    if change.utc >= @arrival { return none }
+    if not change.is_on_quiet_night(quiet) { changes.push(change) }
+    night += day
+  }
+
+  changes
+}
+
+// When the first port's clock next shows 02:00, as a reading of that clock.
+fn Crossing.first_night(self) -> Int { calendar.next_time_of_day(@departure + @from, change_time) }
+
+// The next change, once some of the nights are done, if it's made on this night.
+fn Crossing.change_on(self, night: Int, done: Int, nights: Int) -> Change {
+  // The nights are counted on the first port's calendar, so only the hands bring one nearer.
+  utc = night - @from - @hands_after(done, nights)
+  Change { utc, from: @offset_after(done, nights), to: @offset_after(done + 1, nights) }
 }
 
 // How far the hands have moved once some of the nights are done. An odd part of an hour comes last.

@@ -1,4 +1,5 @@
-import ./samples { crossing }
+import ./calendar { Date }
+import ./samples { crossing, with_quiet }
 
 // Each change, as the ship's clock shows it before and after. The times are in March 2027.
 fn changes(from: Str, departure: Str, to: Str, arrival: Str) -> List<Text> {
@@ -84,4 +85,118 @@ test "the changes are in order, and no larger than they need be" (
   if minutes >= (hand_minutes(from, to).abs() / hour + 2) * day {
     expect moves.all(move => move.abs() <= hour)
   }
+}
+
+// The evening of each change, and what it does. The times and the quiet nights are in March 2027.
+fn nights(from: Str, departure: Str, to: Str, arrival: Str, quiet: [Str]) -> Text {
+  plan = crossing(from, "2027-03-{departure}", to, "2027-03-{arrival}")
+  dates = quiet.map(date => "2027-03-{date}")
+  on_leg(with_quiet(plan, dates.map(date => date[..])), 0)
+    .map(change => "{march(change.evening())[..2]} {summary(change.from, change.to)}")
+    .join("; ")
+}
+
+test "a leg keeps its spacing unless one of its own nights is quiet" {
+  expect nights("0", "01 17:00", "-2", "08 17:00", ["01", "03", "04", "08"]) == "02 -1h; 05 -1h"
+  expect nights("0", "01 17:00", "-2", "08 17:00", ["05"]) == "01 -1h; 02 -1h"
+  expect nights("0", "01 17:00", "-2", "08 17:00", ["02"]) == "01 -1h; 03 -1h"
+}
+
+test "around quiet nights, the odd half hour is last, and too few nights each take more" {
+  expect nights("0", "01 17:00", "+2:30", "05 08:00", ["01"]) == "02 +1h; 03 +1h; 04 +30m"
+  expect nights("0", "01 17:00", "+2:30", "05 08:00", ["01", "03"]) == "02 +2h; 04 +30m"
+  expect nights("0", "01 17:00", "+2:30", "05 08:00", ["01", "02", "03"]) == "04 +2h30"
+}
+
+test "a night goes by its evening, even if the ship sails after midnight" {
+  expect nights("0", "02 01:00", "+1", "03 08:00", ["02"]) == "01 +1h"
+  expect nights("0", "02 01:00", "+1", "03 08:00", ["01"]) == "02 +1h"
+}
+
+test "the last night counts after a quiet one, however early the ship arrives after it" {
+  expect nights("0", "01 17:00", "+2", "04 03:01", ["02"]) == "01 +1h; 03 +1h"
+  expect nights("0", "01 17:00", "+2", "04 03:00", ["02"]) == "01 +2h"
+}
+
+test "a skipped day keeps off a quiet night, and a quiet date that's skipped does nothing" {
+  expect nights("-10", "01 17:00", "+14", "04 08:00", ["01"]) == "02 skip a day"
+  expect nights("-12", "01 17:00", "+10", "06 08:00", ["02"])
+    == nights("-12", "01 17:00", "+10", "06 08:00", [])
+  expect nights("-12", "01 17:00", "+10", "06 08:00", ["01", "03"]) == "02 -1h, skip a day; 04 -1h"
+}
+
+test "a repeated day keeps off a quiet night, and its date has two nights to use" {
+  expect nights("+12", "01 17:00", "-10", "03 08:00", ["01"]) == "02 +1h, repeat a day; 02 +1h"
+  expect nights("+12", "01 17:00", "-9", "04 08:00", ["02"])
+    == "01 +1h, repeat a day; 01 +1h; 03 +1h"
+}
+
+test "if every night at sea is quiet, the clocks still change at night and at sea" {
+  expect nights("0", "01 17:00", "+3", "03 08:00", ["01", "02"]) == "01 +2h; 02 +1h"
+  expect nights("-11", "07 22:00", "+13", "09 07:00", ["07"]) == "07 skip a day"
+
+  // The second night comes before the arrival only if the first has put the clocks forward.
+  expect nights("0", "01 17:00", "+2", "03 03:30", ["01"]) == "01 +1h; 02 +1h"
+}
+
+test "a change on arrival stays there, whatever nights are quiet" {
+  plan = crossing("0", "2027-03-01 08:00", "+1", "2027-03-01 23:00")
+  expect on_leg(with_quiet(plan, ["2027-02-28", "2027-03-01"]), 0) == on_leg(plan, 0)
+}
+
+// A slow model of the ticket's words, which watches the ship's clock minute by minute.
+fn by_watching(leg: Crossing, quiet: [Date]) -> List<Change> {
+  usual = place(leg)
+  if usual.all(change => not is_listed(change.utc + change.from, quiet)) { return usual }
+
+  for count in reverse 1..=12 {
+    // These are the steps of a leg that has just this many nights, or fewer if fewer will do.
+    short = Crossing {
+      ..leg,
+      departure: 3 * hour - leg.from,
+      arrival: count * day + 14 * hour - leg.from,
+    }
+
+    steps = place(short)
+    var made = List<Change>(), offset: Int = leg.from, resting_until = leg.departure
+    for utc in leg.departure + 1..leg.arrival {
+      reading = utc + offset
+      if reading.floor_mod(day) != 2 * hour or utc < resting_until { continue }
+      if is_listed(reading, quiet) { continue }
+
+      made.push(Change { ..steps[made.size], utc })
+      if made.size == steps.size { return made }
+
+      // Clocks that have gone back show 02:00 again on the same night.
+      (offset, resting_until) = (steps[made.size].from, utc + 12 * hour)
+    }
+  }
+
+  usual
+}
+
+// Whether the day before this reading is one of the dates.
+fn is_listed(reading: Int, quiet: [Date]) -> Bool {
+  quiet.any(date => date.days == reading.floor_div(day) - 1)
+}
+
+type Fortnight = Int where 0 <= it < 14 * day
+
+test "the changes around quiet nights are those that watching the clock gives" (
+  departure: calendar.MinuteOfDay,
+  minutes: Fortnight,
+  from: OffsetMinutes,
+  to: OffsetMinutes,
+  are_quiet: [Bool; 18],
+) {
+  // The leg leaves just before 1970, so that its dates have both signs.
+  leg = Crossing {
+    departure: departure - 3 * day,
+    arrival: departure - 3 * day + minutes,
+    from,
+    to,
+  }
+
+  quiet = List.filled_by(18, at => Date { days: at - 5 }).filter(date => are_quiet[date.days + 5])
+  expect place_around(leg, quiet) == by_watching(leg, quiet)
 }
