@@ -106,6 +106,7 @@ fn App.cells_in_row(self) -> List<Cell?> {
 
 // The cell under the cursor, unless the cursor is on a blank.
 pub fn App.cell(self) -> Cell? {
+  if @page is :passengers { return :quiet_nights }
   if @page is :ship {
     if @ship_row == 0 { return :ship_name }
     return if @ship_row <= @plan.ship.rates.size { :rate(@ship_row - 1) } else { :rate_in_port }

@@ -19,6 +19,7 @@ const keys: List<(Text, Text)> = [
   ("q", "quit. The voyage is saved as you go"),
   ("Ship page", "the fuel table, and the rate burned in port"),
   ("Terms page", "each port's least stay and departure windows"),
+  ("Passengers", "Enter lists quiet nights, to keep clock changes off"),
 ]
 
 // Returns true when it's dismissed.

@@ -101,6 +101,25 @@ test "a port's terms and the rate in port are there when the sheet is reopened" 
   expect folder.open("trip").1 == expected
 }
 
+test "the quiet nights are there, in order, when the sheet is reopened or rescued" {
+  run_as_written()
+  Fs.files["trip/voyage.json"] = copy samples.example_file
+  (is_saved, file) = each((true, "trip/voyage.json"), (false, "trip/unsaved-1.json"))
+  Stdin.after(2s, "\t\t\t2027-03-03, 2027-03-01, 2027-03-02, 2027-03-03\rq")
+  (exit_code, _) = tasks.all(
+    () => main(),
+    () => {
+      _ = tasks.sleep(1s)
+      if not is_saved { Fs.files["trip/voyage.json"] = copy `{}`.bytes }
+    },
+  )
+
+  expect exit_code == (if is_saved { 0 } else { 1 })
+  Fs.files["reopened/voyage.json"] = copy Fs.files[file]
+  expect folder.open("reopened").1
+    == samples.with_quiet(samples.example(), ["2027-03-01", "2027-03-02", "2027-03-03"])
+}
+
 test "work that can't be saved is flagged, and printed at the end" {
   run_as_written()
   Fs.free_bytes = 0

@@ -9,6 +9,7 @@ import ./grid { alarm, muted }
 import ./help
 import ./passage
 import ./problems
+import ./quiet_sheet
 import ./schedules
 import ./sheet
 import ./ship
@@ -50,8 +51,8 @@ pub fn show(edit state: App) {
   match state.page {
     :itinerary => itinerary_page(state)
     :ship => ship_page(state)
-    :bridge => schedule_page("bridge", schedules.bridge(state.plan))
-    :passengers => schedule_page("passengers", schedules.passenger(state.plan))
+    :bridge => schedule_page(state, "bridge", [], schedules.bridge(state.plan))
+    :passengers => passengers_page(state)
     :terms => terms_page(state)
   }
 
@@ -61,7 +62,8 @@ pub fn show(edit state: App) {
   match state.page {
     :itinerary => itinerary_keys(edit state)
     :ship => ship_keys(edit state)
-    :bridge | :passengers => {}
+    :bridge => {}
+    :passengers => entry_keys(edit state, purpose: "quiet nights")
     :terms => terms_keys(edit state)
   }
 
@@ -141,8 +143,21 @@ fn ship_page(state: App) {
   )
 }
 
-fn schedule_page(name: Str, lines: [Text]) {
-  ui.scroll_list(name, lines.size, line => ui.text(lines[line]))
+fn passengers_page(state: App) {
+  above = quiet_sheet.lines(state.plan) + [("", Style {})]
+  schedule_page(state, "passengers", above, schedules.passenger(state.plan))
+}
+
+// What's above the schedule scrolls with it, so that it can be of any length.
+fn schedule_page(state: App, name: Str, above: [(Text, Style)], lines: [Text]) {
+  ui.scroll_list(name, above.size + lines.size, takes_focus: state.entry is none, item: at => {
+    if above.get(at) is some((text, style)) {
+      ui.text(text, style)
+    } else {
+      ui.text(lines[at - above.size])
+    }
+  })
+
   if ui.is_pressed(:char('k')) { ui.scroll_by(name, -1) }
   if ui.is_pressed(:char('j')) { ui.scroll_by(name, 1) }
 }
@@ -175,7 +190,7 @@ fn is_either_pressed(key: Key, letter: Char) -> Bool {
   ui.is_pressed(key) or ui.is_pressed(:char(letter))
 }
 
-// The keys that all of the editable pages have.
+// The keys that all of the pages with rows of cells have.
 fn grid_keys(edit state: App) {
   claim state.plan == old state.plan
 
@@ -185,8 +200,13 @@ fn grid_keys(edit state: App) {
   if ui.is_pressed(:page_down) { state.move_down(page_rows) }
   if ui.is_pressed(:home) { state.move_down(-Size.largest()) }
   if ui.is_pressed(:end) { state.move_down(Size.largest()) }
+  entry_keys(edit state, purpose: "edit")
+}
 
-  if ui.is_pressed(:enter, help: "edit") { state.begin_entry() }
+fn entry_keys(edit state: App, purpose: Str) {
+  claim state.plan == old state.plan
+
+  if ui.is_pressed(:enter, help: purpose) { state.begin_entry() }
   openers = if state.cell() is some(:offset(_)) { "+-0123456789" } else { "0123456789" }
   for first in openers.chars {
     if ui.is_pressed(:char(first)) { state.begin_entry(first) }

@@ -3,6 +3,7 @@ import extra/tui { Frame }
 import ./calendar { Offset }
 import ./samples { coastal, crossing, example, least, limited, local, window }
 import ./voyage { Voyage }
+import ./cells
 
 type Desk { state: App, session: ui.Session }
 
@@ -194,7 +195,7 @@ test "the schedules have pages of their own, which scroll" {
   expect worksheet.press("\t\t").contains("Bridge schedule: Southern Petrel")
   expect worksheet.press("\x1b[F").contains("Arrive Sydney")
   expect worksheet.press("\t").contains("Passenger schedule: Southern Petrel")
-  expect not worksheet.press("j").contains("Passenger schedule")
+  expect not worksheet.press("jjj").contains("Passenger schedule")
   expect worksheet.press("\t").contains("Least stay")
   expect worksheet.press("\t").contains("Honolulu -10:00")
 }
@@ -329,6 +330,129 @@ test "f cuts a stay to the port's least, and not a minute further" {
   expect worksheet.state.plan == plan
 }
 
+// Types over the quiet nights, and goes back to the itinerary.
+fn Desk.set_quiet(edit self, dates: Str) -> Text { @press("\t\t\t\r\x15{dates}\r\t\t") }
+
+// The line below the sheet that gives this leg's nights.
+fn Desk.nights(edit self, leg: Size) -> Text {
+  shown = unwrapped(@press("\x1b[Hj" + "jj".repeat(leg)))
+  ((shown.cut_text("Clocks change on the night of ").1 else "").cut('.')).0
+}
+
+test "a quiet night moves its leg's change and no other, and one u brings it back" {
+  var worksheet = desk(example())
+  expect worksheet.press("\t\t\t").contains("Quiet nights: none ┃\n┃\nPassenger schedule")
+  shown = worksheet.press("2027-03-03\r")
+  expect shown.contains("Quiet nights: 2027-03-03 ┃") and shown.contains("Quiet nights set.")
+  expect shown.contains("Tue 02 Mar 2027 02:00 Clocks go back 1h on the night of Mon 01 Mar")
+  expect shown.contains("Fuel 1,263.2 t")
+  expect worksheet.press("\x1b[Z")
+    .contains("Tue 02 Mar 2027 02:00 -10:00 Tue 02 Mar 12:00 Clocks: -1h")
+
+  _ = worksheet.press("\x1b[Z\x1b[Z")
+  expect worksheet.nights(0) == "Mon 01 Mar (-1h)"
+  for leg in 1..5 {
+    expect details.of_leg(worksheet.state.plan, leg) == details.of_leg(example(), leg)
+  }
+
+  _ = worksheet.press("u")
+  expect worksheet.nights(0) == "Wed 03 Mar (-1h)" and worksheet.state.plan == example()
+}
+
+test "a change takes the first night that isn't quiet, and only if its own is" {
+  var worksheet = desk(example())
+  _ = worksheet.set_quiet("2027-03-03, 2027-03-01, 2027-03-02, 2027-03-03")
+  expect worksheet.nights(0) == "Thu 04 Mar (-1h)"
+  _ = worksheet.set_quiet("2027-03-02, 2027-03-04, 2028-01-01")
+  expect worksheet.nights(0) == "Wed 03 Mar (-1h)"
+}
+
+test "e picks the same times with a quiet night, and the change keeps off it" {
+  var worksheet = desk(example())
+  expect worksheet.nights(2) == "Tue 09 Mar (-1h)"
+  _ = worksheet.set_quiet("2027-03-09")
+  expect worksheet.nights(2) == "Wed 10 Mar (-1h)"
+  expect schedules.passenger(worksheet.state.plan)
+    .has("Thu 11 Mar 2027 02:00  Clocks go back 1h on the night of Wed 10 Mar")
+
+  shown = worksheet.press("e")
+  expect shown.contains("Moved 6 times") and shown.contains("Fuel 1,249.9 t")
+  expect worksheet.inner_times() == "09:45 23:45 07:00 18:00 06:15 15:15 08:45 16:45"
+  expect worksheet.nights(2) == "Wed 10 Mar (-1h)"
+}
+
+fn ocean_desk(from: Str, departure: Str, to: Str, arrival: Str, miles: ship.Miles) -> Desk {
+  desk(Voyage { ..crossing(from, departure, to, arrival, miles), ship: example().ship })
+}
+
+test "New York to Southampton, over Christmas" {
+  var worksheet = ocean_desk("-5", "2027-12-20 17:00", "0", "2027-12-27 07:00", 3100)
+  for (quiet, nights) in [
+    (
+      "",
+      "Mon 20 Dec (+1h), Tue 21 Dec (+1h), Wed 22 Dec (+1h), Thu 23 Dec (+1h), Fri 24 Dec (+1h)",
+    ),
+    (
+      "2027-12-24",
+      "Mon 20 Dec (+1h), Tue 21 Dec (+1h), Wed 22 Dec (+1h), Thu 23 Dec (+1h), Sat 25 Dec (+1h)",
+    ),
+    (
+      "2027-12-22, 2027-12-24, 2027-12-25",
+      "Mon 20 Dec (+2h), Tue 21 Dec (+1h), Thu 23 Dec (+1h), Sun 26 Dec (+1h)",
+    ),
+  ] {
+    expect worksheet.set_quiet(quiet).contains("Fuel 1,020.9 t")
+    expect worksheet.nights(0) == nights
+  }
+}
+
+test "Honolulu to Yokohama skips its day with the third change, whichever night that is" {
+  var worksheet = ocean_desk("-10", "2027-03-01 17:00", "+9", "2027-03-11 08:00", 3400)
+  start = "Mon 01 Mar (-1h), Tue 02 Mar (-1h)"
+  expect worksheet.nights(0)
+    == "{start}, Wed 03 Mar (-1h, skip a day), Fri 05 Mar (-1h), Sat 06 Mar (-1h)"
+  _ = worksheet.set_quiet("2027-03-03, 2027-03-06")
+  expect worksheet.nights(0)
+    == "{start}, Thu 04 Mar (-1h, skip a day), Sun 07 Mar (-1h), Mon 08 Mar (-1h)"
+  expect schedules.passenger(worksheet.state.plan)
+    .has("Fri 05 Mar 2027 02:00  Date line: we skip a day, to Sat 06 Mar 01:00")
+}
+
+test "text that isn't dates leaves the quiet nights as they were, and clearing removes them" {
+  var worksheet = desk(example())
+  typed = each("2027-02-30", "gala", "2027-03-05 22:00")
+  shown = worksheet.press("\t\t\t2027-03-03\r\r\x15{typed}\r")
+  expect shown.contains("Quiet nights: {typed}\nTry again.")
+  expect unwrapped(shown).contains(cells.Cell.quiet_nights.hint())
+  expect worksheet.press("\x1b").contains("Quiet nights: 2027-03-03 ┃")
+  expect worksheet.press("\r\x15\r").contains("back 1h on the night of Wed 03 Mar")
+  expect worksheet.state.plan == example()
+}
+
+test "the quiet dates stay put when the times move, and the changes are placed afresh" {
+  var worksheet = desk(example())
+  _ = worksheet.set_quiet("2027-03-01, 2027-03-03")
+  expect worksheet.nights(0) == "Tue 02 Mar (-1h)"
+  _ = worksheet.press("klll2027-02-26\r")
+  expect worksheet.nights(0) == "Fri 26 Feb (-1h)"
+}
+
+test "a long list of quiet nights can all be read, and the keys go to it while it's typed" {
+  dates = List.filled_by(200, at => "{calendar.Date { days: 21_000 + at }}")
+  var worksheet = desk(example())
+  var shown = worksheet.press("\t\t\t{dates[1..].join(",")}\r\r\x1b[H{dates[0]},jk\x7f\x7f\r")
+  expect shown.contains("Quiet nights: {dates[..5].join(", ")}, ┃\n{dates[5]}, ")
+  for _ in 0..2 { shown += worksheet.press("\x1b[6~") }
+  expect dates.all(date => shown.contains(date))
+  expect worksheet.press("\x1b[F").contains("Arrive Sydney")
+}
+
+test "the help and the Passengers page say where the quiet nights are entered" {
+  expect screen(example(), "?")
+    .contains("Passengers Enter lists quiet nights, to keep clock changes off")
+  expect screen(each(example(), Voyage {}), "\t\t\t").contains("quiet nights")
+}
+
 test "there's nothing to export without a leg" {
   expect screen(Voyage {}, "x").contains("nothing to export")
 }
@@ -385,9 +509,44 @@ test "typing in any other cell, or on the ship's page, leaves the pins as they w
 }
 
 const any_keys: List<Text> = [
-  "h", "j", "jj", "k", "l", "ll", "\x1b[F", "\t", "\x1b[Z", "?", "\r", "\x1b", "d", "u", "U", "p",
-  "f", "e", "x", "+", "<", "]", "[", "nNew\r", "NNew\r", "n14 70\r", "0\r", "14\r", "-12\r",
-  "99999.9\r", "6-7\r", "999h\r", "0m\r", "50@0.1\r", "0001-01-01 00:00\r", "9998-12-31 23:59\r",
+  "h",
+  "j",
+  "jj",
+  "k",
+  "l",
+  "ll",
+  "\x1b[F",
+  "\t",
+  "\x1b[Z",
+  "?",
+  "\r",
+  "\x1b",
+  "d",
+  "u",
+  "U",
+  "p",
+  "f",
+  "e",
+  "x",
+  "+",
+  "<",
+  "]",
+  "[",
+  "nNew\r",
+  "NNew\r",
+  "n14 70\r",
+  "0\r",
+  "14\r",
+  "-12\r",
+  "99999.9\r",
+  "6-7\r",
+  "999h\r",
+  "0m\r",
+  "50@0.1\r",
+  "0001-01-01 00:00\r",
+  "9998-12-31 23:59\r",
+  "\t\t\t",
+  "2027-03-07, 2027-03-03\r",
 ]
 
 test "any keys on any screen can be drawn, and undone" (
