@@ -37,6 +37,13 @@ pub fn changes_on_arrival(plan: Voyage, leg: Size) -> Bool {
   on_leg(plan, leg).any(change => change.utc == plan.arrival_utc(leg))
 }
 
+// Whether this leg has to change its clocks on a quiet night, for want of another at sea.
+pub fn changes_on_quiet_night(plan: Voyage, leg: Size) -> Bool {
+  on_leg(plan, leg).any(change => {
+    change.utc < plan.arrival_utc(leg) and change.is_on_quiet_night(plan.quiet_nights)
+  })
+}
+
 // Each change starts where the last one ended, and together they lead from one offset to the other.
 pub spec fn leads_between(changes: [Change], from: Int, to: Int) -> Bool {
   if changes.is_empty() { return from == to }

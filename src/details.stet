@@ -95,7 +95,13 @@ pub fn of_leg(plan: Voyage, leg: Size) -> List<Line> {
 
   if course_text(plan, leg) is some(text) { lines.push(Line { text }) }
   if clocks_text(plan, leg) is some(text) { lines.push(Line { text }) }
+  if quiet_night_text(plan, leg) is some(text) { lines.push(Line { text }) }
   lines
+}
+
+pub fn quiet_night_text(plan: Voyage, leg: Size) -> Text? {
+  if not clocks.changes_on_quiet_night(plan, leg) { return none }
+  "{plan.leg_name(leg)} has too few nights at sea to keep off the quiet ones."
 }
 
 fn course_text(plan: Voyage, leg: Size) -> Text? {

@@ -1,4 +1,4 @@
-import ./samples { coastal, crossing, example, local }
+import ./samples { coastal, crossing, example, local, with_quiet }
 
 fn texts(lines: [Line]) -> List<Text> { lines.map(line => line.text) }
 
@@ -33,6 +33,11 @@ test "a leg shows its slow water and names the evening before each clock change"
 test "a day crossing says that it has no night" {
   expect texts(of_leg(crossing("0", "2027-03-01 08:00", "+1", "2027-03-01 18:00"), 0))
     .has("There's no night at sea, so clocks change on arrival: +1h.")
+}
+
+test "a change on arrival isn't said to be on a quiet night" {
+  plan = crossing("0", "2027-03-01 08:00", "+1", "2027-03-01 23:00")
+  expect of_leg(with_quiet(plan, ["2027-03-01"]), 0) == of_leg(plan, 0)
 }
 
 test "an extra hour costs the change in the stay's figure too, except at the ends" {

@@ -1,5 +1,7 @@
-// Lists the quiet nights, above the passenger schedule.
+// Lists the quiet nights, and the legs that can't keep off them, above the passenger schedule.
 import extra/tui { Style }
+import ./details
+import ./grid { caution }
 import ./voyage { Voyage }
 
 const title = "Quiet nights: "
@@ -14,5 +16,10 @@ pub fn lines(plan: Voyage) -> List<(Text, Style)> {
   rows =
     plan.quiet_nights.chunks(dates_per_line).map(dates => dates.map(date => "{date}").join(", "))
   list = if rows.is_empty() { "none" } else { rows.join(",\n" + " ".repeat(title.size)) }
-  "{title}{list}".lines().map(line => (Text(line), selected))
+  var shown = "{title}{list}".lines().map(line => (Text(line), selected))
+  for leg in 0..plan.legs.size {
+    if details.quiet_night_text(plan, leg) is some(text) { shown.push((text, caution)) }
+  }
+
+  shown
 }

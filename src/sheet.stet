@@ -102,7 +102,7 @@ fn leg_row(plan: Voyage, leg: Size) -> List<Box> {
     if clocks.changes_on_arrival(plan, leg) {
       box(" In port: {change}", caution)
     } else {
-      box(" {change}", leg_style)
+      box(" {change}", if clocks.changes_on_quiet_night(plan, leg) { caution } else { leg_style })
     },
   ]
 }

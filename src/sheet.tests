@@ -1,4 +1,4 @@
-import ./samples { coastal, least, local, window }
+import ./samples { coastal, example, least, local, window, with_quiet }
 
 test "with no least stay, a stay is in red only if it ends before it begins" {
   var plan = coastal()
@@ -13,4 +13,9 @@ test "a stay or a departure that breaks the port's terms is in red" {
   plan.ports[1].least_stay = least(stay)
   plan.ports[2].departure_windows = [window(hours)]
   expect port_row(plan, 1)[5].style == style and port_row(plan, 2)[3].style == style
+}
+
+test "a leg's clocks are in yellow only if they have to change on a quiet night" {
+  plan = with_quiet(example(), ["2027-03-03", "2027-03-07"])
+  expect leg_row(plan, 0).last()?.style == leg_style and leg_row(plan, 1).last()?.style == caution
 }

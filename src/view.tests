@@ -437,6 +437,16 @@ test "the quiet dates stay put when the times move, and the changes are placed a
   expect worksheet.nights(0) == "Fri 26 Feb (-1h)"
 }
 
+test "a leg with only quiet nights says so, and that isn't a problem" {
+  var worksheet = desk(example())
+  warning = "Pago Pago to Apia has too few nights at sea to keep off the quiet ones."
+  shown = worksheet.press("\t\t\t2027-03-03, 2027-03-07\r")
+  expect shown.contains(warning) and shown.count("too few") == 1
+  expect not shown.contains("problem") and not shown.contains("DRAFT")
+  expect worksheet.press("\t\tjjj").contains("night of Sun 07 Mar (skip a day).\n{warning}")
+  expect worksheet.press("e").contains("Moved 6 times and saved 13.3 t of fuel.")
+}
+
 test "a long list of quiet nights can all be read, and the keys go to it while it's typed" {
   dates = List.filled_by(200, at => "{calendar.Date { days: 21_000 + at }}")
   var worksheet = desk(example())
