@@ -111,6 +111,15 @@ pub spec fn retimes_only(cell: Cell, before: Voyage, after: Voyage) -> Bool {
 pub fn Cell.entered(self, take plan: Voyage, typed: Str) -> Voyage? {
   claim if result is some(after) { retimes_only(self, old plan, after) }
 
+  // Typing the quiet nights changes nothing else, and typing anything else leaves them alone.
+  claim if result is some(after) {
+    if self is :quiet_nights {
+      voyage.differs_by_quiet_nights(old plan, after)
+    } else {
+      after.quiet_nights == (old plan).quiet_nights
+    }
+  }
+
   var changed = plan
   text = unicode.trim(typed)
   match self {

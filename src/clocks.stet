@@ -1,5 +1,5 @@
 // When the ship's clocks change, on the way from one port's time to the next.
-import ./calendar { OffsetMinutes, day, hour }
+import ./calendar { Date, OffsetMinutes, day, hour }
 import ./voyage { QuietNights, Voyage }
 
 // Clocks are changed when they show 02:00.
@@ -13,7 +13,14 @@ pub data Change { utc: Int, from: Int, to: Int }
 // A night goes by the date of the evening before it. This is a reading on that date.
 pub fn Change.evening(self) -> Int { @utc + @from - half_day }
 
+// A change at this reading of the ship's clock is in the small hours after one of these dates.
+spec fn is_quiet(quiet: [Date], reading: Int) -> Bool {
+  quiet.any(date => date.days == (reading - 720).floor_div(1440))
+}
+
 fn Change.is_on_quiet_night(self, quiet: QuietNights) -> Bool {
+  claim result == is_quiet(quiet, @utc + @from)
+
   days = @evening().floor_div(day)
   quiet.get(quiet.partition_point(date => date.days < days))?.days == days
 }
@@ -77,12 +84,36 @@ pub spec fn is_for_want_of_a_night(
     and every utc in departure + 1..arrival { (utc + offset).floor_mod(1440) != 120 }
 }
 
+spec fn keeps_off(changes: [Change], quiet: [Date]) -> Bool {
+  changes.all(change => not is_quiet(quiet, change.utc + change.from))
+}
+
+// Between these two instants, clocks that keep this offset show 02:00 only on quiet nights.
+spec fn are_all_quiet(quiet: [Date], start: Int, end: Int, offset: Int) -> Bool {
+  every utc in start + 1..end {
+    if (utc + offset).floor_mod(1440) == 120 { is_quiet(quiet, utc + offset) }
+  }
+}
+
+// No night that isn't quiet goes by unused before the last change. Clocks that have gone back may
+// show 02:00 again within 12 hours, which is the same night.
+spec fn are_earliest(changes: [Change], quiet: [Date], departure: Int) -> Bool {
+  every i, change in changes {
+    start = if i == 0 { departure } else { changes[i - 1].utc + 720 }
+    are_all_quiet(quiet, start, change.utc, change.from)
+  }
+}
+
 pub fn on_leg(plan: Voyage, leg: Size) -> List<Change> {
   spec from = plan.ports[leg].offset.minutes
   spec to = plan.ports[leg + 1].offset.minutes
   claim leads_between(result, from, to) and are_in_order(result)
   claim are_on_sea_nights(result, plan.departure_utc(leg), plan.arrival_utc(leg))
     or is_for_want_of_a_night(result, plan.departure_utc(leg), plan.arrival_utc(leg), from)
+
+  // Nobody's quiet night is disturbed, unless the ship would reach no other before it arrives.
+  claim keeps_off(result, plan.quiet_nights)
+    or are_all_quiet(plan.quiet_nights, plan.departure_utc(leg), plan.arrival_utc(leg), from)
 
   crossing = Crossing {
     departure: plan.departure_utc(leg),
@@ -96,6 +127,16 @@ pub fn on_leg(plan: Voyage, leg: Size) -> List<Change> {
 
 // Keeps the usual nights, unless one is quiet and there are others to be had.
 fn place_around(crossing: Crossing, quiet: QuietNights) -> List<Change> {
+  claim leads_between(result, crossing.from, crossing.to) and are_in_order(result)
+  claim are_on_sea_nights(result, crossing.departure, crossing.arrival)
+    or is_for_want_of_a_night(result, crossing.departure, crossing.arrival, crossing.from)
+  claim if keeps_off(place(crossing), quiet)
+      or are_all_quiet(quiet, crossing.departure, crossing.arrival, crossing.from) {
+    result == place(crossing)
+  } else {
+    keeps_off(result, quiet) and are_earliest(result, quiet, crossing.departure)
+  }
+
   usual = place(crossing)
   if not usual.any(change => change.is_on_quiet_night(quiet)) { return usual }
 
@@ -138,8 +179,33 @@ fn Crossing.spread_over(self, nights: Int) -> List<Change> {
 // Shares the change among this many of the earliest nights that aren't quiet. Returns none if the
 // leg has too few.
 fn Crossing.on_earliest(self, nights: Int, quiet: QuietNights) -> List<Change>? {
+  proved require @from != @to and 1 <= nights <= max(@hours(), 1)
+
+  claim if result is some(found) {
+    leads_between(found, @from, @to)
+      and are_in_order(found)
+      and are_on_sea_nights(found, @departure, @arrival)
+      and keeps_off(found, quiet)
+      and are_earliest(found, quiet, @departure)
+  }
+
+  claim if nights == 1 {
+    (result is none) == are_all_quiet(quiet, @departure, @arrival, @from)
+  }
+
   var changes = List<Change>(), night = @first_night()
   while changes.size < nights {
+    spec done = changes.size
+    spec next = night - @from - @hands_after(done, nights)
+    spec start = if done == 0 { @departure } else { changes[done - 1].utc + 720 }
+
+    invariant changes.size <= nights and night.floor_mod(1440) == 120
+    invariant leads_between(changes, @from, @offset_after(done, nights))
+    invariant are_in_order(changes) and are_on_sea_nights(changes, @departure, @arrival)
+    invariant keeps_off(changes, quiet) and are_earliest(changes, quiet, @departure)
+    invariant done == nights
+      or (start < next and are_all_quiet(quiet, start, next, @offset_after(done, nights)))
+
     change = @change_on(night, changes.size, nights)
     if change.utc >= @arrival { return none }
     if not change.is_on_quiet_night(quiet) { changes.push(change) }

@@ -166,6 +166,19 @@ pub fn economized(plan: Voyage) -> Voyage {
   best
 }
 
+// Quiet nights change none of the times that economizing picks.
+pub proof fn ignores_quiet_nights(plan: Voyage, other: Voyage) {
+  require voyage.differs_by_quiet_nights(plan, other)
+
+  claim if economized(plan) returns best and economized(other) returns other_best {
+    other_best.legs == best.legs
+  }
+
+  if economized(plan) returns best and economized(other) returns other_best {
+    bests_agree(plan, other, best, other_best)
+  }
+}
+
 fn next_reading(finishes: Finishes, reading: Reading) -> Reading {
   proved require finishes.has(reading)
 

@@ -190,6 +190,25 @@ pub fn fitted(plan: Voyage) -> Voyage {
   fit
 }
 
+// Quiet nights change none of the times that a fit picks.
+pub proof fn ignores_quiet_nights(plan: Voyage, other: Voyage) {
+  require voyage.differs_by_quiet_nights(plan, other)
+
+  claim if fitted(plan) returns fit and fitted(other) returns other_fit {
+    other_fit.legs == fit.legs
+  }
+
+  // Nor do they stop it, since it succeeds whenever any times would do.
+  claim if fitted(plan) returns fit {
+    is_solution(other, Voyage { ..fit, quiet_nights: other.quiet_nights })
+  }
+
+  if fitted(plan) returns fit {
+    solves_both(plan, other, fit)
+    if fitted(other) returns other_fit { fits_agree(plan, other, fit, other_fit) }
+  }
+}
+
 // Returns a reading of the port's clock for each slot, or none if no pin follows it.
 fn latest_times(plan: Voyage) -> List<Int?> {
   claim succeeds == plan.legs.all(leg => passage.is_complete(plan.ship, leg))

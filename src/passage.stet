@@ -377,6 +377,15 @@ pub fn total_fuel(plan: Voyage) -> Tonnes? {
   (try fuel_at_sea(plan)) + fuel_alongside(plan)
 }
 
+// Quiet nights change no speed and no fuel figure.
+pub proof fn ignores_quiet_nights(plan: Voyage, other: Voyage) {
+  require voyage.differs_by_quiet_nights(plan, other)
+
+  claim every leg in 0..plan.legs.size { of_leg(other, leg) == of_leg(plan, leg) }
+  claim fuel_at_sea(other) == fuel_at_sea(plan) and fuel_alongside(other) == fuel_alongside(plan)
+  claim total_fuel(other) == total_fuel(plan)
+}
+
 // This rounds up, so a speed that's just over the top speed doesn't look equal to it.
 fn speed(miles: Miles, minutes: Int) -> Tenths {
   Tenths.units((miles.units * hour).ceil_div(minutes))

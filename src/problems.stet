@@ -19,6 +19,15 @@ pub spec fn is_sound(plan: Voyage) -> Bool {
   every port in 0..plan.ports.size { is_sound_at(plan, port) }
 }
 
+// Quiet nights neither make a problem nor mend one.
+pub proof fn ignores_quiet_nights(plan: Voyage, other: Voyage) {
+  require voyage.differs_by_quiet_nights(plan, other)
+
+  claim is_sound(other) == is_sound(plan)
+
+  prove every port in 0..plan.ports.size { is_sound_at(other, port) == is_sound_at(plan, port) }
+}
+
 // In the order of sailing.
 pub fn all(plan: Voyage) -> List<Text> {
   claim result.is_empty() == is_sound(plan)

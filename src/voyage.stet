@@ -197,6 +197,10 @@ pub fn Voyage.time(self, slot: Slot) -> PortTime {
   if slot % 2 == 0 { @legs[slot / 2].departure } else { @legs[slot / 2].arrival }
 }
 
+pub spec fn differs_by_quiet_nights(plan: Voyage, other: Voyage) -> Bool {
+  other.ship == plan.ship and other.ports == plan.ports and other.legs == plan.legs
+}
+
 // Nothing differs but whether the time in this slot is pinned.
 pub spec fn differs_by_pin(before: Voyage, after: Voyage, slot: Int) -> Bool {
   after.ship == before.ship

@@ -248,6 +248,7 @@ spec fn is_leg_found(plan: Voyage, finishes: [Finishes], i: Int, leg: Leg) -> Bo
 proof fn legs_follow(plan: Voyage, finishes: [Finishes], best: Voyage) {
   require are_best_from(plan, finishes, 0)
   require best.ship == plan.ship, best.ports == plan.ports, best.legs.size == plan.legs.size
+  require best.quiet_nights == plan.quiet_nights
   require every k in 0..best.legs.size { is_leg_found(plan, finishes, k, best.legs[k]) }
   require every k in 1..best.legs.size {
     follows(
@@ -392,5 +393,61 @@ proof fn saves_or_stays(plan: Voyage, best: Voyage) {
       prove reading_at(best, 2 * i) == reading_at(plan, 2 * i)
       prove reading_at(best, 2 * i + 1) == reading_at(plan, 2 * i + 1)
     }
+  }
+}
+
+spec fn is_best_of_all(plan: Voyage, best: Voyage) -> Bool {
+  is_allowed(plan, best) and every other: Voyage {
+    if is_allowed(plan, other) { is_as_good(plan, best, other) }
+  }
+}
+
+proof fn allowed_for_both(plan: Voyage, other: Voyage, best: Voyage, swapped: Voyage) {
+  require voyage.differs_by_quiet_nights(plan, other), is_allowed(plan, best)
+  require swapped == Voyage { ..best, quiet_nights: other.quiet_nights }
+
+  claim is_allowed(other, swapped) and passage.total_tenths(swapped) == passage.total_tenths(best)
+
+  problems.ignores_quiet_nights(best, swapped)
+}
+
+proof fn moves_alike(plan: Voyage, other: Voyage, best: Voyage, swapped: Voyage, slot: Int) {
+  require plan.legs == other.legs, best.legs == swapped.legs
+  decreases 2 * plan.legs.size - slot
+
+  claim minutes_moved_from(other, swapped, slot) == minutes_moved_from(plan, best, slot)
+
+  if slot < 2 * plan.legs.size { moves_alike(plan, other, best, swapped, slot + 1) }
+}
+
+// If each of two sets of times is no later than the other, they're the same.
+proof fn neither_is_later(a: Voyage, b: Voyage, like_a: Voyage, like_b: Voyage, slot: Int) {
+  require like_a.legs == a.legs, like_b.legs == b.legs, a.legs.size == b.legs.size
+  require is_no_later(a, like_b, slot), is_no_later(b, like_a, slot)
+  decreases 2 * a.legs.size - slot
+
+  claim every later in slot..2 * a.legs.size { reading_at(a, later) == reading_at(b, later) }
+
+  if slot < 2 * a.legs.size { neither_is_later(a, b, like_a, like_b, slot + 1) }
+}
+
+// Each voyage's best times are allowed for the other, so neither can rank above the other.
+proof fn bests_agree(plan: Voyage, other: Voyage, best: Voyage, other_best: Voyage) {
+  require voyage.differs_by_quiet_nights(plan, other)
+  require is_best_of_all(plan, best), is_best_of_all(other, other_best)
+
+  claim other_best.legs == best.legs
+
+  for_other = Voyage { ..best, quiet_nights: other.quiet_nights }
+  for_plan = Voyage { ..other_best, quiet_nights: plan.quiet_nights }
+  allowed_for_both(plan, other, best, for_other)
+  allowed_for_both(other, plan, other_best, for_plan)
+  prove is_as_good(plan, best, for_plan) and is_as_good(other, other_best, for_other)
+  moves_alike(plan, other, best, for_other, 0)
+  moves_alike(other, plan, other_best, for_plan, 0)
+  neither_is_later(best, other_best, for_other, for_plan, 0)
+  prove every i in 0..plan.legs.size { other_best.legs[i] == best.legs[i] } by {
+    prove reading_at(other_best, 2 * i) == reading_at(best, 2 * i)
+    prove reading_at(other_best, 2 * i + 1) == reading_at(best, 2 * i + 1)
   }
 }

@@ -173,3 +173,45 @@ proof fn best_is_nearest(plan: Voyage, latest: [Int?], fit: [Leg], other: Voyage
     solution_is_in_time(plan, latest, other, i)
   }
 }
+
+spec fn is_best_fit(plan: Voyage, fit: Voyage) -> Bool {
+  is_solution(plan, fit) and every other: Voyage {
+    if is_solution(plan, other) {
+      every i in 0..plan.legs.size { is_nearest(plan, fit.legs, other.legs, i) }
+    }
+  }
+}
+
+proof fn solves_both(plan: Voyage, other: Voyage, fit: Voyage) {
+  require voyage.differs_by_quiet_nights(plan, other), is_solution(plan, fit)
+
+  claim is_solution(other, Voyage { ..fit, quiet_nights: other.quiet_nights })
+}
+
+// Each fit's times would do for the other voyage, so neither can have the better choice of any.
+proof fn fits_agree(plan: Voyage, other: Voyage, fit: Voyage, other_fit: Voyage) {
+  require voyage.differs_by_quiet_nights(plan, other)
+  require is_best_fit(plan, fit), is_best_fit(other, other_fit)
+
+  claim other_fit.legs == fit.legs
+
+  solves_both(plan, other, fit)
+  solves_both(other, plan, other_fit)
+  prove every i in 0..plan.legs.size { is_nearest(plan, fit.legs, other_fit.legs, i) }
+  prove every i in 0..plan.legs.size { is_nearest(other, other_fit.legs, fit.legs, i) }
+  prove every i in 0..plan.legs.size { other_fit.legs[i] == fit.legs[i] } by {
+    nearest_agree(plan, other, fit.legs, other_fit.legs, i)
+  }
+}
+
+proof fn nearest_agree(plan: Voyage, other: Voyage, fit: [Leg], other_fit: [Leg], i: Int) {
+  require voyage.differs_by_quiet_nights(plan, other), 0 <= i < plan.legs.size
+  require every k in 0..plan.legs.size { is_nearest(plan, fit, other_fit, k) }
+  require every k in 0..plan.legs.size { is_nearest(other, other_fit, fit, k) }
+  decreases i
+
+  claim leaves(fit, i) == leaves(other_fit, i) and arrives(fit, i) == arrives(other_fit, i)
+
+  if i > 0 { nearest_agree(plan, other, fit, other_fit, i - 1) }
+  prove is_nearest(plan, fit, other_fit, i) and is_nearest(other, other_fit, fit, i)
+}
