@@ -49,15 +49,32 @@ hour in the selected port would cost on each side, and what its stay burns.
 | Slow out, Slow in | Miles at a speed limit, in the order they're sailed: `38@12, 2@6` |
 | A row of the ship's table | Knots and tonnes a day: `18 119.5`. The fastest row is the top speed |
 | In port | Below the ship's table, tonnes a day alongside, from `0` to `9999.9` |
+| Quiet nights | On the Passengers page, dates with commas between them: `2027-12-24, 2027-12-31` |
 
-To remove a least stay, windows or the rate in port, clear the cell: Enter, Ctrl-U, Enter.
+To remove a least stay, windows, the rate in port or the quiet nights, clear the cell: Enter,
+Ctrl-U, Enter.
 
 ## Port terms
 The Terms page, one Shift-Tab from the itinerary, lists every port's arrival windows, least stay and
 departure windows. `f` and `e` work there too. A shorter stay, or a time outside its windows, is
 accepted and flagged as a problem, so an export is a draft. It's red on the itinerary, and the term
 that it breaks has a `!`. A least stay does nothing at the first or last port, nor do departure
-windows at the last.
+windows at the last. To meet a departure window, `f` may cut a stay, but never below the least stay.
+
+## Quiet nights
+To keep clock changes off Christmas Eve or a gala night, turn to the Passengers page, press Enter
+and type the dates. They're listed in order above the schedule, and aren't exported with it. A night
+goes by the date of its evening on the ship's calendar, so `2027-12-24` is the night of Fri 24 Dec,
+whose change would come at 02:00 on the 25th.
+
+A leg with no change on a quiet night keeps its nights. Any other uses its earliest nights that
+aren't quiet, an hour a night, or more if that leaves too few. A skipped or repeated day keeps off
+them too. The dates stay put when port times move, and one that's in port, outside the voyage or
+skipped at the date line does nothing. Quiet nights change no port time, speed or fuel figure.
+
+If all of a leg's nights at sea are quiet, its clocks still have to change, so it keeps its usual
+nights. Its Clocks are then yellow, and a line below the sheet and on the Passengers page says so.
+That isn't counted as a problem.
 
 ## Fuel alongside
 With a rate in port, each stay burns it for its length, to the nearest tenth of a tonne. The total
@@ -144,6 +161,15 @@ These hold for every voyage. They say nothing of a run that panics, which is onl
 - **Clock changes** on a leg are in order, and lead from one port's offset to the next's. Each is made
   at sea at 02:00, unless the leg has no 02:00, and then there's one change on arrival. How the hours
   are shared among the nights, and which night has the date line, are only tested.
+- **Quiet nights.** No change at sea is on a quiet night, unless every 02:00 that the first port's
+  clock shows during the leg is on one. In that case, or if none of its usual nights is quiet, the
+  leg keeps its usual changes. Otherwise it passes over no night that isn't quiet, up to its last
+  change. That it uses as many nights as it can, and the warning, are only tested.
+- **Quiet nights change nothing else.** Typing them changes no other entry, and other cells, moving
+  times, pinning, and adding or deleting a port leave them alone. Two voyages that differ only in
+  them have the same speeds and fuel figures, and one has a problem only if the other does.
+  Economizing picks the same times for both. So does a fit, which succeeds for both or neither,
+  unless a time that it picks is off the calendar.
 - **The two schedules** of a voyage are written from the same departures, arrivals and clock changes.
   Both have a line for each, which begins with the same date and time. Departures and arrivals are at
   the sheet's times. The bridge has a change of speed for each stretch, in the order they were
@@ -167,4 +193,4 @@ changed, that the edits reach a rescue file, and that the two exported files nev
 
 ## What's checked as it runs
 Numbers are checked against their ranges when they're typed or loaded. So is that the ship's table
-is in order, and that there's one leg between each two ports.
+and the quiet nights are in order, and that there's one leg between each two ports.
