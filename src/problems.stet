@@ -24,8 +24,6 @@ pub proof fn ignores_quiet_nights(plan: Voyage, other: Voyage) {
   require voyage.differs_by_quiet_nights(plan, other)
 
   claim is_sound(other) == is_sound(plan)
-
-  prove every port in 0..plan.ports.size { is_sound_at(other, port) == is_sound_at(plan, port) }
 }
 
 // In the order of sailing.

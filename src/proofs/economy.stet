@@ -407,17 +407,6 @@ proof fn allowed_for_both(plan: Voyage, other: Voyage, best: Voyage, swapped: Vo
   require swapped == Voyage { ..best, quiet_nights: other.quiet_nights }
 
   claim is_allowed(other, swapped) and passage.total_tenths(swapped) == passage.total_tenths(best)
-
-  problems.ignores_quiet_nights(best, swapped)
-}
-
-proof fn moves_alike(plan: Voyage, other: Voyage, best: Voyage, swapped: Voyage, slot: Int) {
-  require plan.legs == other.legs, best.legs == swapped.legs
-  decreases 2 * plan.legs.size - slot
-
-  claim minutes_moved_from(other, swapped, slot) == minutes_moved_from(plan, best, slot)
-
-  if slot < 2 * plan.legs.size { moves_alike(plan, other, best, swapped, slot + 1) }
 }
 
 // If each of two sets of times is no later than the other, they're the same.
@@ -443,8 +432,6 @@ proof fn bests_agree(plan: Voyage, other: Voyage, best: Voyage, other_best: Voya
   allowed_for_both(plan, other, best, for_other)
   allowed_for_both(other, plan, other_best, for_plan)
   prove is_as_good(plan, best, for_plan) and is_as_good(other, other_best, for_other)
-  moves_alike(plan, other, best, for_other, 0)
-  moves_alike(other, plan, other_best, for_plan, 0)
   neither_is_later(best, other_best, for_other, for_plan, 0)
   prove every i in 0..plan.legs.size { other_best.legs[i] == best.legs[i] } by {
     prove reading_at(other_best, 2 * i) == reading_at(best, 2 * i)

@@ -197,8 +197,6 @@ proof fn fits_agree(plan: Voyage, other: Voyage, fit: Voyage, other_fit: Voyage)
 
   solves_both(plan, other, fit)
   solves_both(other, plan, other_fit)
-  prove every i in 0..plan.legs.size { is_nearest(plan, fit.legs, other_fit.legs, i) }
-  prove every i in 0..plan.legs.size { is_nearest(other, other_fit.legs, fit.legs, i) }
   prove every i in 0..plan.legs.size { other_fit.legs[i] == fit.legs[i] } by {
     nearest_agree(plan, other, fit.legs, other_fit.legs, i)
   }
@@ -213,5 +211,4 @@ proof fn nearest_agree(plan: Voyage, other: Voyage, fit: [Leg], other_fit: [Leg]
   claim leaves(fit, i) == leaves(other_fit, i) and arrives(fit, i) == arrives(other_fit, i)
 
   if i > 0 { nearest_agree(plan, other, fit, other_fit, i - 1) }
-  prove is_nearest(plan, fit, other_fit, i) and is_nearest(other, other_fit, fit, i)
 }
