@@ -74,7 +74,8 @@ skipped at the date line does nothing. Quiet nights change no port time, speed o
 
 If all of a leg's nights at sea are quiet, its clocks still have to change, so it keeps its usual
 nights. Its Clocks are then yellow, and a line below the sheet and on the Passengers page says so.
-That isn't counted as a problem.
+That isn't counted as a problem. A last night that isn't quiet is no help if the ship arrives by
+02:00 on the clock of the port that it left.
 
 ## Fuel alongside
 With a rate in port, each stay burns it for its length, to the nearest tenth of a tonne. The total
@@ -121,7 +122,8 @@ else's work, and copy the rescue file over it. Nothing merges the two. Delete a 
 when you're done with it.
 
 ## What's proved
-These hold for every voyage. They say nothing of a run that panics, which is only tested for.
+These hold for every voyage, as long as the program doesn't crash. The next section has what's
+only tested about the screen, the keys and the files.
 
 - **Sailing time** is the difference between the two local times, less what the clocks gain, to the
   minute and for any two offsets. Reading and writing the dates is only tested.
@@ -130,8 +132,8 @@ These hold for every voyage. They say nothing of a run that panics, which is onl
   that break neither its limit nor the top speed. What it's short by is the least time that would do.
   A possible leg's speed is the slowest, in tenths of a knot, that gets there in time when the
   stretches with lower limits are held to them.
-- **Limits.** Each stretch is either held to a limit that's below the leg's speed, or given the leg's
-  speed, which is then within its limit. How the bridge's line words that is only tested.
+- **Limits.** On a possible leg, each slow stretch is sailed at its limit or at the leg's speed,
+  whichever is lower. How the bridge's line words that is only tested.
 - **Fuel.** A possible leg's figure is the sum of what the table gives for each stretch that's held
   and for the rest as one run, each to the nearest kilogram, rounded to a tenth of a tonne. It's
   never negative. A stay's is the rate in port for its length, to the nearest tenth with halves
@@ -145,8 +147,7 @@ These hold for every voyage. They say nothing of a run that panics, which is onl
   but times. Only five keys can change a pin: Enter, `d`, `p`, `u` and `U`. What's typed changes no
   time or offset but the one that it's typed over. When a port is added or deleted, the others keep
   their times and pins, apart from the leg that goes with an end port. `p` changes just one pin, and
-  undo and redo bring back a whole voyage. That a key does its job, on the cell under the cursor, is
-  only tested.
+  undo and redo bring back a whole voyage.
 - **A fit** that succeeds leaves no problem, and so meets every port's terms. At a port with no
   least stay, it cuts no stay to less than an hour, and doesn't cut a shorter one at all. It
   succeeds whenever any times would do that and keep the pins, unless a time that it picks is off
@@ -159,12 +160,14 @@ These hold for every voyage. They say nothing of a run that panics, which is onl
   either lowers the total or changes nothing. What it says that it moved and saved, and how long it
   takes, are only tested.
 - **Clock changes** on a leg are in order, and lead from one port's offset to the next's. Each is made
-  at sea at 02:00, unless the leg has no 02:00, and then there's one change on arrival. How the hours
-  are shared among the nights, and which night has the date line, are only tested.
-- **Quiet nights.** No change at sea is on a quiet night, unless every 02:00 that the first port's
-  clock shows during the leg is on one. In that case, or if none of its usual nights is quiet, the
-  leg keeps its usual changes. Otherwise it passes over no night that isn't quiet, up to its last
-  change. That it uses as many nights as it can, and the warning, are only tested.
+  at sea at 02:00. If the ship arrives before its clocks have passed 02:00, there's one change, on
+  arrival. Which nights a leg usually takes, how the hours are shared among them, and which has the
+  date line are only tested.
+- **Quiet nights.** No change at sea is on a quiet night, as long as the leg has another night to
+  use: one whose 02:00, on the clock of the port that it left, comes at sea. If it has none, or if
+  none of its usual nights is quiet, it keeps its usual changes. Otherwise it takes its earliest
+  nights that aren't quiet. That it takes as many as it can, and the warning, are only tested. A quiet
+  date can still be the day that's skipped at the date line.
 - **Quiet nights change nothing else.** Typing them changes no other entry, and other cells, moving
   times, pinning, and adding or deleting a port leave them alone. Two voyages that differ only in
   them have the same speeds and fuel figures, and one has a problem only if the other does.
@@ -172,24 +175,29 @@ These hold for every voyage. They say nothing of a run that panics, which is onl
   unless a time that it picks is off the calendar.
 - **The two schedules** of a voyage are written from the same departures, arrivals and clock changes.
   Both have a line for each, which begins with the same date and time. Departures and arrivals are at
-  the sheet's times. The bridge has a change of speed for each stretch, in the order they were
-  entered, at the minute that's nearest to when the ship gets there. The rest of the page is only
-  tested: the order of its lines, what other lines it has, and the words after a line's time,
-  including how far the clocks go and the time after the date line.
-- **Your work.** Every edit leaves the voyage that it replaced for undo. However the screen ends, the
-  voyage is then saved or else printed, and nothing is saved if it couldn't be opened. An earlier save
-  counts only if the file is read and still has it. Whenever a save fails, a rescue file is tried,
-  and at the end that comes before the printing. None of your files is ever removed or moved. What a
-  save or a rescue writes, and which rescue file it picks, are only tested.
-- **An export** writes no schedule until it has had its turn at the folder, and then found that
-  voyage.json is missing or has the voyage that the sheet remembers as its own. That it remembers the
-  right one is only tested.
+  the sheet's times. On a possible leg, the bridge has a line for each slow stretch, in the order they
+  were entered, at the minute that's nearest to when the ship gets there. On any other leg it has no
+  speeds or limits. The rest of the page is only tested: the order of its lines, what other lines it
+  has, and the words after a line's time, including how far the clocks go and the time after the date
+  line.
+- **Your work.** Every edit can be undone. Whenever a save fails, a rescue file is tried. When the
+  sheet closes, an edited voyage is saved, unless voyage.json is read and already has it. If that save
+  fails, a rescue file is tried and then the voyage is printed. Nothing is saved over a voyage that
+  couldn't be opened, and none of your files is ever removed or moved. What a save or a rescue writes,
+  and which rescue file it picks, are only tested. A power cut or `kill -9` can lose an edit that
+  you've only just made.
+- **An export** writes no schedule until it has locked the folder, and then found that voyage.json is
+  missing or has the voyage that the sheet last read or saved. That the sheet remembers that voyage
+  correctly is only tested.
 
 ## What's only tested
-The screen, including that it shows the figures above, and reading what's typed. So are saving and
-exporting, which are tried with crashes, failing disks and two planners at once: that a file which
-something else has changed isn't overwritten, that the sheet then says NOT SAVED or that the file has
-changed, that the edits reach a rescue file, and that the two exported files never disagree.
+Only tests show that the program doesn't crash, that the screen shows the figures above, that what's
+typed is read correctly, and that each key does its job on the cell under the cursor.
+
+Saving and exporting are tested with crashes, failing disks and two planners at once. Only those tests
+show that a file which something else has changed isn't overwritten, that the sheet then says NOT
+SAVED or that the file has changed, that the edits reach a rescue file, and that the two exported
+files never disagree.
 
 ## What's checked as it runs
 Numbers are checked against their ranges when they're typed or loaded. So is that the ship's table
