@@ -1,4 +1,5 @@
 // These tests run the real main on a fake terminal. Time is simulated, so waiting takes no time.
+import file_details
 import json
 import sockets { FakeSignals }
 import system { FakeDisk, FakeEnv, FakeLog, FakeStdin, FakeStdout }
@@ -148,6 +149,27 @@ test "an export that fails says so" {
   Stdin.after(1s, "x")
   Stdin.after(2s, "q")
   expect main() == 0 and Stdout.out.contains("Not exported")
+}
+
+test "x is refused if a link would put a schedule over the voyage, a rescue file or the other" {
+  run_as_written()
+  (link, target) = each(
+    ("bridge.txt", "voyage.json"),
+    ("passenger.txt", "voyage.json"),
+    ("voyage.json", "bridge.txt"),
+    ("passenger.txt", "unsaved-1.json"),
+    ("passenger.txt", "bridge.txt"),
+  )
+
+  if link != "voyage.json" { Fs.files["trip/voyage.json"] = copy samples.example_file }
+  Fs.files["trip/{target}"] = copy samples.example_file
+  file_details.make_symlink(system.any_path(target), "trip/{link}")
+  before = copy Fs.files
+  Stdin.after(1s, "x")
+  Stdin.after(2s, "q")
+  expect main() == 0 and Fs.files == before
+  expect Stdout.out.contains("Not exported") and Stdout.out.contains("would be written over")
+  expect folder.open("trip").1 == samples.example()
 }
 
 test "a voyage that can't be read isn't taken for an empty one" {
