@@ -200,6 +200,72 @@ test "schedules that are links are both replaced where the links lead" {
   expect io.read_text("trip/issued/passenger.txt").contains("Depart Honolulu")
 }
 
+table Name  | text: Str {
+  voyage    | "voyage.json"
+  rescue    | "unsaved-12.json"
+  bridge    | "bridge.txt"
+  passenger | "passenger.txt"
+  first     | "a.txt"
+  second    | "unsaved-notes.json"
+}
+
+// The ways for a link to name a file beside it.
+table Spelling | prefix: Str {
+  plain        | ""
+  absolute     | "/here/trip/"
+  by_parent    | "../trip/"
+  by_link      | "this/"
+}
+
+type Entry = missing | file | link(Name, Spelling)
+
+// The name that the links lead to, unless they go round in a circle.
+fn end_of(entries: [Entry], name: Name) -> Name? {
+  var at = name
+  for _ in entries {
+    :link(next, _) = entries[Int(at)] else return at
+    at = next
+  }
+
+  none
+}
+
+test "whatever the links, an export gives each schedule a file of its own, or writes nothing" (
+  entries: [Entry; 6],
+) {
+  Fs.files["trip/voyage.json"] = file_bytes(coastal())
+  folder = open("trip").0
+  io.remove("trip/voyage.json")
+  file_details.make_symlink(".", "trip/this")
+  for name in Name.all {
+    match entries[Int(name)] {
+      :missing => {}
+      :file => Fs.files["trip/{name.text}"] = file_bytes(coastal())
+      :link(target, spelling) => file_details.make_symlink(
+        system.any_path(spelling.prefix + target.text),
+        "trip/{name.text}",
+      )
+    }
+  }
+
+  var expected = copy Fs.files
+  taken = [end_of(entries, :voyage), end_of(entries, :rescue)]
+  if end_of(entries, :voyage) is not none
+      and end_of(entries, :bridge) is some(for_bridge)
+      and end_of(entries, :passenger) is some(for_cabins)
+      and for_bridge != for_cabins
+      and not taken.has(for_bridge)
+      and not taken.has(for_cabins) {
+    expected["trip/{for_bridge.text}"] = file_text(schedules.bridge(coastal())).into_bytes()
+    expected["trip/{for_cabins.text}"] = file_text(schedules.passenger(coastal())).into_bytes()
+    folder.export(coastal())
+  } else {
+    expect folder.export(coastal()) fails _
+  }
+
+  expect Fs.files == expected
+}
+
 test "an export doesn't change who may read the schedules" {
   folder = open("trip").0
   folder.export(coastal())
