@@ -105,6 +105,10 @@ the first entry and the departure windows to the second, share any least stay be
 in again any distance that adding the second cleared. The schedules list that leg's departure and
 arrival, with the clock change between them.
 
+## Exporting
+The schedules may be links to other files in the folder. If a link would put a schedule over
+voyage.json, a rescue file or the other schedule, `x` is refused and writes neither.
+
 ## If voyage.json changes, or can't be saved
 A sheet never saves or exports over a voyage that something else has put in voyage.json. With no
 edits, it says that the file has changed: quit, and open it again.
@@ -188,7 +192,8 @@ only tested about the screen, the keys and the files.
   you've only just made.
 - **An export** writes no schedule until it has locked the folder, and then found that voyage.json is
   missing or has the voyage that the sheet last read or saved. That the sheet remembers that voyage
-  correctly is only tested.
+  correctly is only tested. Nor does it write one until the folder's links have passed a check. That
+  the check finds just the harmful links is only tested.
 
 ## What's only tested
 Only tests show that the program doesn't crash, that the screen shows the figures above, that what's

@@ -1,4 +1,5 @@
 // The folder that holds a voyage, and the schedules that are exported from it.
+import file_details
 import io
 import json
 import ./schedules
@@ -124,7 +125,7 @@ pub fn Folder.rescue(edit self, plan: Voyage) -> Text {
   var number = 0
   loop {
     number += 1
-    var fresh = RescueFile { name: "unsaved-{number}.json" }
+    var fresh = RescueFile { name: rescue_name(number) }
     file: Path = "{@path}/{fresh.name}"
     if io.exists(file) { continue }
 
@@ -139,6 +140,14 @@ pub fn Folder.rescue(edit self, plan: Voyage) -> Text {
       return fresh.name
     }
   }
+}
+
+fn rescue_name(number: Int) -> Text { "unsaved-{number}.json" }
+
+fn is_rescue_name(name: Str) -> Bool {
+  name.trim_prefix("unsaved-").trim_suffix(".json").to_int() is some(number)
+    and number > 0
+    and name == rescue_name(number)
 }
 
 // The file holds `written`, or else `attempted`, since a write that fails may still have happened.
@@ -179,14 +188,57 @@ pub fn Folder.export(self, plan: Voyage) {
   // The voyage is checked after the wait, in which another sheet may have saved and exported.
   claim before Folder.check_unchanged(_) { io.lock returned _ }
   claim before io.save(_, _) { Folder.check_unchanged(self) returned _ }
+  claim before io.save(_, _) { Folder.check_links(self) returned _ }
 
   io.make_folders(@path)
   _turn = io.lock("{@path}/", wait: lock_wait)
   @check_unchanged()
+  @check_links()
   passenger_file: Path = "{@path}/passenger.txt"
   io.save(passenger_file, withdrawn)
   io.save("{@path}/bridge.txt", file_text(schedules.bridge(plan)))
   io.save(passenger_file, file_text(schedules.passenger(plan)))
+}
+
+pub data Overlap { schedule: Text, other: Text }
+
+pub Overlap is Shown {
+  fn text(self) -> Text {
+    "{@schedule} would be written over {@other}, because of a link"
+  }
+}
+
+// Fails if a schedule would be written over voyage.json, a rescue file or the other schedule.
+fn Folder.check_links(self) {
+  rescues = io.list_names(@path).filter(name => is_rescue_name(name))
+  for (schedule, twin) in [("bridge.txt", "passenger.txt"), ("passenger.txt", "bridge.txt")] {
+    file = @destination(schedule)
+    var others: List<Text> = ["voyage.json", twin]
+    others.extend(rescues)
+
+    // A rescue file counts before it's made, since any sheet may need it at any moment.
+    if file.name()?.text() is some(name) and is_rescue_name(name) { others.push(name) }
+    for other in others {
+      if @leads_to(other, file) { fail Overlap { schedule, other } }
+    }
+  }
+}
+
+// The file that a save to this name would replace or create. It's only for comparing.
+fn Folder.destination(self, name: Str) -> Path {
+  file: Path = "{@path}/{name}"
+  file_details.resolve_link(file.any_links())
+}
+
+fn Folder.leads_to(self, name: Str, file: Path) -> Bool {
+  // A link that leaves the folder, or can't be followed, leads to none of its files.
+  found = @destination(name) catch io.Error { reason: :denied | :invalid | :not_folder, .. } {
+    return false
+  }
+
+  // Unlike is_same_file, this works before the file exists, and it tells hard links apart, which a
+  // save doesn't write through.
+  io.is_within(found, file) and io.is_within(file, found)
 }
 
 fn file_text(lines: [Text]) -> Text { lines.join("\n") + "\n" }

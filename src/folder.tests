@@ -266,6 +266,16 @@ test "whatever the links, an export gives each schedule a file of its own, or wr
   expect Fs.files == expected
 }
 
+test "a hard link, or a rescue file that leads nowhere, doesn't stop an export" {
+  save_in_new_run(coastal())
+  folder = open("trip").0
+  file_details.make_hard_link("trip/voyage.json", "trip/bridge.txt")
+  target = each(".", "gone/file", "voyage.json/file", "unsaved-1.json")
+  file_details.make_symlink(system.any_path(target), "trip/unsaved-1.json")
+  folder.export(coastal())
+  expect load("trip") == coastal() and io.read_text("trip/bridge.txt").contains("Depart Aby")
+}
+
 test "an export doesn't change who may read the schedules" {
   folder = open("trip").0
   folder.export(coastal())
