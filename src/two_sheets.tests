@@ -1,10 +1,12 @@
 // These tests run several sheets at once on one simulated machine.
 import extra/tui
 import server/scenarios {
-  HostProcess, becomes_true, consistently, read_file, remove_file, start_command, write_file,
+  HostProcess, becomes_true, consistently, read_file, remove_file, start_command, wait, write_file,
 }
+import ./folder
 import ./main
 import ./samples
+import ./schedules
 
 const notice = "voyage.json has changed. Quit and reopen it."
 
@@ -101,5 +103,33 @@ test "an edit that can't be saved outlasts the terminal, in a file of its own" w
     reopened = start_command("rescued", has_terminal: true)
     press(reopened, "", "Pago Pago -11:00 Sun 07 Mar 08:00 Sun 07 Mar 22:00")
     expect screen(reopened).contains("Apia +13:00 Tue 09 Mar 07:00 Tue 09 Mar 18:30")
+  })
+}
+
+test "of two sheets that edit and export at once, only the one that's saved exports"
+    with scenarios {
+  scenarios.run(main.main, autostart: false, () => {
+    write_file("trip/voyage.json", samples.example_file)
+    sheets = [open_sheet(), open_sheet()]
+    dates = ["2027-03-03", "2027-03-09"]
+    sheets[0].type_text("\t\t\t{dates[0]}\rx")
+    wait(each(0ms, 10ms, 200ms))
+    sheets[1].type_text("\t\t\t{dates[1]}\rx")
+    wait(1s)
+
+    winner =
+      sheets.find_where(sheet => screen(sheet).contains("Exported")) else panic("neither did")
+    refused = screen(sheets[1 - winner])
+    expect refused.contains("Not exported: something else has changed voyage.json.")
+    expect refused.contains("NOT SAVED") and refused.contains("Your work is in unsaved-1.json.")
+
+    plans = dates.map(date => samples.with_quiet(samples.example(), [date]))
+    expect shared_files() == [
+      folder.to_json(plans[winner]) + "\n",
+      schedules.bridge(plans[winner]).join("\n") + "\n",
+      schedules.passenger(plans[winner]).join("\n") + "\n",
+    ]
+
+    expect read_file("trip/unsaved-1.json") == folder.to_json(plans[1 - winner]) + "\n"
   })
 }
