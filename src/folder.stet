@@ -190,6 +190,14 @@ pub fn Folder.export(self, plan: Voyage) {
   claim before io.save(_, _) { Folder.check_unchanged(self) returned _ }
   claim before io.save(_, _) { Folder.check_links(self) returned _ }
 
+  // What's exported is what voyage.json has, or what it had when last seen if it's now missing.
+  claim before io.save(_, _) {
+    (any Folder.own_voyage(_, _) returned found { found == plan })
+      or (io.read failed io.Error { reason: :missing, .. }
+        and plan == @saved.value
+        and @work is not :displaced)
+  }
+
   io.make_folders(@path)
   _turn = io.lock("{@path}/", wait: lock_wait)
   @check_unchanged()

@@ -314,6 +314,59 @@ test "whatever happens to the file, x exports just when it's the sheet's own or 
   }
 }
 
+type Obstacle = nothing | removed | read_only | replaced | one_failed_write
+
+test "whatever stops a save, x exports just when voyage.json has the sheet's edits" {
+  run_as_written()
+  Fs.files["trip/voyage.json"] = copy samples.example_file
+  schedules = ["trip/bridge.txt", "trip/passenger.txt"]
+  for file in schedules { Fs.files[file] = copy "as issued".bytes }
+  obstacle = each(Obstacle.all)
+  (pause, is_undone) = (each(1ms, 1s), each(false, true))
+  Stdin.after(2s, "lll18\r")
+  Stdin.after(2s + pause, if is_undone { "ux" } else { "x" })
+  Stdin.after(4s, "q")
+  (_, (saved, exported)) = tasks.all(
+    () => main(),
+    () => {
+      _ = tasks.sleep(1s)
+      match obstacle {
+        :nothing => {}
+        :removed => io.remove("trip/voyage.json")
+        :read_only => file_details.chmod("trip/voyage.json", 0o444)
+        :replaced => Fs.files["trip/voyage.json"] = copy `{}`.bytes
+        :one_failed_write => Fs.failing_changes = [Fs.changes_tried]
+      }
+
+      // This is too soon after the x for a later save to have made up for it.
+      _ = tasks.sleep(1200ms + pause)
+      (copy Fs.files.get("trip/voyage.json"), schedules.map(file => Fs.files[file].utf8_lossy()))
+    },
+  )
+
+  is_refused = match obstacle {
+    :nothing | :removed => false
+    :read_only => not is_undone
+    :replaced => true
+    // With nothing to save, it's the export's write that fails.
+    :one_failed_write => pause < save_interval
+  }
+
+  expect Stdout.out.contains("Not exported") == is_refused
+  if is_refused {
+    expect exported == ["as issued", "as issued"]
+    return
+  }
+
+  time = if is_undone { "17:00" } else { "18:00" }
+  expect exported.all(text => text.contains("Mon 01 Mar 2027 {time}"))
+  if obstacle is :removed and is_undone and pause < save_interval {
+    expect saved is none
+  } else {
+    expect saved is some(bytes) and bytes.contains("2027-03-01 {time}")
+  }
+}
+
 type Mishap = another_edit | replace_voyage | deny_voyage | remove_rescue | replace_rescue
 
 // Whether some file in the folder is a voyage with this many ports.
