@@ -18,6 +18,7 @@
 12. A fit that succeeds meets every port's terms.
 13. Quiet nights change no port time, speed or fuel figure, and none of the times that a fit or economizing picks.
 14. An export never harms the voyage or a rescue file.
+15. A sheet never exports edits that haven't been saved in voyage.json.
 
 ## Other rules
 - On a possible leg, the stretches are taken from the lowest limit up. If the miles that aren't yet held, over the time that's left for them, need more than a stretch's limit, it's held to that limit and its time is rounded up to a whole minute. The other stretches are sailed with the open sea at one speed, which Knots shows, even if the leg has no open sea.
@@ -52,6 +53,7 @@
 - Whenever a save fails, the whole voyage goes in the sheet's rescue file, as promptly and in the same form. That's the first of unsaved-1.json, unsaved-2.json and so on that doesn't exist. The NOT SAVED line and the message at the end name it, or say that it can't be written either.
 - A sheet keeps to its own rescue file, and writes it again if it's removed. If something else changes that file or makes it unwritable, the sheet leaves it and takes the next free name. No rescue file is ever removed, and one stays as it was last written once a save succeeds or the edits are undone.
 - An export is refused, and touches neither schedule, if voyage.json at that moment can't be read or holds a voyage other than the one that the sheet last read or saved. A file that's missing, that's been put back, or that has the same voyage laid out differently doesn't stop it.
+- `x` saves any edits first. If they aren't then in voyage.json, it's refused, gives the reason that the save failed, and touches neither schedule. With no edits, it doesn't write voyage.json, even if that's missing. Edits that were undone before they could be saved don't stop it.
 - An export is also refused, and touches neither schedule, if symbolic links would put a schedule in the same file as voyage.json, a rescue file or the other schedule, whichever way they point. That goes for a file that doesn't exist yet, and for any rescue file's name. A hard link doesn't stop it, since a schedule replaces its file and isn't written into it.
 - While voyage.json can't be read or holds another voyage, a sheet with no edits says that voyage.json has changed and should be reopened, within two seconds. It still quits with code 0. So does one whose edits were all undone before any was saved.
 - A voyage with problems is exported as a draft, even over a pair that was fit for issue. Both schedules are headed "DRAFT, NOT FOR ISSUE" and list the problems.

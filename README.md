@@ -106,6 +106,8 @@ in again any distance that adding the second cleared. The schedules list that le
 arrival, with the clock change between them.
 
 ## Exporting
+`x` saves your edits first. If they can't be saved, it says why and touches neither schedule.
+
 The schedules may be links to other files in the folder. If a link would put a schedule over
 voyage.json, a rescue file or the other schedule, `x` is refused and writes neither.
 
@@ -190,10 +192,10 @@ only tested about the screen, the keys and the files.
   couldn't be opened, and none of your files is ever removed or moved. What a save or a rescue writes,
   and which rescue file it picks, are only tested. A power cut or `kill -9` can lose an edit that
   you've only just made.
-- **An export** writes no schedule until it has locked the folder, and then found that voyage.json is
-  missing or has the voyage that the sheet last read or saved. That the sheet remembers that voyage
-  correctly is only tested. Nor does it write one until the folder's links have passed a check. That
-  the check finds just the harmful links is only tested.
+- **An export** writes no schedule until it has locked the folder, and then found that voyage.json has
+  the very voyage that's being exported. If the file is missing, that has to be the voyage that the
+  sheet last read or saved. That the sheet remembers it correctly is only tested. The folder's links
+  have to pass a check too. That the check finds just the harmful links is only tested.
 
 ## What's only tested
 Only tests show that the program doesn't crash, that the screen shows the figures above, that what's

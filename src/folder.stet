@@ -59,19 +59,19 @@ pub fn Folder.check_on_work(edit self) {
 // Whether a sheet that has saved nothing has been overtaken by a change to the file.
 pub fn Folder.is_outdated(self) -> Bool {
   if @work is not :none_saved { return false }
-  @check_unchanged() catch _ { return true }
+  _ = @check_unchanged() catch _ { return true }
   false
 }
 
-// Fails unless the file is missing, or has what this sheet last read or saved.
-fn Folder.check_unchanged(self) {
+// Fails unless the file is missing, or has what this sheet last read or saved. Returns what it has.
+fn Folder.check_unchanged(self) -> Voyage? {
   claim if succeeds {
     io.read failed io.Error { reason: :missing, .. }
       or any io.read(_, _) returned bytes { Folder.own_voyage(self, bytes) returned _ }
   }
 
-  bytes = io.read("{@path}/voyage.json") catch io.Error { reason: :missing, .. } { return }
-  _ = @own_voyage(bytes)
+  bytes = io.read("{@path}/voyage.json") catch io.Error { reason: :missing, .. } { return none }
+  @own_voyage(bytes)
 }
 
 // Fails if these bytes of voyage.json are anything but this sheet's voyage.
@@ -180,6 +180,12 @@ fn RescueFile.write(edit self, folder: Path, plan: Voyage) -> Bool {
   true
 }
 
+pub data Unsaved {}
+
+pub Unsaved is Shown {
+  fn text(self) -> LogLine { "the edits aren't saved" }
+}
+
 const withdrawn = "There's no passenger schedule, since the last export didn't finish.\n"
 
 // The old passenger schedule is withdrawn first and the new one comes last, so that whatever fails,
@@ -200,7 +206,8 @@ pub fn Folder.export(self, plan: Voyage) {
 
   io.make_folders(@path)
   _turn = io.lock("{@path}/", wait: lock_wait)
-  @check_unchanged()
+  found = @check_unchanged() else @saved.value
+  if @work is :displaced or @saved.value != plan or found != plan { fail Unsaved {} }
   @check_links()
   passenger_file: Path = "{@path}/passenger.txt"
   io.save(passenger_file, withdrawn)

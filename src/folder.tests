@@ -168,12 +168,16 @@ fn schedules_agree() -> Bool {
   edition("passenger.txt") is none or edition("passenger.txt") == edition("bridge.txt")
 }
 
+// Exports from a sheet that has no edits, and whose voyage.json has been removed.
+fn export_unedited(plan: Voyage) {
+  Folder { path: "trip", saved: Frozen.of(plan), attempted: Frozen.of(plan) }.export(plan)
+}
+
 test "no crash, power cut or failing disk leaves schedules that disagree" {
-  folder = open("trip").0
-  folder.export(coastal())
+  export_unedited(coastal())
   always(schedules_agree, () => {
     simulate(() => sim.with_crashes(() => {
-      folder.export(example()) catch _ {}
+      export_unedited(example()) catch _ {}
     }))
 
     Disk.restart(Sim.below(9))
@@ -181,21 +185,19 @@ test "no crash, power cut or failing disk leaves schedules that disagree" {
 }
 
 test "two exports at once leave one pair of schedules" {
-  folder = open("trip").0
   always(schedules_agree, () => {
-    _ = tasks.map([coastal(), example()], plan => folder.export(plan))
+    _ = tasks.map([coastal(), example()], plan => export_unedited(plan))
   })
 
   expect edition("passenger.txt") is not none
 }
 
 test "schedules that are links are both replaced where the links lead" {
-  folder = open("trip").0
   Fs.files["trip/issued/bridge.txt"] = copy "an old edition".bytes
   Fs.files["trip/issued/passenger.txt"] = copy "an old edition".bytes
   file_details.make_symlink("issued/bridge.txt", "trip/bridge.txt")
   file_details.make_symlink("issued/passenger.txt", "trip/passenger.txt")
-  folder.export(example())
+  export_unedited(example())
   expect io.read_text("trip/issued/bridge.txt").contains("Depart Honolulu")
   expect io.read_text("trip/issued/passenger.txt").contains("Depart Honolulu")
 }
@@ -277,19 +279,17 @@ test "a hard link, or a rescue file that leads nowhere, doesn't stop an export" 
 }
 
 test "an export doesn't change who may read the schedules" {
-  folder = open("trip").0
-  folder.export(coastal())
+  export_unedited(coastal())
   name = each("bridge.txt", "passenger.txt")
   file_details.chmod("trip/{name}", 0o640)
-  folder.export(example())
+  export_unedited(example())
   expect file_details.metadata("trip/{name}", follow: true)?.mode == 0o640
 }
 
 test "an export to a full disk leaves the last pair of schedules" {
-  folder = open("trip").0
-  folder.export(coastal())
+  export_unedited(coastal())
   Fs.free_bytes = 0
-  expect folder.export(example()) fails io.Error { reason: :full, .. }
+  expect export_unedited(example()) fails io.Error { reason: :full, .. }
   expect edition("passenger.txt") is not none and schedules_agree()
 }
 
@@ -300,6 +300,28 @@ test "an export is refused if the file has any other voyage" (own: Voyage, other
   if other == own { return folder.export(own) }
   expect folder.export(own) fails ChangedElsewhere {}
   expect Fs.files.keys() == ["trip/voyage.json"]
+}
+
+test "an export is refused unless its voyage is the one that's saved" (
+  own: Voyage,
+  edited: Voyage,
+) {
+  save_in_new_run(own)
+  folder = open("trip").0
+  if each(false, true) { io.remove("trip/voyage.json") }
+  if edited == own { return folder.export(edited) }
+  expect folder.export(edited) fails Unsaved {}
+  expect edition("bridge.txt") is none and not io.exists("trip/passenger.txt")
+}
+
+test "edits that were saved aren't exported once they've gone from the file" {
+  var folder = open("trip").0
+  folder.save(coastal())
+  io.remove("trip/voyage.json")
+  Fs.free_bytes = 0
+  expect folder.save(coastal()) fails io.Error { reason: :full, .. }
+  Fs.free_bytes = 1_000_000
+  expect folder.export(coastal()) fails Unsaved {}
 }
 
 test "an export is refused if the file can't be read" {

@@ -48,10 +48,19 @@ fn autosave(edit state: State) {
     }
   } else if ui.every("save", save_interval) {
     state.app.is_outdated = false
-    state.folder.save(state.app.plan) catch e {
-      state.app.save_failure = "{e}. {rescue(edit state.folder, state.app.plan)}"
-    }
+    _ = save_or_rescue(edit state)
   }
+}
+
+// Returns why the save failed, if it did.
+fn save_or_rescue(edit state: State) -> Text? {
+  state.folder.save(state.app.plan) catch e {
+    state.app.is_outdated = false
+    state.app.save_failure = "{e}. {rescue(edit state.folder, state.app.plan)}"
+    return "{e}"
+  }
+
+  none
 }
 
 // Tries the rescue file, and returns what to tell the planner.
@@ -62,8 +71,16 @@ fn rescue(edit place: Folder, plan: Voyage) -> Text {
 
 fn export(edit state: State) {
   claim state.app.plan == old state.app.plan
+  claim if Folder.save failed _ { state.app.save_failure is not none }
+  claim after Folder.save(_, _) failed _ { Folder.rescue(plan: old state.app.plan) called }
 
-  state.folder.export(state.app.plan) catch e { return state.app.note_export(failure: "{e}") }
+  // A save that fails doesn't settle it, since the edits may have been undone.
+  save_failure = save_or_rescue(edit state)
+  state.folder.export(state.app.plan) catch e {
+    cause = if e is folder.Unsaved(_) and save_failure is some(reason) { ": {reason}" } else { "" }
+    return state.app.note_export(failure: "{e}{cause}")
+  }
+
   state.app.note_export(failure: none)
 }
 

@@ -151,6 +151,16 @@ test "an export that fails says so" {
   expect main() == 0 and Stdout.out.contains("Not exported")
 }
 
+test "x says why the edits can't be saved" {
+  run_as_written()
+  Fs.files["trip/voyage.json"] = copy samples.example_file
+  file_details.chmod("trip/voyage.json", 0o444)
+  Stdin.after(1s, "lll18\rx")
+  Stdin.after(2s, "q")
+  expect main() == 1 and Fs.files.keys() == ["trip/voyage.json", "trip/unsaved-1.json"]
+  expect Stdout.out.contains(`Not exported: the edits aren't saved: "trip/voyage.json": access is`)
+}
+
 test "x is refused if a link would put a schedule over the voyage, a rescue file or the other" {
   run_as_written()
   (link, target) = each(
@@ -335,7 +345,7 @@ test "whatever stops a save, x exports just when voyage.json has the sheet's edi
         :removed => io.remove("trip/voyage.json")
         :read_only => file_details.chmod("trip/voyage.json", 0o444)
         :replaced => Fs.files["trip/voyage.json"] = copy `{}`.bytes
-        :one_failed_write => Fs.failing_changes = [Fs.changes_tried]
+        :one_failed_write => Fs.failing_changes = [0]
       }
 
       // This is too soon after the x for a later save to have made up for it.

@@ -32,11 +32,13 @@ fn open_sheet() -> HostProcess {
 // Pago's departure to 22:15, exported and quit.
 fn overtaken_sheet() -> HostProcess {
   write_file("trip/voyage.json", samples.example_file)
-  (first, second) = (open_sheet(), open_sheet())
-  press(second, "jjlll+x", "Exported")
-  second.type_text("q")
-  expect second.wait_for_exit(1s) == 0
-  first
+
+  // The one that's left opens last, so that it hasn't yet checked on the file when this returns.
+  (other, overtaken) = (open_sheet(), open_sheet())
+  press(other, "jjlll+x", "Exported")
+  other.type_text("q")
+  expect other.wait_for_exit(1s) == 0
+  overtaken
 }
 
 fn shared_files() -> List<Text?> {
