@@ -1,8 +1,11 @@
 // These tests watch a sheet while the voyage and its exported schedules drift apart.
+import json
 import extra/tui
 import server/scenarios { HostProcess, read_file, remove_file, start_command, wait, write_file }
 import ./main
 import ./samples
+import ./schedules
+import ./voyage { Voyage }
 
 const notice = "The schedules are out of date. Press x to export them."
 const last_words = "cruise: the schedules are out of date"
@@ -46,5 +49,71 @@ test "an edit after an export is flagged until the next, on every page and on qu
     remove_file("trip/passenger.txt")
     expect is_flagged_after(reopened, "")
     expect not warns_on_quitting(reopened, "x")
+  })
+}
+
+table Schedule | path: Str {
+  bridge       | "trip/bridge.txt"
+  passenger    | "trip/passenger.txt"
+}
+
+table Keys | text: Str {
+  later    | "+"
+  earlier  | "-"
+  undo     | "u"
+  redo     | "U"
+  export   | "x"
+  page     | "\t"
+}
+
+// Something other than the sheet may remove a schedule, or write one.
+type Step =
+  | press(Keys)
+  | reopen(after: Keys)
+  | remove(Schedule)
+  | spoil(Schedule)
+  | write_original(Schedule)
+  | write_current(Schedule)
+
+fn saved_voyage() -> Voyage { json.decode<Voyage>(read_file("trip/voyage.json") else "") }
+
+fn schedule_text(schedule: Schedule, plan: Voyage) -> Text {
+  lines = if schedule is :bridge { schedules.bridge(plan) } else { schedules.passenger(plan) }
+  lines.join("\n") + "\n"
+}
+
+// There's a schedule, and an export would change what's in the folder.
+fn would_mislead() -> Bool {
+  plan = saved_voyage()
+  Schedule.all.any(schedule => read_file(schedule.path) is not none)
+    and Schedule.all.any(schedule => read_file(schedule.path) != schedule_text(schedule, plan))
+}
+
+test "whoever changes what, the sheet warns just when the schedules aren't the voyage's" (
+  steps: [Step; 6],
+) with scenarios {
+  scenarios.run(main.main, autostart: false, () => {
+    write_file("trip/voyage.json", samples.example_file)
+    to_departure = "jjlll"
+    var sheet = open_sheet()
+    expect not is_flagged_after(sheet, to_departure)
+    for step in steps {
+      match step {
+        :press(keys) => sheet.type_text(keys.text)
+        :reopen(keys) => {
+          expect warns_on_quitting(sheet, keys.text) == would_mislead()
+          sheet = open_sheet()
+          sheet.type_text(to_departure)
+        }
+        :remove(schedule) => remove_file(schedule.path)
+        :spoil(schedule) => write_file(schedule.path, "a note")
+        :write_original(schedule) =>
+          write_file(schedule.path, schedule_text(schedule, samples.example()))
+        :write_current(schedule) =>
+          write_file(schedule.path, schedule_text(schedule, saved_voyage()))
+      }
+
+      expect is_flagged_after(sheet, "") == would_mislead()
+    }
   })
 }
