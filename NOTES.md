@@ -57,4 +57,6 @@
 - An export is also refused, and touches neither schedule, if symbolic links would put a schedule in the same file as voyage.json, a rescue file or the other schedule, whichever way they point. That goes for a file that doesn't exist yet, and for any rescue file's name. A hard link doesn't stop it, since a schedule replaces its file and isn't written into it.
 - While voyage.json can't be read or holds another voyage, a sheet with no edits says that voyage.json has changed and should be reopened, within two seconds. It still quits with code 0. So does one whose edits were all undone before any was saved.
 - A voyage with problems is exported as a draft, even over a pair that was fit for issue. Both schedules are headed "DRAFT, NOT FOR ISSUE" and list the problems.
+- Once either schedule's file exists, the schedules are out of date unless each has a line with the edition code that an export would give now. A file that can't be read has none, and a link to nothing counts as missing. Every page says so within two seconds, whoever changed the files, unless the sheet says NOT SAVED or that voyage.json has changed.
+- Quitting with the schedules out of date, even by Ctrl-C or a signal, says so in a line on standard error, and doesn't change the exit code. If the voyage can't be saved or voyage.json has changed, the line says that instead.
 - Schedules change only when they're exported. Both carry the same edition code, and an export that fails may leave the bridge's with just a note in passenger.txt that there's no schedule. The folder's files may be links, but only to places inside it.

@@ -108,6 +108,10 @@ arrival, with the clock change between them.
 ## Exporting
 `x` saves your edits first. If they can't be saved, it says why and touches neither schedule.
 
+Both schedules carry an edition code, which changes with any edit. Once either file exists, every
+page says that the schedules are out of date unless both have the current code, and so does a line
+on standard error when you quit. Only `x` brings them up to date.
+
 The schedules may be links to other files in the folder. If a link would put a schedule over
 voyage.json, a rescue file or the other schedule, `x` is refused and writes neither.
 
@@ -204,7 +208,7 @@ typed is read correctly, and that each key does its job on the cell under the cu
 Saving and exporting are tested with crashes, failing disks and two planners at once. Only those tests
 show that a file which something else has changed isn't overwritten, that the sheet then says NOT
 SAVED or that the file has changed, that the edits reach a rescue file, and that the two exported
-files never disagree.
+files never disagree. The warning that the schedules are out of date is only tested too.
 
 ## What's checked as it runs
 Numbers are checked against their ranges when they're typed or loaded. So is that the ship's table

@@ -43,8 +43,10 @@ pub type App {
   pub notice: Notice? = none,
   // Why the last save failed, and where the work went, for as long as there's unsaved work.
   pub save_failure: Text? = none,
-  // The sheet has no edits, and voyage.json is no longer what it opened.
+  // The sheet has saved nothing, and voyage.json is no longer what it opened.
   pub is_outdated: Bool = false,
+  // When last looked at, the exported schedules weren't this voyage's.
+  pub has_stale_schedules: Bool = false,
   pub readonly past: List<Frozen<Voyage>> = [],
   pub readonly undone: List<Frozen<Voyage>> = [],
 }

@@ -256,6 +256,22 @@ fn Folder.leads_to(self, name: Str, file: Path) -> Bool {
   io.is_within(found, file) and io.is_within(file, found)
 }
 
+// Whether there's a schedule, and the two don't both carry this voyage's edition.
+pub fn Folder.has_stale_schedules(self, plan: Voyage) -> Bool {
+  texts = [schedule_text("{@path}/bridge.txt"), schedule_text("{@path}/passenger.txt")]
+  if texts.all(text => text is none) { return false }
+  edition = schedules.edition_line(plan)
+  not texts.all(text => text is some(found) and found.lines().has(edition))
+}
+
+// Returns none if it's missing. One that can't be read carries no edition, like an empty one.
+fn schedule_text(file: Path) -> Text? {
+  // A plain read would freeze the sheet on a named pipe.
+  file_details.open_regular_file(file).read_all().utf8_lossy() catch e {
+    if e.reason is :missing { none } else { "" }
+  }
+}
+
 fn file_text(lines: [Text]) -> Text { lines.join("\n") + "\n" }
 
 fn file_bytes(plan: Voyage) -> List<u8> { "{to_json(plan)}\n".into_bytes() }

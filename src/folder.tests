@@ -286,6 +286,23 @@ test "an export doesn't change who may read the schedules" {
   expect file_details.metadata("trip/{name}", follow: true)?.mode == 0o640
 }
 
+test "a schedule that can't be read is stale, and one with other line ends isn't" {
+  export_unedited(coastal())
+  folder = open("trip").0
+  Fs.files["trip/bridge.txt"] = Fs.files["trip/bridge.txt"].replace("\n", "\r\n")
+  expect not folder.has_stale_schedules(coastal())
+
+  io.remove("trip/bridge.txt")
+  if each(false, true) { io.remove("trip/passenger.txt") }
+  match each("a folder", "a pipe", "not text") {
+    "a folder" => io.make_folders("trip/bridge.txt")
+    "a pipe" => file_details.make_pipe("trip/bridge.txt", 0o644)
+    else => Fs.files["trip/bridge.txt"] = [0xff]
+  }
+
+  expect folder.has_stale_schedules(coastal())
+}
+
 test "an export to a full disk leaves the last pair of schedules" {
   export_unedited(coastal())
   Fs.free_bytes = 0

@@ -42,20 +42,22 @@ fn autosave(edit state: State) {
 
   if state.folder.holds(state.app.plan) {
     state.app.save_failure = none
-    if ui.every("check", check_interval) {
-      state.folder.check_on_work()
-      state.app.is_outdated = state.folder.is_outdated()
-    }
-  } else if ui.every("save", save_interval) {
+  } else if ui.every("save", save_interval) and save_or_rescue(edit state) is none {
     state.app.is_outdated = false
-    _ = save_or_rescue(edit state)
+    state.app.has_stale_schedules = state.folder.has_stale_schedules(state.app.plan)
   }
+}
+
+// Anything may change the folder's files, at any time.
+fn check_on_files(edit state: State) {
+  state.folder.check_on_work()
+  state.app.is_outdated = state.folder.is_outdated()
+  state.app.has_stale_schedules = state.folder.has_stale_schedules(state.app.plan)
 }
 
 // Returns why the save failed, if it did.
 fn save_or_rescue(edit state: State) -> Text? {
   state.folder.save(state.app.plan) catch e {
-    state.app.is_outdated = false
     state.app.save_failure = "{e}. {rescue(edit state.folder, state.app.plan)}"
     return "{e}"
   }
@@ -90,7 +92,12 @@ fn run_on_screen(edit state: State) -> ui.Ending {
   (ending, received) = terminal.full_screen(time_to_stop, screen => with ScreenIo = screen.io() {
     ui.run(edit state, options, (edit draft, edit provider) => with ui.View = edit provider {
       view.show(edit draft.app)
-      if draft.app.is_export_requested { export(edit draft) }
+      if draft.app.is_export_requested {
+        export(edit draft)
+        check_on_files(edit draft)
+      }
+
+      if ui.every("check", check_interval) { check_on_files(edit draft) }
       autosave(edit draft)
     })
   })
@@ -122,6 +129,16 @@ fn save_or_print(edit state: State) -> Bool {
   true
 }
 
+fn warn_of_stale_schedules(state: State) {
+  if not state.folder.has_stale_schedules(state.app.plan) { return }
+  if state.folder.is_outdated() {
+    // The schedules may be right for the voyage that's there now.
+    Log.line("cruise: voyage.json has changed since it was opened")
+  } else {
+    Log.line("cruise: the schedules are out of date. To export them, reopen the voyage and press x")
+  }
+}
+
 fn main() -> u8 {
   // The work is saved however the screen ended.
   claim after run_on_screen(_) returned _ { save_or_print called }
@@ -136,6 +153,7 @@ fn main() -> u8 {
   }
 
   var state = State { app: App(plan, opened: Clock.now().seconds() / 60), folder: opened }
+  state.app.has_stale_schedules = state.folder.has_stale_schedules(state.app.plan)
   exit_code: u8 = match run_on_screen(edit state) {
     :quit => 0
     :interrupted => 130  // as a shell reports Ctrl-C
@@ -143,5 +161,7 @@ fn main() -> u8 {
     io.report(1, "cruise: can't use the terminal: {e}")
   }
 
-  if save_or_print(edit state) { exit_code } else { 1 }
+  if not save_or_print(edit state) { return 1 }
+  warn_of_stale_schedules(state)
+  exit_code
 }

@@ -142,6 +142,17 @@ test "x exports both schedules, even just before quitting" {
   }
 }
 
+test "stale schedules get one line on standard error, and the usual exit code" {
+  run_as_written()
+  Fs.files["trip/voyage.json"] = copy samples.example_file
+  (key, exit_code) = each(("q", 0), ("\x03", 130))
+  is_edited = each(false, true)
+  Stdin.after(1s, if is_edited { "xjjlll+" } else { "x" })
+  Stdin.after(2s, key)
+  expect Int(main()) == exit_code and Log.lines.size == (if is_edited { 1 } else { 0 })
+  expect Log.lines.all(line => line.contains("the schedules are out of date"))
+}
+
 test "an export that fails says so" {
   run_as_written()
   Fs.files["trip/voyage.json"] = copy samples.example_file

@@ -52,6 +52,43 @@ test "an edit after an export is flagged until the next, on every page and on qu
   })
 }
 
+test "a sheet that isn't saved, or whose voyage has changed, says that instead" with scenarios {
+  scenarios.run(main.main, autostart: false, () => {
+    write_file("trip/voyage.json", samples.example_file)
+    write_file("trip/bridge.txt", "an old edition")
+    sheet = open_sheet()
+    expect is_flagged_after(sheet, "")
+
+    write_file("trip/voyage.json", "\{}")
+    (keys, shown, exit_code, parting) = each(
+      ("", "voyage.json has changed", 0, "cruise: voyage.json has changed"),
+      ("jjlll+", "NOT SAVED", 1, "cruise: can't save the voyage"),
+    )
+
+    expect not is_flagged_after(sheet, keys) and screen(sheet).contains(shown)
+    sheet.type_text("q")
+    expect sheet.wait_for_exit(1s) == exit_code
+    output = sheet.terminal_output()
+    expect output.contains(parting) and not output.contains(last_words)
+  })
+}
+
+test "neither the help nor a stream of edits holds the notice up" with scenarios {
+  scenarios.run(main.main, autostart: false, () => {
+    write_file("trip/voyage.json", samples.example_file)
+    sheet = open_sheet()
+    (start, keys) = each(("?", ["", ""]), ("jjlll", ["+", "-"]))
+    expect not is_flagged_after(sheet, "x{start}")
+    remove_file("trip/bridge.txt")
+    for i in 0..20 {
+      sheet.type_text(keys[i % 2])
+      wait(100ms)
+    }
+
+    expect screen(sheet).contains(notice)
+  })
+}
+
 table Schedule | path: Str {
   bridge       | "trip/bridge.txt"
   passenger    | "trip/passenger.txt"

@@ -230,10 +230,13 @@ fn clock_texts(change: clocks.Change, is_on_arrival: Bool) -> List<Text> {
 }
 
 // The edition lets anyone see whether two printed schedules came from the same voyage.
+pub fn edition_line(plan: Voyage) -> Text {
+  "Edition {codec.hex(sha256.sha256(json.encode(plan))[..4])}"
+}
+
 fn heading(title: Str, plan: Voyage) -> List<Text> {
-  edition = codec.hex(sha256.sha256(json.encode(plan))[..4])
   ship_name = if plan.ship.name.is_empty() { "" } else { ": {plan.ship.name}" }
-  var lines: List<Text> = ["{title}{ship_name}", "Edition {edition}"]
+  var lines: List<Text> = ["{title}{ship_name}", edition_line(plan)]
   found = problems.all(plan)
   if not found.is_empty() {
     lines.append(["", "DRAFT, NOT FOR ISSUE"])

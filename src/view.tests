@@ -625,8 +625,10 @@ test "whatever the sheet has to say can be read in full, at 80 columns" (
   from: Offset,
   to: Offset,
   days: Days,
+  is_stale: Bool,
 ) {
   var worksheet = desk(wordy_voyage(name_size, from, to, days))
+  worksheet.state.has_stale_schedules = is_stale
 
   // These visit a leg and a port, have a move, a fit and e refused, and mistype each kind of cell.
   mistyped = "\r?\r"
@@ -660,6 +662,7 @@ test "whatever the sheet has to say can be read in full, at 80 columns" (
     }
 
     for line in lines { expect shown.contains(line.text.words().list().join(" ")) }
+    expect shown.contains("The schedules are out of date.") == is_stale
     if state.notice is some(notice) { expect shown.contains(notice.text) }
     if state.entry is some(entry) { expect shown.contains(entry.target.prompt().1) }
   }
