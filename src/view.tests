@@ -418,6 +418,53 @@ test "Honolulu to Yokohama skips its day with the third change, whichever night 
     .has("Fri 05 Mar 2027 02:00  Date line: we skip a day, to Sat 06 Mar 01:00")
 }
 
+test "Honolulu to Yokohama doesn't skip a quiet date" {
+  var worksheet = ocean_desk("-10", "2027-03-01 17:00", "+9", "2027-03-11 08:00", 3400)
+  _ = worksheet.set_quiet("2027-03-04")
+  expect worksheet.nights(0)
+    == "Mon 01 Mar (-1h), Tue 02 Mar (-1h), Fri 05 Mar (-1h, skip a day), Sun 07 Mar (-1h), Mon 08 Mar (-1h)"
+  expect schedules.passenger(worksheet.state.plan)
+    .has("Sat 06 Mar 2027 02:00  Date line: we skip a day, to Sun 07 Mar 01:00")
+}
+
+test "a quiet Christmas Eve stays in the voyage" {
+  var worksheet = ocean_desk("-10", "2027-12-23 17:00", "+13", "2027-12-29 08:00", 1630)
+  for (quiet, night, from, to) in [
+    ("", "Fri 24 Dec", "Sat 25 Dec", "Sun 26 Dec"),
+    ("2027-12-24", "Sat 25 Dec", "Sun 26 Dec", "Mon 27 Dec"),
+    ("2027-12-24, 2027-12-25", "Sun 26 Dec", "Mon 27 Dec", "Tue 28 Dec"),
+    ("2027-12-25", "Thu 23 Dec", "Fri 24 Dec", "Sat 25 Dec"),
+  ] {
+    expect worksheet.set_quiet(quiet).contains("Fuel 360.6 t")
+    expect worksheet.nights(0) == "{night} (-1h, skip a day)"
+    expect not worksheet.press("").contains("quiet")
+    expect schedules.passenger(worksheet.state.plan)
+      .has("{from} 2027 02:00  Date line: we skip a day, to {to} 01:00")
+  }
+}
+
+fn is_yellow(frame: Frame, text: Str) -> Bool {
+  frame.runs().any(row => row.any(run => run.text.contains(text) and run.style.color == :yellow))
+}
+
+test "a leg that has to skip a quiet date names it, and that isn't a problem" {
+  var worksheet = desk(example())
+  warning = "Pago Pago to Apia: Mon 08 Mar is skipped at the date line, though it's quiet."
+  expect not is_yellow(worksheet.frame_after(""), "skip a day")
+  shown = worksheet.press("\t\t\t2027-03-08\r")
+  expect shown.contains(warning) and not shown.contains("problem") and not shown.contains("DRAFT")
+  expect schedules.passenger(worksheet.state.plan)
+    .has("Mon 08 Mar 2027 02:00  Date line: we skip a day, to Tue 09 Mar 02:00")
+  expect is_yellow(worksheet.frame_after("\t\t"), "skip a day")
+  expect worksheet.press("jjj").contains("night of Sun 07 Mar (skip a day).\n{warning}")
+  expect worksheet.press("e").contains("Moved 6 times")
+    and worksheet.press("").contains("1,249.9 t")
+
+  // If its night is quiet too, it says both.
+  _ = worksheet.set_quiet("2027-03-07, 2027-03-08")
+  expect worksheet.press("").contains("to keep off the quiet ones.\n{warning}")
+}
+
 test "text that isn't dates leaves the quiet nights as they were, and clearing removes them" {
   var worksheet = desk(example())
   typed = each("2027-02-30", "gala", "2027-03-05 22:00")
