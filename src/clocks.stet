@@ -95,6 +95,25 @@ spec fn are_all_quiet(quiet: [Date], start: Int, end: Int, offset: Int) -> Bool 
   }
 }
 
+// Likewise, but a night also counts if the day after it is quiet.
+spec fn are_all_quiet_or_eves(quiet: [Date], start: Int, end: Int, offset: Int) -> Bool {
+  every utc in start + 1..end {
+    if (utc + offset).floor_mod(1440) == 120 {
+      is_quiet(quiet, utc + offset) or is_quiet(quiet, utc + offset + 1440)
+    }
+  }
+}
+
+// It skips a day, which is the date on which it's made, and that's one of these dates.
+pub spec fn skips_one_of(quiet: [Date], change: Change) -> Bool {
+  change.to - change.from > 720
+    and quiet.any(date => date.days == (change.utc + change.from).floor_div(1440))
+}
+
+spec fn spares(changes: [Change], quiet: [Date], arrival: Int) -> Bool {
+  changes.all(change => change.utc == arrival or not skips_one_of(quiet, change))
+}
+
 // No night that isn't quiet goes by unused before the last change. Clocks that have gone back may
 // show 02:00 again within 12 hours, which is the same night.
 spec fn are_earliest(changes: [Change], quiet: [Date], departure: Int) -> Bool {
@@ -114,6 +133,10 @@ pub fn on_leg(plan: Voyage, leg: Size) -> List<Change> {
   // Nobody's quiet night is disturbed, unless the ship would reach no other before it arrives.
   claim keeps_off(result, plan.quiet_nights)
     or are_all_quiet(plan.quiet_nights, plan.departure_utc(leg), plan.arrival_utc(leg), from)
+
+  // Nor is a quiet date taken out of the voyage, if the day could be skipped on some other night.
+  claim spares(result, plan.quiet_nights, plan.arrival_utc(leg))
+    or are_all_quiet_or_eves(plan.quiet_nights, plan.departure_utc(leg), plan.arrival_utc(leg), from)
 
   crossing = Crossing {
     departure: plan.departure_utc(leg),

@@ -1,3 +1,4 @@
+import ./calendar { Date, LocalTime, MinuteOfDay, Offset, OffsetMinutes, day }
 import ./samples { coastal, crossing, example, local, with_quiet }
 
 fn texts(lines: [Line]) -> List<Text> { lines.map(line => line.text) }
@@ -59,4 +60,36 @@ test "an extra hour costs the change in the stay's figure too, except at the end
   plan.legs[1].departure.local = local("2027-03-02 07:30")
   expect texts(of_port(plan, 1))[1].ends_with("+9.0 t.")
   expect texts(of_port(plan, 1)).has("Alongside: 0.0 t.")
+}
+
+type WestOfUtc = OffsetMinutes where it < -4 * hour
+type EastOfUtc = OffsetMinutes where it >= 8 * hour
+type Week = Int where 0 <= it <= 7 * day
+
+// Whether the clocks jump over this reading while the ship is at sea.
+fn is_jumped(plan: Voyage, reading: Int) -> Bool {
+  clocks.on_leg(plan, 0).any(change => {
+    change.utc < plan.arrival_utc(0) and change.utc + change.from < reading < change.utc + change.to
+  })
+}
+
+test "a leg warns of a quiet date just when its noon never comes on board" (
+  departure: MinuteOfDay,
+  minutes: Week,
+  from: WestOfUtc,
+  to: EastOfUtc,
+  are_quiet: [Bool; 10],
+) {
+  var plan = crossing("0", "1970-01-01 00:00", "0", "1970-01-01 00:00")
+  (plan.ports[0].offset, plan.ports[1].offset) = (Offset { minutes: from }, Offset { minutes: to })
+  plan.legs[0].departure.local = LocalTime { minutes: departure - day }
+  plan.legs[0].arrival.local = LocalTime { minutes: departure - day + minutes + to - from }
+  dates = List.filled_by(10, at => Date { days: at - 2 })
+  plan.quiet_nights = dates.filter(date => are_quiet[date.days + 2])
+
+  for date in dates {
+    noon = date.days * day + 12 * hour
+    expect texts(of_leg(plan, 0)).any(text => text.contains("{calendar.day_text(noon)} is skipped"))
+      == (plan.quiet_nights.has(date) and is_jumped(plan, noon))
+  }
 }
