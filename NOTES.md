@@ -1,7 +1,7 @@
 # Notes
 
 ## Open questions about the spec
-- What should a leg do when all of its nights at sea are quiet, as Pago Pago to Apia's is with 2027-03-07? The ticket keeps clock changes off quiet nights, but rule 4 has them at night and at sea. I kept rule 4: the leg keeps the nights that it would have with no quiet nights, and the sheet says so. The other way is to change the clocks on arrival, which would need an exception to rule 4.
+- Should the edition code also cover the clock changes? It depends only on what's entered, and the schedules are out of date only if it differs. So a pair that an earlier version exported, with a quiet date skipped, isn't flagged although the sheet now has other nights. I left the code as it is, since a new one would flag pairs that are right. Export such a voyage once more.
 
 ## Rules that must always hold
 1. Sailing time is the exact number of minutes that pass between leaving one port and reaching the next, whatever their clocks say, and across the date line too.
@@ -19,6 +19,7 @@
 13. Quiet nights change no port time, speed or fuel figure, and none of the times that a fit or economizing picks.
 14. An export never harms the voyage or a rescue file.
 15. A sheet never exports edits that haven't been saved in voyage.json.
+16. No change at sea skips a quiet date without a warning.
 
 ## Other rules
 - On a possible leg, the stretches are taken from the lowest limit up. If the miles that aren't yet held, over the time that's left for them, need more than a stretch's limit, it's held to that limit and its time is rounded up to a whole minute. The other stretches are sailed with the open sea at one speed, which Knots shows, even if the leg has no open sea.
@@ -31,9 +32,10 @@
 - On a leg with no sea night, clocks change on arrival, and the sheet says "In port". That isn't counted as a problem.
 - Clocks move an hour a night, with an odd part of an hour last. With too few nights each takes more, and on a long leg they're spaced out.
 - Offsets more than 12 hours apart mean that the leg crosses the date line. The day is skipped or repeated on the night that takes the clocks past 12 hours from UTC, or else with the leg's last change.
-- The voyage has one list of quiet nights, kept in order with no date twice. A night goes by the date of its evening on the ship's calendar, even if the ship sails after midnight. The dates stay put when times move or ports come and go, and one that's in port, outside the voyage or skipped at the date line does nothing.
+- The voyage has one list of quiet nights, kept in order with no date twice. A night goes by the date of its evening on the ship's calendar, even if the ship sails after midnight. The dates stay put when times move or ports come and go, and one that's in port or outside the voyage does nothing.
 - A leg that would change its clocks or its date on a quiet night uses its earliest nights that aren't quiet instead, with no spacing out. The hours are shared among them, and the date line placed, as on any other leg with that many nights.
-- A leg whose clocks can't keep off the quiet nights keeps its usual nights. That isn't counted as a problem, so it doesn't make a draft or stop economizing. A change on arrival is on no night, so quiet nights don't touch it.
+- A change at sea that skips a day skips the date on which it's made, the day after its night's evening. If the nights above would skip a quiet date, the leg uses its earliest nights that aren't quiet, and the change that skips the day also passes over any night that would skip a quiet date. With too few nights each takes more. If that can't be done even with one change, the leg keeps the nights above, and the sheet names the date.
+- A leg whose clocks can't keep off the quiet nights keeps its usual nights, and the sheet says so. Neither that nor a skipped quiet date is counted as a problem, so they don't make a draft or stop economizing. A change on arrival is on no night, so quiet nights don't touch it, and it brings no warning even if it skips a quiet date.
 - A call has one offset, even if summer time starts or ends during the stay.
 - Windows are times of day that hold on every date. Arrival windows limit only the arrival, and departure windows only the departure.
 - A least stay runs from 0m to 999h. Minutes after an `h` take two digits, and minutes alone may pass an hour, as in `90m`. A bare number is refused.

@@ -69,13 +69,18 @@ whose change would come at 02:00 on the 25th.
 
 A leg with no change on a quiet night keeps its nights. Any other uses its earliest nights that
 aren't quiet, an hour a night, or more if that leaves too few. A skipped or repeated day keeps off
-them too. The dates stay put when port times move, and one that's in port, outside the voyage or
-skipped at the date line does nothing. Quiet nights change no port time, speed or fuel figure.
+them too. The dates stay put when port times move, and one that's in port or outside the voyage does
+nothing. Quiet nights change no port time, speed or fuel figure.
+
+A change that skips a day skips the date on which it's made, so one on the night of Thu 23 Dec would
+take out Christmas Eve. A leg that would lose a quiet date like that uses its earliest nights that
+aren't quiet, and puts off the skip until a night when it takes out no quiet date.
 
 If all of a leg's nights at sea are quiet, its clocks still have to change, so it keeps its usual
 nights. Its Clocks are then yellow, and a line below the sheet and on the Passengers page says so.
-That isn't counted as a problem. A last night that isn't quiet is no help if the ship arrives by
-02:00 on the clock of the port that it left.
+A leg that can't help skipping a quiet date at sea is marked in the same way, and the line names the
+date. Neither is counted as a problem. A last night that isn't quiet is no help if the ship arrives
+by 02:00 on the clock of the port that it left.
 
 ## Fuel alongside
 With a rate in port, each stay burns it for its length, to the nearest tenth of a tonne. The total
@@ -174,10 +179,15 @@ only tested about the screen, the keys and the files.
   arrival. Which nights a leg usually takes, how the hours are shared among them, and which has the
   date line are only tested.
 - **Quiet nights.** No change at sea is on a quiet night, as long as the leg has another night to
-  use: one whose 02:00, on the clock of the port that it left, comes at sea. If it has none, or if
-  none of its usual nights is quiet, it keeps its usual changes. Otherwise it takes its earliest
-  nights that aren't quiet. That it takes as many as it can, and the warning, are only tested. A quiet
-  date can still be the day that's skipped at the date line.
+  use: one whose 02:00, on the clock of the port that it left, comes at sea. Skipped dates aside,
+  a leg keeps its usual changes if it has no such night or none of its usual nights is quiet, and
+  otherwise takes its earliest nights that aren't quiet. That it takes as many as it can, and the
+  warning, are only tested.
+- **Skipped dates.** No change at sea skips a quiet date, as long as the leg has such a night that
+  isn't quiet and isn't the eve of a quiet date. A leg's changes move for that reason only if they
+  would have skipped one, and then go to the earliest nights that they can. If one is skipped all the
+  same, the leg has a warning for that date. Its wording, and that the screen shows it, are only
+  tested.
 - **Quiet nights change nothing else.** Typing them changes no other entry, and other cells, moving
   times, pinning, and adding or deleting a port leave them alone. Two voyages that differ only in
   them have the same speeds and fuel figures, and one has a problem only if the other does.

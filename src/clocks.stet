@@ -21,7 +21,20 @@ spec fn is_quiet(quiet: [Date], reading: Int) -> Bool {
 fn Change.is_on_quiet_night(self, quiet: QuietNights) -> Bool {
   claim result == is_quiet(quiet, @utc + @from)
 
-  days = @evening().floor_div(day)
+  has_date_of(quiet, @evening())
+}
+
+// A change that skips a day skips the date on which it's made.
+fn Change.skips_quiet_date(self, quiet: QuietNights) -> Bool {
+  claim result == skips_one_of(quiet, self)
+
+  days_skipped(@from, @to) > 0 and has_date_of(quiet, @utc + @from)
+}
+
+fn has_date_of(quiet: QuietNights, reading: Int) -> Bool {
+  claim result == quiet.any(date => date.days == reading.floor_div(1440))
+
+  days = reading.floor_div(day)
   quiet.get(quiet.partition_point(date => date.days < days))?.days == days
 }
 
@@ -49,6 +62,23 @@ pub fn changes_on_quiet_night(plan: Voyage, leg: Size) -> Bool {
   on_leg(plan, leg).any(change => {
     change.utc < plan.arrival_utc(leg) and change.is_on_quiet_night(plan.quiet_nights)
   })
+}
+
+// The quiet date that this leg has to skip at sea, if there is one, as a reading on that date.
+pub fn skipped_quiet_date(plan: Voyage, leg: Size) -> Int? {
+  claim (result is none) == spares(on_leg(plan, leg), plan.quiet_nights, plan.arrival_utc(leg))
+  claim if result is some(reading) {
+    on_leg(plan, leg).any(change => {
+      skips_one_of(plan.quiet_nights, change) and reading == change.utc + change.from
+    })
+  }
+
+  changes = on_leg(plan, leg)
+  skip = try changes.first_where(change => {
+    change.utc != plan.arrival_utc(leg) and change.skips_quiet_date(plan.quiet_nights)
+  })
+
+  skip.utc + skip.from
 }
 
 // Each change starts where the last one ended, and together they lead from one offset to the other.
@@ -110,16 +140,33 @@ pub spec fn skips_one_of(quiet: [Date], change: Change) -> Bool {
     and quiet.any(date => date.days == (change.utc + change.from).floor_div(1440))
 }
 
-spec fn spares(changes: [Change], quiet: [Date], arrival: Int) -> Bool {
+// No change at sea skips a quiet date.
+pub spec fn spares(changes: [Change], quiet: [Date], arrival: Int) -> Bool {
   changes.all(change => change.utc == arrival or not skips_one_of(quiet, change))
 }
 
-// No night that isn't quiet goes by unused before the last change. Clocks that have gone back may
+// There's no night between these two instants for a change from one offset to the other.
+spec fn has_no_night(
+  quiet: [Date],
+  start: Int,
+  end: Int,
+  from: Int,
+  to: Int,
+  is_sparing: Bool,
+) -> Bool {
+  if is_sparing and to - from > 720 {
+    are_all_quiet_or_eves(quiet, start, end, from)
+  } else {
+    are_all_quiet(quiet, start, end, from)
+  }
+}
+
+// No night that the next change could have used goes by before it. Clocks that have gone back may
 // show 02:00 again within 12 hours, which is the same night.
-spec fn are_earliest(changes: [Change], quiet: [Date], departure: Int) -> Bool {
+spec fn are_earliest(changes: [Change], quiet: [Date], departure: Int, is_sparing: Bool) -> Bool {
   every i, change in changes {
     start = if i == 0 { departure } else { changes[i - 1].utc + 720 }
-    are_all_quiet(quiet, start, change.utc, change.from)
+    has_no_night(quiet, start, change.utc, change.from, change.to, is_sparing)
   }
 }
 
@@ -136,7 +183,12 @@ pub fn on_leg(plan: Voyage, leg: Size) -> List<Change> {
 
   // Nor is a quiet date taken out of the voyage, if the day could be skipped on some other night.
   claim spares(result, plan.quiet_nights, plan.arrival_utc(leg))
-    or are_all_quiet_or_eves(plan.quiet_nights, plan.departure_utc(leg), plan.arrival_utc(leg), from)
+    or are_all_quiet_or_eves(
+      plan.quiet_nights,
+      plan.departure_utc(leg),
+      plan.arrival_utc(leg),
+      from,
+    )
 
   crossing = Crossing {
     departure: plan.departure_utc(leg),
@@ -145,7 +197,34 @@ pub fn on_leg(plan: Voyage, leg: Size) -> List<Change> {
     to: plan.ports[leg + 1].offset.minutes,
   }
 
-  place_around(crossing, plan.quiet_nights)
+  place_sparing(crossing, plan.quiet_nights)
+}
+
+// Keeps the nights that `place_around` gives, unless they skip a quiet date and others wouldn't.
+fn place_sparing(crossing: Crossing, quiet: QuietNights) -> List<Change> {
+  claim leads_between(result, crossing.from, crossing.to) and are_in_order(result)
+  claim are_on_sea_nights(result, crossing.departure, crossing.arrival)
+    or is_for_want_of_a_night(result, crossing.departure, crossing.arrival, crossing.from)
+  claim if spares(place_around(crossing, quiet), quiet, crossing.arrival) {
+    result == place_around(crossing, quiet)
+  } else {
+    (keeps_off(result, quiet)
+        and spares(result, quiet, crossing.arrival)
+        and are_earliest(result, quiet, crossing.departure, true))
+      or (result == place_around(crossing, quiet)
+        and are_all_quiet_or_eves(quiet, crossing.departure, crossing.arrival, crossing.from))
+  }
+
+  around = place_around(crossing, quiet)
+  if not around.any(change => change.utc != crossing.arrival and change.skips_quiet_date(quiet)) {
+    return around
+  }
+
+  for nights in reverse 1..=max(crossing.hours(), 1) {
+    if crossing.on_earliest(nights, quiet, is_sparing: true) is some(changes) { return changes }
+  }
+
+  around
 }
 
 // Keeps the usual nights, unless one is quiet and there are others to be had.
@@ -157,14 +236,14 @@ fn place_around(crossing: Crossing, quiet: QuietNights) -> List<Change> {
       or are_all_quiet(quiet, crossing.departure, crossing.arrival, crossing.from) {
     result == place(crossing)
   } else {
-    keeps_off(result, quiet) and are_earliest(result, quiet, crossing.departure)
+    keeps_off(result, quiet) and are_earliest(result, quiet, crossing.departure, false)
   }
 
   usual = place(crossing)
   if not usual.any(change => change.is_on_quiet_night(quiet)) { return usual }
 
   for nights in reverse 1..=max(crossing.hours(), 1) {
-    if crossing.on_earliest(nights, quiet) is some(changes) { return changes }
+    if crossing.on_earliest(nights, quiet, is_sparing: false) is some(changes) { return changes }
   }
 
   // The clocks have to change at night and at sea, even if that's on a quiet night.
@@ -199,9 +278,10 @@ fn Crossing.spread_over(self, nights: Int) -> List<Change> {
   List.filled_by(nights, done => @change_on(first + done * spacing * day, done, nights))
 }
 
-// Shares the change among this many of the earliest nights that aren't quiet. Returns none if the
+// Shares the change among this many of the earliest nights that aren't quiet. If it's sparing, the
+// change that skips a day also passes over nights that would skip a quiet date. Returns none if the
 // leg has too few.
-fn Crossing.on_earliest(self, nights: Int, quiet: QuietNights) -> List<Change>? {
+fn Crossing.on_earliest(self, nights: Int, quiet: QuietNights, is_sparing: Bool) -> List<Change>? {
   proved require @from != @to and 1 <= nights <= max(@hours(), 1)
 
   claim if result is some(found) {
@@ -209,29 +289,43 @@ fn Crossing.on_earliest(self, nights: Int, quiet: QuietNights) -> List<Change>? 
       and are_in_order(found)
       and are_on_sea_nights(found, @departure, @arrival)
       and keeps_off(found, quiet)
-      and are_earliest(found, quiet, @departure)
+      and (not is_sparing or spares(found, quiet, @arrival))
+      and are_earliest(found, quiet, @departure, is_sparing)
   }
 
   claim if nights == 1 {
-    (result is none) == are_all_quiet(quiet, @departure, @arrival, @from)
+    (result is none) == has_no_night(quiet, @departure, @arrival, @from, @to, is_sparing)
   }
 
   var changes = List<Change>(), night = @first_night()
   while changes.size < nights {
     spec done = changes.size
     spec next = night - @from - @hands_after(done, nights)
+    spec offset = @offset_after(done, nights)
     spec start = if done == 0 { @departure } else { changes[done - 1].utc + 720 }
 
     invariant changes.size <= nights and night.floor_mod(1440) == 120
-    invariant leads_between(changes, @from, @offset_after(done, nights))
+    invariant leads_between(changes, @from, offset)
     invariant are_in_order(changes) and are_on_sea_nights(changes, @departure, @arrival)
-    invariant keeps_off(changes, quiet) and are_earliest(changes, quiet, @departure)
+    invariant keeps_off(changes, quiet) and are_earliest(changes, quiet, @departure, is_sparing)
+    invariant not is_sparing or spares(changes, quiet, @arrival)
     invariant done == nights
-      or (start < next and are_all_quiet(quiet, start, next, @offset_after(done, nights)))
+      or (start < next
+        and has_no_night(quiet, start, next, offset, @offset_after(done + 1, nights), is_sparing))
 
     change = @change_on(night, changes.size, nights)
     if change.utc >= @arrival { return none }
-    if not change.is_on_quiet_night(quiet) { changes.push(change) }
+    is_barred = change.is_on_quiet_night(quiet) or (is_sparing and change.skips_quiet_date(quiet))
+    prove (next + offset).floor_mod(1440) == 120
+    prove if is_barred {
+      has_no_night(quiet, next - 1, next + 1440, offset, change.to, is_sparing)
+    }
+
+    prove if is_barred {
+      has_no_night(quiet, start, next + 1440, offset, change.to, is_sparing)
+    }
+
+    if not is_barred { changes.push(change) }
     night += day
   }
 

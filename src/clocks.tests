@@ -118,11 +118,15 @@ test "the last night counts after a quiet one, however early the ship arrives af
   expect nights("0", "01 17:00", "+2", "04 03:00", ["02"]) == "01 +2h"
 }
 
-test "a skipped day keeps off a quiet night, and a quiet date that's skipped does nothing" {
+test "a skipped day keeps off a quiet night, and isn't a quiet date" {
   expect nights("-10", "01 17:00", "+14", "04 08:00", ["01"]) == "02 skip a day"
-  expect nights("-12", "01 17:00", "+10", "06 08:00", ["02"])
-    == nights("-12", "01 17:00", "+10", "06 08:00", [])
-  expect nights("-12", "01 17:00", "+10", "06 08:00", ["01", "03"]) == "02 -1h, skip a day; 04 -1h"
+  expect nights("-12", "01 17:00", "+10", "06 08:00", ["02"]) == "03 -1h, skip a day; 05 -1h"
+  expect nights("-12", "01 17:00", "+10", "06 08:00", ["01", "03"]) == "04 -2h, skip a day"
+}
+
+test "a leg that can't help skipping a quiet date keeps the nights that it had" {
+  expect nights("-12", "01 17:00", "+10", "06 08:00", ["01", "03", "05"])
+    == "02 -1h, skip a day; 04 -1h"
 }
 
 test "a repeated day keeps off a quiet night, and its date has two nights to use" {
@@ -142,13 +146,30 @@ test "if every night at sea is quiet, the clocks still change at night and at se
 test "a change on arrival stays there, whatever nights are quiet" {
   plan = crossing("0", "2027-03-01 08:00", "+1", "2027-03-01 23:00")
   expect on_leg(with_quiet(plan, ["2027-02-28", "2027-03-01"]), 0) == on_leg(plan, 0)
+
+  over_line = crossing("-11", "2027-03-01 08:00", "+13", "2027-03-02 18:00")
+  quiet = with_quiet(over_line, ["2027-03-01"])
+  expect on_leg(quiet, 0) == on_leg(over_line, 0) and skipped_quiet_date(quiet, 0) is none
 }
 
 // A slow model of the ticket's words, which watches the ship's clock minute by minute.
 fn by_watching(leg: Crossing, quiet: [Date]) -> List<Change> {
   usual = place(leg)
-  if usual.all(change => not is_listed(change.utc + change.from, quiet)) { return usual }
+  is_disturbed = usual.any(change => is_listed(change.utc + change.from, quiet))
+  placed = if is_disturbed { watch(leg, quiet, kept: []) else usual } else { copy usual }
+  is_date_lost = placed.any(change => {
+    change.utc < leg.arrival
+      and is_skip(change)
+      and is_listed(change.utc + change.from + day, quiet)
+  })
 
+  if is_date_lost { watch(leg, quiet, kept: quiet) else placed } else { placed }
+}
+
+fn is_skip(change: Change) -> Bool { summary(change.from, change.to).contains("skip") }
+
+// Takes the earliest nights that aren't quiet, and skips none of the dates that are to be kept.
+fn watch(leg: Crossing, quiet: [Date], kept: [Date]) -> List<Change>? {
   for count in reverse 1..=12 {
     // These are the steps of a leg that has just this many nights, or fewer if fewer will do.
     short = Crossing {
@@ -163,6 +184,7 @@ fn by_watching(leg: Crossing, quiet: [Date]) -> List<Change> {
       reading = utc + offset
       if reading.floor_mod(day) != 2 * hour or utc < resting_until { continue }
       if is_listed(reading, quiet) { continue }
+      if is_skip(steps[made.size]) and is_listed(reading + day, kept) { continue }
 
       made.push(Change { ..steps[made.size], utc })
       if made.size == steps.size { return made }
@@ -172,7 +194,7 @@ fn by_watching(leg: Crossing, quiet: [Date]) -> List<Change> {
     }
   }
 
-  usual
+  none
 }
 
 // Whether the day before this reading is one of the dates.
@@ -189,6 +211,29 @@ test "the changes around quiet nights are those that watching the clock gives" (
   to: OffsetMinutes,
   are_quiet: [Bool; 18],
 ) {
+  expect_as_watched(departure, minutes, from, to, are_quiet)
+}
+
+type FarWest = OffsetMinutes where it < -4 * hour
+type FarEast = OffsetMinutes where it >= 8 * hour
+
+test "so are those of a leg that skips a day" (
+  departure: calendar.MinuteOfDay,
+  minutes: Fortnight,
+  from: FarWest,
+  to: FarEast,
+  are_quiet: [Bool; 18],
+) {
+  expect_as_watched(departure, minutes, from, to, are_quiet)
+}
+
+fn expect_as_watched(
+  departure: Int,
+  minutes: Int,
+  from: OffsetMinutes,
+  to: OffsetMinutes,
+  are_quiet: [Bool],
+) {
   // The leg leaves just before 1970, so that its dates have both signs.
   leg = Crossing {
     departure: departure - 3 * day,
@@ -198,5 +243,5 @@ test "the changes around quiet nights are those that watching the clock gives" (
   }
 
   quiet = List.filled_by(18, at => Date { days: at - 5 }).filter(date => are_quiet[date.days + 5])
-  expect place_around(leg, quiet) == by_watching(leg, quiet)
+  expect place_sparing(leg, quiet) == by_watching(leg, quiet)
 }

@@ -95,13 +95,31 @@ pub fn of_leg(plan: Voyage, leg: Size) -> List<Line> {
 
   if course_text(plan, leg) is some(text) { lines.push(Line { text }) }
   if clocks_text(plan, leg) is some(text) { lines.push(Line { text }) }
-  if quiet_night_text(plan, leg) is some(text) { lines.push(Line { text }) }
+  for text in quiet_warnings(plan, leg) { lines.push(Line { text }) }
   lines
 }
 
-pub fn quiet_night_text(plan: Voyage, leg: Size) -> Text? {
-  if not clocks.changes_on_quiet_night(plan, leg) { return none }
-  "{plan.leg_name(leg)} has too few nights at sea to keep off the quiet ones."
+pub fn quiet_warnings(plan: Voyage, leg: Size) -> List<Text> {
+  // No change at sea skips a quiet date without a warning.
+  claim clocks.spares(clocks.on_leg(plan, leg), plan.quiet_nights, plan.arrival_utc(leg))
+    or (clocks.skipped_quiet_date(plan, leg) is some(reading)
+      and result.has(skip_text(plan, leg, reading)))
+
+  var warnings = List<Text>()
+  if clocks.changes_on_quiet_night(plan, leg) {
+    warnings.push("{plan.leg_name(leg)} has too few nights at sea to keep off the quiet ones.")
+  }
+
+  if clocks.skipped_quiet_date(plan, leg) is some(reading) {
+    warnings.push(skip_text(plan, leg, reading))
+  }
+
+  warnings
+}
+
+fn skip_text(plan: Voyage, leg: Size, reading: Int) -> Text {
+  date = calendar.day_text(reading)
+  "{plan.leg_name(leg)}: {date} is skipped at the date line, though it's quiet."
 }
 
 fn course_text(plan: Voyage, leg: Size) -> Text? {

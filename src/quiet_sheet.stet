@@ -18,7 +18,7 @@ pub fn lines(plan: Voyage) -> List<(Text, Style)> {
   list = if rows.is_empty() { "none" } else { rows.join(",\n" + " ".repeat(title.size)) }
   var shown = "{title}{list}".lines().map(line => (Text(line), selected))
   for leg in 0..plan.legs.size {
-    if details.quiet_night_text(plan, leg) is some(text) { shown.push((text, caution)) }
+    for text in details.quiet_warnings(plan, leg) { shown.push((text, caution)) }
   }
 
   shown

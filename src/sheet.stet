@@ -4,6 +4,7 @@ import ./app { App }
 import ./calendar { duration_text }
 import ./cells { Cell }
 import ./clocks
+import ./details
 import ./grid { Box, alarm, caution, muted }
 import ./passage
 import ./ship { fuel_text }
@@ -102,7 +103,8 @@ fn leg_row(plan: Voyage, leg: Size) -> List<Box> {
     if clocks.changes_on_arrival(plan, leg) {
       box(" In port: {change}", caution)
     } else {
-      box(" {change}", if clocks.changes_on_quiet_night(plan, leg) { caution } else { leg_style })
+      has_warning = not details.quiet_warnings(plan, leg).is_empty()
+      box(" {change}", if has_warning { caution } else { leg_style })
     },
   ]
 }

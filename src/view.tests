@@ -664,6 +664,10 @@ fn wordy_voyage(name_size: NameSize, from: Offset, to: Offset, days: Days) -> Vo
   plan.legs[0].arrival.local = local("2027-03-{(2 + days).zero_pad(2)} 08:00")
   plan.legs[1].departure.local = local("2027-03-02 07:00")
   plan.toggle_pin(1)
+
+  // The first leg can't keep off the quiet nights, or help skipping one if it skips a day.
+  first = calendar.start_of_day(plan.legs[0].departure.local.minutes) / day
+  plan.quiet_nights = List.filled_by(25, at => calendar.Date { days: first + at })
   plan
 }
 
