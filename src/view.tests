@@ -1,7 +1,7 @@
 // A Session runs the view with no terminal.
 import extra/tui { Frame }
 import ./calendar { Offset }
-import ./samples { coastal, crossing, example, least, limited, local, window }
+import ./samples { coastal, crossing, example, least, leg_of, limited, local, port_at, window }
 import ./voyage { Voyage }
 import ./cells
 
@@ -256,6 +256,32 @@ test "e says what it moved and saved, and one u takes it all back" {
   expect worksheet.press("e").contains("Nothing to save")
   expect worksheet.press("u").contains("Fuel 1,263.2 t") and worksheet.state.plan == example()
   expect worksheet.press("u").contains("nothing to undo")
+}
+
+// Two slow legs with a call of nine hours between them, on the example's ship.
+fn slow_call() -> Voyage {
+  Voyage {
+    ship: example().ship,
+    ports: ["A", "B", "C"].map(name => port_at(name, "0")),
+    legs: [
+      leg_of("2027-06-01 17:00", "2027-06-02 08:00", 60),
+      leg_of("2027-06-02 17:00", "2027-06-03 08:00", 60),
+    ],
+  }
+}
+
+test "e says so if its saving comes of time in port that was counted as free" {
+  shown = screen(slow_call(), "e")
+  expect shown.contains("Wed 02 Jun 00:00 Wed 02 Jun 23:45")
+  expect unwrapped(shown).contains(
+    "Moved 2 times and saved 16.6 t of fuel at sea, with 14h45 more in port that was counted as free because there's no rate in port."
+  )
+
+  var plan = slow_call()
+  plan.ship.rate_in_port = 0
+  expect screen(plan, "e").contains("\nMoved 2 times and saved 16.6 t of fuel.\n")
+  plan.ship.rate_in_port = 28
+  expect screen(plan, "e").contains("Nothing to save")
 }
 
 test "e says why it can't start" {
