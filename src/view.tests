@@ -284,6 +284,41 @@ test "e says so if its saving comes of time in port that was counted as free" {
   expect screen(plan, "e").contains("Nothing to save")
 }
 
+type CoastalMiles = ship.Miles where it <= 290
+
+// Whatever isn't spent at sea, between the first departure and the last arrival.
+fn minutes_in_port(plan: Voyage) -> Int {
+  var minutes = plan.arrival_utc(plan.legs.size - 1) - plan.departure_utc(0)
+  for leg in 0..plan.legs.size { minutes -= plan.sailing_minutes(leg) }
+  minutes
+}
+
+test "a saving that e doesn't qualify leaves out no fuel alongside" (
+  miles: [CoastalMiles; 3],
+  may_shorten: [Bool; 2],
+  rate_in_port: ship.TonnesPerDay?,
+) {
+  var plan = coastal()
+  plan.ship.rate_in_port = rate_in_port
+  for i, length in miles { plan.legs[i].miles = length }
+  for i, has_least in may_shorten {
+    if has_least { plan.ports[i + 1].least_stay = least("1h") }
+  }
+
+  var worksheet = desk(plan)
+  shown = unwrapped(worksheet.press("e"))
+  added = minutes_in_port(worksheet.state.plan) - minutes_in_port(plan)
+  if rate_in_port is none and added > 0 {
+    expect shown.contains("t of fuel at sea, with {calendar.duration_text(added)} more in port")
+    expect shown.contains("counted as free because there's no rate")
+  } else {
+    expect shown.contains(
+      if worksheet.state.plan == plan { "Nothing to save" } else { "t of fuel. " }
+    )
+    expect not shown.contains("free")
+  }
+}
+
 test "e says why it can't start" {
   expect screen(Voyage {}, "e").contains("nothing to economize until there are two ports")
   expect unwrapped(screen(coastal(), "j360\re"))
