@@ -47,7 +47,7 @@
 - At a port with no least stay, a fit cuts a stay to no less than an hour, doesn't cut a shorter one, and aims a departure that's before its arrival an hour after it. A least stay replaces that hour, even if it's less, and a shorter stay is lengthened to at least that.
 - A fit that can't mend everything moves nothing, and says what's in the way.
 - Economizing keeps the first departure, the last arrival and the pins. Each other time stays put or goes to a quarter hour of the same local date, the voyage has no problems, and a port with no least stay keeps a stay at least as long as it has. Of those times it takes the lowest total as the sheet shows it, then the fewest minutes moved, then the earlier at the first time that differs.
-- Economizing is one edit, and says how many times moved and what that saved. If nothing saves fuel, or the voyage has a problem or no leg, it says so and leaves nothing to undo.
+- Economizing is one edit, and says how many times moved and what that saved. With no rate in port, if the stays are longer in all, it calls the saving one of fuel at sea, gives the time added in port, and says that this was counted as free. If nothing saves fuel, or the voyage has a problem or no leg, it says so and leaves nothing to undo.
 - Adding or deleting a port clears the distance of each leg whose ends changed. Deleting an end port takes its leg with it, including the neighbor's time on that leg.
 - Alt and a letter is never a command. A key that comes within 50 ms of Esc counts as having Alt, since a terminal sends them alike.
 - Years run from 0001 to 9998, distances to 99,999.9 miles, speeds to 99.9 knots and consumption to 9,999.9 tonnes a day.

@@ -101,6 +101,9 @@ Among equal totals, it takes the times that move the fewest minutes, and then th
 how many times moved and what that saved, and one `u` takes it all back. At a port with no windows
 any hour will do, so give it some to keep its times out of the night.
 
+With no rate in port, `e` may lengthen stays at no cost. It then says that the saving is of fuel at
+sea, and how much time it added in port. Enter a rate to see whether anything is really saved.
+
 ## A call has one offset
 If summer time starts or ends during a stay, one of the port's legs would be an hour out. So enter
 the port twice, first with the offset on arrival and then with the one on departure, and give the

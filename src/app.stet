@@ -314,15 +314,23 @@ pub fn App.economize(edit self) {
   }
 
   count = moved_slots(@plan, changed).size
-  saving = sound_total(@plan) - sound_total(changed)
+  saving = saving_text(@plan, changed)
   @change(changed, "Economized")
   @notice = Notice {
     text: if count == 0 {
       "Nothing to save: no other times that are allowed burn less fuel."
     } else {
-      "Moved {count.with_noun("time", "times")} and saved {ship.fuel_text(saving)} t of fuel."
+      "Moved {count.with_noun("time", "times")} and saved {saving}."
     },
   }
+}
+
+// With no rate in port, the total leaves out what longer stays would burn.
+fn saving_text(before: Voyage, after: Voyage) -> Text {
+  fuel = "{ship.fuel_text(sound_total(before) - sound_total(after))} t of fuel"
+  added = after.minutes_in_port() - before.minutes_in_port()
+  if after.ship.rate_in_port is not none or added <= 0 { return fuel }
+  "{fuel} at sea, with {duration_text(added)} more in port that was counted as free because there's no rate in port"
 }
 
 fn moved_slots(before: Voyage, after: Voyage) -> List<Slot> {

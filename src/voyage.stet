@@ -137,6 +137,15 @@ pub fn Voyage.stay_minutes(self, port: Size) -> Int? {
   @departure_utc(port) - @arrival_utc(port - 1)
 }
 
+pub fn Voyage.minutes_in_port(self) -> Int {
+  var total = 0
+  for port in 0..@ports.size {
+    if @stay_minutes(port) is some(stay) { total += stay }
+  }
+
+  total
+}
+
 // The first port has no arrival, so its windows don't matter.
 pub spec fn arrives_in_window(plan: Voyage, port: Int) -> Bool {
   if 0 < port <= plan.legs.size {
