@@ -209,10 +209,10 @@ only tested about the screen, the keys and the files.
   couldn't be opened, and none of your files is ever removed or moved. What a save or a rescue writes,
   and which rescue file it picks, are only tested. A power cut or `kill -9` can lose an edit that
   you've only just made.
-- **An export** writes no schedule until it has locked the folder, and then found that voyage.json has
-  the very voyage that's being exported. If the file is missing, that has to be the voyage that the
-  sheet last read or saved. That the sheet remembers it correctly is only tested. The folder's links
-  have to pass a check too. That the check finds just the harmful links is only tested.
+- **An export** writes no schedule until it has locked the folder, and then found that voyage.json
+  has the very voyage that's being exported. If the file is missing, that has to be the voyage that
+  the sheet last read or saved. That the sheet remembers it correctly is only tested. The folder's
+  links have to pass a check too. That the check finds just the harmful links is only tested.
 
 ## What's only tested
 Only tests show that the program doesn't crash, that the screen shows the figures above, that what's

@@ -1,4 +1,6 @@
 # Reviews
+The owner has decided the twelve cases below. Cases 1, 4, 6, 7 and 12 have been fixed, and the rest
+stay as built.
 
 ## 2027-01-07, after quiet nights (58ace9b)
 **No bug found.** Some cases follow the written rules but could hurt a planner, and are listed below.

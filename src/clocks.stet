@@ -307,6 +307,8 @@ fn Crossing.on_earliest(self, nights: Int, quiet: QuietNights, is_sparing: Bool)
     invariant changes.size <= nights and night.floor_mod(1440) == 120
     invariant leads_between(changes, @from, offset)
     invariant are_in_order(changes) and are_on_sea_nights(changes, @departure, @arrival)
+
+    // The changes so far keep the rules for quiet dates, and no night since then could be used.
     invariant keeps_off(changes, quiet) and are_earliest(changes, quiet, @departure, is_sparing)
     invariant not is_sparing or spares(changes, quiet, @arrival)
     invariant done == nights
@@ -316,6 +318,8 @@ fn Crossing.on_earliest(self, nights: Int, quiet: QuietNights, is_sparing: Bool)
     change = @change_on(night, changes.size, nights)
     if change.utc >= @arrival { return none }
     is_barred = change.is_on_quiet_night(quiet) or (is_sparing and change.skips_quiet_date(quiet))
+
+    // The clocks show 02:00 once a day, so passing over this night passes over a whole day.
     prove (next + offset).floor_mod(1440) == 120
     prove if is_barred {
       has_no_night(quiet, next - 1, next + 1440, offset, change.to, is_sparing)

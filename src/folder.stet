@@ -206,6 +206,8 @@ pub fn Folder.export(self, plan: Voyage) {
 
   io.make_folders(@path)
   _turn = io.lock("{@path}/", wait: lock_wait)
+
+  // A missing file stands for what it last had. One that has a failed save's voyage doesn't count.
   found = @check_unchanged() else @saved.value
   if @work is :displaced or @saved.value != plan or found != plan { fail Unsaved {} }
   @check_links()
