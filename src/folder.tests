@@ -323,6 +323,7 @@ test "an export is refused unless its voyage is the one that's saved" (
   own: Voyage,
   edited: Voyage,
 ) {
+  set_time_limit(120s)
   save_in_new_run(own)
   folder = open("trip").0
   if each(false, true) { io.remove("trip/voyage.json") }
