@@ -1,8 +1,5 @@
 # Notes
 
-## Open questions about the spec
-- Should the edition code also cover the clock changes? It depends only on what's entered, and the schedules are out of date only if it differs. So a pair that an earlier version exported, with a quiet date skipped, isn't flagged although the sheet now has other nights. I left the code as it is, since a new one would flag pairs that are right. Export such a voyage once more.
-
 ## Rules that must always hold
 1. Sailing time is the exact number of minutes that pass between leaving one port and reaching the next, whatever their clocks say, and across the date line too.
 2. A leg that needs more than the ship's top speed is marked impossible, and has no fuel figure. No total hides it.
@@ -36,7 +33,6 @@
 - A leg that would change its clocks or its date on a quiet night uses its earliest nights that aren't quiet instead, with no spacing out. The hours are shared among them, and the date line placed, as on any other leg with that many nights.
 - A change at sea that skips a day skips the date on which it's made, the day after its night's evening. If the nights above would skip a quiet date, the leg uses its earliest nights that aren't quiet, and the change that skips the day also passes over any night that would skip a quiet date. With too few nights each takes more. If that can't be done even with one change, the leg keeps the nights above, and the sheet names the date.
 - A leg whose clocks can't keep off the quiet nights keeps its usual nights, and the sheet says so. Neither that nor a skipped quiet date is counted as a problem, so they don't make a draft or stop economizing. A change on arrival is on no night, so quiet nights don't touch it, and it brings no warning even if it skips a quiet date.
-- A call has one offset, even if summer time starts or ends during the stay.
 - Windows are times of day that hold on every date. Arrival windows limit only the arrival, and departure windows only the departure.
 - A least stay runs from 0m to 999h. Minutes after an `h` take two digits, and minutes alone may pass an hour, as in `90m`. A bare number is refused.
 - A least stay does nothing at the first or last port, nor do departure windows at the last. They can still be entered there, and apply if the port stops being an end.
@@ -50,7 +46,6 @@
 - Economizing is one edit, and says how many times moved and what that saved. With no rate in port, if the stays are longer in all, it calls the saving one of fuel at sea, gives the time added in port, and says that this was counted as free. If nothing saves fuel, or the voyage has a problem or no leg, it says so and leaves nothing to undo.
 - Adding or deleting a port clears the distance of each leg whose ends changed. Deleting an end port takes its leg with it, including the neighbor's time on that leg.
 - Alt and a letter is never a command. A key that comes within 50 ms of Esc counts as having Alt, since a terminal sends them alike.
-- Years run from 0001 to 9998, distances to 99,999.9 miles, speeds to 99.9 knots and consumption to 9,999.9 tonnes a day.
 - If something else changes voyage.json while it's open, it isn't overwritten, and any edits made on the sheet count as not saved, even those that were saved before. If the file is removed, an edited voyage is saved again. Whenever a save fails, the sheet says "NOT SAVED" and keeps trying, and if it still fails at the end, the voyage is printed and the exit code is 1.
 - Whenever a save fails, the whole voyage goes in the sheet's rescue file, as promptly and in the same form. That's the first of unsaved-1.json, unsaved-2.json and so on that doesn't exist. The NOT SAVED line and the message at the end name it, or say that it can't be written either.
 - A sheet keeps to its own rescue file, and writes it again if it's removed. If something else changes that file or makes it unwritable, the sheet leaves it and takes the next free name. No rescue file is ever removed, and one stays as it was last written once a save succeeds or the edits are undone.
@@ -61,4 +56,4 @@
 - A voyage with problems is exported as a draft, even over a pair that was fit for issue. Both schedules are headed "DRAFT, NOT FOR ISSUE" and list the problems.
 - Once either schedule's file exists, the schedules are out of date unless each has a line with the edition code that an export would give now. A file that can't be read has none, and a link to nothing counts as missing. Every page says so within two seconds, whoever changed the files, unless the sheet says NOT SAVED or that voyage.json has changed.
 - Quitting with the schedules out of date, even by Ctrl-C or a signal, says so in a line on standard error, and doesn't change the exit code. If the voyage can't be saved or voyage.json has changed, the line says that instead.
-- Schedules change only when they're exported. Both carry the same edition code, and an export that fails may leave the bridge's with just a note in passenger.txt that there's no schedule. The folder's files may be links, but only to places inside it.
+- Schedules change only when they're exported. Both carry the same edition code, and an export that fails may leave the bridge's with just a note in passenger.txt that there's no schedule.

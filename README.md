@@ -9,7 +9,7 @@ and passenger schedules. It also finds the times that burn least fuel, on each p
 
 The argument is a folder. The voyage is saved there in voyage.json as you work, and `x` writes
 bridge.txt and passenger.txt beside it. Name a new folder to start from nothing: add ports with `n`,
-and fill in the ship's table on the Ship page. The terminal should be at least 80 columns wide.
+and fill in the ship's table on the Ship page.
 
     Port            UTC    Arrive            Depart            Windows       Stay
        Miles   Slow out  Slow in     Sailing  Knots     Fuel t  Clocks
@@ -79,14 +79,12 @@ aren't quiet, and puts off the skip until a night when it takes out no quiet dat
 If all of a leg's nights at sea are quiet, its clocks still have to change, so it keeps its usual
 nights. Its Clocks are then yellow, and a line below the sheet and on the Passengers page says so.
 A leg that can't help skipping a quiet date at sea is marked in the same way, and the line names the
-date. Neither is counted as a problem. A last night that isn't quiet is no help if the ship arrives
-by 02:00 on the clock of the port that it left.
+date. Neither is counted as a problem.
 
 ## Fuel alongside
 With a rate in port, each stay burns it for its length, to the nearest tenth of a tonne. The total
 and the cost of an extra hour include that, and the bridge schedule heads with fuel at sea,
-alongside and in all. Nothing is counted before the first departure or after the last arrival. With
-no rate, time in port is free, so on a slow leg an extra hour there can show as a saving.
+alongside and in all. Nothing is counted before the first departure or after the last arrival.
 
 ## Economizing
 On a voyage with no problems, `e` picks the times with the lowest total, of all that keep these
@@ -138,6 +136,30 @@ on from one, copy it to a new folder as voyage.json:
 To carry on in the same folder, quit its sheets, keep a copy of voyage.json, which may have someone
 else's work, and copy the rescue file over it. Nothing merges the two. Delete a rescue file yourself
 when you're done with it.
+
+## Limits
+- The terminal should be at least 80 columns wide.
+- Years run from 0001 to 9998, and offsets from -12:00 to +14:00. Distances go up to 99,999.9 miles,
+  speeds to 99.9 knots, consumption to 9,999.9 tonnes a day, and a least stay to 999 hours.
+- A port's windows are the same on every date.
+- A call has one offset, even if summer time starts or ends during the stay. The section above has a
+  way around that.
+- Offsets exactly 12 hours apart never cross the date line. From Valparaíso (-03:00) to Yokohama
+  (+09:00), the clocks go forward 12 hours, as if the ship sailed east. The sailing time and the fuel
+  are still right.
+- With no rate in port, time in port is free, so on a slow leg an extra hour there can show as a
+  saving.
+- `f` doesn't name the stays that it cuts, and may leave a leg at top speed.
+- `e` and `f` ignore quiet nights, so they can put a clock change on one.
+- Quiet nights can put several hours' change on one night, with no warning.
+- A leg whose other nights are all quiet can't move its changes to its last night, if the ship
+  arrives by 02:00 on the clock of the port that it left.
+- Deleting an end port takes its neighbor's time, pin and slow stretches on that leg. `u` brings
+  them back, as long as the sheet is still open.
+- A sheet with no edits says nothing if voyage.json is removed.
+- A power cut or `kill -9` can lose an edit that you've only just made.
+- The folder's files may be links, but only to places inside it.
+- The edition code covers only what's entered, so export again after updating the program.
 
 ## What's proved
 These hold for every voyage, as long as the program doesn't crash. The next section has what's
@@ -207,8 +229,7 @@ only tested about the screen, the keys and the files.
   sheet closes, an edited voyage is saved, unless voyage.json is read and already has it. If that save
   fails, a rescue file is tried and then the voyage is printed. Nothing is saved over a voyage that
   couldn't be opened, and none of your files is ever removed or moved. What a save or a rescue writes,
-  and which rescue file it picks, are only tested. A power cut or `kill -9` can lose an edit that
-  you've only just made.
+  and which rescue file it picks, are only tested.
 - **An export** writes no schedule until it has locked the folder, and then found that voyage.json
   has the very voyage that's being exported. If the file is missing, that has to be the voyage that
   the sheet last read or saved. That the sheet remembers it correctly is only tested. The folder's
