@@ -153,6 +153,28 @@ test "stale schedules get one line on standard error, and the usual exit code" {
   expect Log.lines.all(line => line.contains("the schedules are out of date"))
 }
 
+test "stale schedules get that line after SIGTERM too, and the edit is saved" {
+  run_as_written()
+  Fs.files["trip/voyage.json"] = copy samples.example_file
+  Stdin.after(1s, "x")
+  Stdin.after(2s, "jjlll+")
+  Signals.after(each(2010ms, 4s), :term)
+  _ = main()
+  expect Signals.exit_signal == :term and Fs.files["trip/voyage.json"].contains("2027-03-07 22:15")
+  expect Log.lines.size == 1 and Log.lines[0].contains("the schedules are out of date")
+}
+
+test "the example's edition codes stay as they were issued" {
+  run_as_written()
+  Fs.files["trip/voyage.json"] = copy samples.example_file
+  (keys, code) = each(("x", "4ca7a079"), ("xjjlll=x", "bd5fe646"))
+  Stdin.after(1s, "{keys}q")
+  expect main() == 0
+  for name in ["bridge.txt", "passenger.txt"] {
+    expect Fs.files["trip/{name}"].contains("\nEdition {code}\n")
+  }
+}
+
 test "an export that fails says so" {
   run_as_written()
   Fs.files["trip/voyage.json"] = copy samples.example_file

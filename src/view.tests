@@ -123,6 +123,17 @@ test "ports are added after or before the cursor, and deleted under it" {
   expect port_names(coastal(), "\x1b[Fddddduu") == "Aby Bow"
 }
 
+test "deleting an end port takes its neighbor's pin and slow approach, until it's undone" {
+  var worksheet = desk(example())
+  expect worksheet.press("jjllpkkd").contains("Honolulu deleted: -585.9 t of fuel.")
+  expect worksheet.press("NHilo\r").contains("Pago Pago -11:00 Sun 07 Mar 08:00 Sun")
+  expect worksheet.state.plan.legs[0].slow_in.is_empty()
+
+  shown = worksheet.press("uu")
+  expect shown.contains("Honolulu -10:00 Mon 01 Mar 17:00*\n│ 2276 2@6 3@6 ")
+  expect shown.contains("Pago Pago -11:00 Sun 07 Mar 08:00* Sun")
+}
+
 test "the ship's page lists its table" {
   expect screen(coastal(), "\t").contains("16.0 96.0 4.00 25.0\n20.0 168.0 7.00 35.0 top speed")
   expect screen(coastal(), "\t\r II\r").contains("Ship: Petrel II")
@@ -161,6 +172,11 @@ test "one time moves by a quarter of an hour, and the later ones by a day" {
   expect screen(coastal(), "jjll]][").contains("Dee +00:00 Fri 05 Mar 08:00")
 }
 
+test "= does what + does" {
+  shown = screen(example(), "jjlll{each("+", "=")}")
+  expect shown.contains("Sun 07 Mar 22:15") and shown.contains("Moved 15m later: -0.1 t of fuel.")
+}
+
 test "a pinned time changes only when it's typed over" {
   shown = screen(coastal(), "jjlllp{each("+", "-", "]", "h>")}")
   expect shown.contains("08:00 Tue 02 Mar 17:00*")
@@ -174,6 +190,15 @@ test "f mends an impossible leg, or says which pin is in the way" {
   expect screen(coastal(), "j360\rf").contains("Moved 2 times, starting with the arrival at Bow.")
   expect screen(coastal(), "j360\rfu").contains("IMPOSSIBLE")
   expect screen(coastal(), "lllpj360\rjhpf").contains("The pinned arrival at Bow is 3h too soon.")
+}
+
+test "f may cut a stay without naming it, and leave its legs at top speed" {
+  shown = screen(example(), "lll2027-03-03 05:00\rf")
+  expect shown.contains("\nMoved 8 times, starting with the arrival at Pago Pago.\n")
+  expect shown.contains("Fuel 1,531.2 t") and not shown.contains("problem")
+  lines = shown.lines()
+  call = lines.find("Nouméa +11:00 Sun 14 Mar 01:25 Sun 14 Mar 04:42 3h17") else panic("it's there")
+  expect lines[call - 1].contains(" 22.0 ") and lines[call + 1].contains(" 22.0 ")
 }
 
 test "the lines below the sheet follow the cursor" {
@@ -444,6 +469,34 @@ test "e picks the same times with a quiet night, and the change keeps off it" {
 
 fn ocean_desk(from: Str, departure: Str, to: Str, arrival: Str, miles: ship.Miles) -> Desk {
   desk(Voyage { ..crossing(from, departure, to, arrival, miles), ship: example().ship })
+}
+
+test "Valparaíso to Yokohama, just 12 hours apart, doesn't cross the date line" {
+  var worksheet = ocean_desk("-3", "2027-02-01 17:00", "+9", "2027-02-25 08:00", 9300)
+  expect worksheet.press("").contains("555h 16.8 2,387.7 +12h\n")
+  first = local("2027-02-01 17:00").minutes
+  expect worksheet.nights(0)
+    == List.filled_by(12, night => "{calendar.day_text(first + night * day)} (+1h)").join(", ")
+  expect not schedules.passenger(worksheet.state.plan).any(line => line.contains("Date line"))
+}
+
+test "e may put a change on a quiet night, and the leg then warns of it" {
+  var worksheet = desk(Voyage {
+    ship: example().ship,
+    ports: [port_at("A", "0"), port_at("B", "+1"), port_at("C", "+1")],
+    legs: [
+      leg_of("2027-12-24 17:00", "2027-12-26 08:00", 300),
+      leg_of("2027-12-26 17:00", "2027-12-27 08:00", 320),
+    ],
+  })
+
+  _ = worksheet.set_quiet("2027-12-24")
+  expect worksheet.nights(0) == "Sat 25 Dec (+1h)"
+  shown = worksheet.press("e")
+  expect shown.contains("B +01:00 Sun 26 Dec 00:00 Sun 26 Dec 09:00")
+  expect shown.contains("Moved 2 times and saved 48.1 t of fuel.")
+  expect shown.contains("A to B has too few nights at sea to keep off the quiet ones.")
+  expect worksheet.nights(0) == "Fri 24 Dec (+1h)"
 }
 
 test "New York to Southampton, over Christmas" {
