@@ -1,4 +1,6 @@
 // The folder that holds a voyage, and the schedules that are exported from it.
+part folder/voyage_file
+
 import file_details
 import io
 import json
@@ -8,11 +10,10 @@ import ./voyage { Voyage }
 // How long to wait for another copy of the program that's saving.
 const lock_wait = 2s
 
-// The file holds `saved`, or else `attempted`, since a save that fails may still have happened.
 pub type Folder {
   path: Path,
-  saved: Frozen<Voyage>,
-  attempted: Frozen<Voyage>,
+  // This is voyage.json.
+  file: VoyageFile,
   work: Work = :none_saved,
   rescue_file: RescueFile? = none,
 }
@@ -31,7 +32,12 @@ pub ChangedElsewhere is Shown {
 // A folder that has no voyage yet starts with an empty one. Nothing is written until it's edited.
 pub fn open(take path: Path) -> (Folder, Voyage) {
   plan = load(path)
-  (Folder { path, saved: Frozen.of(plan), attempted: Frozen.of(plan) }, plan)
+  (Folder.opened_with(path, plan), plan)
+}
+
+fn Folder.opened_with(take path: Path, plan: Voyage) -> Folder {
+  found = Frozen.of(plan)
+  Folder { file: VoyageFile { path: "{path}/voyage.json", saved: found, attempted: found }, path }
 }
 
 fn load(path: Path) -> Voyage {
@@ -45,45 +51,20 @@ fn load(path: Path) -> Voyage {
 }
 
 // This goes by what was last seen of the file.
-pub fn Folder.holds(self, plan: Voyage) -> Bool {
-  @work is not :displaced and @saved.value == plan and @attempted.value == plan
-}
+pub fn Folder.holds(self, plan: Voyage) -> Bool { @work is not :displaced and @file.holds(plan) }
 
 // Looks at whether saved work is still there. If the file can't be read, the next save says why.
 pub fn Folder.check_on_work(edit self) {
   if @work is not :in_file { return }
   found: Voyage? = load(@path) catch _ { none }
-  if found != @saved.value { @work = :displaced }
+  if found != @file.saved?.value { @work = :displaced }
 }
 
 // Whether a sheet that has saved nothing has been overtaken by a change to the file.
 pub fn Folder.is_outdated(self) -> Bool {
   if @work is not :none_saved { return false }
-  _ = @check_unchanged() catch _ { return true }
+  _ = @file.read_own() catch _ { return true }
   false
-}
-
-// Fails unless the file is missing, or has what this sheet last read or saved. Returns what it has.
-fn Folder.check_unchanged(self) -> Voyage? {
-  claim if succeeds {
-    io.read failed io.Error { reason: :missing, .. }
-      or any io.read(_, _) returned bytes { Folder.own_voyage(self, bytes) returned _ }
-  }
-
-  bytes = io.read("{@path}/voyage.json") catch io.Error { reason: :missing, .. } { return none }
-  @own_voyage(bytes)
-}
-
-// Fails if these bytes of voyage.json are anything but this sheet's voyage.
-fn Folder.own_voyage(self, bytes: [u8]) -> Voyage {
-  claim if succeeds {
-    json.decode_saved<Voyage>(bytes) == result
-      and (result == @saved.value or result == @attempted.value)
-  }
-
-  found = json.decode_saved<Voyage>(bytes) catch _ { fail ChangedElsewhere {} }
-  if found != @saved.value and found != @attempted.value { fail ChangedElsewhere {} }
-  found
 }
 
 // Fails, and leaves the file alone, if it holds something that this program didn't put there.
@@ -92,7 +73,7 @@ pub fn Folder.save(edit self, plan: Voyage) {
   claim if succeeds {
     io.update returned _
       or (any load(_) returned found { found == plan })
-      or (old @work is :none_saved and plan == old @saved.value)
+      or (old @work is :none_saved and old @file.saved?.value == plan)
   }
 
   claim if io.update returned _ { @work is :in_file }
@@ -101,37 +82,30 @@ pub fn Folder.save(edit self, plan: Voyage) {
   if @holds(plan) { return }
 
   io.make_folders(@path)
-  file: Path = "{@path}/voyage.json"
-  io.update(file, wait: lock_wait, contents => {
-    if contents is some(bytes) { @saved = Frozen.of(@own_voyage(bytes)) }
-    @attempted = Frozen.of(plan)
-    file_bytes(plan)
-  })
-
-  (@saved, @work) = (@attempted, :in_file)
+  @file.write(plan)
+  @work = :in_file
 }
 
 // Keeps a voyage that can't be saved in this sheet's rescue file, and returns that file's name.
 pub fn Folder.rescue(edit self, plan: Voyage) -> Text {
   // An earlier rescue is never taken on trust.
-  claim if succeeds { RescueFile.write(plan: plan) returned true }
+  claim if succeeds { RescueFile.keep(plan: plan) returned true }
 
   if edit @rescue_file is some(own) {
     // A file that's been put out of reach is given up, since the folder may still take another.
-    is_kept = own.write(@path, plan) catch io.Error { reason: :denied | :is_folder, .. } { false }
+    is_kept = own.keep(plan) catch io.Error { reason: :denied | :is_folder, .. } { false }
     if is_kept { return own.name }
   }
 
   var number = 0
   loop {
     number += 1
-    var fresh = RescueFile { name: rescue_name(number) }
-    file: Path = "{@path}/{fresh.name}"
-    if io.exists(file) { continue }
+    var fresh = RescueFile(@path, number)
+    if io.exists(fresh.file.path) { continue }
 
-    is_kept = fresh.write(@path, plan) catch e {
+    is_kept = fresh.keep(plan) catch e {
       // If the file was made all the same, the next try mustn't make another.
-      if io.exists(file) { @rescue_file = fresh }
+      if io.exists(fresh.file.path) { @rescue_file = fresh }
       fail e
     }
 
@@ -150,33 +124,22 @@ fn is_rescue_name(name: Str) -> Bool {
     and name == rescue_name(number)
 }
 
-// The file holds `written`, or else `attempted`, since a write that fails may still have happened.
-type RescueFile { name: Text, written: Frozen<Voyage>? = none, attempted: Frozen<Voyage>? = none }
+type RescueFile { name: Text, file: VoyageFile }
+
+fn RescueFile.new(folder: Path, number: Int) -> RescueFile {
+  name = rescue_name(number)
+  RescueFile { name, file: VoyageFile { path: "{folder}/{name}" } }
+}
 
 // Returns false, and leaves the file alone, if it holds something that this sheet didn't put there.
-fn RescueFile.write(edit self, folder: Path, plan: Voyage) -> Bool {
-  file: Path = "{folder}/{@name}"
-
+fn RescueFile.keep(edit self, plan: Voyage) -> Bool {
   // This is called several times a second, and mostly has nothing new to write.
-  if @written?.value == plan and @attempted?.value == plan {
-    found: Voyage? = json.decode_saved<Voyage>(io.read(file)) catch _ { none }
+  if @file.holds(plan) {
+    found: Voyage? = json.decode_saved<Voyage>(io.read(@file.path)) catch _ { none }
     if found == plan { return true }
   }
 
-  io.update(file, wait: lock_wait, contents => {
-    if contents is some(bytes) {
-      found = json.decode_saved<Voyage>(bytes) catch _ { fail ChangedElsewhere {} }
-      if @written?.value != found and @attempted?.value != found { fail ChangedElsewhere {} }
-      @written = Frozen.of(found)
-    }
-
-    @attempted = Frozen.of(plan)
-    file_bytes(plan)
-  }) catch ChangedElsewhere(_) {
-    return false
-  }
-
-  @written = @attempted
+  @file.write(plan) catch ChangedElsewhere(_) { return false }
   true
 }
 
@@ -192,15 +155,15 @@ const withdrawn = "There's no passenger schedule, since the last export didn't f
 // the folder never has two that disagree.
 pub fn Folder.export(self, plan: Voyage) {
   // The voyage is checked after the wait, in which another sheet may have saved and exported.
-  claim before Folder.check_unchanged(_) { io.lock returned _ }
-  claim before io.save(_, _) { Folder.check_unchanged(self) returned _ }
+  claim before VoyageFile.read_own(_) { io.lock returned _ }
+  claim before io.save(_, _) { VoyageFile.read_own(@file) returned _ }
   claim before io.save(_, _) { Folder.check_links(self) returned _ }
 
   // What's exported is what voyage.json has, or what it had when last seen if it's now missing.
   claim before io.save(_, _) {
-    (any Folder.own_voyage(_, _) returned found { found == plan })
+    (any VoyageFile.decode_own(_, _) returned found { found == plan })
       or (io.read failed io.Error { reason: :missing, .. }
-        and plan == @saved.value
+        and @file.saved?.value == plan
         and @work is not :displaced)
   }
 
@@ -208,8 +171,8 @@ pub fn Folder.export(self, plan: Voyage) {
   _turn = io.lock("{@path}/", wait: lock_wait)
 
   // A missing file stands for what it last had. One that has a failed save's voyage doesn't count.
-  found = @check_unchanged() else @saved.value
-  if @work is :displaced or @saved.value != plan or found != plan { fail Unsaved {} }
+  is_in_file = if @file.read_own() is some(found) { found == plan } else { true }
+  if @work is :displaced or @file.saved?.value != plan or not is_in_file { fail Unsaved {} }
   @check_links()
   passenger_file: Path = "{@path}/passenger.txt"
   io.save(passenger_file, withdrawn)
@@ -275,7 +238,3 @@ fn schedule_text(file: Path) -> Text? {
 }
 
 fn file_text(lines: [Text]) -> Text { lines.join("\n") + "\n" }
-
-fn file_bytes(plan: Voyage) -> List<u8> { "{to_json(plan)}\n".into_bytes() }
-
-pub fn to_json(plan: Voyage) -> Text { json.pretty(json.encode(plan)) }

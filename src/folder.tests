@@ -60,7 +60,8 @@ test "after a failing disk, the file is whole and saving goes on" {
 
 test "a save that seemed to fail isn't later taken for someone else's" {
   save_in_new_run(example())
-  var folder = Folder { path: "trip", saved: Frozen.of(coastal()), attempted: Frozen.of(example()) }
+  var folder = Folder.opened_with("trip", coastal())
+  folder.file.attempted = Frozen.of(example())
   Fs.free_bytes = 0
   expect folder.save(Voyage {}) fails io.Error { reason: :full, .. }
   Fs.free_bytes = 1_000_000
@@ -169,9 +170,7 @@ fn schedules_agree() -> Bool {
 }
 
 // Exports from a sheet that has no edits, and whose voyage.json has been removed.
-fn export_unedited(plan: Voyage) {
-  Folder { path: "trip", saved: Frozen.of(plan), attempted: Frozen.of(plan) }.export(plan)
-}
+fn export_unedited(plan: Voyage) { Folder.opened_with("trip", plan).export(plan) }
 
 test "no crash, power cut or failing disk leaves schedules that disagree" {
   export_unedited(coastal())
