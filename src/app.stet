@@ -4,6 +4,7 @@ import ./adjust
 import ./calendar { duration_text }
 import ./cells { Cell }
 import ./economy
+import ./file_names
 import ./fit
 import ./passage
 import ./problems
@@ -357,10 +358,11 @@ pub fn App.request_export(edit self) {
 pub fn App.note_export(edit self, failure: Text?) {
   @is_export_requested = false
   if failure is some(reason) { return @refuse("Not exported: {reason}") }
+  exported = "Exported {file_names.bridge} and {file_names.passenger}"
   if problems.all(@plan).is_empty() {
-    @notice = Notice { text: "Exported bridge.txt and passenger.txt." }
+    @notice = Notice { text: "{exported}." }
   } else {
-    @refuse("Exported bridge.txt and passenger.txt as DRAFTS, since there are problems")
+    @refuse("{exported} as DRAFTS, since there are problems")
   }
 }
 

@@ -8,6 +8,7 @@ import system
 import terminal
 import extra/term_ui as ui
 import ./app { App }
+import ./file_names
 import ./folder { Folder }
 import ./view
 import ./voyage { Voyage }
@@ -149,7 +150,7 @@ fn main() -> u8 {
 
   options = cli.read<Options>("cruise") catch e { return cli.report(e) }
   (opened, plan) = folder.open(options.folder.path()) catch e {
-    return io.report(1, "cruise: can't open voyage.json: {e}")
+    return io.report(1, "cruise: can't open {file_names.voyage}: {e}")
   }
 
   var state = State { app: App(plan, opened: Clock.now().seconds() / 60), folder: opened }
