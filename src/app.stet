@@ -11,6 +11,7 @@ import ./problems
 import ./route
 import ./ship
 import ./voyage { Slot, Voyage }
+import ./warnings { FileStatus }
 
 const off_calendar = "That would run off the calendar"
 
@@ -42,12 +43,7 @@ pub type App {
   pub is_export_requested: Bool = false,
   // What the last key did, or why it did nothing.
   pub notice: Notice? = none,
-  // Why the last save failed, and where the work went, for as long as there's unsaved work.
-  pub save_failure: Text? = none,
-  // The sheet has saved nothing, and voyage.json is no longer what it opened.
-  pub is_outdated: Bool = false,
-  // When last looked at, the exported schedules weren't this voyage's.
-  pub has_stale_schedules: Bool = false,
+  pub files: FileStatus = FileStatus {},
   pub readonly past: List<Frozen<Voyage>> = [],
   pub readonly undone: List<Frozen<Voyage>> = [],
 }

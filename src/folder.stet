@@ -61,15 +61,16 @@ fn load(path: Path) -> Voyage {
 // This goes by what was last seen of the file.
 pub fn Folder.holds(self, plan: Voyage) -> Bool { @work is not :displaced and @file.holds(plan) }
 
-// Looks at whether saved work is still there. If the file can't be read, the next save says why.
-pub fn Folder.check_on_work(edit self) {
+// Marks saved work as displaced if it's no longer in the file, so that it's saved again or rescued.
+// If the file can't be read, that save says why.
+pub fn Folder.notice_displaced_work(edit self) {
   if @work is not :in_file { return }
   found: Voyage? = load(@path) catch _ { none }
   if found != @file.saved?.value { @work = :displaced }
 }
 
 // Whether a sheet that has saved nothing has been overtaken by a change to the file.
-pub fn Folder.is_outdated(self) -> Bool {
+pub fn Folder.has_voyage_changed(self) -> Bool {
   if @work is not :none_saved { return false }
   _ = @file.read_own() catch _ { return true }
   false
@@ -86,7 +87,7 @@ pub fn Folder.save(edit self, plan: Voyage) {
 
   claim if io.update returned _ { @work is :in_file }
 
-  @check_on_work()
+  @notice_displaced_work()
   if @holds(plan) { return }
 
   io.make_folders(@path)

@@ -289,7 +289,7 @@ test "a schedule that can't be read is stale, and one with other line ends isn't
   export_unedited(coastal())
   folder = open("trip").0
   Fs.files["trip/bridge.txt"] = Fs.files["trip/bridge.txt"].replace("\n", "\r\n")
-  expect not folder.has_stale_schedules(coastal())
+  expect not folder.are_schedules_out_of_date(coastal())
 
   io.remove("trip/bridge.txt")
   if each(false, true) { io.remove("trip/passenger.txt") }
@@ -299,7 +299,7 @@ test "a schedule that can't be read is stale, and one with other line ends isn't
     else => Fs.files["trip/bridge.txt"] = [0xff]
   }
 
-  expect folder.has_stale_schedules(coastal())
+  expect folder.are_schedules_out_of_date(coastal())
 }
 
 test "an export to a full disk leaves the last pair of schedules" {

@@ -4,7 +4,6 @@
 import cli
 import io
 import screen_io { ScreenIo }
-import system
 import terminal
 import extra/term_ui as ui
 import ./app { App }
@@ -12,6 +11,7 @@ import ./file_names
 import ./folder { Folder }
 import ./view
 import ./voyage { Voyage }
+import ./warnings { FileStatus, Warning }
 
 // Files are only ever saved over, which keeps their links and permissions. None is removed or
 // moved.
@@ -28,38 +28,43 @@ Options is cli.Cli { folder as "FOLDER" }
 const time_to_stop = 5s
 
 const save_interval = 250ms
-const check_interval = 1s
+const poll_interval = 1s
 
 type State { app: App, folder: Folder }
 
 // Work goes on after a save fails, and the save is tried again.
 fn autosave(edit state: State) {
   claim state.app.plan == old state.app.plan
-  claim if Folder.save failed _ { state.app.save_failure is not none }
+  claim if Folder.save failed _ { state.app.files.save_failure is not none }
   claim after Folder.save(_, _) failed _ { Folder.rescue(plan: old state.app.plan) called }
   claim if Folder.holds returned true and Folder.save never called {
-    state.app.save_failure is none
+    state.app.files.save_failure is none
   }
 
   if state.folder.holds(state.app.plan) {
-    state.app.save_failure = none
+    state.app.files.save_failure = none
   } else if ui.every("save", save_interval) and save_or_rescue(edit state) is none {
-    state.app.is_outdated = false
-    state.app.has_stale_schedules = state.folder.has_stale_schedules(state.app.plan)
+    state.app.files.has_voyage_changed = false
+    compare_editions(edit state)
   }
 }
 
 // Anything may change the folder's files, at any time.
-fn check_on_files(edit state: State) {
-  state.folder.check_on_work()
-  state.app.is_outdated = state.folder.is_outdated()
-  state.app.has_stale_schedules = state.folder.has_stale_schedules(state.app.plan)
+fn poll_folder(edit state: State) {
+  state.folder.notice_displaced_work()
+  state.app.files.has_voyage_changed = state.folder.has_voyage_changed()
+  compare_editions(edit state)
+}
+
+// This is done on opening and after a save too, so that the warning doesn't wait for the next poll.
+fn compare_editions(edit state: State) {
+  state.app.files.are_schedules_out_of_date = state.folder.are_schedules_out_of_date(state.app.plan)
 }
 
 // Returns why the save failed, if it did.
 fn save_or_rescue(edit state: State) -> Text? {
   state.folder.save(state.app.plan) catch e {
-    state.app.save_failure = "{e}. {rescue(edit state.folder, state.app.plan)}"
+    state.app.files.save_failure = "{e}. {rescue(edit state.folder, state.app.plan)}"
     return "{e}"
   }
 
@@ -74,7 +79,7 @@ fn rescue(edit place: Folder, plan: Voyage) -> Text {
 
 fn export(edit state: State) {
   claim state.app.plan == old state.app.plan
-  claim if Folder.save failed _ { state.app.save_failure is not none }
+  claim if Folder.save failed _ { state.app.files.save_failure is not none }
   claim after Folder.save(_, _) failed _ { Folder.rescue(plan: old state.app.plan) called }
 
   // A save that fails doesn't settle it, since the edits may have been undone.
@@ -95,10 +100,10 @@ fn run_on_screen(edit state: State) -> ui.Ending {
       view.show(edit draft.app)
       if draft.app.is_export_requested {
         export(edit draft)
-        check_on_files(edit draft)
+        poll_folder(edit draft)
       }
 
-      if ui.every("check", check_interval) { check_on_files(edit draft) }
+      if ui.every("poll", poll_interval) { poll_folder(edit draft) }
       autosave(edit draft)
     })
   })
@@ -121,23 +126,24 @@ fn save_or_print(edit state: State) -> Bool {
   claim before Console.print(_) { Folder.rescue(plan: old state.app.plan) called }
 
   state.folder.save(state.app.plan) catch e {
-    outcome = system.unquoted_line(rescue(edit state.folder, state.app.plan))
+    warning = Warning.not_saved("{e}. {rescue(edit state.folder, state.app.plan)}")
     Console.print(folder.to_json(state.app.plan))
-    _ = io.report(1, "cruise: can't save the voyage, so it's printed above: {e}. {outcome}")
+    _ = io.report(1, "cruise: {warning.on_quitting()}")
     return false
   }
 
   true
 }
 
-fn warn_of_stale_schedules(state: State) {
-  if not state.folder.has_stale_schedules(state.app.plan) { return }
-  if state.folder.is_outdated() {
-    // The schedules may be right for the voyage that's there now.
-    Log.line("cruise: voyage.json has changed since it was opened")
-  } else {
-    Log.line("cruise: the schedules are out of date. To export them, reopen the voyage and press x")
+// Once the work is saved, there's something to say only if the schedules aren't the sheet's.
+fn warn_on_quitting(state: State) {
+  if not state.folder.are_schedules_out_of_date(state.app.plan) { return }
+  files = FileStatus {
+    has_voyage_changed: state.folder.has_voyage_changed(),
+    are_schedules_out_of_date: true,
   }
+
+  if files.warning() is some(warning) { Log.line("cruise: {warning.on_quitting()}") }
 }
 
 fn main() -> u8 {
@@ -154,7 +160,7 @@ fn main() -> u8 {
   }
 
   var state = State { app: App(plan, opened: Clock.now().seconds() / 60), folder: opened }
-  state.app.has_stale_schedules = state.folder.has_stale_schedules(state.app.plan)
+  compare_editions(edit state)
   exit_code: u8 = match run_on_screen(edit state) {
     :quit => 0
     :interrupted => 130  // as a shell reports Ctrl-C
@@ -163,6 +169,6 @@ fn main() -> u8 {
   }
 
   if not save_or_print(edit state) { return 1 }
-  warn_of_stale_schedules(state)
+  warn_on_quitting(state)
   exit_code
 }

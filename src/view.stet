@@ -42,14 +42,7 @@ pub fn show(edit state: App) {
   })
 
   title_bar(state)
-  if state.save_failure is some(reason) {
-    ui.text("NOT SAVED: {reason}", style: alarm)
-  } else if state.is_outdated {
-    ui.text("voyage.json has changed. Quit and reopen it.", style: alarm)
-  } else if state.has_stale_schedules {
-    ui.text("The schedules are out of date. Press x to export them.", style: alarm)
-  }
-
+  if state.files.warning() is some(warning) { ui.text(warning.on_screen(), style: alarm) }
   ui.separator()
   match state.page {
     :itinerary => itinerary_page(state)

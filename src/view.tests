@@ -756,7 +756,7 @@ test "the bridge's page shows the speed to make in a stretch" {
 
 test "a long path doesn't hide why the voyage isn't saved" {
   var worksheet = desk(coastal())
-  worksheet.state.save_failure =
+  worksheet.state.files.save_failure =
     `"Documents/Deployment/2027-28 season/Southern Petrel/Pacific/voyage.json": the disk is full`
   expect unwrapped(worksheet.press("")).contains("the disk is full")
 }
@@ -790,10 +790,10 @@ test "whatever the sheet has to say can be read in full, at 80 columns" (
   from: Offset,
   to: Offset,
   days: Days,
-  is_stale: Bool,
+  is_out_of_date: Bool,
 ) {
   var worksheet = desk(wordy_voyage(name_size, from, to, days))
-  worksheet.state.has_stale_schedules = is_stale
+  worksheet.state.files.are_schedules_out_of_date = is_out_of_date
 
   // These visit a leg and a port, have a move, a fit and e refused, and mistype each kind of cell.
   mistyped = "\r?\r"
@@ -827,7 +827,7 @@ test "whatever the sheet has to say can be read in full, at 80 columns" (
     }
 
     for line in lines { expect shown.contains(line.text.words().list().join(" ")) }
-    expect shown.contains("The schedules are out of date.") == is_stale
+    expect shown.contains("The schedules are out of date.") == is_out_of_date
     if state.notice is some(notice) { expect shown.contains(notice.text) }
     if state.entry is some(entry) { expect shown.contains(entry.target.prompt().1) }
   }

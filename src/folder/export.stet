@@ -19,7 +19,7 @@ pub fn Folder.export(self, plan: Voyage) {
 
   // What's exported is what voyage.json has, or what it had when last seen if it's now missing.
   claim before io.save(_, _) {
-    (any VoyageFile.decode_own(_, _) returned found { found == plan })
+    (any VoyageFile.decode_own(file, _) returned found { identical(file, @file) and found == plan })
       or (io.read failed io.Error { reason: :missing, .. }
         and @file.saved?.value == plan
         and @work is not :displaced)
@@ -41,7 +41,7 @@ pub fn Folder.export(self, plan: Voyage) {
 fn file_text(lines: [Text]) -> Text { lines.join("\n") + "\n" }
 
 // Whether there's a schedule, and the two don't both carry this voyage's edition.
-pub fn Folder.has_stale_schedules(self, plan: Voyage) -> Bool {
+pub fn Folder.are_schedules_out_of_date(self, plan: Voyage) -> Bool {
   texts = [
     schedule_text(file_names.bridge_in(@path)),
     schedule_text(file_names.passenger_in(@path)),
