@@ -1,4 +1,5 @@
-// When the ship's clocks change, on the way from one port's time to the next.
+// When the ship's clocks change, on the way from one port's time to the next. `Crossing.changes`
+// says how a leg's nights are chosen.
 import ./calendar { Date, OffsetMinutes, day, hour }
 import ./voyage { QuietNights, Voyage }
 
@@ -12,6 +13,9 @@ pub data Change { utc: Int, from: Int, to: Int }
 
 // A night goes by the date of the evening before it. This is a reading on that date.
 pub fn Change.evening(self) -> Int { @utc + @from - half_day }
+
+// A change that isn't made at sea is made on arrival.
+pub fn Change.is_at_sea(self, arrival: Int) -> Bool { @utc < arrival }
 
 // A change at this reading of the ship's clock is in the small hours after one of these dates.
 spec fn is_quiet(quiet: [Date], reading: Int) -> Bool {
@@ -29,6 +33,13 @@ fn Change.skips_quiet_date(self, quiet: QuietNights) -> Bool {
   claim result == skips_one_of(quiet, self)
 
   days_skipped(@from, @to) > 0 and has_date_of(quiet, @utc + @from)
+}
+
+// What the changes have to keep off: the quiet nights, or also those that would skip a quiet date.
+type Avoiding = quiet_nights | quiet_nights_and_skips
+
+fn Change.is_barred(self, quiet: QuietNights, avoiding: Avoiding) -> Bool {
+  @is_on_quiet_night(quiet) or (avoiding is :quiet_nights_and_skips and @skips_quiet_date(quiet))
 }
 
 fn has_date_of(quiet: QuietNights, reading: Int) -> Bool {
@@ -54,13 +65,13 @@ pub fn days_skipped(from: Int, to: Int) -> Int { (to - from - hand_minutes(from,
 
 // Whether the ship keeps this leg's change for its arrival, for want of a night at sea.
 pub fn changes_on_arrival(plan: Voyage, leg: Size) -> Bool {
-  on_leg(plan, leg).any(change => change.utc == plan.arrival_utc(leg))
+  on_leg(plan, leg).any(change => not change.is_at_sea(plan.arrival_utc(leg)))
 }
 
 // Whether this leg has to change its clocks on a quiet night, for want of another at sea.
 pub fn changes_on_quiet_night(plan: Voyage, leg: Size) -> Bool {
   on_leg(plan, leg).any(change => {
-    change.utc < plan.arrival_utc(leg) and change.is_on_quiet_night(plan.quiet_nights)
+    change.is_at_sea(plan.arrival_utc(leg)) and change.is_on_quiet_night(plan.quiet_nights)
   })
 }
 
@@ -75,7 +86,7 @@ pub fn skipped_quiet_date(plan: Voyage, leg: Size) -> Int? {
 
   changes = on_leg(plan, leg)
   skip = try changes.first_where(change => {
-    change.utc != plan.arrival_utc(leg) and change.skips_quiet_date(plan.quiet_nights)
+    change.is_at_sea(plan.arrival_utc(leg)) and change.skips_quiet_date(plan.quiet_nights)
   })
 
   skip.utc + skip.from
@@ -114,6 +125,15 @@ pub spec fn is_for_want_of_a_night(
     and every utc in departure + 1..arrival { (utc + offset).floor_mod(1440) != 120 }
 }
 
+// This holds of a leg's changes whichever nights they take.
+spec fn are_valid(changes: [Change], crossing: Crossing) -> Bool {
+  changes.is_empty() == (crossing.from == crossing.to)
+    and leads_between(changes, crossing.from, crossing.to)
+    and are_in_order(changes)
+    and (are_on_sea_nights(changes, crossing.departure, crossing.arrival)
+      or is_for_want_of_a_night(changes, crossing.departure, crossing.arrival, crossing.from))
+}
+
 spec fn keeps_off(changes: [Change], quiet: [Date]) -> Bool {
   changes.all(change => not is_quiet(quiet, change.utc + change.from))
 }
@@ -145,6 +165,10 @@ pub spec fn spares(changes: [Change], quiet: [Date], arrival: Int) -> Bool {
   changes.all(change => change.utc == arrival or not skips_one_of(quiet, change))
 }
 
+spec fn avoids(changes: [Change], quiet: [Date], arrival: Int, avoiding: Avoiding) -> Bool {
+  keeps_off(changes, quiet) and (avoiding is :quiet_nights or spares(changes, quiet, arrival))
+}
+
 // There's no night between these two instants for a change from one offset to the other.
 spec fn has_no_night(
   quiet: [Date],
@@ -152,9 +176,9 @@ spec fn has_no_night(
   end: Int,
   from: Int,
   to: Int,
-  is_sparing: Bool,
+  avoiding: Avoiding,
 ) -> Bool {
-  if is_sparing and to - from > 720 {
+  if avoiding is :quiet_nights_and_skips and to - from > 720 {
     are_all_quiet_or_eves(quiet, start, end, from)
   } else {
     are_all_quiet(quiet, start, end, from)
@@ -163,10 +187,10 @@ spec fn has_no_night(
 
 // No night that the next change could have used goes by before it. Clocks that have gone back may
 // show 02:00 again within 12 hours, which is the same night.
-spec fn are_earliest(changes: [Change], quiet: [Date], departure: Int, is_sparing: Bool) -> Bool {
+spec fn are_earliest(changes: [Change], quiet: [Date], departure: Int, avoiding: Avoiding) -> Bool {
   every i, change in changes {
     start = if i == 0 { departure } else { changes[i - 1].utc + 720 }
-    has_no_night(quiet, start, change.utc, change.from, change.to, is_sparing)
+    has_no_night(quiet, start, change.utc, change.from, change.to, avoiding)
   }
 }
 
@@ -197,75 +221,79 @@ pub fn on_leg(plan: Voyage, leg: Size) -> List<Change> {
     to: plan.ports[leg + 1].offset.minutes,
   }
 
-  place_sparing(crossing, plan.quiet_nights)
+  crossing.changes(plan.quiet_nights)
 }
 
-// Keeps the nights that `place_around` gives, unless they skip a quiet date and others wouldn't.
-fn place_sparing(crossing: Crossing, quiet: QuietNights) -> List<Change> {
-  claim leads_between(result, crossing.from, crossing.to) and are_in_order(result)
-  claim are_on_sea_nights(result, crossing.departure, crossing.arrival)
-    or is_for_want_of_a_night(result, crossing.departure, crossing.arrival, crossing.from)
-  claim if spares(place_around(crossing, quiet), quiet, crossing.arrival) {
-    result == place_around(crossing, quiet)
+// Chooses a leg's nights, in three steps. If the second or the third can't be done even with one
+// change, the leg keeps the nights that it had, since its clocks still have to change at sea.
+fn Crossing.changes(self, quiet: QuietNights) -> List<Change> {
+  claim are_valid(result, self)
+
+  // The third step moves a leg only if the second left it skipping a quiet date.
+  spec second = @moved_if_barred(@usual_changes(), quiet, :quiet_nights)
+  claim if spares(second, quiet, @arrival) {
+    result == second
   } else {
-    (keeps_off(result, quiet)
-        and spares(result, quiet, crossing.arrival)
-        and are_earliest(result, quiet, crossing.departure, true))
-      or (result == place_around(crossing, quiet)
-        and are_all_quiet_or_eves(quiet, crossing.departure, crossing.arrival, crossing.from))
+    (avoids(result, quiet, @arrival, :quiet_nights_and_skips)
+        and are_earliest(result, quiet, @departure, :quiet_nights_and_skips))
+      or (result == second and are_all_quiet_or_eves(quiet, @departure, @arrival, @from))
   }
 
-  around = place_around(crossing, quiet)
-  if not around.any(change => change.utc != crossing.arrival and change.skips_quiet_date(quiet)) {
-    return around
-  }
+  // Clocks move an hour a night, spaced out on a long leg, or on arrival if there's no sea night.
+  usual = @usual_changes()
 
-  for nights in reverse 1..=max(crossing.hours(), 1) {
-    if crossing.on_earliest(nights, quiet, is_sparing: true) is some(changes) { return changes }
-  }
+  // If any of those nights is quiet, the leg takes its earliest nights that aren't.
+  off_quiet_nights = @moved_if_barred(usual, quiet, :quiet_nights)
 
-  around
-}
-
-// Keeps the usual nights, unless one is quiet and there are others to be had.
-fn place_around(crossing: Crossing, quiet: QuietNights) -> List<Change> {
-  claim leads_between(result, crossing.from, crossing.to) and are_in_order(result)
-  claim are_on_sea_nights(result, crossing.departure, crossing.arrival)
-    or is_for_want_of_a_night(result, crossing.departure, crossing.arrival, crossing.from)
-  claim if keeps_off(place(crossing), quiet)
-      or are_all_quiet(quiet, crossing.departure, crossing.arrival, crossing.from) {
-    result == place(crossing)
-  } else {
-    keeps_off(result, quiet) and are_earliest(result, quiet, crossing.departure, false)
-  }
-
-  usual = place(crossing)
-  if not usual.any(change => change.is_on_quiet_night(quiet)) { return usual }
-
-  for nights in reverse 1..=max(crossing.hours(), 1) {
-    if crossing.on_earliest(nights, quiet, is_sparing: false) is some(changes) { return changes }
-  }
-
-  // The clocks have to change at night and at sea, even if that's on a quiet night.
-  usual
+  // If that skips a quiet date, it takes them again, and puts off the skip to a night that doesn't.
+  @moved_if_barred(off_quiet_nights, quiet, :quiet_nights_and_skips)
 }
 
 // Moves the clocks an hour a night, or as little more as the leg's nights allow.
-fn place(crossing: Crossing) -> List<Change> {
-  claim leads_between(result, crossing.from, crossing.to)
-  claim are_in_order(result)
-  claim are_on_sea_nights(result, crossing.departure, crossing.arrival)
-    or is_for_want_of_a_night(result, crossing.departure, crossing.arrival, crossing.from)
+fn Crossing.usual_changes(self) -> List<Change> {
+  claim are_valid(result, self)
 
-  if crossing.from == crossing.to { return [] }
+  if @from == @to { return [] }
 
-  for nights in reverse 1..=max(crossing.hours(), 1) {
-    changes = crossing.spread_over(nights)
-    if changes.all(change => change.utc < crossing.arrival) { return changes }
+  for nights in reverse 1..=@most_nights() {
+    changes = @spread_over(nights)
+    if changes.all(change => change.is_at_sea(@arrival)) { return changes }
   }
 
-  [Change { utc: crossing.arrival, from: crossing.from, to: crossing.to }]
+  [Change { utc: @arrival, from: @from, to: @to }]
 }
+
+// If a change at sea is barred, they all move to the earliest nights that aren't, and take as many
+// of those as they can. They stay if the leg has none.
+fn Crossing.moved_if_barred(
+  self,
+  take changes: List<Change>,
+  quiet: QuietNights,
+  avoiding: Avoiding,
+) -> List<Change> {
+  proved require are_valid(changes, self)
+
+  claim are_valid(result, self)
+  claim if avoids(old changes, quiet, @arrival, avoiding)
+      or are_all_quiet(quiet, @departure, @arrival, @from) {
+    result == old changes
+  } else {
+    (avoids(result, quiet, @arrival, avoiding)
+        and are_earliest(result, quiet, @departure, avoiding))
+      or (result == old changes and has_no_night(quiet, @departure, @arrival, @from, @to, avoiding))
+  }
+
+  if changes.any(change => change.is_at_sea(@arrival) and change.is_barred(quiet, avoiding)) {
+    for nights in reverse 1..=@most_nights() {
+      if @on_earliest(nights, quiet, avoiding) is some(moved) { return moved }
+    }
+  }
+
+  changes
+}
+
+// There's a night for each hour, or one if only the date changes.
+fn Crossing.most_nights(self) -> Int { max(@hours(), 1) }
 
 // The hours that the hands move, counting a part of one as a whole.
 fn Crossing.hours(self) -> Int { hand_minutes(@from, @to).abs().ceil_div(hour) }
@@ -278,23 +306,26 @@ fn Crossing.spread_over(self, nights: Int) -> List<Change> {
   List.filled_by(nights, done => @change_on(first + done * spacing * day, done, nights))
 }
 
-// Shares the change among this many of the earliest nights that aren't quiet. If it's sparing, the
-// change that skips a day also passes over nights that would skip a quiet date. Returns none if the
+// Shares the change among this many of the earliest nights that aren't barred. Returns none if the
 // leg has too few.
-fn Crossing.on_earliest(self, nights: Int, quiet: QuietNights, is_sparing: Bool) -> List<Change>? {
-  proved require @from != @to and 1 <= nights <= max(@hours(), 1)
+fn Crossing.on_earliest(
+  self,
+  nights: Int,
+  quiet: QuietNights,
+  avoiding: Avoiding,
+) -> List<Change>? {
+  proved require @from != @to and 1 <= nights <= @most_nights()
 
   claim if result is some(found) {
     leads_between(found, @from, @to)
       and are_in_order(found)
       and are_on_sea_nights(found, @departure, @arrival)
-      and keeps_off(found, quiet)
-      and (not is_sparing or spares(found, quiet, @arrival))
-      and are_earliest(found, quiet, @departure, is_sparing)
+      and avoids(found, quiet, @arrival, avoiding)
+      and are_earliest(found, quiet, @departure, avoiding)
   }
 
   claim if nights == 1 {
-    (result is none) == has_no_night(quiet, @departure, @arrival, @from, @to, is_sparing)
+    (result is none) == has_no_night(quiet, @departure, @arrival, @from, @to, avoiding)
   }
 
   var changes = List<Change>(), night = @first_night()
@@ -309,24 +340,24 @@ fn Crossing.on_earliest(self, nights: Int, quiet: QuietNights, is_sparing: Bool)
     invariant are_in_order(changes) and are_on_sea_nights(changes, @departure, @arrival)
 
     // The changes so far keep the rules for quiet dates, and no night since then could be used.
-    invariant keeps_off(changes, quiet) and are_earliest(changes, quiet, @departure, is_sparing)
-    invariant not is_sparing or spares(changes, quiet, @arrival)
+    invariant avoids(changes, quiet, @arrival, avoiding)
+    invariant are_earliest(changes, quiet, @departure, avoiding)
     invariant done == nights
       or (start < next
-        and has_no_night(quiet, start, next, offset, @offset_after(done + 1, nights), is_sparing))
+        and has_no_night(quiet, start, next, offset, @offset_after(done + 1, nights), avoiding))
 
     change = @change_on(night, changes.size, nights)
-    if change.utc >= @arrival { return none }
-    is_barred = change.is_on_quiet_night(quiet) or (is_sparing and change.skips_quiet_date(quiet))
+    if not change.is_at_sea(@arrival) { return none }
+    is_barred = change.is_barred(quiet, avoiding)
 
     // The clocks show 02:00 once a day, so passing over this night passes over a whole day.
     prove (next + offset).floor_mod(1440) == 120
     prove if is_barred {
-      has_no_night(quiet, next - 1, next + 1440, offset, change.to, is_sparing)
+      has_no_night(quiet, next - 1, next + 1440, offset, change.to, avoiding)
     }
 
     prove if is_barred {
-      has_no_night(quiet, start, next + 1440, offset, change.to, is_sparing)
+      has_no_night(quiet, start, next + 1440, offset, change.to, avoiding)
     }
 
     if not is_barred { changes.push(change) }

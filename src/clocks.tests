@@ -73,7 +73,7 @@ test "the changes are in order, and no larger than they need be" (
   from: OffsetMinutes,
   to: OffsetMinutes,
 ) {
-  placed = place(Crossing { departure, arrival: Int(departure) + minutes, from, to })
+  placed = Crossing { departure, arrival: Int(departure) + minutes, from, to }.usual_changes()
   moves = placed.map(change => hand_minutes(change.from, change.to))
   expect every i in 1..placed.size { placed[i - 1].utc < placed[i].utc }
   expect placed.all(change => change.from != change.to and OffsetMinutes.of(change.to) is not none)
@@ -154,7 +154,7 @@ test "a change on arrival stays there, whatever nights are quiet" {
 
 // A slow model of the ticket's words, which watches the ship's clock minute by minute.
 fn by_watching(leg: Crossing, quiet: [Date]) -> List<Change> {
-  usual = place(leg)
+  usual = leg.usual_changes()
   is_disturbed = usual.any(change => is_listed(change.utc + change.from, quiet))
   placed = if is_disturbed { watch(leg, quiet, kept: []) else usual } else { copy usual }
   is_date_lost = placed.any(change => {
@@ -178,7 +178,7 @@ fn watch(leg: Crossing, quiet: [Date], kept: [Date]) -> List<Change>? {
       arrival: count * day + 14 * hour - leg.from,
     }
 
-    steps = place(short)
+    steps = short.usual_changes()
     var made = List<Change>(), offset: Int = leg.from, resting_until = leg.departure
     for utc in leg.departure + 1..leg.arrival {
       reading = utc + offset
@@ -243,5 +243,5 @@ fn expect_as_watched(
   }
 
   quiet = List.filled_by(18, at => Date { days: at - 5 }).filter(date => are_quiet[date.days + 5])
-  expect place_sparing(leg, quiet) == by_watching(leg, quiet)
+  expect leg.changes(quiet) == by_watching(leg, quiet)
 }

@@ -200,20 +200,20 @@ fn passenger_texts(plan: Voyage, event: Event) -> List<Text> {
     :slow(_, _) | :open_sea(_, _) => []
     :clock_change(to) => clock_texts(
       clocks.Change { utc: event.utc, from: event.offset, to },
-      is_on_arrival: event.utc == plan.arrival_utc(event.leg),
+      arrival: plan.arrival_utc(event.leg),
     )
   }
 }
 
-fn clock_texts(change: clocks.Change, is_on_arrival: Bool) -> List<Text> {
+fn clock_texts(change: clocks.Change, arrival: Int) -> List<Text> {
   var texts = List<Text>()
   hands = clocks.hand_minutes(change.from, change.to)
   if hands != 0 {
     direction = if hands > 0 { "forward" } else { "back" }
-    occasion = if is_on_arrival {
-      "as we arrive"
-    } else {
+    occasion = if change.is_at_sea(arrival) {
       "on the night of {day_text(change.evening())}"
+    } else {
+      "as we arrive"
     }
 
     texts.push("Clocks go {direction} {duration_text(hands.abs())} {occasion}")
