@@ -73,6 +73,15 @@ pub fn shifted(plan: Voyage, first: Slot, last: Slot, minutes: Int) -> Voyage {
   Voyage { ..plan, legs }
 }
 
+// Moves a port's arrival and its departure, or the one of them that an end port has.
+pub fn shifted_call(plan: Voyage, port: Size, minutes: Int) -> Voyage {
+  claim if succeeds { only_moves_unpinned(plan, result) }
+
+  // The port's own leg leaves from this slot, and the leg before it arrives in the slot before.
+  departure = 2 * port
+  shifted(plan, max(departure - 1, 0), departure, minutes)
+}
+
 // Moves a time and those after it, as far as the next one that's pinned.
 pub fn shifted_onward(plan: Voyage, first: Slot, minutes: Int) -> Voyage {
   claim if succeeds { only_moves_unpinned(plan, result) }

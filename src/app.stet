@@ -3,6 +3,7 @@ import unicode
 import ./adjust
 import ./calendar { duration_text }
 import ./cells { Cell }
+import ./cursor { Cursor }
 import ./economy
 import ./file_names
 import ./fit
@@ -15,29 +16,12 @@ import ./warnings { FileStatus }
 
 const off_calendar = "That would run off the calendar"
 
-pub table Page | title: Str {
-  itinerary    | "Itinerary"
-  ship         | "Ship"
-  bridge       | "Bridge"
-  passengers   | "Passengers"
-  terms        | "Terms"
-}
-
 // Only these methods can change the voyage, so the rule below holds for every key.
 pub type App {
   pub readonly plan: Voyage,
   // When the sheet was opened, as a reading in UTC. A new voyage starts from there.
   pub opened: Int = 0,
-  pub page: Page = :itinerary,
-  // Ports and legs take turns down the sheet, so port i is on row 2i. The Terms page has the same
-  // port selected, or the one that the leg leaves.
-  pub row: Size = 0,
-  // Ports and legs have different columns, and the cursor keeps its place in each.
-  pub port_column: Size = 0,
-  pub leg_column: Size = 0,
-  pub terms_column: Size = 0,
-  // The ship's name is on row 0, above its table, and its rate in port is on the last.
-  pub ship_row: Size = 0,
+  pub cursor: Cursor = Cursor(),
   pub entry: Entry? = none,
   pub is_showing_help: Bool = false,
   pub is_export_requested: Bool = false,
@@ -87,60 +71,9 @@ pub fn Target.prompt(self) -> (Str, Str) {
 
 pub data Notice { text: Text, is_refusal: Bool = false }
 
-pub fn App.row_count(self) -> Size { @plan.ports.size + @plan.legs.size }
-
-pub fn App.ship_row_count(self) -> Size { @plan.ship.rates.size + 2 }
-
-pub fn App.is_on_port(self) -> Bool { @row % 2 == 0 }
-
-pub fn App.column(self) -> Size {
-  if @page is :terms { return @terms_column }
-  if @is_on_port() { @port_column } else { @leg_column }
-}
-
-fn App.cells_in_row(self) -> List<Cell?> {
-  if @page is :terms { return cells.of_terms(@row / 2) }
-  if @is_on_port() { cells.of_port(@plan, @row / 2) } else { cells.of_leg(@row / 2) }
-}
-
-// The cell under the cursor, unless the cursor is on a blank.
-pub fn App.cell(self) -> Cell? {
-  if @page is :passengers { return :quiet_nights }
-  if @page is :ship {
-    if @ship_row == 0 { return :ship_name }
-    return if @ship_row <= @plan.ship.rates.size { :rate(@ship_row - 1) } else { :rate_in_port }
-  }
-
-  if @plan.ports.is_empty() { none } else { @cells_in_row()[@column()] }
-}
-
-pub fn App.turn_page(edit self, pages: Int) {
-  @page = Page.all[(Int(@page) + pages).floor_mod(Page.all.size)]
-}
-
-pub fn App.move_down(edit self, rows: Int) {
-  if @page is :ship { @ship_row = step(@ship_row, rows, @ship_row_count()) }
-  if @page is :itinerary { @row = step(@row, rows, @row_count()) }
-  if @page is :terms { @row = 2 * step(@row / 2, rows, @plan.ports.size) }
-}
-
-pub fn App.move_right(edit self, columns: Int) {
-  column = step(@column(), columns, @cells_in_row().size)
-  if @page is :terms {
-    @terms_column = column
-  } else if @is_on_port() {
-    @port_column = column
-  } else {
-    @leg_column = column
-  }
-}
-
-// The cursor stops at the edges.
-fn step(position: Size, by: Int, count: Size) -> Size { max(min(position + by, count - 1), 0) }
-
 // Starts to edit the cell under the cursor. A first character replaces what's there.
 pub fn App.begin_entry(edit self, first: Char? = none) {
-  cell = @cell() else return
+  cell = @cursor.cell(@plan) else return
   @entry = Entry {
     target: :cell(cell),
     text: if first is some(char) { "{char}" } else { cell.text(@plan) },
@@ -149,12 +82,8 @@ pub fn App.begin_entry(edit self, first: Char? = none) {
 
 // Asks for the name of a port to go after the cursor, or before it.
 pub fn App.begin_new_port(edit self, is_before: Bool) {
-  position = if @plan.ports.is_empty() or (is_before and @is_on_port()) {
-    @row / 2
-  } else {
-    @row / 2 + 1
-  }
-
+  goes_first = @plan.ports.is_empty() or (is_before and @cursor.row is :port(_))
+  position = if goes_first { @cursor.port() } else { @cursor.port() + 1 }
   @entry = Entry { target: :new_port(position) }
 }
 
@@ -189,7 +118,7 @@ fn App.add_port(edit self, position: Size, typed: Str) -> Bool {
   match route.with_port(@plan, position, name, @opened) {
     some(changed) => {
       @change(changed, "{name} added")
-      (@row, @port_column) = (2 * position, 0)
+      @cursor.go_to_port_name(position)
     }
     none => @refuse(off_calendar)
   }
@@ -199,10 +128,14 @@ fn App.add_port(edit self, position: Size, typed: Str) -> Bool {
 
 pub fn App.remove_port(edit self) {
   claim @plan == old @plan
-    or (old @row % 2 == 0 and route.differs_by_port(@plan, old @plan, old @row / 2))
+    or (old @cursor.row is :port(deleted) and route.differs_by_port(@plan, old @plan, deleted))
 
-  if @plan.ports.is_empty() or not @is_on_port() { return @refuse("Move to a port to delete it") }
-  @change(route.without_port(@plan, @row / 2), "{@plan.ports[@row / 2].name} deleted")
+  if @plan.ports.is_empty() or @cursor.row is :leg(_) {
+    return @refuse("Move to a port to delete it")
+  }
+
+  port = @cursor.port()
+  @change(route.without_port(@plan, port), "{@plan.ports[port].name} deleted")
 }
 
 fn App.add_rate(edit self, typed: Str) -> Bool {
@@ -216,39 +149,28 @@ fn App.add_rate(edit self, typed: Str) -> Bool {
 
 // The table is kept in order, so the cursor follows a row to its place.
 fn App.go_to_rate(edit self, typed: Str) {
-  @ship_row = 1
-    + (@plan.ship.rates.find_where(rate => rate == cells.read_rate(typed))
-      else panic("it was just entered"))
+  row = @plan.ship.rates.find_where(rate => rate == cells.read_rate(typed))
+  @cursor.go_to_rate(row else panic("it was just entered"))
 }
 
 pub fn App.remove_rate(edit self) {
-  some(:rate(row)) = @cell() else return @refuse("Move to a speed to delete it")
+  some(:rate(row)) = @cursor.cell(@plan) else return @refuse("Move to a speed to delete it")
   var changed = copy @plan
   changed.ship.remove_rate(row)
   @change(changed, "Speed deleted")
-
-  // The cursor doesn't drop off the end of the table.
-  @ship_row = min(@ship_row, @plan.ship.rates.size)
+  @cursor.keep_to_table(@plan)
 }
 
 // What moves along with the cursor: the time that it's on, both of its port's, or all that follow.
 pub type Reach = time | call | onward
 
-fn App.slot(self) -> Slot? {
-  match try @cell() {
-    :departure(leg) => 2 * leg
-    :arrival(leg) => 2 * leg + 1
-    else => none
-  }
-}
-
 pub fn App.toggle_pin(edit self) {
-  claim match (old self).slot() {
+  claim match (old @cursor).slot(old @plan) {
     some(slot) => voyage.differs_by_pin(old @plan, @plan, slot)
     none => @plan == old @plan
   }
 
-  slot = @slot() else return @refuse("Move to a time to pin it")
+  slot = @cursor.slot(@plan) else return @refuse("Move to a time to pin it")
   var changed = copy @plan
   changed.toggle_pin(slot)
   @change(changed, if @plan.time(slot).is_pinned { "Unpinned" } else { "Pinned" })
@@ -257,10 +179,10 @@ pub fn App.toggle_pin(edit self) {
 pub fn App.shift(edit self, reach: Reach, minutes: Int) {
   claim adjust.only_moves_unpinned(old @plan, @plan)
 
-  slot = @slot() else return @refuse("Move to an arrival or a departure first")
+  slot = @cursor.slot(@plan) else return @refuse("Move to an arrival or a departure first")
   changed = match reach {
     :time => adjust.shifted(@plan, slot, slot, minutes)
-    :call => adjust.shifted(@plan, max(@row - 1, 0), @row, minutes)
+    :call => adjust.shifted_call(@plan, @cursor.port(), minutes)
     :onward => adjust.shifted_onward(@plan, slot, minutes)
   } catch refusal {
     return @refuse(match refusal {
@@ -400,8 +322,7 @@ fn App.show(edit self, take changed: Voyage, action: Str) {
 
   @plan = changed
   @notice = Notice { text }
-  @row = step(@row, 0, @row_count())
-  @ship_row = step(@ship_row, 0, @ship_row_count())
+  @cursor.keep_within(@plan)
 }
 
 fn App.refuse(edit self, reason: Str) { @notice = Notice { text: "{reason}.", is_refusal: true } }

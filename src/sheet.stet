@@ -4,6 +4,7 @@ import ./app { App }
 import ./calendar { duration_text }
 import ./cells { Cell }
 import ./clocks
+import ./cursor { Row }
 import ./details
 import ./grid { Box, alarm, caution, muted }
 import ./passage
@@ -24,18 +25,28 @@ fn leg_widths(screen: Size) -> List<Int> {
 }
 
 pub fn show(state: App) {
-  grid.show(state.row_count(), state.row, headings, (row, screen) => {
-    is_port = row % 2 == 0
-    var boxes = if is_port { port_row(state.plan, row / 2) } else { leg_row(state.plan, row / 2) }
-    fit(edit boxes, if is_port { port_widths(screen) } else { leg_widths(screen) })
+  grid.show(
+    cursor.row_count(state.plan),
+    state.cursor.row.position(),
+    headings,
+    (position, screen) => {
+      row = Row.at(position)
+      is_port = row is :port(_)
+      var boxes = match row {
+        :port(port) => port_row(state.plan, port)
+        :leg(leg) => leg_row(state.plan, leg)
+      }
 
-    // A leg's row begins with the line that joins its ports.
-    if row == state.row {
-      boxes[state.column() + (if is_port { 0 } else { 1 })].is_selected = true
-    }
+      fit(edit boxes, if is_port { port_widths(screen) } else { leg_widths(screen) })
 
-    boxes
-  })
+      // A leg's row begins with the line that joins its ports.
+      if row == state.cursor.row {
+        boxes[state.cursor.column() + (if is_port { 0 } else { 1 })].is_selected = true
+      }
+
+      boxes
+    },
+  )
 }
 
 fn headings(screen: Size) -> List<List<Box>> {

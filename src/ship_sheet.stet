@@ -1,6 +1,7 @@
 // Draws the ship's name, its table of speed against consumption, and its rate in port.
 import extra/tui { Style }
 import ./app { App }
+import ./cursor
 import ./grid { Box, muted }
 import ./ship { Rate, Ship }
 
@@ -9,8 +10,8 @@ const column_width = 15
 pub fn show(state: App) {
   vessel = state.plan.ship
   grid.show(
-    state.ship_row_count(),
-    state.ship_row,
+    cursor.ship_row_count(state.plan),
+    state.cursor.ship_row,
     _ => [headings()],
     (row, screen) => {
       var boxes = if row == 0 {
@@ -21,7 +22,7 @@ pub fn show(state: App) {
         port_row(vessel)
       }
 
-      boxes[0].is_selected = row == state.ship_row
+      boxes[0].is_selected = row == state.cursor.ship_row
       boxes
     },
   )

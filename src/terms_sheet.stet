@@ -14,7 +14,7 @@ fn widths(screen: Size) -> List<Int> { [15 + max(screen - 80, 0) / 2, 26, 10, 26
 pub fn show(state: App) {
   var lines = List<(Size, Size)>(), selected = 0
   for port, terms in state.plan.ports {
-    if port == state.row / 2 { selected = lines.size }
+    if port == state.cursor.port() { selected = lines.size }
     for line in 0..line_count(terms) { lines.push((port, line)) }
   }
 
@@ -28,7 +28,7 @@ pub fn show(state: App) {
       for column, width in widths(screen) { boxes[column].width = width }
 
       // The names can't be edited here.
-      boxes[1 + state.terms_column].is_selected = port == state.row / 2
+      boxes[1 + state.cursor.column()].is_selected = port == state.cursor.port()
       boxes
     },
   )

@@ -2,8 +2,9 @@
 import extra/term_ui as ui
 import extra/tui { Key, Style }
 import ./adjust
-import ./app { App, Entry, Page }
+import ./app { App, Entry }
 import ./calendar { day }
+import ./cursor { Page }
 import ./details
 import ./grid { alarm, muted }
 import ./help
@@ -44,7 +45,7 @@ pub fn show(edit state: App) {
   title_bar(state)
   if state.files.warning() is some(warning) { ui.text(warning.on_screen(), style: alarm) }
   ui.separator()
-  match state.page {
+  match state.cursor.page {
     :itinerary => itinerary_page(state)
     :ship => ship_page(state)
     :bridge => schedule_page(state, "bridge", [], schedules.bridge(state.plan))
@@ -55,7 +56,7 @@ pub fn show(edit state: App) {
   if state.entry is not none { return entry_lines(edit state) }
 
   notice_line(state)
-  match state.page {
+  match state.cursor.page {
     :itinerary => itinerary_keys(edit state)
     :ship => ship_keys(edit state)
     :bridge => {}
@@ -66,8 +67,8 @@ pub fn show(edit state: App) {
   if ui.is_pressed(:char('x'), help: "export") { state.request_export() }
   if ui.is_pressed(:char('u')) { state.undo() }
   if ui.is_pressed(:char('U')) { state.redo() }
-  if ui.is_pressed(:tab, help: "page") { state.turn_page(1) }
-  if ui.is_pressed(:tab, mods: :shift) { state.turn_page(-1) }
+  if ui.is_pressed(:tab, help: "page") { state.cursor.turn_page(1) }
+  if ui.is_pressed(:tab, mods: :shift) { state.cursor.turn_page(-1) }
   if ui.is_pressed(:char('q'), help: "quit") { ui.quit() }
   if ui.is_pressed(:char('?'), help: "keys") { state.is_showing_help = true }
   ui.key_help()
@@ -80,7 +81,11 @@ fn title_bar(state: App) {
     for page in Page.all {
       ui.label(
         page.title,
-        style: if page == state.page { Style { bold: true, underline: true } } else { muted },
+        style: if page == state.cursor.page {
+          Style { bold: true, underline: true }
+        } else {
+          muted
+        },
       )
     }
 
@@ -116,14 +121,13 @@ fn detail_pane(state: App) {
 
 fn detail_lines(state: App) {
   if state.plan.ports.is_empty() {
-    if state.page is :terms { return ui.text("Add the ports on the Itinerary page first.") }
+    if state.cursor.page is :terms { return ui.text("Add the ports on the Itinerary page first.") }
     return ui.text("Press n to add the first port, and Tab for the ship's fuel table.")
   }
 
-  lines = if state.is_on_port() or state.page is :terms {
-    details.of_port(state.plan, state.row / 2)
-  } else {
-    details.of_leg(state.plan, state.row / 2)
+  lines = match state.cursor.subject() {
+    :port(port) => details.of_port(state.plan, port)
+    :leg(leg) => details.of_leg(state.plan, leg)
   }
 
   for line in lines {
@@ -190,12 +194,12 @@ fn is_either_pressed(key: Key, letter: Char) -> Bool {
 fn grid_keys(edit state: App) {
   claim state.plan == old state.plan
 
-  if is_either_pressed(:up, 'k') { state.move_down(-1) }
-  if is_either_pressed(:down, 'j') { state.move_down(1) }
-  if ui.is_pressed(:page_up) { state.move_down(-page_rows) }
-  if ui.is_pressed(:page_down) { state.move_down(page_rows) }
-  if ui.is_pressed(:home) { state.move_down(-Size.largest()) }
-  if ui.is_pressed(:end) { state.move_down(Size.largest()) }
+  if is_either_pressed(:up, 'k') { state.cursor.move_down(state.plan, -1) }
+  if is_either_pressed(:down, 'j') { state.cursor.move_down(state.plan, 1) }
+  if ui.is_pressed(:page_up) { state.cursor.move_down(state.plan, -page_rows) }
+  if ui.is_pressed(:page_down) { state.cursor.move_down(state.plan, page_rows) }
+  if ui.is_pressed(:home) { state.cursor.move_down(state.plan, -Size.largest()) }
+  if ui.is_pressed(:end) { state.cursor.move_down(state.plan, Size.largest()) }
   entry_keys(edit state, purpose: "edit")
 }
 
@@ -203,7 +207,12 @@ fn entry_keys(edit state: App, purpose: Str) {
   claim state.plan == old state.plan
 
   if ui.is_pressed(:enter, help: purpose) { state.begin_entry() }
-  openers = if state.cell() is some(:offset(_)) { "+-0123456789" } else { "0123456789" }
+  openers = if state.cursor.cell(state.plan) is some(:offset(_)) {
+    "+-0123456789"
+  } else {
+    "0123456789"
+  }
+
   for first in openers.chars {
     if ui.is_pressed(:char(first)) { state.begin_entry(first) }
   }
@@ -212,8 +221,8 @@ fn entry_keys(edit state: App, purpose: Str) {
 fn column_keys(edit state: App) {
   claim state.plan == old state.plan
 
-  if is_either_pressed(:left, 'h') { state.move_right(-1) }
-  if is_either_pressed(:right, 'l') { state.move_right(1) }
+  if is_either_pressed(:left, 'h') { state.cursor.move_right(state.plan, -1) }
+  if is_either_pressed(:right, 'l') { state.cursor.move_right(state.plan, 1) }
 }
 
 fn itinerary_keys(edit state: App) {

@@ -820,10 +820,9 @@ test "whatever the sheet has to say can be read in full, at 80 columns" (
   ] {
     shown = unwrapped(worksheet.press(keys))
     state = worksheet.state
-    lines = if state.is_on_port() or state.page is :terms {
-      details.of_port(state.plan, state.row / 2)
-    } else {
-      details.of_leg(state.plan, state.row / 2)
+    lines = match state.cursor.subject() {
+      :port(port) => details.of_port(state.plan, port)
+      :leg(leg) => details.of_leg(state.plan, leg)
     }
 
     for line in lines { expect shown.contains(line.text.words().list().join(" ")) }
