@@ -1,20 +1,16 @@
 // The state of the worksheet, and what the planner can do to it. Nothing here draws or saves.
 import unicode
 import ./adjust
-import ./calendar { duration_text }
 import ./cells { Cell }
 import ./cursor { Cursor }
 import ./economy
-import ./file_names
 import ./fit
+import ./notices { Edit, Notice }
 import ./passage
 import ./problems
 import ./route
-import ./ship
-import ./voyage { Slot, Voyage }
+import ./voyage { Voyage }
 import ./warnings { FileStatus }
-
-const off_calendar = "That would run off the calendar"
 
 // Only these methods can change the voyage, so the rule below holds for every key.
 pub type App {
@@ -41,11 +37,11 @@ pub type App {
     undo,
     redo,
     change,
-    show,
+    replace_plan,
   ] { adjust.keeps_pins(old @plan, @plan) }
 
   // Whatever a command replaces can be had back.
-  claim every method except [undo, show] {
+  claim every method except [undo, replace_plan] {
     @plan == old @plan
       or (@past.size == (old @past).size + 1
         and @past[..@past.size - 1] == old @past
@@ -68,8 +64,6 @@ pub fn Target.prompt(self) -> (Str, Str) {
     :new_rate => ("New speed", cells.rate_hint)
   }
 }
-
-pub data Notice { text: Text, is_refusal: Bool = false }
 
 // Starts to edit the cell under the cursor. A first character replaces what's there.
 pub fn App.begin_entry(edit self, first: Char? = none) {
@@ -108,7 +102,7 @@ pub fn App.finish_entry(edit self) {
 
 fn App.set_cell(edit self, cell: Cell, typed: Str) -> Bool {
   changed = cell.entered(@plan, typed) else return false
-  @change(changed, "{cell.title()} set")
+  @change(changed, :set(cell))
   if cell is :rate(_) { @go_to_rate(typed) }
   true
 }
@@ -117,10 +111,10 @@ fn App.add_port(edit self, position: Size, typed: Str) -> Bool {
   name = cells.read_name(unicode.trim(typed)) else return false
   match route.with_port(@plan, position, name, @opened) {
     some(changed) => {
-      @change(changed, "{name} added")
+      @change(changed, :add_port(position))
       @cursor.go_to_port_name(position)
     }
-    none => @refuse(off_calendar)
+    none => @tell(notices.off_calendar)
   }
 
   true
@@ -130,19 +124,17 @@ pub fn App.remove_port(edit self) {
   claim @plan == old @plan
     or (old @cursor.row is :port(deleted) and route.differs_by_port(@plan, old @plan, deleted))
 
-  if @plan.ports.is_empty() or @cursor.row is :leg(_) {
-    return @refuse("Move to a port to delete it")
-  }
+  if @plan.ports.is_empty() or @cursor.row is :leg(_) { return @tell(notices.no_port_to_delete) }
 
   port = @cursor.port()
-  @change(route.without_port(@plan, port), "{@plan.ports[port].name} deleted")
+  @change(route.without_port(@plan, port), :remove_port(port))
 }
 
 fn App.add_rate(edit self, typed: Str) -> Bool {
   rate = cells.read_rate(typed) else return false
   var changed = copy @plan
   if changed.ship.add_rate(rate) is none { return false }
-  @change(changed, "Speed added")
+  @change(changed, :add_rate)
   @go_to_rate(typed)
   true
 }
@@ -154,10 +146,10 @@ fn App.go_to_rate(edit self, typed: Str) {
 }
 
 pub fn App.remove_rate(edit self) {
-  some(:rate(row)) = @cursor.cell(@plan) else return @refuse("Move to a speed to delete it")
+  some(:rate(row)) = @cursor.cell(@plan) else return @tell(notices.no_rate_to_delete)
   var changed = copy @plan
   changed.ship.remove_rate(row)
-  @change(changed, "Speed deleted")
+  @change(changed, :remove_rate)
   @cursor.keep_to_table(@plan)
 }
 
@@ -170,53 +162,33 @@ pub fn App.toggle_pin(edit self) {
     none => @plan == old @plan
   }
 
-  slot = @cursor.slot(@plan) else return @refuse("Move to a time to pin it")
+  slot = @cursor.slot(@plan) else return @tell(notices.no_time_to_pin)
   var changed = copy @plan
   changed.toggle_pin(slot)
-  @change(changed, if @plan.time(slot).is_pinned { "Unpinned" } else { "Pinned" })
+  @change(changed, :toggle_pin(slot))
 }
 
 pub fn App.shift(edit self, reach: Reach, minutes: Int) {
   claim adjust.only_moves_unpinned(old @plan, @plan)
 
-  slot = @cursor.slot(@plan) else return @refuse("Move to an arrival or a departure first")
+  slot = @cursor.slot(@plan) else return @tell(notices.no_time_to_shift)
   changed = match reach {
     :time => adjust.shifted(@plan, slot, slot, minutes)
     :call => adjust.shifted_call(@plan, @cursor.port(), minutes)
     :onward => adjust.shifted_onward(@plan, slot, minutes)
   } catch refusal {
-    return @refuse(match refusal {
-      :pinned(pinned) => "The {@plan.slot_name(pinned)} is pinned"
-      :off_calendar => off_calendar
-    })
+    return @tell(notices.not_shifted(@plan, refusal))
   }
 
-  direction = if minutes > 0 { "later" } else { "earlier" }
-  @change(changed, "Moved {duration_text(minutes.abs())} {direction}")
+  @change(changed, :shift(minutes))
 }
 
 pub fn App.fit_times(edit self) {
   claim adjust.only_moves_unpinned(old @plan, @plan)
   claim problems.is_sound(@plan) or @plan == old @plan
 
-  changed = fit.fitted(@plan) catch obstacle {
-    return @refuse(match obstacle {
-      :unknown(leg, gap) => "Nothing moved. {@plan.leg_name(leg)}: {gap.message}"
-      :too_soon(slot, minutes) =>
-        "Nothing moved. The pinned {@plan.slot_name(slot)} is {duration_text(minutes)} too soon"
-      :pinned_outside_window(slot) =>
-        "Nothing moved. The pinned {@plan.slot_name(slot)} is outside its windows"
-      :off_calendar => off_calendar
-    })
-  }
-
-  moved = moved_slots(@plan, changed)
-  match moved {
-    [] => @notice = Notice { text: "Every time fits already." }
-    [only] => @change(changed, "Moved the {changed.slot_name(only)}")
-    [first, ..] =>
-      @change(changed, "Moved {moved.size} times, starting with the {changed.slot_name(first)}")
-  }
+  changed = fit.fitted(@plan) catch obstacle { return @tell(notices.not_fitted(@plan, obstacle)) }
+  if changed == @plan { @tell(notices.fits_already) } else { @change(changed, :fit) }
 }
 
 pub fn App.economize(edit self) {
@@ -226,103 +198,56 @@ pub fn App.economize(edit self) {
   claim if economy.economized(old @plan) returns best { @plan == best }
 
   changed = economy.economized(@plan) catch refusal {
-    return @refuse(match refusal {
-      :no_leg => "There's nothing to economize until there are two ports"
-      :problem(first) => "Nothing moved, since there's a problem to mend first. {first}"
-    })
+    return @tell(notices.not_economized(refusal))
   }
 
-  count = moved_slots(@plan, changed).size
-  saving = saving_text(@plan, changed)
-  @change(changed, "Economized")
-  @notice = Notice {
-    text: if count == 0 {
-      "Nothing to save: no other times that are allowed burn less fuel."
-    } else {
-      "Moved {count.with_noun("time", "times")} and saved {saving}."
-    },
-  }
-}
-
-// With no rate in port, the total leaves out what longer stays would burn.
-fn saving_text(before: Voyage, after: Voyage) -> Text {
-  fuel = "{ship.fuel_text(sound_total(before) - sound_total(after))} t of fuel"
-  added = after.minutes_in_port() - before.minutes_in_port()
-  if after.ship.rate_in_port is not none or added <= 0 { return fuel }
-  "{fuel} at sea, with {duration_text(added)} more in port that was counted as free because there's no rate in port"
-}
-
-fn moved_slots(before: Voyage, after: Voyage) -> List<Slot> {
-  var moved = List<Slot>()
-  for slot in 0..after.slot_count() {
-    if after.time(slot) != before.time(slot) { moved.push(slot) }
-  }
-
-  moved
-}
-
-fn sound_total(plan: Voyage) -> ship.Tonnes {
-  passage.total_fuel(plan) else panic("a voyage with no problems has a total")
+  if changed == @plan { @tell(notices.no_saving) } else { @change(changed, :economize) }
 }
 
 pub fn App.request_export(edit self) {
-  if @plan.legs.is_empty() {
-    return @refuse("There's nothing to export until there are two ports")
-  }
-
+  if @plan.legs.is_empty() { return @tell(notices.nothing_to_export) }
   @is_export_requested = true
 }
 
 pub fn App.note_export(edit self, failure: Text?) {
   @is_export_requested = false
-  if failure is some(reason) { return @refuse("Not exported: {reason}") }
-  exported = "Exported {file_names.bridge} and {file_names.passenger}"
-  if problems.all(@plan).is_empty() {
-    @notice = Notice { text: "{exported}." }
-  } else {
-    @refuse("{exported} as DRAFTS, since there are problems")
-  }
+  @tell(
+    if failure is some(reason) { notices.not_exported(reason) } else { notices.exported(@plan) }
+  )
 }
 
 pub fn App.undo(edit self) {
   claim @plan == ((old @past).last()?.value else old @plan)
   claim (old @past).is_empty() or @undone.last()?.value == old @plan
 
-  earlier = @past.pop() else return @refuse("There's nothing to undo")
+  earlier = @past.pop() else return @tell(notices.nothing_to_undo)
   @undone.push(Frozen.of(@plan))
-  @show(earlier.into_owned(), "Undone")
+  @replace_plan(earlier.into_owned(), :undo)
 }
 
 pub fn App.redo(edit self) {
   claim @plan == ((old @undone).last()?.value else old @plan)
 
-  later = @undone.pop() else return @refuse("There's nothing to redo")
+  later = @undone.pop() else return @tell(notices.nothing_to_redo)
   @past.push(Frozen.of(@plan))
-  @show(later.into_owned(), "Redone")
+  @replace_plan(later.into_owned(), :redo)
 }
 
 // Every edit goes through here, so that it can be undone.
-fn App.change(edit self, take changed: Voyage, action: Str) {
+fn App.change(edit self, take changed: Voyage, action: Edit) {
   claim @plan == old changed
 
   if changed == @plan { return }
   @past.push(Frozen.of(@plan))
   @undone.clear()
-  @show(changed, action)
+  @replace_plan(changed, action)
 }
 
-// Puts a voyage on the sheet, and says what that did to the fuel.
-fn App.show(edit self, take changed: Voyage, action: Str) {
-  var text = "{action}."
-  if passage.total_fuel(@plan) is some(before)
-      and passage.total_fuel(changed) is some(after)
-      and after != before {
-    text = "{action}: {ship.difference_text(after - before)} of fuel."
-  }
-
+// Puts a voyage on the sheet, and says so. It's for the caller to keep the one that's replaced.
+fn App.replace_plan(edit self, take changed: Voyage, action: Edit) {
+  @notice = notices.edited(action, @plan, changed)
   @plan = changed
-  @notice = Notice { text }
   @cursor.keep_within(@plan)
 }
 
-fn App.refuse(edit self, reason: Str) { @notice = Notice { text: "{reason}.", is_refusal: true } }
+fn App.tell(edit self, take notice: Notice) { @notice = notice }

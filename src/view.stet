@@ -164,7 +164,7 @@ fn schedule_page(state: App, name: Str, above: [(Text, Style)], lines: [Text]) {
 
 fn notice_line(state: App) {
   notice = state.notice else return ui.label("")
-  ui.text(notice.text, style: if notice.is_refusal { alarm } else { Style { color: :green } })
+  ui.text(notice.text, style: if notice.is_alarm { alarm } else { Style { color: :green } })
 }
 
 fn entry_lines(edit state: App) {
