@@ -1,34 +1,132 @@
-// A Session runs the view with no terminal.
+// What the screen shows, and getting around it.
 import extra/tui { Frame }
 import ./calendar { Offset }
+import ./desks { Desk, desk, screen, selected, to_terms, unwrapped }
 import ./samples { coastal, crossing, example, least, leg_of, limited, local, port_at, window }
 import ./voyage { Voyage }
 import ./cells
 
-type Desk { state: App, session: ui.Session }
-
-fn desk(plan: Voyage, size: (Int, Int) = (80, 24)) -> Desk {
-  Desk { state: App(plan), session: ui.Session.new(size) }
+// Two slow legs with a call of nine hours between them, on the example's ship.
+fn slow_call() -> Voyage {
+  Voyage {
+    ship: example().ship,
+    ports: ["A", "B", "C"].map(name => port_at(name, "0")),
+    legs: [
+      leg_of("2027-06-01 17:00", "2027-06-02 08:00", 60),
+      leg_of("2027-06-02 17:00", "2027-06-03 08:00", 60),
+    ],
+  }
 }
 
-fn Desk.frame_after(edit self, keys: Str) -> Frame {
-  @session.send_keys(keys)
-  @session.render((edit provider) => with ui.View = edit provider { show(edit @state) })
+type CoastalMiles = ship.Miles where it <= 290
+
+// Whatever isn't spent at sea, between the first departure and the last arrival.
+fn minutes_in_port(plan: Voyage) -> Int {
+  var minutes = plan.arrival_utc(plan.legs.size - 1) - plan.departure_utc(0)
+  for leg in 0..plan.legs.size { minutes -= plan.sailing_minutes(leg) }
+  minutes
 }
 
-// Returns the screen after these keys, with each run of spaces as one.
-fn Desk.press(edit self, keys: Str) -> Text {
-  @frame_after(keys).text().lines().map(line => line.words().list().join(" ")).join("\n")
+const set_rate_in_port = "\t\x1b[F24\r\x1b[Z"
+
+// This leaves the cursor on Nouméa, on the itinerary.
+fn desk_with_terms() -> Desk {
+  var worksheet = desk(example())
+  _ = worksheet.press("{set_rate_in_port}{to_terms}")
+  _ = worksheet.press("jl8h\rl16-23\r" + "jh8h\rl16-20\r".repeat(2) + "jh7h\rl16-19\rhh7-10\r\t")
+  worksheet
 }
 
-fn screen(plan: Voyage, keys: Str = "") -> Text {
-  var worksheet = desk(plan)
-  worksheet.press(keys)
+// Types over the quiet nights, and goes back to the itinerary.
+fn Desk.set_quiet(edit self, dates: Str) -> Text { @press("\t\t\t\r\x15{dates}\r\t\t") }
+
+// The line below the sheet that gives this leg's nights.
+fn Desk.nights(edit self, leg: Size) -> Text {
+  shown = unwrapped(@press("\x1b[Hj" + "jj".repeat(leg)))
+  ((shown.cut_text("Clocks change on the night of ").1 else "").cut('.')).0
 }
 
-fn selected(plan: Voyage, keys: Str) -> Text {
-  var worksheet = desk(plan)
-  ui.highlighted_text(worksheet.frame_after(keys)).lines().last() else ""
+fn ocean_desk(from: Str, departure: Str, to: Str, arrival: Str, miles: ship.Miles) -> Desk {
+  desk(Voyage { ..crossing(from, departure, to, arrival, miles), ship: example().ship })
+}
+
+fn is_yellow(frame: Frame, text: Str) -> Bool {
+  frame.runs().any(row => row.any(run => run.text.contains(text) and run.style.color == :yellow))
+}
+
+// Keys that don't type over a time, take away a pin or a port, or undo.
+const adjusting_keys = "hjkl+-<>[]fe"
+
+fn pinned_times(plan: Voyage) -> List<Text> {
+  List
+    .filled_by(plan.slot_count(), slot => slot)
+    .filter(slot => plan.time(slot).is_pinned)
+    .map(slot => "{plan.slot_name(slot)} {plan.time(slot).local}")
+}
+
+const any_keys: List<Text> = [
+  "h",
+  "j",
+  "jj",
+  "k",
+  "l",
+  "ll",
+  "\x1b[F",
+  "\t",
+  "\x1b[Z",
+  "?",
+  "\r",
+  "\x1b",
+  "d",
+  "u",
+  "U",
+  "p",
+  "f",
+  "e",
+  "x",
+  "+",
+  "<",
+  "]",
+  "[",
+  "nNew\r",
+  "NNew\r",
+  "n14 70\r",
+  "0\r",
+  "14\r",
+  "-12\r",
+  "99999.9\r",
+  "6-7\r",
+  "999h\r",
+  "0m\r",
+  "50@0.1\r",
+  "0001-01-01 00:00\r",
+  "9998-12-31 23:59\r",
+  "\t\t\t",
+  "2027-03-07, 2027-03-03\r",
+]
+
+type Days = Int where 0 <= it <= 20
+type NameSize = Int where 1 <= it <= 40
+
+// Every port has several windows, and the second has all three problems that a port can have.
+fn wordy_voyage(name_size: NameSize, from: Offset, to: Offset, days: Days) -> Voyage {
+  var plan = coastal()
+  for edit port in plan.ports {
+    port.name = "{"Port Saint Vincent and the Grenadine Isles".first_bytes(name_size).trim()}"
+    port.windows = ["1-2", "3-4", "5-6", "11-12"].map(text => window(text))
+    port.departure_windows = port.windows
+    port.least_stay = least("998h59")
+  }
+
+  (plan.ports[0].offset, plan.ports[1].offset) = (from, to)
+  plan.legs[0].arrival.local = local("2027-03-{(2 + days).zero_pad(2)} 08:00")
+  plan.legs[1].departure.local = local("2027-03-02 07:00")
+  plan.toggle_pin(1)
+
+  // The first leg can't keep off the quiet nights, or help skipping one if it skips a day.
+  first = calendar.start_of_day(plan.legs[0].departure.local.minutes) / day
+  plan.quiet_nights = List.filled_by(25, at => calendar.Date { days: first + at })
+  plan
 }
 
 test "the sheet shows each port and each leg" {
@@ -73,90 +171,6 @@ test "the sheet scrolls to the cursor" {
   var worksheet = desk(example(), (80, 15))
   expect not worksheet.press("").contains("Sydney +11")
   expect worksheet.press("\x1b[6~").contains("Sydney +11")
-}
-
-test "a typed time updates its leg, and says what it cost" {
-  shown = screen(coastal(), "jjlll18:00\r")
-  expect shown.contains("│ 240 · · 14h 17.2 68.0\n") and shown.contains("Fuel 188.0 t")
-  expect shown.contains("Departure set: +8.0 t of fuel.")
-}
-
-test "a new offset keeps the local times, and changes the legs on both sides" {
-  shown = screen(coastal(), "jjl-1\r")
-  expect shown.contains("16h 15.0 58.7 -1h\nBow -01:00 Tue 02 Mar 08:00 Tue 02 Mar 17:00 9h\n")
-  expect shown.contains("14h 17.2 68.0 +1h\nCay")
-}
-
-test "Enter edits what's there, and letters don't act as commands" {
-  expect screen(coastal(), "\r quay\r").contains("Aby quay +00:00")
-}
-
-test "refused text stays to be corrected, and Escape drops it" {
-  var worksheet = desk(coastal())
-  expect worksheet.press("j24x\r").contains("Distance: 24x\nTry again.")
-  expect not worksheet.press("\x1b").contains("24x") and worksheet.state.plan == coastal()
-}
-
-test "edits are undone and redone in order, and a new one ends the redoing" {
-  var worksheet = desk(coastal())
-  _ = worksheet.press("j100\r200\ruu")
-  expect worksheet.state.plan == coastal()
-  expect worksheet.press("u").contains("nothing to undo")
-  expect worksheet.press("U").contains("│ 100 ")
-  expect worksheet.press("150\rU").contains("nothing to redo")
-  expect not worksheet.press("j").contains("nothing to redo")
-}
-
-fn port_names(plan: Voyage, keys: Str) -> Text {
-  var worksheet = desk(plan)
-  _ = worksheet.press(keys)
-  worksheet.state.plan.ports.map(port => "{port.name}").join(" ")
-}
-
-test "ports are added after or before the cursor, and deleted under it" {
-  expect port_names(Voyage {}, "nOslo\rnKiel\rNRiga\r") == "Oslo Riga Kiel"
-  expect port_names(coastal(), "NOslo\r") == "Oslo Aby Bow Cay Dee"
-  expect port_names(coastal(), "j{each("n", "N")}Oslo\r") == "Aby Oslo Bow Cay Dee"
-  expect port_names(coastal(), "n \r\x1b") == "Aby Bow Cay Dee"
-  expect port_names(coastal(), "jjd") == "Aby Cay Dee"
-  expect port_names(coastal(), "jd") == "Aby Bow Cay Dee"
-  expect port_names(coastal(), "\x1b[Fddddduu") == "Aby Bow"
-}
-
-test "deleting an end port takes its neighbor's pin and slow approach, until it's undone" {
-  var worksheet = desk(example())
-  expect worksheet.press("jjllpkkd").contains("Honolulu deleted: -585.9 t of fuel.")
-  expect worksheet.press("NHilo\r").contains("Pago Pago -11:00 Sun 07 Mar 08:00 Sun")
-  expect worksheet.state.plan.legs[0].slow_in.is_empty()
-
-  shown = worksheet.press("uu")
-  expect shown.contains("Honolulu -10:00 Mon 01 Mar 17:00*\n│ 2276 2@6 3@6 ")
-  expect shown.contains("Pago Pago -11:00 Sun 07 Mar 08:00* Sun")
-}
-
-test "the ship's page lists its table" {
-  expect screen(coastal(), "\t").contains("16.0 96.0 4.00 25.0\n20.0 168.0 7.00 35.0 top speed")
-  expect screen(coastal(), "\t\r II\r").contains("Ship: Petrel II")
-}
-
-test "a change to the table changes the legs" {
-  expect screen(coastal(), "\tjj16 120\r").contains("Consumption set: +45.0 t of fuel.")
-  expect screen(coastal(), "\tjjdd\x1b[Z").contains("16.0 IMPOSSIBLE")
-  expect screen(coastal(), "\tjddd\x1b[Z").contains("15h ? ?")
-}
-
-test "the rate in port is below the table, and isn't deleted with the speeds" {
-  expect screen(coastal(), "\t").contains("top speed\nIn port ·\n")
-  shown = screen(coastal(), "\t\x1b[F24\r")
-  expect shown.contains("In port 24.0 1.00\n") and shown.contains("Fuel 198.0 t")
-  expect shown.contains("Rate in port set: +18.0 t of fuel.")
-  expect screen(coastal(), "\t\x1b[F24\rkddd").contains("Ship: Petrel\nIn port 24.0")
-}
-
-test "the cursor follows a speed to its place in the table" {
-  expect selected(coastal(), "\tn12 60\r").words().list() == ["12.0", "60.0"]
-  expect selected(coastal(), "\tj22 200\r").words().list() == ["22.0", "200.0"]
-  expect screen(coastal(), "\tn16 1\r").contains("Try again.")
 }
 
 test "moving a call updates the speed and the fuel on both sides" {
@@ -225,53 +239,6 @@ test "the schedules have pages of their own, which scroll" {
   expect worksheet.press("\t").contains("Honolulu -10:00")
 }
 
-// Shift-Tab turns back from the itinerary to the last page.
-const to_terms = "\x1b[Z"
-
-test "the Terms page lists every port's terms, and marks those that aren't met" {
-  shown = screen(example(), "{to_terms}jl8h\rl16-23\rjj6-1630, 20-23\rh10h\r")
-  expect shown.contains("Honolulu · · ·\nPago Pago 06:00-10:00 8h 16:00-23:00\n")
-  expect shown.contains("Suva 06:00-12:00 !10h !06:00-16:30, 20:00-23:00\nNouméa · · ·\n")
-  expect shown.contains("2 problems")
-  expect shown.contains("Stay 9h, least 10h. Departures at 06:00-16:30, 20:00-23:00.")
-}
-
-test "a long list of windows goes on to more lines" {
-  shown = screen(coastal(), "{to_terms}jll1-2, 3-4, 5-6, 7-8, 9-10\r")
-  expect shown.contains(
-    "Bow · · !01:00-02:00, 03:00-04:00,\n05:00-06:00, 07:00-08:00,\n09:00-10:00\nCay · · ·\n"
-  )
-}
-
-test "the Terms page and the itinerary keep to the same port" {
-  expect selected(example(), "jjjj{to_terms}").trim() == "07:00-09:00"
-  expect selected(example(), "jjjjj{to_terms}").trim() == "07:00-09:00"
-  expect selected(example(), "{to_terms}jjjll\t").trim() == "Suva"
-  expect screen(Voyage {}, "{to_terms}jl8h\r").contains("Add the ports")
-}
-
-test "a term is refused, cleared and undone like any other cell" {
-  var worksheet = desk(coastal())
-  expect worksheet.press("{to_terms}jl8x\r").contains("Least stay: 8x\nTry again.")
-  expect worksheet.press("\x158h\r").contains("Bow · 8h ·")
-  _ = worksheet.press("\r\x15\r")
-  expect worksheet.state.plan == coastal()
-  expect worksheet.press("u").contains("Bow · 8h ·")
-}
-
-// The times of day between the first departure and the last arrival, which are on the example's
-// dates.
-fn Desk.inner_times(self) -> Text {
-  var times = List<Text>()
-  for slot in 1..9 {
-    reading = @state.plan.time(slot).local.minutes
-    expect calendar.day_text(reading) == calendar.day_text(example().time(slot).local.minutes)
-    times.push(calendar.clock_text(reading))
-  }
-
-  times.join(" ")
-}
-
 test "e says what it moved and saved, and one u takes it all back" {
   var worksheet = desk(example())
   shown = worksheet.press("e")
@@ -281,18 +248,6 @@ test "e says what it moved and saved, and one u takes it all back" {
   expect worksheet.press("e").contains("Nothing to save")
   expect worksheet.press("u").contains("Fuel 1,263.2 t") and worksheet.state.plan == example()
   expect worksheet.press("u").contains("nothing to undo")
-}
-
-// Two slow legs with a call of nine hours between them, on the example's ship.
-fn slow_call() -> Voyage {
-  Voyage {
-    ship: example().ship,
-    ports: ["A", "B", "C"].map(name => port_at(name, "0")),
-    legs: [
-      leg_of("2027-06-01 17:00", "2027-06-02 08:00", 60),
-      leg_of("2027-06-02 17:00", "2027-06-03 08:00", 60),
-    ],
-  }
 }
 
 test "e says so if its saving comes of time in port that was counted as free" {
@@ -307,15 +262,6 @@ test "e says so if its saving comes of time in port that was counted as free" {
   expect screen(plan, "e").contains("\nMoved 2 times and saved 16.6 t of fuel.\n")
   plan.ship.rate_in_port = 28
   expect screen(plan, "e").contains("Nothing to save")
-}
-
-type CoastalMiles = ship.Miles where it <= 290
-
-// Whatever isn't spent at sea, between the first departure and the last arrival.
-fn minutes_in_port(plan: Voyage) -> Int {
-  var minutes = plan.arrival_utc(plan.legs.size - 1) - plan.departure_utc(0)
-  for leg in 0..plan.legs.size { minutes -= plan.sailing_minutes(leg) }
-  minutes
 }
 
 test "a saving that e doesn't qualify leaves out no fuel alongside" (
@@ -350,8 +296,6 @@ test "e says why it can't start" {
     .contains("Nothing moved, since there's a problem to mend first. Aby to Bow: impossible")
 }
 
-const set_rate_in_port = "\t\x1b[F24\r\x1b[Z"
-
 test "the example, with 24 tonnes a day alongside" {
   var worksheet = desk(example())
   shown = worksheet.press(set_rate_in_port)
@@ -361,14 +305,6 @@ test "the example, with 24 tonnes a day alongside" {
   expect shown_at_apia.lines().any(line => line.starts_with("Out:") and line.ends_with("+5.5 t."))
   expect worksheet.press("\t\t")
     .contains("Fuel at sea: 1,263.2 t. Alongside: 42.0 t. In all: 1,305.2 t.")
-}
-
-// This leaves the cursor on Nouméa, on the itinerary.
-fn desk_with_terms() -> Desk {
-  var worksheet = desk(example())
-  _ = worksheet.press("{set_rate_in_port}{to_terms}")
-  _ = worksheet.press("jl8h\rl16-23\r" + "jh8h\rl16-20\r".repeat(2) + "jh7h\rl16-19\rhh7-10\r\t")
-  worksheet
 }
 
 test "e keeps to the ports' terms, and weighs the fuel alongside" {
@@ -386,43 +322,6 @@ test "e works around pinned times" {
   var worksheet = desk_with_terms()
   expect worksheet.press("kkllplpe").contains("Fuel 1,272.6 t")
   expect worksheet.inner_times() == "10:00 20:30 07:00 16:00 08:00 17:00 10:00 17:00"
-}
-
-test "a short stay makes drafts and stops e, until f mends it" {
-  var worksheet = desk(example())
-  expect worksheet.press("{to_terms}jjjl10h\rl06:00-17:30, 20:00-23:00\r").contains("1 problem")
-  problem = "Suva: the stay is shorter than the port's least stay"
-  plan = copy worksheet.state.plan
-  for lines in [schedules.bridge(plan), schedules.passenger(plan)] {
-    expect lines[3..5] == ["DRAFT, NOT FOR ISSUE", "- {problem}"]
-  }
-
-  expect unwrapped(worksheet.press("e")).contains("mend first. {problem}.")
-  expect worksheet.state.plan == plan
-  shown = worksheet.press("f")
-  expect shown.contains("Moved the departure from Suva") and shown.contains("Fuel 1,290.4 t")
-  expect worksheet.inner_times() == "08:00 22:00 07:00 18:00 08:00 20:00 09:00 17:00"
-}
-
-test "f cuts a stay to the port's least, and not a minute further" {
-  var worksheet = desk(example())
-  _ = worksheet.press("jjjjjjlll2027-03-12 06:00\rpjj22:00\rp{to_terms}l")
-  expect worksheet.press("5h35\rf").contains("Moved the arrival at Nouméa.")
-  expect worksheet.state.plan.legs[3].arrival.local == local("2027-03-13 16:25")
-
-  _ = worksheet.press("u5h36\r")
-  plan = copy worksheet.state.plan
-  expect worksheet.press("f").contains("The pinned departure from Nouméa is 1m too soon")
-  expect worksheet.state.plan == plan
-}
-
-// Types over the quiet nights, and goes back to the itinerary.
-fn Desk.set_quiet(edit self, dates: Str) -> Text { @press("\t\t\t\r\x15{dates}\r\t\t") }
-
-// The line below the sheet that gives this leg's nights.
-fn Desk.nights(edit self, leg: Size) -> Text {
-  shown = unwrapped(@press("\x1b[Hj" + "jj".repeat(leg)))
-  ((shown.cut_text("Clocks change on the night of ").1 else "").cut('.')).0
 }
 
 test "a quiet night moves its leg's change and no other, and one u brings it back" {
@@ -465,10 +364,6 @@ test "e picks the same times with a quiet night, and the change keeps off it" {
   expect shown.contains("Moved 6 times") and shown.contains("Fuel 1,249.9 t")
   expect worksheet.inner_times() == "09:45 23:45 07:00 18:00 06:15 15:15 08:45 16:45"
   expect worksheet.nights(2) == "Wed 10 Mar (-1h)"
-}
-
-fn ocean_desk(from: Str, departure: Str, to: Str, arrival: Str, miles: ship.Miles) -> Desk {
-  desk(Voyage { ..crossing(from, departure, to, arrival, miles), ship: example().ship })
 }
 
 test "Valparaíso to Yokohama, just 12 hours apart, doesn't cross the date line" {
@@ -557,10 +452,6 @@ test "a quiet Christmas Eve stays in the voyage" {
   }
 }
 
-fn is_yellow(frame: Frame, text: Str) -> Bool {
-  frame.runs().any(row => row.any(run => run.text.contains(text) and run.style.color == :yellow))
-}
-
 test "a leg that has to skip a quiet date names it, and that isn't a problem" {
   var worksheet = desk(example())
   warning = "Pago Pago to Apia: Mon 08 Mar is skipped at the date line, though it's quiet."
@@ -628,9 +519,6 @@ test "there's nothing to export without a leg" {
   expect screen(Voyage {}, "x").contains("nothing to export")
 }
 
-// Keys that don't type over a time, take away a pin or a port, or undo.
-const adjusting_keys = "hjkl+-<>[]fe"
-
 test "no adjusting keys move a pinned time" (pins: [Bool; 10], choices: List<u8>) {
   var plan = example()
   for slot, is_pinned in pins {
@@ -646,13 +534,6 @@ test "no adjusting keys move a pinned time" (pins: [Bool; 10], choices: List<u8>
   for slot, is_pinned in pins {
     if is_pinned { expect worksheet.state.plan.time(slot) == plan.time(slot) }
   }
-}
-
-fn pinned_times(plan: Voyage) -> List<Text> {
-  List
-    .filled_by(plan.slot_count(), slot => slot)
-    .filter(slot => plan.time(slot).is_pinned)
-    .map(slot => "{plan.slot_name(slot)} {plan.time(slot).local}")
 }
 
 test "adding or deleting a port leaves the other ports' pins as they were" {
@@ -679,47 +560,6 @@ test "typing in any other cell, or on the ship's page, leaves the pins as they w
   expect worksheet.state.plan != plan and pinned_times(worksheet.state.plan) == pinned_times(plan)
 }
 
-const any_keys: List<Text> = [
-  "h",
-  "j",
-  "jj",
-  "k",
-  "l",
-  "ll",
-  "\x1b[F",
-  "\t",
-  "\x1b[Z",
-  "?",
-  "\r",
-  "\x1b",
-  "d",
-  "u",
-  "U",
-  "p",
-  "f",
-  "e",
-  "x",
-  "+",
-  "<",
-  "]",
-  "[",
-  "nNew\r",
-  "NNew\r",
-  "n14 70\r",
-  "0\r",
-  "14\r",
-  "-12\r",
-  "99999.9\r",
-  "6-7\r",
-  "999h\r",
-  "0m\r",
-  "50@0.1\r",
-  "0001-01-01 00:00\r",
-  "9998-12-31 23:59\r",
-  "\t\t\t",
-  "2027-03-07, 2027-03-03\r",
-]
-
 test "any keys on any screen can be drawn, and undone" (
   is_empty: Bool,
   columns: u8,
@@ -736,14 +576,6 @@ test "any keys on any screen can be drawn, and undone" (
   expect worksheet.state.plan == plan
 }
 
-test "a speed that's pasted with a no-break space is taken" {
-  keys = each("\tj", "\tn")
-  expect selected(coastal(), "{keys}22 200\u{a0}\r").words().list() == ["22.0", "200.0"]
-}
-
-// The screen as one line, so that it doesn't matter where a sentence wraps.
-fn unwrapped(shown: Str) -> Text { shown.replace("\n", " ") }
-
 test "every night of a Pacific crossing is shown" {
   plan = crossing("+9", "2027-04-20 17:00", "-7", "2027-04-30 07:00", 4260)
   expect unwrapped(screen(plan, "j")).contains("Sun 25 Apr (+1h), Mon 26 Apr (+1h).")
@@ -759,30 +591,6 @@ test "a long path doesn't hide why the voyage isn't saved" {
   worksheet.state.files.save_failure =
     `"Documents/Deployment/2027-28 season/Southern Petrel/Pacific/voyage.json": the disk is full`
   expect unwrapped(worksheet.press("")).contains("the disk is full")
-}
-
-type Days = Int where 0 <= it <= 20
-type NameSize = Int where 1 <= it <= 40
-
-// Every port has several windows, and the second has all three problems that a port can have.
-fn wordy_voyage(name_size: NameSize, from: Offset, to: Offset, days: Days) -> Voyage {
-  var plan = coastal()
-  for edit port in plan.ports {
-    port.name = "{"Port Saint Vincent and the Grenadine Isles".first_bytes(name_size).trim()}"
-    port.windows = ["1-2", "3-4", "5-6", "11-12"].map(text => window(text))
-    port.departure_windows = port.windows
-    port.least_stay = least("998h59")
-  }
-
-  (plan.ports[0].offset, plan.ports[1].offset) = (from, to)
-  plan.legs[0].arrival.local = local("2027-03-{(2 + days).zero_pad(2)} 08:00")
-  plan.legs[1].departure.local = local("2027-03-02 07:00")
-  plan.toggle_pin(1)
-
-  // The first leg can't keep off the quiet nights, or help skipping one if it skips a day.
-  first = calendar.start_of_day(plan.legs[0].departure.local.minutes) / day
-  plan.quiet_nights = List.filled_by(25, at => calendar.Date { days: first + at })
-  plan
 }
 
 test "whatever the sheet has to say can be read in full, at 80 columns" (
