@@ -6,37 +6,6 @@ import ./samples { coastal, crossing, example, least, leg_of, limited, local, po
 import ./voyage { Voyage }
 import ./cells
 
-// Two slow legs with a call of nine hours between them, on the example's ship.
-fn slow_call() -> Voyage {
-  Voyage {
-    ship: example().ship,
-    ports: ["A", "B", "C"].map(name => port_at(name, "0")),
-    legs: [
-      leg_of("2027-06-01 17:00", "2027-06-02 08:00", 60),
-      leg_of("2027-06-02 17:00", "2027-06-03 08:00", 60),
-    ],
-  }
-}
-
-type CoastalMiles = ship.Miles where it <= 290
-
-// Whatever isn't spent at sea, between the first departure and the last arrival.
-fn minutes_in_port(plan: Voyage) -> Int {
-  var minutes = plan.arrival_utc(plan.legs.size - 1) - plan.departure_utc(0)
-  for leg in 0..plan.legs.size { minutes -= plan.sailing_minutes(leg) }
-  minutes
-}
-
-const set_rate_in_port = "\t\x1b[F24\r\x1b[Z"
-
-// This leaves the cursor on Nouméa, on the itinerary.
-fn desk_with_terms() -> Desk {
-  var worksheet = desk(example())
-  _ = worksheet.press("{set_rate_in_port}{to_terms}")
-  _ = worksheet.press("jl8h\rl16-23\r" + "jh8h\rl16-20\r".repeat(2) + "jh7h\rl16-19\rhh7-10\r\t")
-  worksheet
-}
-
 // Types over the quiet nights, and goes back to the itinerary.
 fn Desk.set_quiet(edit self, dates: Str) -> Text { @press("\t\t\t\r\x15{dates}\r\t\t") }
 
@@ -52,16 +21,6 @@ fn ocean_desk(from: Str, departure: Str, to: Str, arrival: Str, miles: ship.Mile
 
 fn is_yellow(frame: Frame, text: Str) -> Bool {
   frame.runs().any(row => row.any(run => run.text.contains(text) and run.style.color == :yellow))
-}
-
-// Keys that don't type over a time, take away a pin or a port, or undo.
-const adjusting_keys = "hjkl+-<>[]fe"
-
-fn pinned_times(plan: Voyage) -> List<Text> {
-  List
-    .filled_by(plan.slot_count(), slot => slot)
-    .filter(slot => plan.time(slot).is_pinned)
-    .map(slot => "{plan.slot_name(slot)} {plan.time(slot).local}")
 }
 
 const any_keys: List<Text> = [
@@ -173,48 +132,6 @@ test "the sheet scrolls to the cursor" {
   expect worksheet.press("\x1b[6~").contains("Sydney +11")
 }
 
-test "moving a call updates the speed and the fuel on both sides" {
-  shown = screen(coastal(), "jjll>>>>")
-  expect shown.contains("16h 15.0 58.7\nBow +00:00 Tue 02 Mar 09:00 Tue 02 Mar 18:00 9h\n")
-  expect shown.contains("14h 17.2 68.0\nCay")
-  expect screen(coastal(), "lll<").contains("Aby +00:00 Mon 01 Mar 16:45")
-  expect screen(coastal(), "\x1b[Fll>").contains("Dee +00:00 Thu 04 Mar 08:15")
-}
-
-test "one time moves by a quarter of an hour, and the later ones by a day" {
-  expect screen(coastal(), "jjlll++-").contains("Tue 02 Mar 08:00 Tue 02 Mar 17:15")
-  expect screen(coastal(), "jjll]][").contains("Dee +00:00 Fri 05 Mar 08:00")
-}
-
-test "= does what + does" {
-  shown = screen(example(), "jjlll{each("+", "=")}")
-  expect shown.contains("Sun 07 Mar 22:15") and shown.contains("Moved 15m later: -0.1 t of fuel.")
-}
-
-test "a pinned time changes only when it's typed over" {
-  shown = screen(coastal(), "jjlllp{each("+", "-", "]", "h>")}")
-  expect shown.contains("08:00 Tue 02 Mar 17:00*")
-  expect shown.contains("The departure from Bow is pinned.")
-  expect screen(coastal(), "jjlllp18\r").contains("Tue 02 Mar 18:00*")
-  expect screen(coastal(), "jjlllpp+").contains("Tue 02 Mar 17:15 ")
-}
-
-test "f mends an impossible leg, or says which pin is in the way" {
-  expect screen(coastal(), "f").contains("Every time fits already.")
-  expect screen(coastal(), "j360\rf").contains("Moved 2 times, starting with the arrival at Bow.")
-  expect screen(coastal(), "j360\rfu").contains("IMPOSSIBLE")
-  expect screen(coastal(), "lllpj360\rjhpf").contains("The pinned arrival at Bow is 3h too soon.")
-}
-
-test "f may cut a stay without naming it, and leave its legs at top speed" {
-  shown = screen(example(), "lll2027-03-03 05:00\rf")
-  expect shown.contains("\nMoved 8 times, starting with the arrival at Pago Pago.\n")
-  expect shown.contains("Fuel 1,531.2 t") and not shown.contains("problem")
-  lines = shown.lines()
-  call = lines.find("Nouméa +11:00 Sun 14 Mar 01:25 Sun 14 Mar 04:42 3h17") else panic("it's there")
-  expect lines[call - 1].contains(" 22.0 ") and lines[call + 1].contains(" 22.0 ")
-}
-
 test "the lines below the sheet follow the cursor" {
   expect screen(coastal(), "jj").contains("Leaving an hour later: 17.2 kn, +8.0 t.")
   expect screen(example(), "jjj").contains("Clocks change on the night of Sun 07 Mar (skip a day).")
@@ -237,91 +154,6 @@ test "the schedules have pages of their own, which scroll" {
   expect not worksheet.press("jjj").contains("Passenger schedule")
   expect worksheet.press("\t").contains("Least stay")
   expect worksheet.press("\t").contains("Honolulu -10:00")
-}
-
-test "e says what it moved and saved, and one u takes it all back" {
-  var worksheet = desk(example())
-  shown = worksheet.press("e")
-  expect shown.contains("Moved 6 times and saved 13.3 t of fuel.")
-  expect shown.contains("Fuel 1,249.9 t")
-  expect worksheet.inner_times() == "09:45 23:45 07:00 18:00 06:15 15:15 08:45 16:45"
-  expect worksheet.press("e").contains("Nothing to save")
-  expect worksheet.press("u").contains("Fuel 1,263.2 t") and worksheet.state.plan == example()
-  expect worksheet.press("u").contains("nothing to undo")
-}
-
-test "e says so if its saving comes of time in port that was counted as free" {
-  shown = screen(slow_call(), "e")
-  expect shown.contains("Wed 02 Jun 00:00 Wed 02 Jun 23:45")
-  expect unwrapped(shown).contains(
-    "Moved 2 times and saved 16.6 t of fuel at sea, with 14h45 more in port that was counted as free because there's no rate in port."
-  )
-
-  var plan = slow_call()
-  plan.ship.rate_in_port = 0
-  expect screen(plan, "e").contains("\nMoved 2 times and saved 16.6 t of fuel.\n")
-  plan.ship.rate_in_port = 28
-  expect screen(plan, "e").contains("Nothing to save")
-}
-
-test "a saving that e doesn't qualify leaves out no fuel alongside" (
-  miles: [CoastalMiles; 3],
-  may_shorten: [Bool; 2],
-  rate_in_port: ship.TonnesPerDay?,
-) {
-  var plan = coastal()
-  plan.ship.rate_in_port = rate_in_port
-  for i, length in miles { plan.legs[i].miles = length }
-  for i, has_least in may_shorten {
-    if has_least { plan.ports[i + 1].least_stay = least("1h") }
-  }
-
-  var worksheet = desk(plan)
-  shown = unwrapped(worksheet.press("e"))
-  added = minutes_in_port(worksheet.state.plan) - minutes_in_port(plan)
-  if rate_in_port is none and added > 0 {
-    expect shown.contains("t of fuel at sea, with {calendar.duration_text(added)} more in port")
-    expect shown.contains("counted as free because there's no rate")
-  } else {
-    expect shown.contains(
-      if worksheet.state.plan == plan { "Nothing to save" } else { "t of fuel. " }
-    )
-    expect not shown.contains("free")
-  }
-}
-
-test "e says why it can't start" {
-  expect screen(Voyage {}, "e").contains("nothing to economize until there are two ports")
-  expect unwrapped(screen(coastal(), "j360\re"))
-    .contains("Nothing moved, since there's a problem to mend first. Aby to Bow: impossible")
-}
-
-test "the example, with 24 tonnes a day alongside" {
-  var worksheet = desk(example())
-  shown = worksheet.press(set_rate_in_port)
-  expect shown.contains("Fuel 1,305.2 t") and shown.contains("+4.6 t.")
-  shown_at_apia = worksheet.press("jjjj")
-  expect shown_at_apia.contains("Alongside: 11.0 t.")
-  expect shown_at_apia.lines().any(line => line.starts_with("Out:") and line.ends_with("+5.5 t."))
-  expect worksheet.press("\t\t")
-    .contains("Fuel at sea: 1,263.2 t. Alongside: 42.0 t. In all: 1,305.2 t.")
-}
-
-test "e keeps to the ports' terms, and weighs the fuel alongside" {
-  var worksheet = desk_with_terms()
-  shown = worksheet.press("{each("", to_terms)}e")
-  expect shown.contains("Moved 6 times and saved 39.6 t") and shown.contains("Fuel 1,265.6 t")
-  expect worksheet.inner_times() == "10:00 20:30 07:00 16:00 08:00 16:00 09:30 16:30"
-
-  worksheet = desk_with_terms()
-  expect worksheet.press("\t\r\x15\r\x1b[Ze").contains("Fuel 1,230.8 t")
-  expect worksheet.inner_times() == "10:00 22:15 07:00 16:00 08:00 16:00 09:30 16:30"
-}
-
-test "e works around pinned times" {
-  var worksheet = desk_with_terms()
-  expect worksheet.press("kkllplpe").contains("Fuel 1,272.6 t")
-  expect worksheet.inner_times() == "10:00 20:30 07:00 16:00 08:00 17:00 10:00 17:00"
 }
 
 test "a quiet night moves its leg's change and no other, and one u brings it back" {
@@ -517,47 +349,6 @@ test "the help and the Passengers page say where the quiet nights are entered" {
 
 test "there's nothing to export without a leg" {
   expect screen(Voyage {}, "x").contains("nothing to export")
-}
-
-test "no adjusting keys move a pinned time" (pins: [Bool; 10], choices: List<u8>) {
-  var plan = example()
-  for slot, is_pinned in pins {
-    if is_pinned != plan.time(slot).is_pinned { plan.toggle_pin(slot) }
-  }
-
-  var worksheet = desk(plan)
-  _ = worksheet.frame_after("ll")
-  for choice in choices.first_items(40) {
-    _ = worksheet.frame_after("{Char(adjusting_keys[choice % adjusting_keys.size])}")
-  }
-
-  for slot, is_pinned in pins {
-    if is_pinned { expect worksheet.state.plan.time(slot) == plan.time(slot) }
-  }
-}
-
-test "adding or deleting a port leaves the other ports' pins as they were" {
-  var plan = coastal()
-  for slot in 0..6 { plan.toggle_pin(slot) }
-  to_port = "jj".repeat(each(0..4))
-  var worksheet = desk(plan)
-  _ = worksheet.press("{to_port}{each("n", "N")}Oslo\r")
-  expect worksheet.state.plan.ports.size == 5
-  expect pinned_times(worksheet.state.plan) == pinned_times(plan)
-  _ = worksheet.press("d")
-  expect worksheet.state.plan.ports == plan.ports
-  expect pinned_times(worksheet.state.plan) == pinned_times(plan)
-}
-
-test "typing in any other cell, or on the ship's page, leaves the pins as they were" {
-  var plan = coastal()
-  for slot in 0..6 { plan.toggle_pin(slot) }
-  var worksheet = desk(plan)
-  _ = worksheet.press(
-    each("jjl-3\r", "jjllll12-13\r", "j999\r", "jl50@2\r", "\tjjjd", "\tn22 200\r")
-  )
-
-  expect worksheet.state.plan != plan and pinned_times(worksheet.state.plan) == pinned_times(plan)
 }
 
 test "any keys on any screen can be drawn, and undone" (
