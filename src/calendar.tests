@@ -1,4 +1,4 @@
-fn local(text: Str) -> LocalTime { LocalTime.read(text) else panic("that's a time") }
+import ./samples { local }
 
 test "a time of day can be typed in several ways" {
   expect read_time_of_day(each("08:30", "8:30", "0830", "830")) == 510

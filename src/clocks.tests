@@ -1,5 +1,5 @@
 import ./calendar { Date }
-import ./samples { crossing, with_quiet }
+import ./samples { FarEast, FarWest, crossing, with_quiet }
 
 // Each change, as the ship's clock shows it before and after. The times are in March 2027.
 fn changes(from: Str, departure: Str, to: Str, arrival: Str) -> List<Text> {
@@ -152,7 +152,8 @@ test "a change on arrival stays there, whatever nights are quiet" {
   expect on_leg(quiet, 0) == on_leg(over_line, 0) and skipped_quiet_date(quiet, 0) is none
 }
 
-// A slow model of the ticket's words, which watches the ship's clock minute by minute.
+// A slow model of the rules for quiet nights, which watches the ship's clock minute by minute. A
+// leg leaves its usual nights only if one is quiet or would skip a quiet date, and others would do.
 fn by_watching(leg: Crossing, quiet: [Date]) -> List<Change> {
   usual = leg.usual_changes()
   is_disturbed = usual.any(change => is_listed(change.utc + change.from, quiet))
@@ -213,9 +214,6 @@ test "the changes around quiet nights are those that watching the clock gives" (
 ) {
   expect_as_watched(departure, minutes, from, to, are_quiet)
 }
-
-type FarWest = OffsetMinutes where it < -4 * hour
-type FarEast = OffsetMinutes where it >= 8 * hour
 
 test "so are those of a leg that skips a day" (
   departure: calendar.MinuteOfDay,

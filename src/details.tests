@@ -1,5 +1,5 @@
-import ./calendar { Date, LocalTime, MinuteOfDay, Offset, OffsetMinutes, day }
-import ./samples { coastal, crossing, example, local, with_quiet }
+import ./calendar { Date, LocalTime, MinuteOfDay, Offset, day }
+import ./samples { FarEast, FarWest, coastal, crossing, example, local, with_quiet }
 
 fn texts(lines: [Line]) -> List<Text> { lines.map(line => line.text) }
 
@@ -62,8 +62,6 @@ test "an extra hour costs the change in the stay's figure too, except at the end
   expect texts(of_port(plan, 1)).has("Alongside: 0.0 t.")
 }
 
-type WestOfUtc = OffsetMinutes where it < -4 * hour
-type EastOfUtc = OffsetMinutes where it >= 8 * hour
 type Week = Int where 0 <= it <= 7 * day
 
 // Whether the clocks jump over this reading while the ship is at sea.
@@ -76,8 +74,8 @@ fn is_jumped(plan: Voyage, reading: Int) -> Bool {
 test "a leg warns of a quiet date just when its noon never comes on board" (
   departure: MinuteOfDay,
   minutes: Week,
-  from: WestOfUtc,
-  to: EastOfUtc,
+  from: FarWest,
+  to: FarEast,
   are_quiet: [Bool; 10],
 ) {
   var plan = crossing("0", "1970-01-01 00:00", "0", "1970-01-01 00:00")

@@ -60,7 +60,8 @@ test "a voyage with a problem or with no leg is refused, and one leg has nothing
   expect economized(plan) == plan
 }
 
-// A slow model of the ticket's words. It tries every voyage that they allow.
+// A slow model of the rules under "Economizing" in README.md. It tries every voyage that they
+// allow, and keeps the lowest total, then the fewest minutes moved, and then the earliest times.
 fn by_trying_all(plan: Voyage) -> Voyage {
   var best = copy plan, trial = copy plan
   try_from(plan, 1, edit trial, edit best)

@@ -1,20 +1,14 @@
 // These tests watch a sheet while the voyage and its exported schedules drift apart.
 import json
-import extra/tui
-import server/scenarios { HostProcess, read_file, remove_file, start_command, wait, write_file }
+import server/scenarios { HostProcess, read_file, remove_file, wait, write_file }
 import ./main
 import ./samples
 import ./schedules
+import ./terminals { open_sheet, screen }
 import ./voyage { Voyage }
 
 const notice = "The schedules are out of date. Press x to export them."
 const last_words = "cruise: the schedules are out of date"
-
-fn screen(sheet: HostProcess) -> Text {
-  var pane = tui.Pane.new(80, 24, 0)
-  _ = pane.push(sheet.terminal_output().bytes)
-  pane.frame(0).text()
-}
 
 // Types the keys, and says whether the notice shows two seconds later.
 fn is_flagged_after(sheet: HostProcess, keys: Str) -> Bool {
@@ -29,8 +23,6 @@ fn warns_on_quitting(sheet: HostProcess, keys: Str = "") -> Bool {
   expect sheet.wait_for_exit(1s) == 0
   sheet.terminal_output().contains(last_words)
 }
-
-fn open_sheet() -> HostProcess { start_command("trip", has_terminal: true) }
 
 test "an edit after an export is flagged until the next, on every page and on quitting"
     with scenarios {

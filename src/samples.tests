@@ -1,8 +1,12 @@
 // Voyages for the tests of several modules.
 import json
-import ./calendar { Date, LocalTime, Offset }
+import ./calendar { Date, LocalTime, Offset, OffsetMinutes, hour }
 import ./ship { Headway, Miles, Rate, Ship }
 import ./voyage { LeastStay, Leg, Port, PortTime, Stretch, Voyage, Window }
+
+// A leg from the first of these to the second crosses the date line, and skips a day.
+pub type FarWest = OffsetMinutes where it < -4 * hour
+pub type FarEast = OffsetMinutes where it >= 8 * hour
 
 pub fn local(text: Str) -> LocalTime { LocalTime.read(text) else panic("that's a time") }
 

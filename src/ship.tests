@@ -1,26 +1,18 @@
-fn sample() -> Ship {
-  Ship {
-    rates: [
-      Rate { knots: 10, tonnes_per_day: 48 },
-      Rate { knots: 16, tonnes_per_day: 96 },
-      Rate { knots: 20, tonnes_per_day: 168 },
-    ],
-  }
-}
+import ./samples { sample_ship }
 
 test "a listed speed burns its listed rate" {
-  expect sample().fuel(160, 10 * hour) == 40.0 and sample().fuel(480, day) == 168.0
+  expect sample_ship().fuel(160, 10 * hour) == 40.0 and sample_ship().fuel(480, day) == 168.0
 }
 
-test "a speed between two rows is interpolated" { expect sample().fuel(432, day) == 132.0 }
+test "a speed between two rows is interpolated" { expect sample_ship().fuel(432, day) == 132.0 }
 
 test "a speed below the table burns the slowest row's rate" {
-  expect sample().fuel(each(0, 24, 240), day) == 48.0
+  expect sample_ship().fuel(each(0, 24, 240), day) == 48.0
 }
 
 test "there's no figure above the top speed" {
-  expect sample().top_speed() == 20.0 and sample().fuel(480.1, day) is none
-  expect sample().fuel(0.1, 0) is none
+  expect sample_ship().top_speed() == 20.0 and sample_ship().fuel(480.1, day) is none
+  expect sample_ship().fuel(0.1, 0) is none
 }
 
 test "a table with no headway has no top speed" {
@@ -29,7 +21,7 @@ test "a table with no headway has no top speed" {
 }
 
 test "rows stay in order, and a speed is listed once" {
-  var ship = sample()
+  var ship = sample_ship()
   expect ship.add_rate(Rate { knots: 12, tonnes_per_day: 60 }) == 1
   expect ship.add_rate(Rate { knots: 12, tonnes_per_day: 61 }) is none
   ship.remove_rate(3)
@@ -63,7 +55,7 @@ fn plain_fuel(ship: Ship, miles: F64, hours: F64) -> F64 {
 }
 
 test "fuel agrees with a plain calculation" (rates: List<Rate>, miles: Miles, extra: u16) {
-  var ship = sample()
+  var ship = sample_ship()
   for rate in rates { _ = ship.add_rate(rate) }
   top = ship.top_speed() else panic("it has rows")
   minutes = (miles.units * hour).ceil_div(top.units) + Int(extra) + 1

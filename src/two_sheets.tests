@@ -1,5 +1,4 @@
 // These tests run several sheets at once on one simulated machine.
-import extra/tui
 import server/scenarios {
   HostProcess, becomes_true, consistently, read_file, remove_file, start_command, wait, write_file,
 }
@@ -7,26 +6,9 @@ import ./folder
 import ./main
 import ./samples
 import ./schedules
+import ./terminals { open_sheet, press, screen }
 
 const notice = "voyage.json has changed. Quit and reopen it."
-
-fn screen(sheet: HostProcess) -> Text {
-  var pane = tui.Pane.new(80, 24, 0)
-  _ = pane.push(sheet.terminal_output().bytes)
-  pane.frame(0).text().words().list().join(" ")
-}
-
-// Types the keys, and waits for the screen to show the text.
-fn press(sheet: HostProcess, keys: Str, expected: Str) {
-  sheet.type_text(keys)
-  expect becomes_true(1s, () => screen(sheet).contains(expected))
-}
-
-fn open_sheet() -> HostProcess {
-  sheet = start_command("trip", has_terminal: true)
-  press(sheet, "", "Honolulu")
-  sheet
-}
 
 // Opens two sheets on the example, and returns the one that's left after the other has moved Pago
 // Pago's departure to 22:15, exported and quit.
