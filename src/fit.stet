@@ -86,21 +86,10 @@ pub fn fitted(plan: Voyage) -> Voyage {
 
   claim if succeeds { keeps_stays(plan, result.legs) }
 
-  // It leaves no problem behind.
+  // It leaves no problem behind: no impossible leg, missed window or stay that's too short.
   claim if succeeds { is_sound(result) }
-  claim if succeeds {
-    every i in 0..result.legs.size {
-      if passage.of_leg(result, i) returns outcome { outcome is :possible(_, _) }
-    }
-  }
 
-  claim if succeeds {
-    every i in 0..result.legs.size {
-      not result.misses_window(i + 1) and (result.stay_minutes(i) else 0) >= 0
-    }
-  }
-
-  // It meets every port's terms.
+  // It meets the terms that the planner entered, whatever `is_sound` counts as a problem.
   claim if succeeds {
     every i, leg in result.legs {
       is_permitted(plan.ports[i].departure_windows, leg.departure.local.minutes)

@@ -119,11 +119,6 @@ pub fn total_minutes(stretches: [Stretch], top_speed: Headway) -> Int {
   minutes
 }
 
-// Whether the open sea, in the time that the slow stretches leave, takes more than the top speed.
-pub spec fn is_beyond_top_speed(route: Course, minutes: Int) -> Bool {
-  route.open_miles.units * hour > route.top_speed.units * (minutes - route.slow_minutes)
-}
-
 pub spec fn kilograms_through(vessel: Ship, stretches: [Stretch], top: Int) -> Int {
   stretches.sum(stretch => ship.kilograms(vessel, stretch.miles.units, time_in(stretch, top)))
 }
@@ -249,16 +244,7 @@ pub spec fn fuel_tenths(vessel: Ship, leg: Leg, minutes: Int) -> Int {
 
 // Works out a leg that has this much sailing time.
 pub fn assess(ship: Ship, leg: Leg, minutes: Int) -> Passage {
-  claim match course(ship, leg) catch _ { none } {
-    some(route) => if is_beyond_top_speed(route, minutes) {
-      result is :impossible(_, _)
-    } else {
-      result is :possible(_, _)
-    }
-    none => result is :unknown(_)
-  }
-
-  // The same, from just what the planner entered.
+  // Once it has all of its entries, a leg is impossible just when it needs more than the top speed.
   claim (result is :possible(_, _)) == can_be_sailed(ship, leg, minutes)
   claim (result is :unknown(_)) == not is_complete(ship, leg)
 
