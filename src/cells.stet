@@ -8,7 +8,7 @@ import ./voyage { LeastStay, QuietNights, Stretch, Voyage, Window }
 pub type Cell =
   | port_name(Size)
   | offset(Size)
-  | windows(Size)
+  | arrival_windows(Size)
   | least_stay(Size)
   | departure_windows(Size)
   | departure(Size)
@@ -25,13 +25,13 @@ pub type Cell =
 pub fn of_port(plan: Voyage, port: Size) -> List<Cell?> {
   arrival: Cell? = if port > 0 { :arrival(port - 1) } else { none }
   departure: Cell? = if port < plan.legs.size { :departure(port) } else { none }
-  [Cell.port_name(port), Cell.offset(port), arrival, departure, Cell.windows(port)]
+  [Cell.port_name(port), Cell.offset(port), arrival, departure, Cell.arrival_windows(port)]
 }
 
 pub fn of_leg(leg: Size) -> List<Cell?> { [Cell.miles(leg), Cell.slow_out(leg), Cell.slow_in(leg)] }
 
 pub fn of_terms(port: Size) -> List<Cell?> {
-  [Cell.windows(port), Cell.least_stay(port), Cell.departure_windows(port)]
+  [Cell.arrival_windows(port), Cell.least_stay(port), Cell.departure_windows(port)]
 }
 
 // The cell's value, as it would be typed.
@@ -39,7 +39,7 @@ pub fn Cell.text(self, plan: Voyage) -> Text {
   match self {
     :port_name(port) => plan.ports[port].name
     :offset(port) => "{plan.ports[port].offset}"
-    :windows(port) => windows_text(plan.ports[port].windows)
+    :arrival_windows(port) => windows_text(plan.ports[port].windows)
     :least_stay(port) => plan.ports[port].least_stay.map(least => "{least}") else ""
     :departure_windows(port) => windows_text(plan.ports[port].departure_windows)
     :departure(leg) => "{plan.legs[leg].departure.local}"
@@ -57,7 +57,7 @@ pub fn Cell.text(self, plan: Voyage) -> Text {
 pub table Cell.title(self) -> Str {
   :port_name(_)         => "Port"
   :offset(_)            => "Offset from UTC"
-  :windows(_)           => "Arrival windows"
+  :arrival_windows(_)   => "Arrival windows"
   :least_stay(_)        => "Least stay"
   :departure_windows(_) => "Departure windows"
   :departure(_)         => "Departure"
@@ -75,17 +75,17 @@ pub const rate_hint = "Knots and tonnes a day, as in 18 119.5. Each speed is lis
 
 // What may be typed.
 pub table Cell.hint(self) -> Str {
-  :port_name(_)                        => "The port's name"
-  :offset(_)                           => "The port's clock on that day, from -12:00 to +14:00, as in -10 or +5:30"
-  :least_stay(_)                       => "From 0m to 999h, as in 8h, 7h30 or 45m. Leave it empty for none"
-  :windows(_) or :departure_windows(_) => "Local times, as in 06:00-09:00, 22:00-01:00. Leave it empty for any time"
-  :departure(_) or :arrival(_)         => "Local time, as in 17:30, 2027-03-01 or 2027-03-01 17:30"
-  :miles(_)                            => "Nautical miles from berth to berth, to a tenth, up to 99999.9"
-  :slow_out(_) or :slow_in(_)          => "Miles@knots, as in 20@12, 2.5@6. Leave it empty for none"
-  :ship_name                           => "The ship's name"
-  :rate(_)                             => rate_hint
-  :rate_in_port                        => "Tonnes a day alongside, to a tenth, up to 9999.9. Leave it empty for none"
-  :quiet_nights                        => "The evenings' dates, as in 2027-12-24, 2027-12-31. Leave it empty for none"
+  :port_name(_)                                => "The port's name"
+  :offset(_)                                   => "The port's clock on that day, from -12:00 to +14:00, as in -10 or +5:30"
+  :least_stay(_)                               => "From 0m to 999h, as in 8h, 7h30 or 45m. Leave it empty for none"
+  :arrival_windows(_) or :departure_windows(_) => "Local times, as in 06:00-09:00, 22:00-01:00. Leave it empty for any time"
+  :departure(_) or :arrival(_)                 => "Local time, as in 17:30, 2027-03-01 or 2027-03-01 17:30"
+  :miles(_)                                    => "Nautical miles from berth to berth, to a tenth, up to 99999.9"
+  :slow_out(_) or :slow_in(_)                  => "Miles@knots, as in 20@12, 2.5@6. Leave it empty for none"
+  :ship_name                                   => "The ship's name"
+  :rate(_)                                     => rate_hint
+  :rate_in_port                                => "Tonnes a day alongside, to a tenth, up to 9999.9. Leave it empty for none"
+  :quiet_nights                                => "The evenings' dates, as in 2027-12-24, 2027-12-31. Leave it empty for none"
 }
 
 // An offset says which instant a port's times are, so only typing over it changes it.
@@ -125,7 +125,7 @@ pub fn Cell.entered(self, take plan: Voyage, typed: Str) -> Voyage? {
   match self {
     :port_name(port) => changed.ports[port].name = try read_name(text)
     :offset(port) => changed.ports[port].offset = try Offset.read(text)
-    :windows(port) => changed.ports[port].windows = try read_windows(text)
+    :arrival_windows(port) => changed.ports[port].windows = try read_windows(text)
     :least_stay(port) => changed.ports[port].least_stay = if text.is_empty() {
       none
     } else {

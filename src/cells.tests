@@ -5,7 +5,7 @@ fn after_typing(cell: Cell, typed: Str) -> Text? { cell.text(try cell.entered(co
 test "each kind of cell reads what's typed" {
   expect after_typing(:port_name(1), " Île des Pins ") == "Île des Pins"
   expect after_typing(:offset(1), "5:45") == "+05:45"
-  expect after_typing(:windows(1), "6-9,2230 - 1") == "06:00-09:00, 22:30-01:00"
+  expect after_typing(:arrival_windows(1), "6-9,2230 - 1") == "06:00-09:00, 22:30-01:00"
   expect after_typing(:departure_windows(1), "16-20,2230 - 1") == "16:00-20:00, 22:30-01:00"
   stay = each("8h", "7h30", "45m", "0m", "999h")
   expect after_typing(:least_stay(1), " {stay} ") == stay
@@ -16,13 +16,13 @@ test "each kind of cell reads what's typed" {
 }
 
 test "lists and distances can be emptied, but names, offsets and times can't" {
-  expect after_typing(each(Cell.windows(1), Cell.miles(1), Cell.slow_in(1)), " ") == ""
+  expect after_typing(each(Cell.arrival_windows(1), Cell.miles(1), Cell.slow_in(1)), " ") == ""
   expect after_typing(each(Cell.port_name(1), Cell.offset(1), Cell.arrival(1)), " ") is none
 }
 
 test "what doesn't suit a cell is refused" {
   expect after_typing(:port_name(1), each("a\nb", "a\x1b[2J", "a\u{202e}b")) is none
-  expect after_typing(:windows(1), each("6", "6-", "6-9,", "6-25")) is none
+  expect after_typing(:arrival_windows(1), each("6", "6-", "6-9,", "6-25")) is none
   expect after_typing(:departure_windows(1), "6-25") is none
   expect after_typing(:least_stay(1), each("1000h", "999h01", "8x", "8", "-1h")) is none
   expect after_typing(:miles(1), each("-1", "100000", "1.25", "1,200", "far")) is none

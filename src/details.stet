@@ -57,7 +57,7 @@ fn stay_text(plan: Voyage, port: Size) -> Text? {
 fn when_and_windows(plan: Voyage, port: Size) -> Text? {
   if plan.legs.is_empty() { return none }
   date = calendar.date_text(plan.time(max(2 * port - 1, 0)).local.minutes)
-  windows = Cell.windows(port).text(plan)
+  windows = Cell.arrival_windows(port).text(plan)
   hours = if windows.is_empty() { "" } else { " Arrivals are taken at {windows}." }
   "{plan.ports[port].name}, {date}.{hours}"
 }

@@ -90,7 +90,7 @@ fn try_from(plan: Voyage, slot: Slot, edit trial: Voyage, edit best: Voyage) {
       if trial.misses_departure_window(slot / 2) { continue }
     } else {
       trial.legs[slot / 2].arrival.local = time
-      if trial.misses_window(slot / 2 + 1) { continue }
+      if trial.misses_arrival_window(slot / 2 + 1) { continue }
     }
 
     try_from(plan, slot + 1, edit trial, edit best)

@@ -51,7 +51,7 @@ pub fn at_port(plan: Voyage, port: Size) -> List<Text> {
 
   var found = List<Text>()
   name = plan.ports[port].name
-  if plan.misses_window(port) {
+  if plan.misses_arrival_window(port) {
     found.push("{name}: the arrival is outside the port's windows")
   }
 

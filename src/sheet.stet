@@ -69,10 +69,10 @@ fn fit(edit boxes: List<Box>, widths: [Int]) {
 }
 
 fn port_row(plan: Voyage, port: Size) -> List<Box> {
-  arrival_style = if plan.misses_window(port) { alarm } else { Style {} }
+  arrival_style = if plan.misses_arrival_window(port) { alarm } else { Style {} }
   departure_style = if plan.misses_departure_window(port) { alarm } else { Style {} }
   stay_style = if plan.misses_least_stay(port) { alarm } else { Style {} }
-  windows = Cell.windows(port).text(plan)
+  windows = Cell.arrival_windows(port).text(plan)
   [
     box(plan.ports[port].name, Style { bold: true }),
     box(Cell.offset(port).text(plan)),
@@ -81,7 +81,7 @@ fn port_row(plan: Voyage, port: Size) -> List<Box> {
       if port < plan.legs.size { time_text(plan.legs[port].departure) } else { "" },
       departure_style,
     ),
-    box(if plan.misses_window(port) { "!{windows}" } else { windows }, arrival_style),
+    box(if plan.misses_arrival_window(port) { "!{windows}" } else { windows }, arrival_style),
     match plan.stay_minutes(port) {
       some(stay) => box(duration_text(stay), if stay < 0 { alarm } else { stay_style })
       none => box("")

@@ -57,7 +57,7 @@ fn port_line(plan: Voyage, port: Size, line: Size) -> List<Box> {
       width: 0,
       style: Style { bold: true },
     },
-    term(windows_on(terms.windows, line), line, arrives, plan.misses_window(port)),
+    term(windows_on(terms.windows, line), line, arrives, plan.misses_arrival_window(port)),
     term(least_stay, line, arrives and leaves, plan.misses_least_stay(port)),
     term(
       windows_on(terms.departure_windows, line),

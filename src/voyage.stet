@@ -15,7 +15,7 @@ pub data Voyage is Json {
 pub type QuietNights = List<Date>
   where every i in 1..it.size { it[i - 1].days < it[i].days }, "must list each date once, in order"
 
-// `windows` are for arrivals.
+// `windows` are for arrivals. They keep that name because voyage.json and the edition code have it.
 pub data Port {
   name: Name,
   offset: Offset,
@@ -177,7 +177,7 @@ pub spec fn leaves_before_arriving(plan: Voyage, port: Int) -> Bool {
     and plan.legs[port].departure.local.minutes < plan.legs[port - 1].arrival.local.minutes
 }
 
-pub fn Voyage.misses_window(self, port: Size) -> Bool {
+pub fn Voyage.misses_arrival_window(self, port: Size) -> Bool {
   claim result == not arrives_in_window(self, port)
 
   port > 0 and not permits(@ports[port].windows, @legs[port - 1].arrival.local.minutes)
