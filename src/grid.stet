@@ -9,6 +9,24 @@ pub const caution = Style { color: :yellow }
 
 pub data Box { text: Text, width: Int, style: Style = Style {}, is_selected: Bool = false }
 
+// What goes in a box, whatever its width.
+pub data Label { text: Text, style: Style }
+
+pub fn label(text: Str, style: Style = Style {}) -> Label { Label { text, style } }
+
+// Puts each label in a box of its column's width. `selected` is the cursor's column, if it's here.
+pub fn in_columns(take labels: List<Label>, widths: [Int], selected: Size? = none) -> List<Box> {
+  require labels.size == widths.size
+
+  var boxes = List<Box>()
+  for column, content in take labels {
+    Label { text, style } = take content
+    boxes.push(Box { text, style, width: widths[column], is_selected: column == selected })
+  }
+
+  boxes
+}
+
 // The headings stay at the top, and the rows scroll to keep the selected one in the middle. Both
 // functions are given the width of the screen.
 pub fn show(

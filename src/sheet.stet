@@ -6,7 +6,7 @@ import ./cells { Cell }
 import ./clocks
 import ./cursor { Row }
 import ./details
-import ./grid { Box, alarm, caution, muted }
+import ./grid { Box, Label, alarm, caution, label, muted }
 import ./passage
 import ./ship { fuel_text }
 import ./voyage { PortTime, Voyage }
@@ -29,62 +29,47 @@ pub fn show(state: App) {
     cursor.row_count(state.plan),
     state.cursor.row.position(),
     headings,
-    (position, screen) => {
-      row = Row.at(position)
-      is_port = row is :port(_)
-      var boxes = match row {
-        :port(port) => port_row(state.plan, port)
-        :leg(leg) => leg_row(state.plan, leg)
-      }
-
-      fit(edit boxes, if is_port { port_widths(screen) } else { leg_widths(screen) })
-
-      // A leg's row begins with the line that joins its ports.
-      if row == state.cursor.row {
-        boxes[state.cursor.column() + (if is_port { 0 } else { 1 })].is_selected = true
-      }
-
-      boxes
-    },
+    (at, screen) => boxes(state, Row.at(at), screen),
   )
+}
+
+fn boxes(state: App, row: Row, screen: Size) -> List<Box> {
+  selected: Size? = if row == state.cursor.row { state.cursor.column() } else { none }
+  match row {
+    :port(port) => grid.in_columns(port_row(state.plan, port), port_widths(screen), selected)
+    // A leg's row begins with the line that joins its ports.
+    :leg(leg) =>
+      grid.in_columns(leg_row(state.plan, leg), leg_widths(screen), selected.map(at => at + 1))
+  }
 }
 
 fn headings(screen: Size) -> List<List<Box>> {
-  var ports = ["Port", "UTC", "Arrive", "Depart", "Windows", "Stay"].map(title => box(title, Style {
-    bold: true,
-  }))
-
-  var legs = ["", "Miles", "Slow out", "Slow in", "Sailing", " Knots", "    Fuel t", " Clocks"].map(
-    title => box(title, Style { ..leg_style, bold: true })
-  )
-  fit(edit ports, port_widths(screen))
-  fit(edit legs, leg_widths(screen))
-  [ports, legs]
+  ports = ["Port", "UTC", "Arrive", "Depart", "Windows", "Stay"]
+  legs = ["", "Miles", "Slow out", "Slow in", "Sailing", " Knots", "    Fuel t", " Clocks"]
+  leg_heading = Style { ..leg_style, bold: true }
+  [
+    grid.in_columns(ports.map(title => label(title, Style { bold: true })), port_widths(screen)),
+    grid.in_columns(legs.map(title => label(title, leg_heading)), leg_widths(screen)),
+  ]
 }
 
-fn box(text: Str, style: Style = Style {}) -> Box { Box { text, style, width: 0 } }
-
-fn fit(edit boxes: List<Box>, widths: [Int]) {
-  for at, width in widths { boxes[at].width = width }
-}
-
-fn port_row(plan: Voyage, port: Size) -> List<Box> {
+fn port_row(plan: Voyage, port: Size) -> List<Label> {
   arrival_style = if plan.misses_arrival_window(port) { alarm } else { Style {} }
   departure_style = if plan.misses_departure_window(port) { alarm } else { Style {} }
   stay_style = if plan.misses_least_stay(port) { alarm } else { Style {} }
   windows = Cell.arrival_windows(port).text(plan)
   [
-    box(plan.ports[port].name, Style { bold: true }),
-    box(Cell.offset(port).text(plan)),
-    box(if port > 0 { time_text(plan.legs[port - 1].arrival) } else { "" }, arrival_style),
-    box(
+    label(plan.ports[port].name, Style { bold: true }),
+    label(Cell.offset(port).text(plan)),
+    label(if port > 0 { time_text(plan.legs[port - 1].arrival) } else { "" }, arrival_style),
+    label(
       if port < plan.legs.size { time_text(plan.legs[port].departure) } else { "" },
       departure_style,
     ),
-    box(if plan.misses_arrival_window(port) { "!{windows}" } else { windows }, arrival_style),
+    label(if plan.misses_arrival_window(port) { "!{windows}" } else { windows }, arrival_style),
     match plan.stay_minutes(port) {
-      some(stay) => box(duration_text(stay), if stay < 0 { alarm } else { stay_style })
-      none => box("")
+      some(stay) => label(duration_text(stay), if stay < 0 { alarm } else { stay_style })
+      none => label("")
     },
   ]
 }
@@ -94,7 +79,7 @@ fn time_text(time: PortTime) -> Text {
   "{calendar.day_text(reading)} {calendar.clock_text(reading)}{if time.is_pinned { "*" } else { "" }}"
 }
 
-fn leg_row(plan: Voyage, leg: Size) -> List<Box> {
+fn leg_row(plan: Voyage, leg: Size) -> List<Label> {
   (knots, fuel, style) = match passage.of_leg(plan, leg) {
     :possible(knots, fuel) => ("{knots}", fuel_text(fuel), leg_style)
     :impossible(some(knots), _) => ("{knots}", "IMPOSSIBLE", alarm)
@@ -104,22 +89,22 @@ fn leg_row(plan: Voyage, leg: Size) -> List<Box> {
 
   change = clocks.summary(plan.ports[leg].offset.minutes, plan.ports[leg + 1].offset.minutes)
   [
-    box(" │", muted),
-    entry_box(Cell.miles(leg).text(plan)),
-    entry_box(Cell.slow_out(leg).text(plan)),
-    entry_box(Cell.slow_in(leg).text(plan)),
-    box(duration_text(plan.sailing_minutes(leg)), leg_style),
-    box(knots.pad_start(6), style),
-    box(fuel.pad_start(10), style),
+    label(" │", muted),
+    entry_label(Cell.miles(leg).text(plan)),
+    entry_label(Cell.slow_out(leg).text(plan)),
+    entry_label(Cell.slow_in(leg).text(plan)),
+    label(duration_text(plan.sailing_minutes(leg)), leg_style),
+    label(knots.pad_start(6), style),
+    label(fuel.pad_start(10), style),
     if clocks.changes_on_arrival(plan, leg) {
-      box(" In port: {change}", caution)
+      label(" In port: {change}", caution)
     } else {
       has_warning = not details.quiet_warnings(plan, leg).is_empty()
-      box(" {change}", if has_warning { caution } else { leg_style })
+      label(" {change}", if has_warning { caution } else { leg_style })
     },
   ]
 }
 
-fn entry_box(text: Str) -> Box {
-  if text.is_empty() { box("·", muted) } else { box(text, leg_style) }
+fn entry_label(text: Str) -> Label {
+  if text.is_empty() { label("·", muted) } else { label(text, leg_style) }
 }

@@ -2,7 +2,7 @@
 import extra/tui { Style }
 import ./app { App }
 import ./cells { Cell }
-import ./grid { Box, alarm, muted }
+import ./grid { Box, Label, alarm, label, muted }
 import ./voyage { Port, Voyage, Window }
 
 // This many fit at 80 columns, so a port with more takes more lines.
@@ -24,12 +24,10 @@ pub fn show(state: App) {
     screen => [headings(screen)],
     (at, screen) => {
       (port, line) = lines[at]
-      var boxes = port_line(state.plan, port, line)
-      for column, width in widths(screen) { boxes[column].width = width }
 
       // The names can't be edited here.
-      boxes[1 + state.cursor.column()].is_selected = port == state.cursor.port()
-      boxes
+      column: Size? = if port == state.cursor.port() { 1 + state.cursor.column() } else { none }
+      grid.in_columns(port_line(state.plan, port, line), widths(screen), column)
     },
   )
 }
@@ -40,23 +38,15 @@ fn line_count(port: Port) -> Size {
 
 fn headings(screen: Size) -> List<Box> {
   titles = ["Port", "Arrival windows", "Least stay", "Departure windows"]
-  List.filled_by(titles.size, column => Box {
-    text: titles[column],
-    width: widths(screen)[column],
-    style: Style { bold: true },
-  })
+  grid.in_columns(titles.map(title => label(title, Style { bold: true })), widths(screen))
 }
 
-fn port_line(plan: Voyage, port: Size, line: Size) -> List<Box> {
+fn port_line(plan: Voyage, port: Size, line: Size) -> List<Label> {
   terms = plan.ports[port]
   (arrives, leaves) = (port > 0, port < plan.legs.size)
   least_stay = if line == 0 { Cell.least_stay(port).text(plan) } else { "" }
   [
-    Box {
-      text: if line == 0 { "{terms.name}" } else { "" },
-      width: 0,
-      style: Style { bold: true },
-    },
+    label(if line == 0 { "{terms.name}" } else { "" }, Style { bold: true }),
     term(windows_on(terms.windows, line), line, arrives, plan.misses_arrival_window(port)),
     term(least_stay, line, arrives and leaves, plan.misses_least_stay(port)),
     term(
@@ -75,11 +65,10 @@ fn windows_on(windows: [Window], line: Size) -> Text {
 }
 
 // A term that does nothing, at an end of the voyage, is muted.
-fn term(text: Str, line: Size, applies: Bool, is_missed: Bool) -> Box {
-  if line == 0 and text.is_empty() { return Box { text: "·", width: 0, style: muted } }
-  Box {
+fn term(text: Str, line: Size, applies: Bool, is_missed: Bool) -> Label {
+  if line == 0 and text.is_empty() { return label("·", muted) }
+  Label {
     text: if line == 0 and is_missed { "!{text}" } else { text },
-    width: 0,
     style: if is_missed { alarm } else if applies { Style {} } else { muted },
   }
 }
