@@ -1,15 +1,19 @@
 # Cruise itinerary worksheet
-A table of port calls on the terminal. It turns local arrival and departure times into the speed and
-fuel that each leg needs and the nights when the ship's clocks change, and exports matching bridge
-and passenger schedules. It also finds the times that burn least fuel, on each port's terms.
+An extra hour in port can cost a ship a great deal of fuel on the next leg. This terminal program
+shows a shore planner how much. It turns local arrival and departure times into the speed and fuel
+that each leg needs, places the ship's clock changes on nights at sea, and exports matching schedules
+for the bridge and the passengers. It can also find the times that burn least fuel.
+
+## An example
+What would it cost to stay an hour longer at Apia? From this project's folder, build the program and
+open a copy of the example, which is a voyage from Honolulu to Sydney:
 
     stet build
-    cp -r example /tmp/pacific
-    tmp/main /tmp/pacific
+    cp -r example tmp/pacific
+    tmp/main tmp/pacific
 
-The argument is a folder. The voyage is saved there in voyage.json as you work, and `x` writes
-bridge.txt and passenger.txt beside it. Name a new folder to start from nothing: add ports with `n`,
-and fill in the ship's table on the Ship page.
+The top line gives the voyage's total, `Fuel 1,263.2 t`. The sheet below it has a row for each port,
+and between each two ports a row for their leg. It begins like this:
 
     Port            UTC    Arrive            Depart            Windows       Stay
        Miles   Slow out  Slow in     Sailing  Knots     Fuel t  Clocks
@@ -18,10 +22,33 @@ and fill in the ship's table on the Ship page.
     Pago Pago       -11:00 Sun 07 Mar 08:00  Sun 07 Mar 22:00  06:00-10:00   14h
      │ 82      3@6       ·           9h         9.3       16.3  skip a day
     Apia            +13:00 Tue 09 Mar 07:00  Tue 09 Mar 18:00  07:00-09:00   11h
+     │ 643     ·         4@8         39h       16.6      163.2  -1h
 
-Between each two ports is their leg, whose Knots are the speed needed on the open sea. A slow stretch
-is sailed at that speed too, unless its limit is lower. The lines below the sheet say what an extra
-hour in the selected port would cost on each side, and what its stay burns.
+1. Type `jjjjlll`, which moves the cursor down four rows and right three cells, to Apia's departure.
+   A line below the sheet already says `Leaving an hour later: 17.1 kn, +4.5 t.`
+2. Type `1900` and press Enter. The sheet says `Departure set: +4.5 t of fuel.` The leg to Suva now
+   needs 17.1 knots and burns 167.7 t, and the total is 1,267.7 t.
+3. Press `x`. The sheet says `Exported bridge.txt and passenger.txt.`
+4. Press `q` to quit. Your change has already been saved.
+
+Both schedules now have the new time:
+
+    $ grep -h "Depart Apia" tmp/pacific/bridge.txt tmp/pacific/passenger.txt
+    Tue 09 Mar 2027 19:00  +13:00  Tue 09 Mar 06:00  Depart Apia
+    Tue 09 Mar 2027 19:00  Depart Apia
+
+Before you rely on a schedule, read the program's [limits](#limits), [what's proved](#whats-proved)
+and [what's only tested](#whats-only-tested).
+
+## Planning a voyage
+The program's argument is a folder. The voyage is saved there in voyage.json as you work, and the
+schedules are exported beside it. Name a new folder to start from nothing: add ports with `n`, and
+fill in the ship's table on the Ship page.
+
+A leg's Knots are the speed needed on the open sea. A slow stretch is sailed at that speed too,
+unless its limit is lower. A leg that needs more than the ship's top speed is marked IMPOSSIBLE, and
+has no fuel figure. The lines below the sheet say what an extra hour in the selected port would cost
+on each side, and what its stay burns.
 
 | Key | What it does |
 |-|-|
@@ -129,9 +156,9 @@ With edits that can't be saved, for that reason or any other, it says NOT SAVED 
 voyage in a rescue file in the same folder: unsaved-1.json, or the next number that's free. To carry
 on from one, copy it to a new folder as voyage.json:
 
-    mkdir /tmp/rescued
-    cp /tmp/pacific/unsaved-1.json /tmp/rescued/voyage.json
-    tmp/main /tmp/rescued
+    mkdir tmp/rescued
+    cp tmp/pacific/unsaved-1.json tmp/rescued/voyage.json
+    tmp/main tmp/rescued
 
 To carry on in the same folder, quit its sheets, keep a copy of voyage.json, which may have someone
 else's work, and copy the rescue file over it. Nothing merges the two. Delete a rescue file yourself
@@ -162,27 +189,26 @@ when you're done with it.
 - The edition code covers only what's entered, so export again after updating the program.
 
 ## What's proved
-These hold for every voyage, as long as the program doesn't crash. The next section has what's
-only tested about the screen, the keys and the files.
+`stet prove` shows that these hold for every voyage, as long as the program doesn't crash.
 
 - **Sailing time** is the difference between the two local times, less what the clocks gain, to the
-  minute and for any two offsets. Reading and writing the dates is only tested.
-- **Speed.** Once a leg has its distance and the ship its table, the leg is impossible exactly when
-  the open sea needs more than the top speed, after each slow stretch has had the fewest whole minutes
-  that break neither its limit nor the top speed. What it's short by is the least time that would do.
-  A possible leg's speed is the slowest, in tenths of a knot, that gets there in time when the
-  stretches with lower limits are held to them.
-- **Limits.** On a possible leg, each slow stretch is sailed at its limit or at the leg's speed,
-  whichever is lower. How the bridge's line words that is only tested.
+  minute and for any two offsets.
+- **Speed.** Once a leg has its distance and the ship its table, and its slow stretches fit in that
+  distance, the leg is impossible exactly when the open sea needs more than the top speed. That's
+  after each slow stretch has had the fewest whole minutes that break neither its limit nor the top
+  speed. What the leg is short by is the least time that would do. A possible leg's speed is the
+  slowest, in tenths of a knot, that gets there in time when the stretches with lower limits are held
+  to them.
+- **Speed limits.** On a possible leg, each slow stretch is sailed at its limit or at the leg's speed,
+  whichever is lower.
 - **Fuel.** A possible leg's figure is the sum of what the table gives for each stretch that's held
   and for the rest as one run, each to the nearest kilogram, rounded to a tenth of a tonne. It's
   never negative. A stay's is the rate in port for its length, to the nearest tenth with halves
   going up, or none if it ends before it begins. There's a total exactly when every leg is possible,
-  and it's the sum of the legs' figures and the stays'. The cost of an extra hour is only tested.
+  and it's the sum of the legs' figures and the stays'.
 - **Problems.** An arrival or a departure is flagged exactly when the port has windows for it and
   it's in none of them, and a stay exactly when it ends before it begins or is shorter than the
   port's least. A voyage has no problems exactly when nothing is flagged and every leg is possible.
-  Their wording, and the DRAFT heading, are only tested.
 - **Pins.** Moving, fitting and economizing leave every pinned time as it was, and change nothing
   but times. Only five keys can change a pin: Enter, `d`, `p`, `u` and `U`. What's typed changes no
   time or offset but the one that it's typed over. When a port is added or deleted, the others keep
@@ -193,26 +219,22 @@ only tested about the screen, the keys and the files.
   succeeds whenever any times would do that and keep the pins, unless a time that it picks is off
   the calendar. Taking the times in order, each goes to the nearest minute that leaves a way to fit
   the rest, or to the earlier of two. A departure aims to keep the length of its stay. A voyage with
-  no problems is left alone. Which pin or leg it blames for a failure is only tested.
+  no problems is left alone.
 - **Economizing** is refused exactly when the voyage has a problem or no leg. Otherwise its times
-  keep the four rules above, and no times that keep them have a lower total. Of those with the same
-  total, none moves fewer minutes, or as few and is earlier at the first time that differs. It
-  either lowers the total or changes nothing. What it says that it moved and saved, and how long it
-  takes, are only tested.
+  keep the four rules under "Economizing", and no times that keep them have a lower total. Of those
+  with the same total, none moves fewer minutes, or as few and is earlier at the first time that
+  differs. It either lowers the total or changes nothing.
 - **Clock changes** on a leg are in order, and lead from one port's offset to the next's. Each is made
   at sea at 02:00. If the ship arrives before its clocks have passed 02:00, there's one change, on
-  arrival. Which nights a leg usually takes, how the hours are shared among them, and which has the
-  date line are only tested.
+  arrival.
 - **Quiet nights.** No change at sea is on a quiet night, as long as the leg has another night to
   use: one whose 02:00, on the clock of the port that it left, comes at sea. Skipped dates aside,
   a leg keeps its usual changes if it has no such night or none of its usual nights is quiet, and
-  otherwise takes its earliest nights that aren't quiet. That it takes as many as it can, and the
-  warning, are only tested.
+  otherwise takes its earliest nights that aren't quiet.
 - **Skipped dates.** No change at sea skips a quiet date, as long as the leg has such a night that
   isn't quiet and isn't the eve of a quiet date. A leg's changes move for that reason only if they
   would have skipped one, and then go to the earliest nights that they can. If one is skipped all the
-  same, the leg has a warning for that date. Its wording, and that the screen shows it, are only
-  tested.
+  same, the leg's list of warnings has one for that date.
 - **Quiet nights change nothing else.** Typing them changes no other entry, and other cells, moving
   times, pinning, and adding or deleting a port leave them alone. Two voyages that differ only in
   them have the same speeds and fuel figures, and one has a problem only if the other does.
@@ -220,29 +242,39 @@ only tested about the screen, the keys and the files.
   unless a time that it picks is off the calendar.
 - **The two schedules** of a voyage are written from the same departures, arrivals and clock changes.
   Both have a line for each, which begins with the same date and time. Departures and arrivals are at
-  the sheet's times. On a possible leg, the bridge has a line for each slow stretch, in the order they
-  were entered, at the minute that's nearest to when the ship gets there. On any other leg it has no
-  speeds or limits. The rest of the page is only tested: the order of its lines, what other lines it
-  has, and the words after a line's time, including how far the clocks go and the time after the date
-  line.
+  the sheet's times. On a possible leg, the bridge has a line for each slow stretch, at the minute
+  that's nearest to when the ship gets there if it sails them in the order they were entered. Any
+  other leg is given no speeds or limits.
 - **Your work.** Every edit can be undone. Whenever a save fails, a rescue file is tried. When the
-  sheet closes, an edited voyage is saved, unless voyage.json is read and already has it. If that save
-  fails, a rescue file is tried and then the voyage is printed. Nothing is saved over a voyage that
-  couldn't be opened, and none of your files is ever removed or moved. What a save or a rescue writes,
-  and which rescue file it picks, are only tested.
+  sheet closes with an edited voyage, it tries to save it, unless voyage.json is read and already has
+  it. If that save fails, a rescue file is tried and then the voyage is printed. Nothing is saved
+  over a voyage that couldn't be opened, and none of your files is ever removed or moved.
 - **An export** writes no schedule until it has locked the folder, and then found that voyage.json
   has the very voyage that's being exported. If the file is missing, that has to be the voyage that
-  the sheet last read or saved. That the sheet remembers it correctly is only tested. The folder's
-  links have to pass a check too. That the check finds just the harmful links is only tested.
+  the sheet remembers as saved. The folder's links have to pass a check too.
 
 ## What's only tested
-Only tests show that the program doesn't crash, that the screen shows the figures above, that what's
-typed is read correctly, and that each key does its job on the cell under the cursor.
+`stet test --scripts` tries these on chosen and random cases. None of them is proved.
 
-Saving and exporting are tested with crashes, failing disks and two planners at once. Only those tests
-show that a file which something else has changed isn't overwritten, that the sheet then says NOT
-SAVED or that the file has changed, that the edits reach a rescue file, and that the two exported
-files never disagree. The warning that the schedules are out of date is only tested too.
+- **The screen and the keys.** Tests show that the program doesn't crash, that the screen shows the
+  figures and warnings above, and that each key does its job on the cell under the cursor. They show
+  that dates, and all else that's typed, are read and written correctly.
+- **Figures and messages.** Tests cover the cost of an extra hour, and the wording of problems and
+  warnings. They cover which pin or leg a failed fit blames, what `e` says that it moved and saved,
+  and how long `e` takes.
+- **The choice of nights.** Tests cover which nights a leg usually takes, how the hours are shared
+  among them, and which has the date line. They show that a leg which leaves its usual nights takes
+  as many others as it can, and that one which has to use a quiet night warns of it.
+- **The rest of the schedules.** Tests cover the order of the lines, what other lines there are, and
+  the DRAFT heading. They cover the words after a line's time too, including a stretch's limit and
+  speed, how far the clocks go, and the time after the date line.
+- **Saving and rescuing** are tested with crashes, failing disks and two planners at once. Only those
+  tests show what a save or a rescue writes, which rescue file it picks, and that the sheet remembers
+  what it saved. They show that a file which something else has changed isn't overwritten, and that
+  the sheet then says NOT SAVED or that the file has changed.
+- **Exporting** is tested in the same ways. The tests show that the two files never disagree, that
+  the check on links finds just the harmful ones, and that the sheet says when the schedules are out
+  of date.
 
 ## What's checked as it runs
 Numbers are checked against their ranges when they're typed or loaded. So is that the ship's table
