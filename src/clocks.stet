@@ -229,8 +229,14 @@ pub fn on_leg(plan: Voyage, leg: Size) -> List<Change> {
 fn Crossing.changes(self, quiet: QuietNights) -> List<Change> {
   claim are_valid(result, self)
 
-  // The third step moves a leg only if the second left it skipping a quiet date.
-  spec second = @moved_if_barred(@usual_changes(), quiet, :quiet_nights)
+  // A step moves a leg only if the last one left it on a quiet night, or skipping a quiet date.
+  spec first = @usual_changes()
+  spec second = if keeps_off(first, quiet) {
+    first
+  } else {
+    @earliest_changes(quiet, :quiet_nights) else first
+  }
+
   claim if spares(second, quiet, @arrival) {
     result == second
   } else {
@@ -240,13 +246,21 @@ fn Crossing.changes(self, quiet: QuietNights) -> List<Change> {
   }
 
   // Clocks move an hour a night, spaced out on a long leg, or on arrival if there's no sea night.
-  usual = @usual_changes()
+  var changes = @usual_changes()
 
   // If any of those nights is quiet, the leg takes its earliest nights that aren't.
-  off_quiet_nights = @moved_if_barred(usual, quiet, :quiet_nights)
+  if changes.any(change => change.is_at_sea(@arrival) and change.is_on_quiet_night(quiet))
+      and @earliest_changes(quiet, :quiet_nights) is some(moved) {
+    changes = moved
+  }
 
-  // If that skips a quiet date, it takes them again, and puts off the skip to a night that doesn't.
-  @moved_if_barred(off_quiet_nights, quiet, :quiet_nights_and_skips)
+  // If it now skips a quiet date, it takes the earliest, and puts off the skip until it doesn't.
+  if changes.any(change => change.is_at_sea(@arrival) and change.skips_quiet_date(quiet))
+      and @earliest_changes(quiet, :quiet_nights_and_skips) is some(moved) {
+    changes = moved
+  }
+
+  changes
 }
 
 // Moves the clocks an hour a night, or as little more as the leg's nights allow.
@@ -263,33 +277,24 @@ fn Crossing.usual_changes(self) -> List<Change> {
   [Change { utc: @arrival, from: @from, to: @to }]
 }
 
-// If a change at sea is barred, they all move to the earliest nights that aren't, and take as many
-// of those as they can. They stay if the leg has none.
-fn Crossing.moved_if_barred(
-  self,
-  take changes: List<Change>,
-  quiet: QuietNights,
-  avoiding: Avoiding,
-) -> List<Change> {
-  proved require are_valid(changes, self)
+// Takes as many as it can of the earliest nights that aren't barred, if the leg has any.
+fn Crossing.earliest_changes(self, quiet: QuietNights, avoiding: Avoiding) -> List<Change>? {
+  proved require @from != @to
 
-  claim are_valid(result, self)
-  claim if avoids(old changes, quiet, @arrival, avoiding)
-      or are_all_quiet(quiet, @departure, @arrival, @from) {
-    result == old changes
-  } else {
-    (avoids(result, quiet, @arrival, avoiding)
-        and are_earliest(result, quiet, @departure, avoiding))
-      or (result == old changes and has_no_night(quiet, @departure, @arrival, @from, @to, avoiding))
+  claim match result {
+    some(found) => are_valid(found, self)
+      and avoids(found, quiet, @arrival, avoiding)
+      and are_earliest(found, quiet, @departure, avoiding)
+    none => has_no_night(quiet, @departure, @arrival, @from, @to, avoiding)
   }
 
-  if changes.any(change => change.is_at_sea(@arrival) and change.is_barred(quiet, avoiding)) {
-    for nights in reverse 1..=@most_nights() {
-      if @on_earliest(nights, quiet, avoiding) is some(moved) { return moved }
-    }
+  claim if are_all_quiet(quiet, @departure, @arrival, @from) { result is none }
+
+  for nights in reverse 1..=@most_nights() {
+    if @on_earliest(nights, quiet, avoiding) is some(changes) { return changes }
   }
 
-  changes
+  none
 }
 
 // There's a night for each hour, or one if only the date changes.
