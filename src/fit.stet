@@ -193,6 +193,7 @@ pub proof fn ignores_quiet_nights(plan: Voyage, other: Voyage) {
   }
 
   if fitted(plan) returns fit {
+    // The one's times would do for the other.
     solves_both(plan, other, fit)
     if fitted(other) returns other_fit { fits_agree(plan, other, fit, other_fit) }
   }

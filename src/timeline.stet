@@ -46,6 +46,8 @@ pub fn of_voyage(plan: Voyage) -> List<Event> {
   var events = List<Event>()
   for leg in 0..plan.legs.size {
     invariant events.all(event => event.leg < leg)
+
+    // Each leg that's done has just its own events.
     invariant every done in 0..leg {
       events.filter(event => event.leg == done) == of_leg(plan, done)
     }

@@ -85,6 +85,8 @@ proof fn allowed_at(plan: Voyage, other: Voyage, slot: Int) {
   // A slot begins either a leg or a stay.
   i = slot / 2
   leg_agrees(plan, other, i)
+
+  // The last leg has no stay after it.
   if i + 1 < plan.legs.size { stay_agrees(plan, other, i + 1) }
 }
 
@@ -263,6 +265,7 @@ proof fn legs_follow(plan: Voyage, finishes: [Finishes], best: Voyage) {
 
   // A pinned time's only choice is where it is.
   prove every i in 0..plan.legs.size { adjust.is_retimed(plan.legs[i], best.legs[i]) } by {
+    // That goes for the leg's departure and for its arrival.
     costs_as_found(plan, finishes, best, 2 * i)
     costs_as_found(plan, finishes, best, 2 * i + 1)
   }

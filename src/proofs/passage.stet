@@ -73,6 +73,8 @@ proof fn settles(ship: Ship, leg: Leg, minutes: Int, knots: Int, rest: Pace) {
 
   if rest.knots.units < knots {
     holding_never_helps(ship, leg, minutes, knots - 1, knots, knots - 1)
+
+    // The speed just below would then have been fast enough.
     prove rest.knots.units * rest.minutes <= (knots - 1) * rest.minutes
   }
 }
