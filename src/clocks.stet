@@ -365,6 +365,16 @@ fn Crossing.on_earliest(
       has_no_night(quiet, start, next + 1440, offset, change.to, avoiding)
     }
 
+    // The hands move at most 12 hours, so the next 02:00 that isn't tonight's is on the next night.
+    spec following = night + 1440 - @from - @hands_after(done + 1, nights)
+    prove if done + 1 < nights {
+      next + 720 < following <= next + 2160 and (following + change.to).floor_mod(1440) == 120
+    }
+
+    prove if done + 1 < nights {
+      every utc in next + 721..following { (utc + change.to).floor_mod(1440) != 120 }
+    }
+
     if not is_barred { changes.push(change) }
     night += day
   }
