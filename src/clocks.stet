@@ -346,7 +346,7 @@ fn Crossing.on_earliest(
 
     // The changes so far keep the rules for quiet dates, and no night since then could be used.
     invariant avoids(changes, quiet, @arrival, avoiding)
-    invariant are_earliest(changes, quiet, @departure, avoiding)
+      and are_earliest(changes, quiet, @departure, avoiding)
     invariant done == nights
       or (start < next
         and has_no_night(quiet, start, next, offset, @offset_after(done + 1, nights), avoiding))
@@ -359,10 +359,6 @@ fn Crossing.on_earliest(
     prove (next + offset).floor_mod(1440) == 120
     prove if is_barred {
       has_no_night(quiet, next - 1, next + 1440, offset, change.to, avoiding)
-    }
-
-    prove if is_barred {
-      has_no_night(quiet, start, next + 1440, offset, change.to, avoiding)
     }
 
     // The hands move at most 12 hours, so the next 02:00 that isn't tonight's is on the next night.
